@@ -1,0 +1,56 @@
+fn is_prompt(prompt: Str, output: Str) -> Bool {
+  var watcher = Watcher.new([prompt])
+  _ = watcher.read(output)
+  watcher.is_at_prompt()
+}
+
+test "a prompt counts only at the end of the output" {
+  expect is_prompt("Answer? ", "Translate: dog\nAnswer? ")
+  expect is_prompt(">", "Question 12> ")
+  expect not is_prompt("Answer? ", "Answer? Just a moment")
+  expect not is_prompt("?", "What is a dog?\n")
+  expect not is_prompt("Answer? ", "")
+}
+
+test "a prompt may be tied to the start or the end of a line" {
+  expect is_prompt("\n>", "> ") and is_prompt("\n>", "dog\n> ")
+  expect not is_prompt("\n>", "dog -> ")
+  expect is_prompt("Your answer:\n", "Your answer: \r\n")
+  expect not is_prompt("Your answer:\n", "Your answer:")
+}
+
+test "colors and spacing don't matter" {
+  expect is_prompt("Réponse ? ", "\u{1b}[1;32mRéponse\u{1b}(B\u{1b}[m \t ?\u{7}  \u{1b}[?25h")
+  expect not is_prompt("Your answer:", "Youranswer:")
+}
+
+test "blanks and control codes after a prompt aren't more output" {
+  var watcher = Watcher.new([">"])
+  expect watcher.read(">")
+  expect not watcher.read(" \u{1b}[0m") and watcher.is_at_prompt()
+  expect watcher.read("\n") and not watcher.is_at_prompt()
+}
+
+test "a prompt that was answered is over" {
+  var watcher = Watcher.new(["\n>"])
+  _ = watcher.read("> ")
+  watcher.end_line()
+  expect not watcher.is_at_prompt()
+  expect watcher.read("> ") and watcher.is_at_prompt()
+}
+
+table Piece | text: Str {
+  word      | "Go"
+  mark      | ">"
+  prompt    | "Go >"
+  blank     | " "
+  newline   | "\r\n"
+  color     | "\u{1b}[1m"
+}
+
+test "it doesn't matter where the output is split" (pieces: List<Piece>) {
+  output = pieces.map(piece => piece.text).join("")
+  var watcher = Watcher.new(["\nGo > "])
+  for byte in output.bytes { _ = watcher.read([byte]) }
+  expect watcher.is_at_prompt() == is_prompt("\nGo > ", output)
+}
