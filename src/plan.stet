@@ -1,0 +1,45 @@
+// The plan is the institute's JSON file. It says how to talk to the program, and what time the
+// learner is allowed.
+import json { Json }
+import time
+import ./watcher
+
+// A year is far beyond any session, and keeps sums of allowances well inside a Duration's range.
+pub const longest_allowance = 8760h
+
+pub type Allowance = Duration where 0s <= it <= longest_allowance
+
+// An allowance as the plan writes it, such as "90s" or "1h30m".
+pub data Span { length: Allowance }
+
+pub Span is Shown {
+  fn text(self) -> Text { time.format_duration(@length) }
+}
+
+pub Span is FromText {
+  misfit = "must be a length of time up to a year, such as 90s or 1h30m"
+
+  fn read(text: Str) -> Span? {
+    Span { length: try Allowance.of(try time.parse_duration(text)) }
+  }
+}
+
+pub type Limit = Span where it.length > 0s, "must be more than 0s"
+
+type Prompt = Text where has_visible_text(it), "can't be blank"
+type Prompts = List<Prompt> where not it.is_empty(), "needs at least one prompt"
+type Line = Text where has_visible_text(it) and not it.contains("\n"), "must be one line of text"
+
+pub data Plan is Json {
+  prompts: Prompts,
+  save_command: Line,
+  // How long the program may take over each line, once the session has ended.
+  save_wait: Limit = Span { length: 30s },
+  session_limit: Limit,
+  idle_limit: Limit? = none,
+}
+
+fn has_visible_text(text: Str) -> Bool { watcher.visible_text(text).any(byte => byte != '\n') }
+
+// Unknown fields are refused, since a misspelled limit would otherwise be no limit at all.
+pub fn parse(source: [u8]) -> Plan { json.decode_strict<Plan>(source) }

@@ -1,0 +1,33 @@
+const smallest = `{"prompts": ["> "], "save_command": "SAVE", "session_limit": "1h30m"}`
+
+fn with_field(field: Str) -> Text { smallest.replace("}", ", {field}}") }
+
+fn problem(source: Str) -> Text {
+  _ = parse(source) catch e { return "{e}" }
+  "no problem"
+}
+
+test "a plan needs only prompts, a save command and a session limit" {
+  plan = parse(smallest)
+  expect plan.session_limit.length == 90m
+  expect plan.idle_limit is none and plan.save_wait.length == 30s
+}
+
+test "a length of time is checked" (length: Bad) {
+  expect problem(with_field(`"idle_limit": ` + length.json)).contains(`"idle_limit": must be`)
+}
+
+table Bad  | json: Str {
+  zero     | `"0s"`
+  negative | `"-1m"`
+  huge     | `"9000h"`
+  words    | `"soon"`
+  no_unit  | `"90"`
+}
+
+test "a plan that couldn't work is refused" {
+  expect problem(smallest.replace(`["> "]`, "[]")).contains("needs at least one prompt")
+  expect problem(smallest.replace("> ", ` \n`)).contains("can't be blank")
+  expect problem(smallest.replace("SAVE", `SAVE\nQUIT`)).contains("must be one line of text")
+  expect problem(with_field(`"idle": "1m"`)).contains("idle")
+}
