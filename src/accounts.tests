@@ -1,0 +1,36 @@
+fn accounts_for(limits: Str) -> Accounts {
+  Accounts.new(plan.parse(`{"prompts": [">"], "save_command": "SAVE", ` + limits + "}"))
+}
+
+test "only thinking uses up the session" {
+  var accounts = accounts_for(`"session_limit": "10m"`)
+  accounts.add_delay(1h)
+  accounts.charge_thinking(4m)
+  expect accounts.nearest_limit() == (:session, 6m) and accounts.total() == 64m
+}
+
+test "time past the deadline isn't charged" {
+  var accounts = accounts_for(`"session_limit": "10m"`)
+  accounts.charge_thinking(11m)
+  expect accounts.thinking == 10m and accounts.delays == 1m and accounts.time_left() == 0s
+}
+
+test "the idle allowance starts again with each sign of life" {
+  var accounts = accounts_for(`"session_limit": "5m", "idle_limit": "2m"`)
+  accounts.charge_thinking(90s)
+  expect accounts.nearest_limit() == (:idle, 30s)
+  accounts.reset_idle()
+  accounts.charge_thinking(90s)
+  accounts.end_turn()
+  expect accounts.nearest_limit() == (:session, 2m)
+}
+
+test "a refund covers the current turn alone" {
+  var accounts = accounts_for(`"session_limit": "10m"`)
+  accounts.charge_thinking(1m)
+  accounts.end_turn()
+  accounts.charge_thinking(2m)
+  accounts.refund_turn()
+  accounts.refund_turn()
+  expect accounts.thinking == 1m and accounts.delays == 2m
+}
