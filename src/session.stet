@@ -1,0 +1,163 @@
+// The rules of a session: whose time is passing, when a line may go to the program, and how it all
+// ends. It uses no ports. The relay tells it what happened, and carries out what it decides.
+import ./accounts { Accounts, Limit, Total }
+import ./outbox { Outbox, Outgoing }
+import ./plan { Allowance, Plan }
+
+pub type Ending = out_of_time(Limit) | quit | input_ended | screen_lost | program_ended
+
+// How far the program has got with saving. After `prompted` or `no_reply`, it may be stopped.
+pub type Save = not_sent | sent | prompted | no_reply
+
+// Something to tell the learner.
+pub type Notice = too_late | ended(Ending)
+
+pub type Session {
+  pub readonly accounts: Accounts,
+  pub readonly outbox: Outbox = Outbox.new(),
+  // The program has shown a prompt, and hasn't been sent a line or printed anything since.
+  pub readonly is_prompting: Bool = false,
+  pub readonly ending: Ending? = none,
+  pub readonly save: Save = :not_sent,
+  pub readonly save_wait: Allowance,
+  // Once the session has ended, how long the program has been busy with its current line.
+  pub readonly waited: Total = 0s,
+  // How many lines were sent without a prompt, because the program took longer than `save_wait`.
+  // That many more prompts come before the one that follows the save command.
+  unprompted_lines: Int = 0,
+  notices: List<Notice> = [],
+}
+  claim (@ending is none) == (@outbox.state is :open)
+  // The program isn't stopped before it has been sent the save command.
+  claim (@save is not :not_sent) == (@outbox.state is :finished)
+  // Nothing is refunded but the time since a prompt that is still open.
+  claim if not @is_prompting or @ending is not none { @accounts.turn == 0s }
+
+pub fn Session.new(terms: Plan) -> Session {
+  Session { accounts: Accounts.new(terms), save_wait: terms.save_wait.length }
+}
+
+pub fn Session.is_waiting_for_learner(self) -> Bool {
+  @is_prompting and @outbox.held.is_empty() and @ending is none
+}
+
+pub fn Session.pass_time(edit self, time: Total) {
+  claim @accounts.total() == old @accounts.total() + time
+
+  // The learner loses nothing unless the program is prompting for an answer that it hasn't got.
+  claim if not old @is_prompting or old @outbox.held.size > 0 {
+    @accounts.thinking == old @accounts.thinking
+      and every limit: Limit { @accounts.left_of(limit) == (old @accounts).left_of(limit) }
+  }
+
+  claim if old @is_waiting_for_learner() {
+    @accounts.thinking == old @accounts.thinking + min(time, old @accounts.time_left())
+  }
+
+  // Time alone doesn't end a session, so the relay can look for answers before it calls `enforce`.
+  claim @ending == old @ending
+
+  if @is_waiting_for_learner() {
+    @accounts.charge_thinking(time)
+  } else {
+    @accounts.add_delay(time)
+  }
+
+  if @ending is not none { @waited += time }
+}
+
+// Returns how long nothing will need doing, if the learner and the program stay silent.
+pub fn Session.quiet_time(self) -> Duration {
+  if @may_stop_program() { return forever }
+  if @ending is not none { return @save_wait - @waited }
+  if @is_waiting_for_learner() { @accounts.time_left() } else { forever }
+}
+
+pub fn Session.is_out_of_time(self) -> Bool { @ending is none and @accounts.time_left() == 0s }
+
+// Acts on the deadlines that have passed.
+pub fn Session.enforce(edit self) {
+  // Nobody is cut off while they have time, or carries on without it.
+  claim if old @ending is none {
+    (@ending is not none) == any limit: Limit { (old @accounts).left_of(limit) == 0s }
+  }
+
+  claim @save == old @save or (@save is :no_reply and @waited >= @save_wait)
+
+  if @is_out_of_time() { @end(:out_of_time(@accounts.nearest_limit().0)) }
+  if @save is :sent and @waited >= @save_wait { @save = :no_reply }
+}
+
+// Only the first reason counts.
+pub fn Session.end(edit self, reason: Ending) {
+  if @ending is not none { return }
+  @ending = reason
+  @outbox.close()
+  @accounts.end_turn()
+  @notices.push(:ended(reason))
+}
+
+// The program has no clock, so it prints nothing while it waits. If it prints after what looked
+// like a prompt, it was still working.
+pub fn Session.program_printed(edit self) {
+  @accounts.refund_turn()
+  @is_prompting = false
+}
+
+pub fn Session.program_prompted(edit self) {
+  if @save is not :sent {
+    @is_prompting = true
+  } else if @unprompted_lines > 0 {
+    @unprompted_lines -= 1
+    @waited = 0s
+  } else {
+    @save = :prompted
+  }
+}
+
+pub fn Session.answer(edit self, line: [u8]) {
+  // Every answer is taken until the session ends, and none afterward.
+  claim @outbox.accepted
+    == if old @ending is none { old @outbox.accepted + [line] } else { old @outbox.accepted }
+
+  if @outbox.accept(line) { @accounts.end_turn() } else { @notices.push(:too_late) }
+}
+
+// Returns the line that the program should be sent now, if any. A line is held until a prompt asks
+// for it. Otherwise the program would go straight past that prompt, and its work on the line would
+// look like the learner's thinking.
+pub fn Session.next_line(edit self) -> Outgoing? {
+  claim if result is some(:answer(line)) {
+    @outbox.delivered == old @outbox.delivered + [line]
+  } else {
+    @outbox.delivered == old @outbox.delivered
+  }
+
+  claim if result is some(:save) { @outbox.delivered == @outbox.accepted and @save is :sent }
+  claim if old @save is not :not_sent { result is none }
+
+  // A prompt gets whatever is due, and a program that doesn't prompt can't put off the save.
+  claim if old @is_prompting and old @outbox.held.size > 0 { result is some(:answer(_)) }
+  claim if old @outbox.state is :closed and (old @is_prompting or old @waited >= @save_wait) {
+    result is not none
+  }
+
+  is_overdue = @ending is not none and @waited >= @save_wait
+  if not @is_prompting and not is_overdue { return none }
+  line = try @outbox.next()
+
+  if not @is_prompting { @unprompted_lines += 1 }
+  if @is_prompting or line is :save { @waited = 0s }
+  if line is :save { @save = :sent }
+  @is_prompting = false
+  @accounts.end_turn()
+  line
+}
+
+pub fn Session.may_stop_program(self) -> Bool {
+  claim if result { @outbox.state is :finished }
+
+  @save is :prompted | :no_reply
+}
+
+pub fn Session.take_notices(edit self) -> List<Notice> { replace(edit @notices, []) }

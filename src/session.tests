@@ -1,0 +1,99 @@
+fn session_for(limits: Str) -> Session {
+  Session.new(plan.parse(`{"prompts": [">"], "save_command": "SAVE", ` + limits + "}"))
+}
+
+fn Session.wait(edit self, time: Total) {
+  @pass_time(time)
+  @enforce()
+}
+
+// Returns all that the program is to be sent now.
+fn Session.sent(edit self) -> Text {
+  var lines = List<Text>()
+  while @next_line() is some(line) {
+    lines.push(if line is :answer(bytes) { bytes.utf8_lossy() } else { "SAVE" })
+  }
+
+  lines.join(" ")
+}
+
+fn Session.prompt(edit self) -> Text {
+  @program_printed()
+  @program_prompted()
+  @sent()
+}
+
+const one_minute = `"session_limit": "1m"`
+
+test "the clock runs from a prompt to its answer" {
+  var session = session_for(one_minute)
+  session.wait(1h)
+  expect session.prompt() == ""
+  session.wait(20s)
+  session.answer("chien")
+  expect session.sent() == "chien"
+  session.wait(1h)
+  expect session.accounts.time_left() == 40s and session.accounts.delays == 2h
+}
+
+test "lines that are typed ahead go one to a prompt, and cost nothing" {
+  var session = session_for(one_minute)
+  for line in ["un", "deux"] { session.answer(line) }
+  expect session.sent() == "" and session.prompt() == "un"
+  session.wait(1h)
+  expect session.prompt() == "deux" and session.accounts.thinking == 0s
+}
+
+test "what only looked like a prompt is refunded" {
+  var session = session_for(one_minute)
+  _ = session.prompt()
+  session.wait(50s)
+  _ = session.prompt()
+  expect session.accounts.time_left() == 1m and session.accounts.delays == 50s
+}
+
+test "at the deadline the program is saved, and may be stopped at its next prompt" {
+  var session = session_for(one_minute)
+  _ = session.prompt()
+  session.wait(1m - 1us)
+  expect session.sent() == "" and session.quiet_time() == 1us
+  session.wait(1us)
+  session.answer("late")
+  expect session.take_notices() == [:ended(:out_of_time(:session)), :too_late]
+  expect session.sent() == "SAVE" and not session.may_stop_program()
+  expect session.prompt() == "" and session.save is :prompted
+  expect session.accounts.thinking == 1m
+}
+
+test "an answer that's found along with the deadline goes before the save" {
+  var session = session_for(one_minute)
+  _ = session.prompt()
+  session.pass_time(61s)
+  session.answer("chien")
+  session.enforce()
+  expect session.sent() == "chien"
+  session.wait(29s)
+  expect session.sent() == "" and session.prompt() == "SAVE"
+}
+
+test "a program that stops prompting is sent everything, and gets time for each line" {
+  var session = session_for(one_minute)
+  for line in ["un", "deux"] { session.answer(line) }
+  session.end(:quit)
+  session.wait(30s)
+  expect session.sent() == "un deux SAVE"
+  for _ in 0..3 {
+    session.wait(29s)
+    expect session.prompt() == "" and not session.may_stop_program()
+  }
+
+  session.wait(30s)
+  expect session.save is :no_reply
+}
+
+test "an idle learner's session ends" {
+  var session = session_for(`"session_limit": "1h", "idle_limit": "2m"`)
+  _ = session.prompt()
+  session.wait(2m)
+  expect session.ending == :out_of_time(:idle) and session.sent() == "SAVE"
+}
