@@ -1,0 +1,78 @@
+// Lays out what the learner sees: the program's output, with the wrapper's notices in between.
+
+// A prompt is only printed again if its line is no longer than this.
+const longest_repeated_line = 4096
+
+pub type Screen {
+  // The bytes that are still to be written to standard output.
+  pub readonly unwritten: List<u8> = [],
+  // The line that the program has begun, which holds its prompt if it's waiting.
+  program_line: List<u8> = [],
+  is_at_line_start: Bool = true,
+}
+
+pub fn Screen.new() -> Screen { Screen {} }
+
+fn Screen.write(edit self, bytes: [u8]) {
+  @unwritten.extend(bytes)
+  if bytes.last() is some(last) { @is_at_line_start = last == '\n' }
+}
+
+pub fn Screen.mark_written(edit self, count: Int) { @unwritten.remove_range(0, count) }
+
+pub fn Screen.show_output(edit self, output: [u8]) {
+  @write(output)
+  if output.cut_last('\n') is (_, some(after)) {
+    @program_line = copy after
+  } else if @program_line.size <= longest_repeated_line {
+    @program_line.extend(output)
+  }
+}
+
+// Shows the wrapper's own text on lines of its own.
+pub fn Screen.show_text(edit self, text: Str) {
+  if not @is_at_line_start { @write("\n") }
+  @write("{text}\n")
+}
+
+// Prints the prompt again if a notice or a command has come after it.
+pub fn Screen.restore_prompt(edit self) {
+  if @is_at_line_start and @program_line.size <= longest_repeated_line { @write(@program_line) }
+}
+
+// The learner's terminal has echoed a line that they typed.
+pub fn Screen.note_echo(edit self) { @is_at_line_start = true }
+
+// Shows a line that was sent to the program after the prompt that it answers, unless the learner
+// has just typed it there.
+pub fn Screen.show_sent(edit self, line: [u8], was_echoed: Bool) {
+  if not was_echoed {
+    @restore_prompt()
+    @write(line)
+    @write("\n")
+  }
+
+  @program_line.clear()
+}
+
+test "a notice gets its own line, and the prompt comes back once" {
+  var screen = Screen.new()
+  screen.show_output("dog\nAns")
+  screen.show_output("wer? ")
+  screen.show_text("[hurry]")
+  screen.restore_prompt()
+  screen.restore_prompt()
+  screen.mark_written(4)
+  screen.show_sent("chien", was_echoed: false)
+  screen.restore_prompt()
+  expect screen.unwritten == "Answer? \n[hurry]\nAnswer? chien\n".bytes
+}
+
+test "a line that the terminal echoed isn't shown twice" {
+  var screen = Screen.new()
+  screen.show_output("> ")
+  screen.note_echo()
+  screen.show_sent("chien", was_echoed: true)
+  screen.show_text("[bye]")
+  expect screen.unwritten == "> [bye]\n".bytes
+}
