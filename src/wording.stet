@@ -1,0 +1,77 @@
+// The wrapper's notices, and the statement that it prints at the end.
+import exec
+import ./session { Ending, Notice, Session }
+
+// Writes a time as 4:05, or from an hour up as 1:04:05.
+fn clock(seconds: Int) -> Text {
+  minutes = seconds / 60
+  lead = if minutes < 60 { "{minutes}" } else { "{minutes / 60}:{(minutes % 60).zero_pad(2)}" }
+  "{lead}:{(seconds % 60).zero_pad(2)}"
+}
+
+// Time that's left is rounded up, so that it's never 0:00 while the learner can still answer.
+fn rounded_up(time: Duration) -> Text { clock(time.round_up(1s).seconds()) }
+
+// The statement rounds down, so that it never shows more than was used.
+fn in_tenths(time: Duration) -> Text { "{clock(time.seconds())}.{time.ms() / 100 % 10}" }
+
+expect rounded_up(59.001s) == "1:00" and rounded_up(1h + 5s) == "1:00:05"
+expect in_tenths(59.999s) == "0:59.9" and in_tenths(0s) == "0:00.0"
+
+table describe(ending: Ending) -> Str {
+  :out_of_time(:session) => "the session's time ran out"
+  :out_of_time(:idle)    => "nothing was entered for too long"
+  :quit                  => "you quit"
+  :input_ended           => "the input ended"
+  :screen_lost           => "the screen was lost"
+  :program_ended         => "the program ended"
+}
+
+pub fn greeting(state: Session) -> Text {
+  "[You have {rounded_up(state.accounts.session_limit)}. The clock runs only while the program waits for you.]"
+}
+
+pub fn notice(news: Notice) -> Text {
+  match news {
+    :too_late => "[That line came after the session ended, and wasn't sent.]"
+    :ended(reason) => "[The session is over: {describe(reason)}.]"
+  }
+}
+
+// `exit` is none if the wrapper stopped the program.
+fn program_outcome(exit: exec.ExitStatus?) -> Text {
+  match exit {
+    none => "stopped"
+    some(:exited(code)) => "exited with code {code}"
+    some(:killed(signal)) => "killed by signal {signal}"
+    some(_) => "lost"
+  }
+}
+
+fn save_outcome(state: Session) -> Text {
+  match state.save {
+    :not_sent => "not sent, as the program had ended"
+    :sent => "sent, and then the program ended"
+    :prompted => "sent, and the program prompted again"
+    :no_reply => "sent, but NOT ACKNOWLEDGED within {rounded_up(state.save_wait)}"
+  }
+}
+
+pub fn statement(state: Session, exit: exec.ExitStatus?) -> Text {
+  times = state.accounts
+  var rows: List<(Text, Text)> = [
+    ("Thinking", "{in_tenths(times.thinking)} of {in_tenths(times.session_limit)} allowed"),
+    ("Program delays", "{in_tenths(times.delays)} (not charged)"),
+    ("Total", in_tenths(times.total())),
+    ("Ended because", describe(state.ending else panic("a statement comes after the end"))),
+    ("Save command", save_outcome(state)),
+    ("Program", program_outcome(exit)),
+  ]
+
+  unsent = state.outbox.held.size
+  if unsent > 0 {
+    rows.push(("Never asked for", unsent.with_noun("line", "lines")))
+  }
+
+  "\nStatement of time\n" + rows.map(((label, value)) => "  {label.pad_end(17)}{value}").join("\n")
+}
