@@ -1,0 +1,224 @@
+// The event loop. It waits for the learner, the program, the screen and the next deadline at once,
+// tells the session what happened, and does what the session decides.
+import exec
+import streams { LineReader }
+import system
+import tasks
+import ./plan { Plan }
+import ./program { Program }
+import ./screen { Screen }
+import ./session { Session }
+import ./watcher { Watcher }
+import ./wording
+
+// Output that ends like a prompt is taken for one after this much silence. A terminal delivers
+// "Ready?" and the line break after it in separate pieces.
+const settle_time = 20ms
+
+// The program is made to wait when the screen is this many bytes behind.
+const max_unwritten_bytes = 256 << 10
+
+// Input is left unread while this many lines are held. No deadline can pass meanwhile, since the
+// clock doesn't run while a line is held.
+const max_held_lines = 1000
+
+// This is all that a pipe holds, and more than a terminal does.
+const input_buffer_bytes = 64 << 10
+
+pub data Outcome {
+  session: Session,
+  // How the program ended, or none if it was stopped.
+  exit: exec.ExitStatus?,
+  // What's left to print, which ends with the statement.
+  last_output: List<u8>,
+}
+
+type Relay {
+  session: Session,
+  program: Program,
+  watcher: Watcher,
+  screen: Screen = Screen.new(),
+  typed: LineReader = LineReader.new(system.no_limit),
+  save_command: Text,
+  // Whether a typed line appears on the screen without the wrapper's help.
+  has_echo: Bool,
+  // The session has been told of all the time up to here.
+  now: MonotonicTime,
+  // When the output began to look like a prompt, if the session has yet to be told.
+  prompt_since: MonotonicTime? = none,
+  has_input: Bool = true,
+  has_screen: Bool = true,
+  is_stopping: Bool = false,
+  exit: exec.ExitStatus? = none,
+}
+
+// Runs a whole session, and returns once the program is gone.
+pub fn run(terms: Plan, command: Command) -> Outcome {
+  var relay = Relay {
+    session: Session.new(terms),
+    program: Program.start(command),
+    watcher: Watcher.new(terms.prompts),
+    save_command: terms.save_command,
+    has_echo: Terminal.is_terminal(:input) and Terminal.is_terminal(:output),
+    now: Clock.monotonic(),
+  }
+
+  relay.screen.show_text(wording.greeting(relay.session))
+  while relay.exit is none { relay.run_round() }
+
+  exit = if relay.is_stopping and relay.exit is some(:canceled) { none } else { relay.exit }
+  relay.screen.show_text(wording.statement(relay.session, exit))
+  Outcome { session: relay.session, exit, last_output: relay.screen.unwritten }
+}
+
+fn Relay.run_round(edit self) {
+  (written, input) = @wait()
+  @read_clock()
+  if written is some(outcome) { @handle_written(outcome) }
+  @handle_program()
+  if input is some(outcome) { _ = @handle_input(outcome) }
+
+  if @session.is_out_of_time() { @take_waiting_input() }
+  @session.enforce()
+  @carry_out(was_echoed: false)
+
+  if @session.is_waiting_for_learner() { @screen.restore_prompt() }
+  if not @has_screen { @screen.mark_written(@screen.unwritten.size) }
+  if @session.may_stop_program() and not @is_stopping {
+    @is_stopping = true
+    @program.stop()
+  }
+}
+
+// Writing is one of the waits, so that a frozen terminal holds up neither a deadline nor the save.
+fn Relay.wait(edit self) -> (Stdout.write_unbuffered?, Stdin.read?) {
+  unwritten = @screen.unwritten
+  wants_input = @wants_input()
+  timeout = @time_until_due()
+  edit child = @program
+  child.pause_output(unwritten.size > max_unwritten_bytes)
+
+  (_, written, _, input) = tasks.race(
+    () => child.wait(),
+    () => wait_if(not unwritten.is_empty(), () => Stdout.write_unbuffered(unwritten, 0)),
+    () => tasks.sleep(timeout),
+    () => wait_if(wants_input, () => Stdin.read(input_buffer_bytes)),
+  )
+  (written, input)
+}
+
+// A side of the race that has nothing to wait for must not end the race.
+fn wait_if<T>(is_wanted: Bool, wait: fn() -> T) -> T? {
+  if is_wanted { return wait() }
+  _ = tasks.sleep(forever)
+  none
+}
+
+fn Relay.wants_input(self) -> Bool { @has_input and @session.outbox.held.size < max_held_lines }
+
+fn Relay.time_until_due(self) -> Duration {
+  quiet_time = min(@session.quiet_time(), @time_until_prompt() else forever)
+  max(quiet_time - (Clock.monotonic() - @now), 0s)
+}
+
+// The learner can't be expected to answer a prompt that hasn't reached the screen.
+fn Relay.time_until_prompt(self) -> Duration? {
+  if @session.ending is none and not @screen.unwritten.is_empty() { return none }
+  (try @prompt_since) + settle_time - @now
+}
+
+fn Relay.read_clock(edit self) {
+  now = Clock.monotonic()
+  @session.pass_time(now - @now)
+  @now = now
+}
+
+fn Relay.handle_written(edit self, outcome: Stdout.write_unbuffered) {
+  match outcome {
+    :done => @screen.mark_written(@screen.unwritten.size)
+    :torn(count) => @screen.mark_written(count)
+    :canceled | :timed_out => {}
+    :failed(_) | :malformed => {
+      @has_screen = false
+      @session.end(:screen_lost)
+    }
+  }
+}
+
+fn Relay.handle_program(edit self) {
+  while @program.next_event() is some(event) {
+    match event {
+      :printed(output) => {
+        @screen.show_output(output)
+        if @watcher.read(output) {
+          @session.program_printed()
+          @prompt_since = if @watcher.is_at_prompt() { @now } else { none }
+        }
+      }
+      :ended(status) => {
+        @exit = status
+        @session.end(:program_ended)
+      }
+    }
+  }
+
+  if @time_until_prompt() is some(time) and time <= 0s {
+    @prompt_since = none
+    @session.program_prompted()
+  }
+}
+
+// Returns how many bytes were read.
+fn Relay.handle_input(edit self, outcome: Stdin.read) -> Int {
+  var bytes = List<u8>()
+  match outcome {
+    :ok(chunk) => bytes = copy chunk
+    :canceled | :timed_out => return 0
+    :closed | :failed(_) | :malformed => @has_input = false
+  }
+
+  count = bytes.size
+
+  // A last line needs no line break, but one that a failure cut off isn't an answer.
+  while @typed.next_from_buffer(edit bytes, outcome is :closed) catch _ {
+    panic("lines have no limit")
+  } {
+    @handle_line(copy @typed.line())
+  }
+
+  if not @has_input { @session.end(:input_ended) }
+  count
+}
+
+fn Relay.handle_line(edit self, line: [u8]) {
+  if @has_echo { @screen.note_echo() }
+  is_at_prompt = @session.is_waiting_for_learner()
+  @session.answer(line)
+  @carry_out(was_echoed: @has_echo and is_at_prompt)
+}
+
+// There's no telling when the lines that are waiting in the system's buffer arrived, as the wrapper
+// may have been held up. So they all count as on time. The limit keeps a flood from putting off
+// the end.
+fn Relay.take_waiting_input(edit self) {
+  var taken = 0
+  while @has_input and taken < input_buffer_bytes {
+    count = @handle_input(tasks.limit_waits(1ms, () => Stdin.read(input_buffer_bytes)))
+    if count == 0 { return }
+    taken += count
+  }
+}
+
+// Shows the session's notices, and sends the lines that are due.
+fn Relay.carry_out(edit self, was_echoed: Bool) {
+  for notice in @session.take_notices() { @screen.show_text(wording.notice(notice)) }
+  if @exit is not none { return }
+
+  while @session.next_line() is some(outgoing) {
+    line = if outgoing is :answer(answer) { answer[..] } else { @save_command.bytes }
+    @program.send_line(line)
+    @screen.show_sent(line, was_echoed)
+    @watcher.end_line()
+    @prompt_since = none
+  }
+}
