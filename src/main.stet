@@ -39,6 +39,9 @@ fn main() -> u8 {
     return report_error(2, "can't run {options.program.text()}: {e.reason}")
   }
 
+  // Shells expect a program to end by the signal that it received. That happens when main returns.
+  if outcome.signal is some(signal) { Signals.exit_with_signal(signal) }
+
   io.write_stdout(outcome.last_output) catch e {
     return report_error(3, "the statement was lost: {e}")
   }

@@ -2,6 +2,7 @@
 import exec { Script, ScriptStep }
 import sim
 import tasks
+import unix { SignalKind }
 import server/scenarios { CommandResult, HostProcess, run_command, start_command }
 
 // An exercise that takes `delay` before each of its prompts, and expects these lines.
@@ -97,6 +98,20 @@ test "the program is saved if the screen is lost" {
   with_session(one_minute, exercise(["SAVE"], delay: 1s), learner => {
     learner.close_output()
     expect learner.wait_for_exit(5s) == 3 and Exec.stdin_of(0) == "SAVE\n"
+  })
+}
+
+test "a signal ends the session, after the answers and the save" {
+  signal = each(SignalKind.term, SignalKind.int, SignalKind.hup, SignalKind.quit)
+  with_session(one_minute, exercise(["un", "deux", "SAVE"], delay: 20s), learner => {
+    wait(1s)
+    learner.type_text("un\ndeux\n")
+    learner.signal(signal)
+    wait(1s)
+    learner.signal(signal)
+    expect learner.wait_for_exit(1h) == Int(signal.exit_code())
+    expect Exec.stdin_of(0) == "un\ndeux\nSAVE\n"
+    expect learner.stdout().contains("Ended because    it was interrupted")
   })
 }
 

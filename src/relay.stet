@@ -1,13 +1,15 @@
 // The event loop. It waits for the learner, the program, the screen and the next deadline at once,
 // tells the session what happened, and does what the session decides.
 import exec
+import sockets { SignalQueue }
 import streams { LineReader }
 import system
 import tasks
+import unix { SignalKind }
 import ./plan { Plan }
 import ./program { Program }
 import ./screen { Screen }
-import ./session { Session }
+import ./session { Ending, Session }
 import ./watcher { Watcher }
 import ./wording
 
@@ -29,6 +31,8 @@ pub data Outcome {
   session: Session,
   // How the program ended, or none if it was stopped.
   exit: exec.ExitStatus?,
+  // The first signal that asked the wrapper to stop.
+  signal: SignalKind?,
   // What's left to print, which ends with the statement.
   last_output: List<u8>,
 }
@@ -50,10 +54,18 @@ type Relay {
   has_screen: Bool = true,
   is_stopping: Bool = false,
   exit: exec.ExitStatus? = none,
+  signal: SignalKind? = none,
 }
 
 // Runs a whole session, and returns once the program is gone.
 pub fn run(terms: Plan, command: Command) -> Outcome {
+  // Ctrl-Z is caught so that it does nothing, since a suspended wrapper couldn't keep a deadline.
+  sockets.receive_signals([:int, :term, :hup, :quit, :tstp], signals => {
+    run_with_signals(terms, command, signals)
+  })
+}
+
+fn run_with_signals(terms: Plan, command: Command, signals: SignalQueue) -> Outcome {
   var relay = Relay {
     session: Session.new(terms),
     program: Program.start(command),
@@ -64,19 +76,39 @@ pub fn run(terms: Plan, command: Command) -> Outcome {
   }
 
   relay.screen.show_text(wording.greeting(relay.session))
-  while relay.exit is none { relay.run_round() }
+  while relay.exit is none { relay.run_round(signals) }
+  discard_unfinished_line()
 
   exit = if relay.is_stopping and relay.exit is some(:canceled) { none } else { relay.exit }
   relay.screen.show_text(wording.statement(relay.session, exit))
-  Outcome { session: relay.session, exit, last_output: relay.screen.unwritten }
+  Outcome {
+    session: relay.session,
+    exit,
+    signal: relay.signal,
+    last_output: relay.screen.unwritten,
+  }
 }
 
-fn Relay.run_round(edit self) {
-  (written, input) = @wait()
+// What the learner was in the middle of typing would otherwise be read by their shell. A terminal
+// only gives up an unfinished line in raw mode.
+fn discard_unfinished_line() {
+  if not Terminal.is_terminal(:input) { return }
+  :done(usual_mode) = Terminal.set_input_mode(:raw) else return
+  _ = read_waiting_input()
+  _ = Terminal.set_input_mode(usual_mode)
+}
+
+fn read_waiting_input() -> Stdin.read {
+  tasks.limit_waits(1ms, () => Stdin.read(input_buffer_bytes))
+}
+
+fn Relay.run_round(edit self, signals: SignalQueue) {
+  (written, signal, input) = @wait(signals)
   @read_clock()
   if written is some(outcome) { @handle_written(outcome) }
   @handle_program()
   if input is some(outcome) { _ = @handle_input(outcome) }
+  if signal is some(kind) and kind is not :tstp { @interrupt(kind) }
 
   if @session.is_out_of_time() { @take_waiting_input() }
   @session.enforce()
@@ -91,20 +123,23 @@ fn Relay.run_round(edit self) {
 }
 
 // Writing is one of the waits, so that a frozen terminal holds up neither a deadline nor the save.
-fn Relay.wait(edit self) -> (Stdout.write_unbuffered?, Stdin.read?) {
+fn Relay.wait(
+  edit self,
+  signals: SignalQueue,
+) -> (Stdout.write_unbuffered?, SignalKind?, Stdin.read?) {
   unwritten = @screen.unwritten
   wants_input = @wants_input()
   timeout = @time_until_due()
   edit child = @program
   child.pause_output(unwritten.size > max_unwritten_bytes)
 
-  (_, written, _, input) = tasks.race(
+  (_, written, signal, input) = tasks.race(
     () => child.wait(),
     () => wait_if(not unwritten.is_empty(), () => Stdout.write_unbuffered(unwritten, 0)),
-    () => tasks.sleep(timeout),
+    () => signals.next(wait: timeout),
     () => wait_if(wants_input, () => Stdin.read(input_buffer_bytes)),
   )
-  (written, input)
+  (written, signal, input)
 }
 
 // A side of the race that has nothing to wait for must not end the race.
@@ -140,7 +175,7 @@ fn Relay.handle_written(edit self, outcome: Stdout.write_unbuffered) {
     :canceled | :timed_out => {}
     :failed(_) | :malformed => {
       @has_screen = false
-      @session.end(:screen_lost)
+      @end_early(:screen_lost)
     }
   }
 }
@@ -197,13 +232,23 @@ fn Relay.handle_line(edit self, line: [u8]) {
   @carry_out(was_echoed: @has_echo and is_at_prompt)
 }
 
+fn Relay.interrupt(edit self, signal: SignalKind) {
+  if @signal is none { @signal = signal }
+  @end_early(:interrupted)
+}
+
+fn Relay.end_early(edit self, reason: Ending) {
+  if @session.ending is none { @take_waiting_input() }
+  @session.end(reason)
+}
+
 // There's no telling when the lines that are waiting in the system's buffer arrived, as the wrapper
 // may have been held up. So they all count as on time. The limit keeps a flood from putting off
 // the end.
 fn Relay.take_waiting_input(edit self) {
   var taken = 0
   while @has_input and taken < input_buffer_bytes {
-    count = @handle_input(tasks.limit_waits(1ms, () => Stdin.read(input_buffer_bytes)))
+    count = @handle_input(read_waiting_input())
     if count == 0 { return }
     taken += count
   }

@@ -4,7 +4,13 @@ import ./accounts { Accounts, Limit, Total }
 import ./outbox { Outbox, Outgoing }
 import ./plan { Allowance, Plan }
 
-pub type Ending = out_of_time(Limit) | quit | input_ended | screen_lost | program_ended
+pub type Ending =
+  | out_of_time(Limit)
+  | quit
+  | interrupted
+  | input_ended
+  | screen_lost
+  | program_ended
 
 // How far the program has got with saving. After `prompted` or `no_reply`, it may be stopped.
 pub type Save = not_sent | sent | prompted | no_reply

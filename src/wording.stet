@@ -22,6 +22,7 @@ table describe(ending: Ending) -> Str {
   :out_of_time(:session) => "the session's time ran out"
   :out_of_time(:idle)    => "nothing was entered for too long"
   :quit                  => "you quit"
+  :interrupted           => "it was interrupted"
   :input_ended           => "the input ended"
   :screen_lost           => "the screen was lost"
   :program_ended         => "the program ended"

@@ -1,0 +1,152 @@
+#!/usr/bin/env python3
+"""Plays the learner at a real terminal, against the built program in $PROGRAM."""
+import fcntl
+import json
+import os
+import re
+import select
+import signal
+import subprocess
+import termios
+import time
+
+# Appends each line that it gets to the file `received`. A line may make it slow or noisy.
+EXERCISE = r"""
+echo $$ > pid
+while printf 'Answer? '; read -r line; do
+  printf '%s\n' "$line" >> received
+  case $line in
+    slow) sleep 4 ;;
+    flood) yes ;;
+    SAVE) echo Saved. ;;
+  esac
+done
+"""
+PATIENCE = 30
+
+
+def wait_until(what, is_true):
+    deadline = time.monotonic() + PATIENCE
+    while not is_true():
+        assert time.monotonic() < deadline, f"timed out waiting for {what}"
+        time.sleep(0.01)
+
+
+def received():
+    with open("received", "rb") as file:
+        return file.read().split(b"\n")[:-1]
+
+
+class Learner:
+    def __init__(self, exercise=EXERCISE, **limits):
+        with open("plan", "w") as file:
+            json.dump({"prompts": ["Answer? "], "save_command": "SAVE", **limits}, file)
+        open("received", "w").close()
+        self.keyboard, self.terminal = os.openpty()
+        self.screen = b""
+        self.process = subprocess.Popen(
+            [os.environ["PROGRAM"], "--plan", "plan", "sh", "-c", exercise],
+            stdin=self.terminal, stdout=self.terminal, stderr=self.terminal,
+            start_new_session=True, preexec_fn=self.take_terminal)
+        self.expect("Answer? ")
+
+    @staticmethod
+    def take_terminal():
+        fcntl.ioctl(0, termios.TIOCSCTTY, 0)
+        for kind in signal.SIGINT, signal.SIGHUP:
+            signal.signal(kind, signal.SIG_DFL)
+
+    def type(self, keys):
+        os.write(self.keyboard, keys.encode())
+
+    def expect(self, pattern):
+        """Reads the screen up to the pattern, and returns the match."""
+        deadline = time.monotonic() + PATIENCE
+        while not (found := re.search(pattern.replace("?", r"\?").encode(), self.screen)):
+            assert time.monotonic() < deadline, f"expected {pattern!r} in {self.screen[-800:]!r}"
+            if select.select([self.keyboard], [], [], 0.1)[0]:
+                self.screen = self.screen[-4096:] + os.read(self.keyboard, 65536)
+        self.screen = self.screen[found.end():]
+        return found
+
+    def finish(self, code):
+        assert self.process.wait(PATIENCE) == code, self.process.returncode
+        with open("pid") as file:
+            assert not os.path.exists(f"/proc/{file.read().strip()}"), "the program is still running"
+
+
+def delays_are_free_and_a_half_typed_line_is_dropped():
+    learner = Learner(session_limit="3s")
+    learner.type("slow\n")
+    learner.expect("Answer? ")
+    learner.type("rm -r half")
+    learner.expect("Thinking +0:03.0 of")
+    assert int(learner.expect(r"Program delays +0:(\d\d)")[1]) >= 4
+    learner.finish(0)
+    assert received() == [b"slow", b"SAVE"]
+
+    modes = termios.tcgetattr(learner.terminal)
+    assert modes[3] & termios.ICANON and modes[3] & termios.ECHO
+    learner.type("\n")
+    assert os.read(learner.terminal, 100) == b"\n"
+
+
+def answers_get_through_though_the_wrapper_is_held_up():
+    learner = Learner(session_limit="3s")
+    time.sleep(0.5)
+    learner.process.send_signal(signal.SIGSTOP)
+    learner.type("un\ndeux\ntrois\n")
+    time.sleep(3.5)
+    learner.process.send_signal(signal.SIGCONT)
+    learner.finish(0)
+    assert received() == [b"un", b"deux", b"trois", b"SAVE"]
+
+
+def a_frozen_screen_does_not_hold_up_the_save():
+    learner = Learner(session_limit="2s")
+    time.sleep(0.5)
+    learner.type("\x13")
+    wait_until("the save", lambda: received() == [b"SAVE"])
+    learner.type("\x11")
+    learner.expect("Saved.")
+    learner.expect("Statement of time")
+    learner.finish(0)
+
+
+def control_keys_do_not_reach_the_program_as_signals():
+    learner = Learner(session_limit="1m")
+    learner.type("\x1a")
+    learner.type("a\x16\x03b\n")
+    learner.expect("Answer? ")
+    learner.type("\x03")
+    learner.expect("Ended because +it was interrupted")
+    learner.finish(-signal.SIGINT)
+    assert received() == [b"a\x03b", b"SAVE"]
+
+
+def a_closed_terminal_saves_the_program():
+    learner = Learner(session_limit="1m")
+    os.close(learner.keyboard)
+    learner.finish(-signal.SIGHUP)
+    assert received() == [b"SAVE"]
+
+
+def a_runaway_program_that_ignores_sigterm_is_stopped():
+    learner = Learner("trap '' TERM\n" + EXERCISE, session_limit="1m", save_wait="1s")
+    learner.type("flood\n")
+    learner.expect("y\r\ny\r\n")
+    learner.process.terminate()
+    learner.expect("NOT ACKNOWLEDGED")
+    learner.finish(-signal.SIGTERM)
+
+
+for case in [
+    delays_are_free_and_a_half_typed_line_is_dropped,
+    answers_get_through_though_the_wrapper_is_held_up,
+    a_frozen_screen_does_not_hold_up_the_save,
+    control_keys_do_not_reach_the_program_as_signals,
+    a_closed_terminal_saves_the_program,
+    a_runaway_program_that_ignores_sigterm_is_stopped,
+]:
+    print(case.__name__, flush=True)
+    case()
