@@ -38,6 +38,7 @@ test "a session runs out of time, and the program is saved and stopped" {
     expect Exec.stdin_of(0) == "chien\nSAVE\n" and Exec.signals.has(:term)
     expect learner.stdout() == """
       [You have 1:00. The clock runs only while the program waits for you.]
+      [Type /time to see what's left, or /quit to save and stop.]
       Q1> chien
       Q2>\u{20}
       [The session is over: the session's time ran out.]
@@ -98,6 +99,32 @@ test "the program is saved if the screen is lost" {
   with_session(one_minute, exercise(["SAVE"], delay: 1s), learner => {
     learner.close_output()
     expect learner.wait_for_exit(5s) == 3 and Exec.stdin_of(0) == "SAVE\n"
+  })
+}
+
+test "/time counts as a sign of life, and /quit saves" {
+  with_session(`"session_limit": "1h", "idle_limit": "1m"`, exercise(["SAVE"]), learner => {
+    for _ in 0..3 {
+      wait(50s)
+      learner.type_text("/time\n")
+    }
+
+    learner.type_text("/quit\nchien\n")
+    expect learner.wait_for_exit(1s) == 0 and Exec.stdin_of(0) == "SAVE\n"
+    expect learner.stdout().contains("[57:31 left in the session.]")
+    expect learner.stdout().contains("Ended because    you quit")
+    expect learner.stdout().contains("after the session ended, and wasn't sent")
+  })
+}
+
+test "/send gets past a prompt that the plan doesn't list" {
+  pause: List<ScriptStep> = [:stdout("Press Enter"), :read_until("\n")]
+  with_session(one_minute, pause + exercise(["SAVE"]), learner => {
+    learner.type_text("/send\n\n")
+    wait(1h)
+    expect Exec.stdin_of(0) == "" and learner.stdout().contains("No line is waiting")
+    learner.type_text("/send\n")
+    expect learner.wait_for_exit(1h) == 0 and Exec.stdin_of(0) == "\nSAVE\n"
   })
 }
 

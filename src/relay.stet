@@ -8,6 +8,7 @@ import tasks
 import unix { SignalKind }
 import ./plan { Plan }
 import ./program { Program }
+import ./requests
 import ./screen { Screen }
 import ./session { Ending, Session }
 import ./watcher { Watcher }
@@ -227,9 +228,17 @@ fn Relay.handle_input(edit self, outcome: Stdin.read) -> Int {
 
 fn Relay.handle_line(edit self, line: [u8]) {
   if @has_echo { @screen.note_echo() }
+  if requests.parse(line) is some(request) {
+    @session.request(request)
+    return @carry_out(was_echoed: false)
+  }
+
   is_at_prompt = @session.is_waiting_for_learner()
   @session.answer(line)
   @carry_out(was_echoed: @has_echo and is_at_prompt)
+
+  is_first_held = @session.outbox.held.size == 1 and @session.ending is none
+  if @has_echo and is_first_held and @prompt_since is none { @screen.show_text(wording.line_held) }
 }
 
 fn Relay.interrupt(edit self, signal: SignalKind) {

@@ -3,6 +3,7 @@
 import ./accounts { Accounts, Limit, Total }
 import ./outbox { Outbox, Outgoing }
 import ./plan { Allowance, Plan }
+import ./requests { Request }
 
 pub type Ending =
   | out_of_time(Limit)
@@ -16,7 +17,7 @@ pub type Ending =
 pub type Save = not_sent | sent | prompted | no_reply
 
 // Something to tell the learner.
-pub type Notice = too_late | ended(Ending)
+pub type Notice = time_left(Duration) | nothing_held | too_late | ended(Ending)
 
 pub type Session {
   pub readonly accounts: Accounts,
@@ -127,6 +128,20 @@ pub fn Session.answer(edit self, line: [u8]) {
     == if old @ending is none { old @outbox.accepted + [line] } else { old @outbox.accepted }
 
   if @outbox.accept(line) { @accounts.end_turn() } else { @notices.push(:too_late) }
+}
+
+pub fn Session.request(edit self, request: Request) {
+  // A request isn't an answer, and doesn't change the charge.
+  claim @outbox.accepted == old @outbox.accepted and @accounts.thinking == old @accounts.thinking
+
+  @accounts.reset_idle()
+  match request {
+    :time => @notices.push(:time_left(@accounts.session_limit - @accounts.thinking))
+    // The learner can see a prompt that the plan doesn't list.
+    :send if not @outbox.held.is_empty() => @is_prompting = true
+    :send => @notices.push(:nothing_held)
+    :quit => @end(:quit)
+  }
 }
 
 // Returns the line that the program should be sent now, if any. A line is held until a prompt asks

@@ -29,11 +29,17 @@ table describe(ending: Ending) -> Str {
 }
 
 pub fn greeting(state: Session) -> Text {
-  "[You have {rounded_up(state.accounts.session_limit)}. The clock runs only while the program waits for you.]"
+  "[You have {rounded_up(state.accounts.session_limit)}. The clock runs only while the program waits for you.]\n"
+    + "[Type /time to see what's left, or /quit to save and stop.]"
 }
+
+pub const line_held =
+  "[Kept for the next prompt. If the program is waiting for it now, type /send.]"
 
 pub fn notice(news: Notice) -> Text {
   match news {
+    :time_left(left) => "[{rounded_up(left)} left in the session.]"
+    :nothing_held => "[No line is waiting to be sent.]"
     :too_late => "[That line came after the session ended, and wasn't sent.]"
     :ended(reason) => "[The session is over: {describe(reason)}.]"
   }

@@ -50,6 +50,11 @@ class Learner:
             start_new_session=True, preexec_fn=self.take_terminal)
         self.expect("Answer? ")
 
+        # The prompt is repeated after a request only once the clock is running.
+        self.type("/time\n")
+        self.expect("left in the session")
+        self.expect("Answer? ")
+
     @staticmethod
     def take_terminal():
         fcntl.ioctl(0, termios.TIOCSCTTY, 0)
@@ -77,13 +82,15 @@ class Learner:
 
 def delays_are_free_and_a_half_typed_line_is_dropped():
     learner = Learner(session_limit="3s")
-    learner.type("slow\n")
+    learner.type("slow\nahead\n")
+    learner.expect("Kept for the next prompt")
+    learner.expect("Answer? ahead")
     learner.expect("Answer? ")
     learner.type("rm -r half")
     learner.expect("Thinking +0:03.0 of")
     assert int(learner.expect(r"Program delays +0:(\d\d)")[1]) >= 4
     learner.finish(0)
-    assert received() == [b"slow", b"SAVE"]
+    assert received() == [b"slow", b"ahead", b"SAVE"]
 
     modes = termios.tcgetattr(learner.terminal)
     assert modes[3] & termios.ICANON and modes[3] & termios.ECHO
@@ -93,7 +100,6 @@ def delays_are_free_and_a_half_typed_line_is_dropped():
 
 def answers_get_through_though_the_wrapper_is_held_up():
     learner = Learner(session_limit="3s")
-    time.sleep(0.5)
     learner.process.send_signal(signal.SIGSTOP)
     learner.type("un\ndeux\ntrois\n")
     time.sleep(3.5)
@@ -104,7 +110,6 @@ def answers_get_through_though_the_wrapper_is_held_up():
 
 def a_frozen_screen_does_not_hold_up_the_save():
     learner = Learner(session_limit="2s")
-    time.sleep(0.5)
     learner.type("\x13")
     wait_until("the save", lambda: received() == [b"SAVE"])
     learner.type("\x11")
