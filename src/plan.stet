@@ -30,6 +30,17 @@ type Prompt = Text where has_visible_text(it), "can't be blank"
 type Prompts = List<Prompt> where not it.is_empty(), "needs at least one prompt"
 type Line = Text where has_visible_text(it) and not it.contains("\n"), "must be one line of text"
 
+pub data Section is Json {
+  name: Line,
+  // The line that the program prints when it comes to this section.
+  heading: Line,
+  limit: Limit,
+  // The most time that may be carried into this section.
+  carry_cap: Span = Span { length: 0s },
+}
+
+type Sections = List<Section> where has_distinct_headings(it), "can't repeat a heading"
+
 pub data Plan is Json {
   prompts: Prompts,
   save_command: Line,
@@ -37,9 +48,14 @@ pub data Plan is Json {
   save_wait: Limit = Span { length: 30s },
   session_limit: Limit,
   idle_limit: Limit? = none,
+  sections: Sections = [],
 }
 
 fn has_visible_text(text: Str) -> Bool { watcher.visible_text(text).any(byte => byte != '\n') }
+
+fn has_distinct_headings(sections: [Section]) -> Bool {
+  Set.of(sections.map(section => watcher.visible_text(section.heading))).size == sections.size
+}
 
 // Unknown fields are refused, since a misspelled limit would otherwise be no limit at all.
 pub fn parse(source: [u8]) -> Plan { json.decode_strict<Plan>(source) }

@@ -31,3 +31,11 @@ test "a plan that couldn't work is refused" {
   expect problem(smallest.replace("SAVE", `SAVE\nQUIT`)).contains("must be one line of text")
   expect problem(with_field(`"idle": "1m"`)).contains("idle")
 }
+
+test "two sections can't have headings that look the same" {
+  sections = `"sections": [{"name": "A", "heading": "PART 1", "limit": "1m"}, `
+    + `{"name": "B", "heading": "PART  2", "limit": "1m", "carry_cap": "0s"}]`
+  source = with_field(sections)
+  expect parse(source).sections.size == 2
+  expect problem(source.replace("PART  2", "PART  1")).contains("can't repeat a heading")
+}

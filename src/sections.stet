@@ -1,0 +1,59 @@
+// One section's allowance, and the rule for carrying time from one section into the next.
+import ./plan { Allowance }
+
+pub type Section {
+  pub readonly name: Text,
+  pub readonly limit: Allowance,
+  pub readonly carry_cap: Allowance,
+  pub readonly has_begun: Bool = false,
+  pub readonly carried_in: Allowance = 0s,
+  pub readonly carried_out: Allowance = 0s,
+  pub readonly used: Duration = 0s,
+}
+  claim @carried_in <= @carry_cap
+  // Time that was carried in isn't carried out again.
+  claim @carried_out <= @limit
+  // No time is both used and carried out.
+  claim 0s <= @used <= @limit + @carried_in - @carried_out
+  claim if not @has_begun { @carried_in == 0s }
+
+pub fn Section.new(terms: plan.Section) -> Section {
+  Section { name: terms.name, limit: terms.limit.length, carry_cap: terms.carry_cap.length }
+}
+
+pub fn Section.left(self) -> Duration { @limit + @carried_in - @carried_out - @used }
+
+pub fn Section.charge(edit self, time: Duration) {
+  require 0s <= time <= @left()
+
+  @used += time
+}
+
+pub fn Section.refund(edit self, time: Duration) {
+  require 0s <= time <= @used
+
+  @used -= time
+}
+
+// Begins the session's first section, which has nothing before it to take time from.
+pub fn Section.begin(edit self) { @has_begun = true }
+
+// Moves on from `previous`. Only a section's first visit brings time with it, and what the cap
+// doesn't admit stays behind.
+pub fn Section.begin_after(edit self, edit previous: Section) {
+  claim @has_begun
+  claim @left() + previous.left() == old @left() + old previous.left()
+  claim @carried_in
+    == if old @has_begun {
+      old @carried_in
+    } else {
+      min(@carry_cap, min(old previous.left(), old previous.limit - old previous.carried_out))
+    }
+
+  if @has_begun { return }
+  own_time_left = min(previous.left(), previous.limit - previous.carried_out)
+  carried = min(own_time_left, @carry_cap)
+  previous.carried_out += carried
+  @has_begun = true
+  @carried_in = carried
+}
