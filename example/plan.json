@@ -2,5 +2,9 @@
   "prompts": ["Answer? "],
   "save_command": "SAVE",
   "session_limit": "2m",
-  "idle_limit": "45s"
+  "idle_limit": "45s",
+  "sections": [
+    {"name": "Vocabulary", "heading": "PART 1: VOCABULARY", "limit": "1m"},
+    {"name": "Grammar", "heading": "PART 2: GRAMMAR", "limit": "1m", "carry_cap": "20s"}
+  ]
 }

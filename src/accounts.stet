@@ -1,13 +1,17 @@
 // The accounts of a session's time. Each moment is entered in exactly one of them, and only the
 // learner's thinking counts against an allowance.
 import ./plan { Allowance, Plan }
+import ./sections { Section }
 
 // An allowance that can run out.
-pub type Limit = session | idle
+pub type Limit = session | section | idle
 
 pub type Accounts {
   pub readonly session_limit: Allowance,
   pub readonly idle_limit: Allowance?,
+  pub readonly sections: List<Section>,
+  // The position of the section that's being charged. It's none until the first heading.
+  pub readonly current: Size? = none,
   pub readonly thinking: Allowance = 0s,
   pub readonly delays: Total = 0s,
   // The part of `thinking` since the current prompt, which is refunded if that wasn't a real one.
@@ -18,6 +22,10 @@ pub type Accounts {
   // Nobody is charged more than they were allowed.
   claim @idle <= @turn <= @thinking <= @session_limit
   claim if @idle_limit is some(limit) { @idle <= limit }
+  claim if @current is some(index) { index < @sections.size and @turn <= @sections[index].used }
+  // Carrying moves time between sections, and never makes any.
+  claim @sections.sum(section => section.carried_in.micros())
+    == @sections.sum(section => section.carried_out.micros())
 
 pub type Total = Duration where it >= 0s
 
@@ -25,6 +33,7 @@ pub fn Accounts.new(terms: Plan) -> Accounts {
   Accounts {
     session_limit: terms.session_limit.length,
     idle_limit: terms.idle_limit.map(limit => limit.length),
+    sections: terms.sections.map(section => Section.new(section)),
   }
 }
 
@@ -34,11 +43,13 @@ pub fn Accounts.total(self) -> Duration { @thinking + @delays }
 pub fn Accounts.left_of(self, limit: Limit) -> Duration? {
   match limit {
     :session => @session_limit - @thinking
+    :section => @sections[try @current].left()
     :idle => (try @idle_limit) - @idle
   }
 }
 
-// Returns the limit that will run out first, and how much of it is left. The session wins a tie.
+// Returns the limit that will run out first, and how much of it is left. The wider limit wins a
+// tie.
 pub fn Accounts.nearest_limit(self) -> (Limit, Duration) {
   claim result.1 >= 0s and @left_of(result.0) == result.1
   claim every limit: Limit {
@@ -46,6 +57,7 @@ pub fn Accounts.nearest_limit(self) -> (Limit, Duration) {
   }
 
   var nearest = (Limit.session, @session_limit - @thinking)
+  if @left_of(:section) is some(left) and left < nearest.1 { nearest = (:section, left) }
   if @left_of(:idle) is some(left) and left < nearest.1 { nearest = (:idle, left) }
   nearest
 }
@@ -58,6 +70,7 @@ pub fn Accounts.charge_thinking(edit self, time: Total) {
   claim @total() == old @total() + time
 
   charged = min(time, @time_left())
+  if @current is some(index) { @sections[index].charge(charged) }
   @thinking += charged
   @turn += charged
   @idle += charged
@@ -83,8 +96,30 @@ pub fn Accounts.refund_turn(edit self) {
   claim @thinking == old @thinking - old @turn
   claim @total() == old @total()
 
+  if @current is some(index) { @sections[index].refund(@turn) }
   @thinking -= @turn
   @delays += @turn
   @turn = 0s
   @idle = 0s
+}
+
+pub fn Accounts.enter_section(edit self, index: Size) {
+  require index < @sections.size and @current != index
+  claim @current == index and @sections[index].has_begun
+
+  // A section that has begun is never credited again.
+  claim every i in 0..@sections.size {
+    if (old @sections)[i].has_begun {
+      @sections[i].has_begun and @sections[i].carried_in == (old @sections)[i].carried_in
+    }
+  }
+
+  @end_turn()
+  if @current is some(previous) {
+    @sections.edit_two(index, previous, (next, last) => next.begin_after(edit last))
+  } else {
+    @sections[index].begin()
+  }
+
+  @current = index
 }

@@ -34,3 +34,22 @@ test "a refund covers the current turn alone" {
   accounts.refund_turn()
   expect accounts.thinking == 1m and accounts.delays == 2m
 }
+
+test "thinking is charged to the current section, and refunded to it" {
+  var accounts = accounts_for(
+    `"session_limit": "1h", "sections": [`
+      + `{"name": "A", "heading": "A", "limit": "10m"},`
+      + `{"name": "B", "heading": "B", "limit": "10m"},`
+      + `{"name": "C", "heading": "C", "limit": "5m", "carry_cap": "1h"}]`
+  )
+  accounts.charge_thinking(1m)
+  accounts.enter_section(0)
+  accounts.charge_thinking(7m)
+  expect accounts.nearest_limit() == (:section, 3m)
+
+  // A section that was skipped has nothing to pass on.
+  accounts.enter_section(2)
+  accounts.charge_thinking(2m)
+  accounts.refund_turn()
+  expect accounts.nearest_limit() == (:section, 8m) and accounts.thinking == 8m
+}

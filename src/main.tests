@@ -102,6 +102,40 @@ test "the program is saved if the screen is lost" {
   })
 }
 
+test "unused time is carried once, and a section's limit ends the session" {
+  limits = `"session_limit": "1h", "sections": [`
+    + `{"name": "Words", "heading": "PART 1", "limit": "5m"},`
+    + `{"name": "Verbs", "heading": "PART 2", "limit": "1m", "carry_cap": "2m"},`
+    + `{"name": "Essay", "heading": "PART 3", "limit": "9m"}]`
+  var steps = List<ScriptStep>()
+  for page in ["Name> ", "PART 1\n> ", "PART 2\n> ", "PART 2\n> "] {
+    steps.append([:stdout(page), :read_until("\n")])
+  }
+
+  with_session(limits, steps, learner => {
+    for _ in 0..3 {
+      wait(30.03s)
+      learner.type_text("oui\n")
+    }
+
+    expect learner.wait_for_exit(1h) == 0 and Exec.stdin_of(0) == "oui\noui\noui\nSAVE\n"
+    expect learner.stdout().count("[Verbs") == 1
+    expect learner.stdout().contains("[Verbs: you have 3:00, with 2:00 carried over.]")
+    expect learner.stdout().ends_with("""
+        Ended because    the section's time ran out
+        Save command     sent, and then the program ended
+        Program          exited with code 0
+
+        Section                Limit  Carried in    Used  Carried out  Unused
+        Words                 5:00.0      0:00.0  0:30.0       2:00.0  2:29.9
+        Verbs                 1:00.0      2:00.0  3:00.0       0:00.0  0:00.0
+        Essay                 9:00.0
+        (before any section)                      0:30.0
+
+      """)
+  })
+}
+
 test "/time counts as a sign of life, and /quit saves" {
   with_session(`"session_limit": "1h", "idle_limit": "1m"`, exercise(["SAVE"]), learner => {
     for _ in 0..3 {

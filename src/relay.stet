@@ -70,7 +70,7 @@ fn run_with_signals(terms: Plan, command: Command, signals: SignalQueue) -> Outc
   var relay = Relay {
     session: Session.new(terms),
     program: Program.start(command),
-    watcher: Watcher.new(terms.prompts),
+    watcher: Watcher.new(terms.prompts, terms.sections.map(section => section.heading)),
     save_command: terms.save_command,
     has_echo: Terminal.is_terminal(:input) and Terminal.is_terminal(:output),
     now: Clock.monotonic(),
@@ -200,6 +200,7 @@ fn Relay.handle_program(edit self) {
 
   if @time_until_prompt() is some(time) and time <= 0s {
     @prompt_since = none
+    if @watcher.take_heading() is some(index) { @session.enter_section(index) }
     @session.program_prompted()
   }
 }

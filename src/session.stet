@@ -4,6 +4,7 @@ import ./accounts { Accounts, Limit, Total }
 import ./outbox { Outbox, Outgoing }
 import ./plan { Allowance, Plan }
 import ./requests { Request }
+import ./sections { Section }
 
 pub type Ending =
   | out_of_time(Limit)
@@ -17,7 +18,12 @@ pub type Ending =
 pub type Save = not_sent | sent | prompted | no_reply
 
 // Something to tell the learner.
-pub type Notice = time_left(Duration) | nothing_held | too_late | ended(Ending)
+pub type Notice =
+  | section_entered(Section)
+  | time_left(Accounts)
+  | nothing_held
+  | too_late
+  | ended(Ending)
 
 pub type Session {
   pub readonly accounts: Accounts,
@@ -111,6 +117,15 @@ pub fn Session.program_printed(edit self) {
   @is_prompting = false
 }
 
+// A heading that's printed again for the current section changes nothing.
+pub fn Session.enter_section(edit self, index: Size) {
+  require index < @accounts.sections.size
+
+  if @ending is not none or @accounts.current == index { return }
+  @accounts.enter_section(index)
+  @notices.push(:section_entered(@accounts.sections[index]))
+}
+
 pub fn Session.program_prompted(edit self) {
   if @save is not :sent {
     @is_prompting = true
@@ -136,7 +151,7 @@ pub fn Session.request(edit self, request: Request) {
 
   @accounts.reset_idle()
   match request {
-    :time => @notices.push(:time_left(@accounts.session_limit - @accounts.thinking))
+    :time => @notices.push(:time_left(@accounts))
     // The learner can see a prompt that the plan doesn't list.
     :send if not @outbox.held.is_empty() => @is_prompting = true
     :send => @notices.push(:nothing_held)

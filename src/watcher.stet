@@ -1,4 +1,4 @@
-// Watches the program's output for its prompts.
+// Watches the program's output for its prompts and its section headings.
 //
 // It compares what a reader would see, and not the bytes: colors and other control codes are left
 // out, a run of blanks is one space, and blanks at either end of a line don't count.
@@ -36,7 +36,7 @@ fn Visible.push_plain(edit self, byte: u8) -> Bool {
   true
 }
 
-// Returns the form in which a prompt is compared with the output.
+// Returns the form in which a prompt or a heading is compared with the output.
 pub fn visible_text(text: Str) -> List<u8> {
   var visible = Visible {}
   for byte in text.bytes { _ = visible.push(byte) }
@@ -45,27 +45,45 @@ pub fn visible_text(text: Str) -> List<u8> {
 
 pub type Watcher {
   prompts: List<List<u8>>,
+  // Each has a line break at both ends, so that it only matches a whole line.
+  headings: List<List<u8>>,
+  last_heading: Size? = none,
   // The end of the output. It begins as a line break, since the output starts on a line of its own.
   recent: Visible = Visible { text: ['\n'] },
 }
 
-pub fn Watcher.new(prompts: [Text]) -> Watcher {
-  Watcher { prompts: prompts.map(prompt => visible_text(prompt)) }
+pub fn Watcher.new(prompts: [Text], headings: [Text] = []) -> Watcher {
+  Watcher {
+    prompts: prompts.map(prompt => visible_text(prompt)),
+    headings: headings.map(heading => visible_text("\n{heading}\n")),
+  }
 }
 
 // Takes the next piece of output, and returns whether a reader would see any of it.
 pub fn Watcher.read(edit self, output: [u8]) -> Bool {
   var has_visible_text = false
   for byte in output {
-    if @recent.push(byte) { has_visible_text = true }
+    if not @recent.push(byte) { continue }
+    has_visible_text = true
+    if byte == '\n' { @look_for_heading() }
   }
 
   @forget_old_output()
   has_visible_text
 }
 
+fn Watcher.look_for_heading(edit self) {
+  if @headings.find_where(heading => @recent.text.ends_with(heading)) is some(index) {
+    @last_heading = index
+  }
+}
+
+// Returns the position of the last heading since the previous call. Earlier ones don't count, as
+// they may have been a table of contents.
+pub fn Watcher.take_heading(edit self) -> Size? { @last_heading.take() }
+
 fn Watcher.forget_old_output(edit self) {
-  longest = @prompts.map(prompt => prompt.size).max() else 0
+  longest = (@prompts + @headings).map(pattern => pattern.size).max() else 0
   @recent.text = copy @recent.text.last_items(longest + 1)
 }
 

@@ -39,6 +39,16 @@ test "a prompt that was answered is over" {
   expect watcher.read("> ") and watcher.is_at_prompt()
 }
 
+test "a heading is a whole line, and the last one counts" {
+  var watcher = Watcher.new([">"], ["PART 1", "PART 2"])
+  _ = watcher.read("PART 2\n  PART")
+  _ = watcher.read(" 1\r\nPART 22\nSee PART 2\n> ")
+  expect watcher.take_heading() == 0 and watcher.take_heading() is none
+  watcher.end_line()
+  _ = watcher.read("PART 2\n")
+  expect watcher.take_heading() == 1
+}
+
 table Piece | text: Str {
   word      | "Go"
   mark      | ">"

@@ -1,5 +1,8 @@
 // The wrapper's notices, and the statement that it prints at the end.
 import exec
+import unicode
+import ./accounts { Accounts }
+import ./sections { Section }
 import ./session { Ending, Notice, Session }
 
 // Writes a time as 4:05, or from an hour up as 1:04:05.
@@ -20,6 +23,7 @@ expect in_tenths(59.999s) == "0:59.9" and in_tenths(0s) == "0:00.0"
 
 table describe(ending: Ending) -> Str {
   :out_of_time(:session) => "the session's time ran out"
+  :out_of_time(:section) => "the section's time ran out"
   :out_of_time(:idle)    => "nothing was entered for too long"
   :quit                  => "you quit"
   :interrupted           => "it was interrupted"
@@ -38,11 +42,42 @@ pub const line_held =
 
 pub fn notice(news: Notice) -> Text {
   match news {
-    :time_left(left) => "[{rounded_up(left)} left in the session.]"
+    :section_entered(section) =>
+      "[{section.name}: you have {rounded_up(section.left())}{carried(section)}.]"
+    :time_left(times) => "[{time_left(times)}.]"
     :nothing_held => "[No line is waiting to be sent.]"
     :too_late => "[That line came after the session ended, and wasn't sent.]"
     :ended(reason) => "[The session is over: {describe(reason)}.]"
   }
+}
+
+// Carried time is only news until some of it has been spent.
+fn carried(section: Section) -> Text {
+  if section.carried_in == 0s or section.used > 0s { return "" }
+  ", with {rounded_up(section.carried_in)} carried over"
+}
+
+fn time_left(times: Accounts) -> Text {
+  in_session = "{rounded_up(times.session_limit - times.thinking)} left in the session"
+  left = times.left_of(:section) else return in_session
+  "{in_session}, and {rounded_up(left)} in this section"
+}
+
+fn section_table(times: Accounts) -> Text {
+  var rows: List<List<Text>> = [["Section", "Limit", "Carried in", "Used", "Carried out", "Unused"]]
+  for section in times.sections {
+    amounts = [section.limit, section.carried_in, section.used, section.carried_out, section.left()]
+    shown = if section.has_begun { amounts[..] } else { amounts[..1] }
+    rows.push([section.name] + shown.map(amount => in_tenths(amount)))
+  }
+
+  outside = times.thinking - times.sections.sum(section => section.used.micros()) * 1us
+  if outside > 0s {
+    rows.push(["(before any section)", "", "", in_tenths(outside)])
+  }
+
+  table_text = unicode.format_table(rows, [:left, :right, :right, :right, :right, :right])
+  table_text.lines().map(line => "\n  {line}").join("")
 }
 
 // `exit` is none if the wrapper stopped the program.
@@ -80,5 +115,8 @@ pub fn statement(state: Session, exit: exec.ExitStatus?) -> Text {
     rows.push(("Never asked for", unsent.with_noun("line", "lines")))
   }
 
-  "\nStatement of time\n" + rows.map(((label, value)) => "  {label.pad_end(17)}{value}").join("\n")
+  var text = "\nStatement of time"
+  for (label, value) in rows { text.add("\n  {label.pad_end(17)}{value}") }
+  if not times.sections.is_empty() { text.add("\n{section_table(times)}") }
+  text
 }
