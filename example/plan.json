@@ -3,6 +3,7 @@
   "save_command": "SAVE",
   "session_limit": "2m",
   "idle_limit": "45s",
+  "breaks": {"count": 1, "length": "5m"},
   "sections": [
     {"name": "Vocabulary", "heading": "PART 1: VOCABULARY", "limit": "1m"},
     {"name": "Grammar", "heading": "PART 2: GRAMMAR", "limit": "1m", "carry_cap": "20s"}

@@ -14,6 +14,7 @@ pub type Accounts {
   pub readonly current: Size? = none,
   pub readonly thinking: Allowance = 0s,
   pub readonly delays: Total = 0s,
+  pub readonly breaks: Total = 0s,
   // The part of `thinking` since the current prompt, which is refunded if that wasn't a real one.
   pub readonly turn: Allowance = 0s,
   // The part of `turn` since the learner last typed a line.
@@ -37,7 +38,7 @@ pub fn Accounts.new(terms: Plan) -> Accounts {
   }
 }
 
-pub fn Accounts.total(self) -> Duration { @thinking + @delays }
+pub fn Accounts.total(self) -> Duration { @thinking + @delays + @breaks }
 
 // Returns none if there's no such limit.
 pub fn Accounts.left_of(self, limit: Limit) -> Duration? {
@@ -81,6 +82,12 @@ pub fn Accounts.add_delay(edit self, time: Total) {
   claim identical(self, Accounts { ..old self, delays: old @delays + time })
 
   @delays += time
+}
+
+pub fn Accounts.add_break(edit self, time: Total) {
+  claim identical(self, Accounts { ..old self, breaks: old @breaks + time })
+
+  @breaks += time
 }
 
 pub fn Accounts.reset_idle(edit self) { @idle = 0s }

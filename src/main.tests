@@ -49,6 +49,7 @@ test "a session runs out of time, and the program is saved and stopped" {
       Statement of time
         Thinking         1:00.0 of 1:00.0 allowed
         Program delays   20:00.0 (not charged)
+        Breaks           0:00.0 (not charged), 0 of 0 taken
         Total            21:00.0
         Ended because    the session's time ran out
         Save command     sent, and the program prompted again
@@ -133,6 +134,20 @@ test "unused time is carried once, and a section's limit ends the session" {
         (before any section)                      0:30.0
 
       """)
+  })
+}
+
+test "a break stops the clock until it runs out" {
+  limits = one_minute + `, "idle_limit": "40s", "breaks": {"count": 1, "length": "5m"}`
+  with_session(limits, exercise(["SAVE"]), learner => {
+    wait(10.03s)
+    learner.type_text("/break\n")
+    wait(5m + 20s)
+    expect learner.stdout().ends_with("[The break is over.]\nQ1> ")
+    learner.type_text("/break\n")
+    expect learner.wait_for_exit(29s) is none and learner.wait_for_exit(2s) == 0
+    expect learner.stdout().contains("[There's no break to take.]")
+    expect learner.stdout().contains("Breaks           5:00.0 (not charged), 1 of 1 taken")
   })
 }
 

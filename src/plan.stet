@@ -41,6 +41,9 @@ pub data Section is Json {
 
 type Sections = List<Section> where has_distinct_headings(it), "can't repeat a heading"
 
+// The breaks that the institute approves: how many, and how long each may be.
+pub data Breaks is Json { count: Size, length: Limit }
+
 pub data Plan is Json {
   prompts: Prompts,
   save_command: Line,
@@ -48,6 +51,7 @@ pub data Plan is Json {
   save_wait: Limit = Span { length: 30s },
   session_limit: Limit,
   idle_limit: Limit? = none,
+  breaks: Breaks? = none,
   sections: Sections = [],
 }
 

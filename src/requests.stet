@@ -2,6 +2,8 @@
 
 pub table Request | word: Str {
   time            | "/time"
+  take_break      | "/break"
+  resume          | "/resume"
   send            | "/send"
   quit            | "/quit"
 }

@@ -21,6 +21,10 @@ pub type Save = not_sent | sent | prompted | no_reply
 pub type Notice =
   | section_entered(Section)
   | time_left(Accounts)
+  | break_began(length: Duration, more_allowed: Int)
+  | break_refused
+  | break_over
+  | no_break_to_end
   | nothing_held
   | too_late
   | ended(Ending)
@@ -30,6 +34,11 @@ pub type Session {
   pub readonly outbox: Outbox = Outbox.new(),
   // The program has shown a prompt, and hasn't been sent a line or printed anything since.
   pub readonly is_prompting: Bool = false,
+  pub readonly break_length: Allowance,
+  pub readonly breaks_allowed: Size,
+  pub readonly breaks_taken: Size = 0,
+  // What's left of the current break, or 0s if there isn't one.
+  pub readonly break_left: Allowance = 0s,
   pub readonly ending: Ending? = none,
   pub readonly save: Save = :not_sent,
   pub readonly save_wait: Allowance,
@@ -41,39 +50,57 @@ pub type Session {
   notices: List<Notice> = [],
 }
   claim (@ending is none) == (@outbox.state is :open)
+  claim @breaks_taken <= @breaks_allowed and @break_left <= @break_length
+  claim if @ending is not none { @break_left == 0s }
   // The program isn't stopped before it has been sent the save command.
   claim (@save is not :not_sent) == (@outbox.state is :finished)
   // Nothing is refunded but the time since a prompt that is still open.
   claim if not @is_prompting or @ending is not none { @accounts.turn == 0s }
 
 pub fn Session.new(terms: Plan) -> Session {
-  Session { accounts: Accounts.new(terms), save_wait: terms.save_wait.length }
+  Session {
+    accounts: Accounts.new(terms),
+    save_wait: terms.save_wait.length,
+    break_length: terms.breaks?.length.length else 0s,
+    breaks_allowed: terms.breaks?.count else 0,
+  }
 }
 
 pub fn Session.is_waiting_for_learner(self) -> Bool {
-  @is_prompting and @outbox.held.is_empty() and @ending is none
+  @is_prompting and @outbox.held.is_empty() and @break_left == 0s and @ending is none
 }
 
 pub fn Session.pass_time(edit self, time: Total) {
   claim @accounts.total() == old @accounts.total() + time
 
-  // The learner loses nothing unless the program is prompting for an answer that it hasn't got.
-  claim if not old @is_prompting or old @outbox.held.size > 0 {
+  // The learner loses nothing unless the program is prompting for an answer that it hasn't got,
+  // outside a break.
+  claim if not old @is_prompting or old @outbox.held.size > 0 or time <= old @break_left {
     @accounts.thinking == old @accounts.thinking
       and every limit: Limit { @accounts.left_of(limit) == (old @accounts).left_of(limit) }
   }
 
-  claim if old @is_waiting_for_learner() {
-    @accounts.thinking == old @accounts.thinking + min(time, old @accounts.time_left())
+  // Otherwise they're charged for what a break doesn't cover, up to the deadline.
+  claim @accounts.breaks == old @accounts.breaks + min(time, old @break_left)
+  claim if old @is_prompting
+      and old @outbox.held.size == 0
+      and @ending is none
+      and time > old @break_left {
+    @accounts.thinking
+      == old @accounts.thinking + min(time - old @break_left, old @accounts.time_left())
   }
 
   // Time alone doesn't end a session, so the relay can look for answers before it calls `enforce`.
   claim @ending == old @ending
 
+  on_break = min(time, @break_left)
+  @accounts.add_break(on_break)
+  if on_break == @break_left { @end_break() } else { @break_left -= on_break }
+
   if @is_waiting_for_learner() {
-    @accounts.charge_thinking(time)
+    @accounts.charge_thinking(time - on_break)
   } else {
-    @accounts.add_delay(time)
+    @accounts.add_delay(time - on_break)
   }
 
   if @ending is not none { @waited += time }
@@ -83,6 +110,7 @@ pub fn Session.pass_time(edit self, time: Total) {
 pub fn Session.quiet_time(self) -> Duration {
   if @may_stop_program() { return forever }
   if @ending is not none { return @save_wait - @waited }
+  if @break_left > 0s { return @break_left }
   if @is_waiting_for_learner() { @accounts.time_left() } else { forever }
 }
 
@@ -105,6 +133,7 @@ pub fn Session.enforce(edit self) {
 pub fn Session.end(edit self, reason: Ending) {
   if @ending is not none { return }
   @ending = reason
+  @break_left = 0s
   @outbox.close()
   @accounts.end_turn()
   @notices.push(:ended(reason))
@@ -142,7 +171,9 @@ pub fn Session.answer(edit self, line: [u8]) {
   claim @outbox.accepted
     == if old @ending is none { old @outbox.accepted + [line] } else { old @outbox.accepted }
 
-  if @outbox.accept(line) { @accounts.end_turn() } else { @notices.push(:too_late) }
+  if not @outbox.accept(line) { return @notices.push(:too_late) }
+  @accounts.end_turn()
+  @end_break()
 }
 
 pub fn Session.request(edit self, request: Request) {
@@ -152,11 +183,33 @@ pub fn Session.request(edit self, request: Request) {
   @accounts.reset_idle()
   match request {
     :time => @notices.push(:time_left(@accounts))
+    :take_break => @begin_break()
+    :resume if @break_left > 0s => @end_break()
+    :resume => @notices.push(:no_break_to_end)
     // The learner can see a prompt that the plan doesn't list.
     :send if not @outbox.held.is_empty() => @is_prompting = true
     :send => @notices.push(:nothing_held)
     :quit => @end(:quit)
   }
+}
+
+// Asking during a break only repeats what's left of it.
+fn Session.begin_break(edit self) {
+  if @break_left == 0s {
+    if @breaks_taken == @breaks_allowed or @ending is not none {
+      return @notices.push(:break_refused)
+    }
+
+    @breaks_taken += 1
+    @break_left = @break_length
+  }
+
+  @notices.push(:break_began(@break_left, @breaks_allowed - @breaks_taken))
+}
+
+fn Session.end_break(edit self) {
+  if @break_left > 0s { @notices.push(:break_over) }
+  @break_left = 0s
 }
 
 // Returns the line that the program should be sent now, if any. A line is held until a prompt asks

@@ -97,3 +97,19 @@ test "an idle learner's session ends" {
   session.wait(2m)
   expect session.ending == :out_of_time(:idle) and session.sent() == "SAVE"
 }
+
+test "a break ends at /resume or an answer, and asking again doesn't lengthen it" {
+  var session = session_for(one_minute + `, "breaks": {"count": 2, "length": "5m"}`)
+  _ = session.prompt()
+  session.request(:take_break)
+  session.wait(2m)
+  session.request(:take_break)
+  expect session.break_left == 3m and session.breaks_taken == 1
+  session.request(:resume)
+  session.wait(10s)
+  session.request(:take_break)
+  session.wait(1m)
+  session.answer("chien")
+  expect session.sent() == "chien" and session.break_left == 0s
+  expect session.accounts.thinking == 10s and session.accounts.breaks == 3m
+}

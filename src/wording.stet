@@ -33,8 +33,9 @@ table describe(ending: Ending) -> Str {
 }
 
 pub fn greeting(state: Session) -> Text {
+  breaks = if state.breaks_allowed > 0 { " /break for a rest," } else { "" }
   "[You have {rounded_up(state.accounts.session_limit)}. The clock runs only while the program waits for you.]\n"
-    + "[Type /time to see what's left, or /quit to save and stop.]"
+    + "[Type /time to see what's left,{breaks} or /quit to save and stop.]"
 }
 
 pub const line_held =
@@ -45,6 +46,10 @@ pub fn notice(news: Notice) -> Text {
     :section_entered(section) =>
       "[{section.name}: you have {rounded_up(section.left())}{carried(section)}.]"
     :time_left(times) => "[{time_left(times)}.]"
+    :break_began(length, more_allowed) => "[On a break for up to {rounded_up(length)}, with {more_allowed} more allowed. Type /resume to go on.]"
+    :break_refused => "[There's no break to take.]"
+    :break_over => "[The break is over.]"
+    :no_break_to_end => "[You aren't on a break.]"
     :nothing_held => "[No line is waiting to be sent.]"
     :too_late => "[That line came after the session ended, and wasn't sent.]"
     :ended(reason) => "[The session is over: {describe(reason)}.]"
@@ -104,6 +109,10 @@ pub fn statement(state: Session, exit: exec.ExitStatus?) -> Text {
   var rows: List<(Text, Text)> = [
     ("Thinking", "{in_tenths(times.thinking)} of {in_tenths(times.session_limit)} allowed"),
     ("Program delays", "{in_tenths(times.delays)} (not charged)"),
+    (
+      "Breaks",
+      "{in_tenths(times.breaks)} (not charged), {state.breaks_taken} of {state.breaks_allowed} taken",
+    ),
     ("Total", in_tenths(times.total())),
     ("Ended because", describe(state.ending else panic("a statement comes after the end"))),
     ("Save command", save_outcome(state)),

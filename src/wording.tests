@@ -14,6 +14,7 @@ test "the statement gives each account, and says what became of the save" {
     Statement of time
       Thinking         1:01:00.0 of 2:00:00.0 allowed
       Program delays   0:02.5 (not charged)
+      Breaks           0:00.0 (not charged), 0 of 0 taken
       Total            1:01:02.5
       Ended because    the program ended
       Save command     not sent, as the program had ended
