@@ -3,6 +3,7 @@
   "save_command": "SAVE",
   "session_limit": "2m",
   "idle_limit": "45s",
+  "warnings": ["30s", "10s"],
   "breaks": {"count": 1, "length": "5m"},
   "sections": [
     {"name": "Vocabulary", "heading": "PART 1: VOCABULARY", "limit": "1m"},

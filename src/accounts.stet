@@ -57,10 +57,15 @@ pub fn Accounts.nearest_limit(self) -> (Limit, Duration) {
     if @left_of(limit) is some(left) { result.1 <= left }
   }
 
-  var nearest = (Limit.session, @session_limit - @thinking)
-  if @left_of(:section) is some(left) and left < nearest.1 { nearest = (:section, left) }
-  if @left_of(:idle) is some(left) and left < nearest.1 { nearest = (:idle, left) }
-  nearest
+  fixed = @nearest_fixed_limit()
+  if @left_of(:idle) is some(left) and left < fixed.1 { (:idle, left) } else { fixed }
+}
+
+// Like `nearest_limit`, among the limits that typing a line doesn't put off.
+pub fn Accounts.nearest_fixed_limit(self) -> (Limit, Duration) {
+  in_session = @session_limit - @thinking
+  if @left_of(:section) is some(left) and left < in_session { return (:section, left) }
+  (:session, in_session)
 }
 
 pub fn Accounts.time_left(self) -> Duration { @nearest_limit().1 }

@@ -41,6 +41,8 @@ test "a session runs out of time, and the program is saved and stopped" {
       [Type /time to see what's left, or /quit to save and stop.]
       Q1> chien
       Q2>\u{20}
+      [Warning: 0:10 left in the session.]
+      Q2>\u{20}
       [The session is over: the session's time ran out.]
       Q2> SAVE
       Done.

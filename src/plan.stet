@@ -52,6 +52,8 @@ pub data Plan is Json {
   session_limit: Limit,
   idle_limit: Limit? = none,
   breaks: Breaks? = none,
+  // A warning is given when this much is left of an allowance.
+  warnings: List<Limit> = [Span { length: 1m }, Span { length: 10s }],
   sections: Sections = [],
 }
 

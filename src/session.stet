@@ -5,6 +5,7 @@ import ./outbox { Outbox, Outgoing }
 import ./plan { Allowance, Plan }
 import ./requests { Request }
 import ./sections { Section }
+import ./warnings
 
 pub type Ending =
   | out_of_time(Limit)
@@ -20,6 +21,7 @@ pub type Save = not_sent | sent | prompted | no_reply
 // Something to tell the learner.
 pub type Notice =
   | section_entered(Section)
+  | warning(Limit, left: Duration)
   | time_left(Accounts)
   | break_began(length: Duration, more_allowed: Int)
   | break_refused
@@ -47,6 +49,7 @@ pub type Session {
   // How many lines were sent without a prompt, because the program took longer than `save_wait`.
   // That many more prompts come before the one that follows the save command.
   unprompted_lines: Int = 0,
+  warning_times: List<Duration>,
   notices: List<Notice> = [],
 }
   claim (@ending is none) == (@outbox.state is :open)
@@ -61,6 +64,7 @@ pub fn Session.new(terms: Plan) -> Session {
   Session {
     accounts: Accounts.new(terms),
     save_wait: terms.save_wait.length,
+    warning_times: terms.warnings.map(span => span.length),
     break_length: terms.breaks?.length.length else 0s,
     breaks_allowed: terms.breaks?.count else 0,
   }
@@ -99,6 +103,9 @@ pub fn Session.pass_time(edit self, time: Total) {
 
   if @is_waiting_for_learner() {
     @accounts.charge_thinking(time - on_break)
+    for (limit, left) in warnings.due(@warning_times, @accounts, time - on_break) {
+      @notices.push(:warning(limit, left))
+    }
   } else {
     @accounts.add_delay(time - on_break)
   }
@@ -108,10 +115,14 @@ pub fn Session.pass_time(edit self, time: Total) {
 
 // Returns how long nothing will need doing, if the learner and the program stay silent.
 pub fn Session.quiet_time(self) -> Duration {
+  // The relay never sleeps past the deadline.
+  claim if @is_waiting_for_learner() { result <= @accounts.time_left() }
+
   if @may_stop_program() { return forever }
   if @ending is not none { return @save_wait - @waited }
   if @break_left > 0s { return @break_left }
-  if @is_waiting_for_learner() { @accounts.time_left() } else { forever }
+  if not @is_waiting_for_learner() { return forever }
+  warnings.time_until_next(@warning_times, @accounts)
 }
 
 pub fn Session.is_out_of_time(self) -> Bool { @ending is none and @accounts.time_left() == 0s }

@@ -56,6 +56,7 @@ test "at the deadline the program is saved, and may be stopped at its next promp
   var session = session_for(one_minute)
   _ = session.prompt()
   session.wait(1m - 1us)
+  expect session.take_notices() == [:warning(:session, 1us)]
   expect session.sent() == "" and session.quiet_time() == 1us
   session.wait(1us)
   session.answer("late")
@@ -112,4 +113,29 @@ test "a break ends at /resume or an answer, and asking again doesn't lengthen it
   session.answer("chien")
   expect session.sent() == "chien" and session.break_left == 0s
   expect session.accounts.thinking == 10s and session.accounts.breaks == 3m
+}
+
+// Waits as the relay would, and returns the notices up to the end of the session.
+fn Session.run_out(edit self) -> List<Notice> {
+  _ = @take_notices()
+  while @ending is none { @wait(@quiet_time()) }
+  @take_notices()
+}
+
+test "each warning comes once, on time, and only for the nearer of session and section" {
+  var session = session_for(
+    `"session_limit": "6m", "warnings": ["10s", "2m", "10s", "1h"], `
+      + `"sections": [{"name": "A", "heading": "A", "limit": "5m"}]`
+  )
+  session.enter_section(0)
+  _ = session.prompt()
+  expect session.run_out()
+    == [:warning(:section, 2m), :warning(:section, 10s), :ended(:out_of_time(:section))]
+}
+
+test "an idle warning doesn't hide the session's" {
+  var session = session_for(`"session_limit": "80s", "idle_limit": "30s"`)
+  _ = session.prompt()
+  expect session.run_out()
+    == [:warning(:idle, 10s), :warning(:session, 1m), :ended(:out_of_time(:idle))]
 }

@@ -45,6 +45,10 @@ pub fn notice(news: Notice) -> Text {
   match news {
     :section_entered(section) =>
       "[{section.name}: you have {rounded_up(section.left())}{carried(section)}.]"
+    :warning(:session, left) => "[Warning: {rounded_up(left)} left in the session.]"
+    :warning(:section, left) => "[Warning: {rounded_up(left)} left in this section.]"
+    :warning(:idle, left) =>
+      "[Still there? Answer or type /time within {rounded_up(left)}, or the session ends.]"
     :time_left(times) => "[{time_left(times)}.]"
     :break_began(length, more_allowed) => "[On a break for up to {rounded_up(length)}, with {more_allowed} more allowed. Type /resume to go on.]"
     :break_refused => "[There's no break to take.]"
