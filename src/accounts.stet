@@ -75,6 +75,13 @@ pub fn Accounts.charge_thinking(edit self, time: Total) {
   claim @thinking == old @thinking + min(time, old @time_left())
   claim @total() == old @total() + time
 
+  // Each allowance that applies goes down by the charge, and by nothing more.
+  claim every limit: Limit {
+    if (old self).left_of(limit) is some(left) {
+      @left_of(limit) == left - (@thinking - old @thinking)
+    }
+  }
+
   charged = min(time, @time_left())
   if @current is some(index) { @sections[index].charge(charged) }
   @thinking += charged

@@ -104,6 +104,8 @@ fn read_waiting_input() -> Stdin.read {
 }
 
 fn Relay.run_round(edit self, signals: SignalQueue) {
+  claim before Program.stop(_) { last Session.may_stop_program returned true }
+
   (written, signal, input) = @wait(signals)
   @read_clock()
   if written is some(outcome) { @handle_written(outcome) }

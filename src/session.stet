@@ -59,6 +59,12 @@ pub type Session {
   claim (@save is not :not_sent) == (@outbox.state is :finished)
   // Nothing is refunded but the time since a prompt that is still open.
   claim if not @is_prompting or @ending is not none { @accounts.turn == 0s }
+  // Only the passing of time is charged, and no time ever leaves the accounts.
+  claim every method except [pass_time] {
+    @accounts.thinking <= old @accounts.thinking and @accounts.total() == old @accounts.total()
+  }
+  // A session that has ended stays ended, for the same reason.
+  claim every method { old @ending is none or @ending == old @ending }
 
 pub fn Session.new(terms: Plan) -> Session {
   Session {
@@ -85,6 +91,7 @@ pub fn Session.pass_time(edit self, time: Total) {
   }
 
   // Otherwise they're charged for what a break doesn't cover, up to the deadline.
+  claim @break_left == old @break_left - min(time, old @break_left)
   claim @accounts.breaks == old @accounts.breaks + min(time, old @break_left)
   claim if old @is_prompting
       and old @outbox.held.size == 0
@@ -153,6 +160,8 @@ pub fn Session.end(edit self, reason: Ending) {
 // The program has no clock, so it prints nothing while it waits. If it prints after what looked
 // like a prompt, it was still working.
 pub fn Session.program_printed(edit self) {
+  claim not @is_prompting and @accounts.thinking == old @accounts.thinking - old @accounts.turn
+
   @accounts.refund_turn()
   @is_prompting = false
 }
@@ -235,6 +244,8 @@ pub fn Session.next_line(edit self) -> Outgoing? {
 
   claim if result is some(:save) { @outbox.delivered == @outbox.accepted and @save is :sent }
   claim if old @save is not :not_sent { result is none }
+
+  claim if result is not none { not @is_prompting }
 
   // A prompt gets whatever is due, and a program that doesn't prompt can't put off the save.
   claim if old @is_prompting and old @outbox.held.size > 0 { result is some(:answer(_)) }
