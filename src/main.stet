@@ -6,8 +6,10 @@ import cli
 import exec
 import io
 import system
-import ./plan
-import ./relay { Outcome }
+import tasks
+import ./display { Display }
+import ./plan { Plan }
+import ./relay
 
 // Runs a question-and-answer program under time limits.
 data Options {
@@ -24,9 +26,13 @@ fn report_error(exit_code: u8, message: Str) -> u8 {
   io.report(exit_code, "practice: {system.unquoted_line(message)}")
 }
 
-// Whether the program either ended well by itself, or came back from its save command.
-fn went_well(outcome: Outcome) -> Bool {
-  outcome.session.save is :prompted or outcome.exit is some(:exited(0))
+// Returns 0 if the program either came back from its save command or ended well by itself.
+fn run(terms: Plan, command: Command) -> u8 {
+  outcome = relay.run(terms, command)
+
+  // Shells expect a program to end by the signal that it received. That happens when main returns.
+  if outcome.signal is some(signal) { Signals.exit_with_signal(signal) }
+  if outcome.session.save is :prompted or outcome.exit is some(:exited(0)) { 0 } else { 1 }
 }
 
 fn main() -> u8 {
@@ -35,16 +41,22 @@ fn main() -> u8 {
   terms = plan.parse(source) catch e { return report_error(2, "{options.plan.text()}: {e}") }
 
   command = exec.any_program(options.program.setting(), options.arguments.texts())
-  outcome = relay.run(terms, command) catch e {
-    return report_error(2, "can't run {options.program.text()}: {e.reason}")
+  with Display = display.Backlog.new() {
+    (exit_code, _) = tasks.all(
+      () => {
+        code = run(terms, command) catch e {
+          report_error(2, "can't run {options.program.text()}: {e.reason}")
+        }
+
+        Display.close()
+        code
+      },
+      () => display.write_until_closed(),
+    )
+    if Display.status().is_lost {
+      report_error(3, "the statement couldn't be written")
+    } else {
+      exit_code
+    }
   }
-
-  // Shells expect a program to end by the signal that it received. That happens when main returns.
-  if outcome.signal is some(signal) { Signals.exit_with_signal(signal) }
-
-  io.write_stdout(outcome.last_output) catch e {
-    return report_error(3, "the statement was lost: {e}")
-  }
-
-  if went_well(outcome) { 0 } else { 1 }
 }

@@ -6,6 +6,7 @@ import streams { LineReader }
 import system
 import tasks
 import unix { SignalKind }
+import ./display { Display }
 import ./plan { Plan }
 import ./program { Program }
 import ./requests
@@ -34,8 +35,6 @@ pub data Outcome {
   exit: exec.ExitStatus?,
   // The first signal that asked the wrapper to stop.
   signal: SignalKind?,
-  // What's left to print, which ends with the statement.
-  last_output: List<u8>,
 }
 
 type Relay {
@@ -52,7 +51,6 @@ type Relay {
   // When the output began to look like a prompt, if the session has yet to be told.
   prompt_since: MonotonicTime? = none,
   has_input: Bool = true,
-  has_screen: Bool = true,
   is_stopping: Bool = false,
   exit: exec.ExitStatus? = none,
   signal: SignalKind? = none,
@@ -82,12 +80,8 @@ fn run_with_signals(terms: Plan, command: Command, signals: SignalQueue) -> Outc
 
   exit = if relay.is_stopping and relay.exit is some(:canceled) { none } else { relay.exit }
   relay.screen.show_text(wording.statement(relay.session, exit))
-  Outcome {
-    session: relay.session,
-    exit,
-    signal: relay.signal,
-    last_output: relay.screen.unwritten,
-  }
+  Display.add(relay.screen.take_output())
+  Outcome { session: relay.session, exit, signal: relay.signal }
 }
 
 // What the learner was in the middle of typing would otherwise be read by their shell. A terminal
@@ -106,48 +100,44 @@ fn read_waiting_input() -> Stdin.read {
 fn Relay.run_round(edit self, signals: SignalQueue) {
   claim before Program.stop(_) { last Session.may_stop_program returned true }
 
-  (written, signal, input) = @wait(signals)
+  Display.add(@screen.take_output())
+  (signal, input) = @wait(signals)
   @read_clock()
-  if written is some(outcome) { @handle_written(outcome) }
   @handle_program()
   if input is some(outcome) { _ = @handle_input(outcome) }
   if signal is some(kind) and kind is not :tstp { @interrupt(kind) }
+  if Display.status().is_lost { @end_early(:screen_lost) }
 
   if @session.is_out_of_time() { @take_waiting_input() }
   @session.enforce()
   @carry_out(was_echoed: false)
 
   if @session.is_waiting_for_learner() { @screen.restore_prompt() }
-  if not @has_screen { @screen.mark_written(@screen.unwritten.size) }
   if @session.may_stop_program() and not @is_stopping {
     @is_stopping = true
     @program.stop()
   }
 }
 
-// Writing is one of the waits, so that a frozen terminal holds up neither a deadline nor the save.
-fn Relay.wait(
-  edit self,
-  signals: SignalQueue,
-) -> (Stdout.write_unbuffered?, SignalKind?, Stdin.read?) {
-  unwritten = @screen.unwritten
+fn Relay.wait(edit self, signals: SignalQueue) -> (SignalKind?, Stdin.read?) {
+  shown = Display.status()
   wants_input = @wants_input()
   timeout = @time_until_due()
   edit child = @program
-  child.pause_output(unwritten.size > max_unwritten_bytes)
+  child.pause_output(shown.unwritten_bytes > max_unwritten_bytes)
 
-  (_, written, signal, input) = tasks.race(
+  (_, _, signal, input) = tasks.race(
     () => child.wait(),
-    () => wait_if(not unwritten.is_empty(), () => Stdout.write_unbuffered(unwritten, 0)),
+    () => display.wait_for_change(shown),
     () => signals.next(wait: timeout),
-    () => wait_if(wants_input, () => Stdin.read(input_buffer_bytes)),
+    () => read_input_if(wants_input),
   )
-  (written, signal, input)
+  (signal, input)
 }
 
 // A side of the race that has nothing to wait for must not end the race.
-fn wait_if<T>(is_wanted: Bool, wait: fn() -> T) -> T? {
-  if is_wanted { return wait() }
+fn read_input_if(is_wanted: Bool) -> Stdin.read? {
+  if is_wanted { return Stdin.read(input_buffer_bytes) }
   _ = tasks.sleep(forever)
   none
 }
@@ -161,7 +151,7 @@ fn Relay.time_until_due(self) -> Duration {
 
 // The learner can't be expected to answer a prompt that hasn't reached the screen.
 fn Relay.time_until_prompt(self) -> Duration? {
-  if @session.ending is none and not @screen.unwritten.is_empty() { return none }
+  if @session.ending is none and Display.status().unwritten_bytes > 0 { return none }
   (try @prompt_since) + settle_time - @now
 }
 
@@ -169,18 +159,6 @@ fn Relay.read_clock(edit self) {
   now = Clock.monotonic()
   @session.pass_time(now - @now)
   @now = now
-}
-
-fn Relay.handle_written(edit self, outcome: Stdout.write_unbuffered) {
-  match outcome {
-    :done => @screen.mark_written(@screen.unwritten.size)
-    :torn(count) => @screen.mark_written(count)
-    :canceled | :timed_out => {}
-    :failed(_) | :malformed => {
-      @has_screen = false
-      @end_early(:screen_lost)
-    }
-  }
 }
 
 fn Relay.handle_program(edit self) {

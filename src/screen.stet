@@ -4,8 +4,7 @@
 const longest_repeated_line = 4096
 
 pub type Screen {
-  // The bytes that are still to be written to standard output.
-  pub readonly unwritten: List<u8> = [],
+  unwritten: List<u8> = [],
   // The line that the program has begun, which holds its prompt if it's waiting.
   program_line: List<u8> = [],
   is_at_line_start: Bool = true,
@@ -18,7 +17,8 @@ fn Screen.write(edit self, bytes: [u8]) {
   if bytes.last() is some(last) { @is_at_line_start = last == '\n' }
 }
 
-pub fn Screen.mark_written(edit self, count: Int) { @unwritten.remove_range(0, count) }
+// Returns what has been laid out since the last call.
+pub fn Screen.take_output(edit self) -> List<u8> { replace(edit @unwritten, []) }
 
 pub fn Screen.show_output(edit self, output: [u8]) {
   @write(output)
@@ -62,10 +62,10 @@ test "a notice gets its own line, and the prompt comes back once" {
   screen.show_text("[hurry]")
   screen.restore_prompt()
   screen.restore_prompt()
-  screen.mark_written(4)
+  expect screen.take_output() == "dog\nAnswer? \n[hurry]\nAnswer? ".bytes
   screen.show_sent("chien", was_echoed: false)
   screen.restore_prompt()
-  expect screen.unwritten == "Answer? \n[hurry]\nAnswer? chien\n".bytes
+  expect screen.take_output() == "chien\n".bytes
 }
 
 test "a line that the terminal echoed isn't shown twice" {
@@ -74,5 +74,5 @@ test "a line that the terminal echoed isn't shown twice" {
   screen.note_echo()
   screen.show_sent("chien", was_echoed: true)
   screen.show_text("[bye]")
-  expect screen.unwritten == "> [bye]\n".bytes
+  expect screen.take_output() == "> [bye]\n".bytes
 }
