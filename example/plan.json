@@ -1,6 +1,7 @@
 {
   "prompts": ["Answer? "],
   "save_command": "SAVE",
+  "saved_message": "Saved.",
   "session_limit": "2m",
   "idle_limit": "45s",
   "warnings": ["30s", "10s"],

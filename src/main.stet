@@ -9,7 +9,7 @@ import system
 import tasks
 import ./display { Display }
 import ./plan { Plan }
-import ./relay
+import ./relay { Outcome }
 
 // Runs a question-and-answer program under time limits.
 data Options {
@@ -26,13 +26,22 @@ fn report_error(exit_code: u8, message: Str) -> u8 {
   io.report(exit_code, "practice: {system.unquoted_line(message)}")
 }
 
-// Returns 0 if the program either came back from its save command or ended well by itself.
+// Whether all the signs are that the program finished, or saved the learner's work.
+fn went_well(outcome: Outcome) -> Bool {
+  state = outcome.session
+  if state.save is not :not_sent and state.confirmation is not :not_expected {
+    return state.confirmation is :seen
+  }
+
+  state.save is :prompted or outcome.exit is some(:exited(0))
+}
+
 fn run(terms: Plan, command: Command) -> u8 {
   outcome = relay.run(terms, command)
 
   // Shells expect a program to end by the signal that it received. That happens when main returns.
   if outcome.signal is some(signal) { Signals.exit_with_signal(signal) }
-  if outcome.session.save is :prompted or outcome.exit is some(:exited(0)) { 0 } else { 1 }
+  if went_well(outcome) { 0 } else { 1 }
 }
 
 fn main() -> u8 {

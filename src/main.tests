@@ -86,8 +86,37 @@ test "a program that hangs is still sent the save command, and that's reported" 
   with_session(one_minute, [:stdout("> "), :read_to_end], learner => {
     expect learner.wait_for_exit(89s) is none and learner.wait_for_exit(2s) == 1
     expect Exec.stdin_of(0) == "SAVE\n"
-    expect learner.stdout().contains("NOT ACKNOWLEDGED within 0:30")
+    expect learner.stdout().contains("NOT ACKNOWLEDGED in time")
   })
+}
+
+const confirms = one_minute + `, "saved_message": "Saved"`
+
+test "with a saved message, the program isn't stopped at a prompt that comes before it" {
+  steps: List<ScriptStep> = [
+    :stdout("Saved earlier\n> "),
+    :read_until("SAVE\n"),
+    :stdout("Writing> "),
+    :sleep(20s),
+    :stdout("Saved\n> "),
+    :read_to_end,
+  ]
+  with_session(confirms, steps, learner => {
+    expect learner.wait_for_exit(79s) is none and Exec.signals.is_empty()
+    expect learner.wait_for_exit(2s) == 0
+    expect learner.stdout().contains("sent, and the program confirmed it")
+  })
+}
+
+test "a save that isn't confirmed is reported, whether the program exits or prompts" {
+  last_step = each(ScriptStep.sleep(1s), ScriptStep.read_to_end)
+  with_session(
+    confirms,
+    [:stdout("> "), :read_until("\n"), :stdout("Disk full\n> "), last_step],
+    learner => {
+      expect learner.wait_for_exit(1h) == 1 and learner.stdout().contains("NOT CONFIRMED")
+    },
+  )
 }
 
 test "a program that ends by itself isn't sent the save command" {

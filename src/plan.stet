@@ -47,6 +47,8 @@ pub data Breaks is Json { count: Size, length: Limit }
 pub data Plan is Json {
   prompts: Prompts,
   save_command: Line,
+  // What the program prints once it has saved. Without it, the next prompt is taken to mean that.
+  saved_message: Line? = none,
   // How long the program may take over each line, once the session has ended.
   save_wait: Limit = Span { length: 30s },
   session_limit: Limit,

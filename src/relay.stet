@@ -44,6 +44,7 @@ type Relay {
   screen: Screen = Screen.new(),
   typed: LineReader = LineReader.new(system.no_limit),
   save_command: Text,
+  saved_message: Text?,
   // Whether a typed line appears on the screen without the wrapper's help.
   has_echo: Bool,
   // The session has been told of all the time up to here.
@@ -70,6 +71,7 @@ fn run_with_signals(terms: Plan, command: Command, signals: SignalQueue) -> Outc
     program: Program.start(command),
     watcher: Watcher.new(terms.prompts, terms.sections.map(section => section.heading)),
     save_command: terms.save_command,
+    saved_message: terms.saved_message,
     has_echo: Terminal.is_terminal(:input) and Terminal.is_terminal(:output),
     now: Clock.monotonic(),
   }
@@ -168,6 +170,7 @@ fn Relay.handle_program(edit self) {
         @screen.show_output(output)
         if @watcher.read(output) {
           @session.program_printed()
+          if @watcher.has_seen_message { @session.program_confirmed_save() }
           @prompt_since = if @watcher.is_at_prompt() { @now } else { none }
         }
       }
@@ -254,6 +257,7 @@ fn Relay.carry_out(edit self, was_echoed: Bool) {
     @program.send_line(line)
     @screen.show_sent(line, was_echoed)
     @watcher.end_line()
+    if outgoing is :save and @saved_message is some(message) { @watcher.look_for(message) }
     @prompt_since = none
   }
 }

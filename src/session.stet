@@ -18,6 +18,9 @@ pub type Ending =
 // How far the program has got with saving. After `prompted` or `no_reply`, it may be stopped.
 pub type Save = not_sent | sent | prompted | no_reply
 
+// Whether the program has printed the plan's `saved_message`.
+pub type Confirmation = not_expected | missing | seen
+
 // Something to tell the learner.
 pub type Notice =
   | section_entered(Section)
@@ -43,6 +46,7 @@ pub type Session {
   pub readonly break_left: Allowance = 0s,
   pub readonly ending: Ending? = none,
   pub readonly save: Save = :not_sent,
+  pub readonly confirmation: Confirmation,
   pub readonly save_wait: Allowance,
   // Once the session has ended, how long the program has been busy with its current line.
   pub readonly waited: Total = 0s,
@@ -57,6 +61,7 @@ pub type Session {
   claim if @ending is not none { @break_left == 0s }
   // The program isn't stopped before it has been sent the save command.
   claim (@save is not :not_sent) == (@outbox.state is :finished)
+  claim if @save is :prompted { @confirmation is not :missing }
   // Nothing is refunded but the time since a prompt that is still open.
   claim if not @is_prompting or @ending is not none { @accounts.turn == 0s }
   // Only the passing of time is charged, and no time ever leaves the accounts.
@@ -69,6 +74,7 @@ pub type Session {
 pub fn Session.new(terms: Plan) -> Session {
   Session {
     accounts: Accounts.new(terms),
+    confirmation: if terms.saved_message is none { :not_expected } else { :missing },
     save_wait: terms.save_wait.length,
     warning_times: terms.warnings.map(span => span.length),
     break_length: terms.breaks?.length.length else 0s,
@@ -181,9 +187,13 @@ pub fn Session.program_prompted(edit self) {
   } else if @unprompted_lines > 0 {
     @unprompted_lines -= 1
     @waited = 0s
-  } else {
+  } else if @confirmation is not :missing {
     @save = :prompted
   }
+}
+
+pub fn Session.program_confirmed_save(edit self) {
+  if @save is not :not_sent { @confirmation = :seen }
 }
 
 pub fn Session.answer(edit self, line: [u8]) {

@@ -1,4 +1,5 @@
-// Watches the program's output for its prompts and its section headings.
+// Watches the program's output for its prompts, its section headings and its word that it has
+// saved.
 //
 // It compares what a reader would see, and not the bytes: colors and other control codes are left
 // out, a run of blanks is one space, and blanks at either end of a line don't count.
@@ -48,6 +49,8 @@ pub type Watcher {
   // Each has a line break at both ends, so that it only matches a whole line.
   headings: List<List<u8>>,
   last_heading: Size? = none,
+  message: List<u8> = [],
+  pub readonly has_seen_message: Bool = false,
   // The end of the output. It begins as a line break, since the output starts on a line of its own.
   recent: Visible = Visible { text: ['\n'] },
 }
@@ -66,6 +69,7 @@ pub fn Watcher.read(edit self, output: [u8]) -> Bool {
     if not @recent.push(byte) { continue }
     has_visible_text = true
     if byte == '\n' { @look_for_heading() }
+    if not @message.is_empty() and @recent.text.ends_with(@message) { @has_seen_message = true }
   }
 
   @forget_old_output()
@@ -82,8 +86,11 @@ fn Watcher.look_for_heading(edit self) {
 // they may have been a table of contents.
 pub fn Watcher.take_heading(edit self) -> Size? { @last_heading.take() }
 
+// Starts to look for a message anywhere in the output that's still to come.
+pub fn Watcher.look_for(edit self, message: Str) { @message = visible_text(message) }
+
 fn Watcher.forget_old_output(edit self) {
-  longest = (@prompts + @headings).map(pattern => pattern.size).max() else 0
+  longest = (@prompts + @headings + [@message]).map(pattern => pattern.size).max() else 0
   @recent.text = copy @recent.text.last_items(longest + 1)
 }
 

@@ -3,7 +3,7 @@ import exec
 import unicode
 import ./accounts { Accounts }
 import ./sections { Section }
-import ./session { Ending, Notice, Session }
+import ./session { Confirmation, Ending, Notice, Save, Session }
 
 // Writes a time as 4:05, or from an hour up as 1:04:05.
 fn clock(seconds: Int) -> Text {
@@ -99,13 +99,13 @@ fn program_outcome(exit: exec.ExitStatus?) -> Text {
   }
 }
 
-fn save_outcome(state: Session) -> Text {
-  match state.save {
-    :not_sent => "not sent, as the program had ended"
-    :sent => "sent, and then the program ended"
-    :prompted => "sent, and the program prompted again"
-    :no_reply => "sent, but NOT ACKNOWLEDGED within {rounded_up(state.save_wait)}"
-  }
+table save_outcome(save: Save, confirmation: Confirmation) -> Str {
+  :not_sent | _        => "not sent, as the program had ended"
+  _         | :seen    => "sent, and the program confirmed it"
+  _         | :missing => "sent, but NOT CONFIRMED"
+  :sent     | _        => "sent, and then the program ended"
+  :prompted | _        => "sent, and the program prompted again"
+  :no_reply | _        => "sent, but NOT ACKNOWLEDGED in time"
 }
 
 pub fn statement(state: Session, exit: exec.ExitStatus?) -> Text {
@@ -119,7 +119,7 @@ pub fn statement(state: Session, exit: exec.ExitStatus?) -> Text {
     ),
     ("Total", in_tenths(times.total())),
     ("Ended because", describe(state.ending else panic("a statement comes after the end"))),
-    ("Save command", save_outcome(state)),
+    ("Save command", save_outcome(state.save, state.confirmation)),
     ("Program", program_outcome(exit)),
   ]
 

@@ -23,7 +23,7 @@ printf 'chien\nchat\n' > answers
 expect_exit 0 "$PROGRAM" --plan "$example/plan.json" "$example/quiz.sh" < answers
 expect_text quiz.saved 'score 2'
 expect_text out 'Thinking         0:00.0 of 2:00.0 allowed'
-expect_text out 'sent, and the program prompted again'
+expect_text out 'sent, and the program confirmed it'
 
 expect_exit 1 "$PROGRAM" --plan "$example/plan.json" sh -c 'kill -SEGV $$' < answers
 expect_text out 'killed by signal 11'
