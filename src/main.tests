@@ -3,6 +3,7 @@ import exec { Script, ScriptStep }
 import sim
 import tasks
 import unix { SignalKind }
+import extra/tui
 import server/scenarios { CommandResult, HostProcess, run_command, start_command }
 
 // An exercise that takes `delay` before each of its prompts, and expects these lines.
@@ -179,6 +180,21 @@ test "a break stops the clock until it runs out" {
     expect learner.wait_for_exit(29s) is none and learner.wait_for_exit(2s) == 0
     expect learner.stdout().contains("[There's no break to take.]")
     expect learner.stdout().contains("Breaks           5:00.0 (not charged), 1 of 1 taken")
+  })
+}
+
+test "a warning goes above the line that the learner is typing on" {
+  source = `{"prompts": ["> "], "save_command": "SAVE", "session_limit": "1m"}`
+  scenarios.run(main, autostart: false, files: [("plan", source)], () => {
+    Exec.register("quiz", Script { steps: exercise(["SAVE"]) })
+    learner = start_command("--plan plan quiz", has_terminal: true)
+    wait(55s)
+    var pane = tui.Pane.new(80, 24, 0)
+    _ = pane.push(learner.terminal_output().bytes)
+    expect pane.frame(0)
+      .text()
+      .trim_end()
+      .ends_with("stop.]\n[Warning: 0:10 left in the session.]\nQ1>")
   })
 }
 

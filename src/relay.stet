@@ -249,7 +249,7 @@ fn Relay.take_waiting_input(edit self) {
 
 // Shows the session's notices, and sends the lines that are due.
 fn Relay.carry_out(edit self, was_echoed: Bool) {
-  for notice in @session.take_notices() { @screen.show_text(wording.notice(notice)) }
+  for notice in @session.take_notices() { @show_notice(wording.notice(notice)) }
   if @exit is not none { return }
 
   while @session.next_line() is some(outgoing) {
@@ -260,4 +260,19 @@ fn Relay.carry_out(edit self, was_echoed: Bool) {
     if outgoing is :save and @saved_message is some(message) { @watcher.look_for(message) }
     @prompt_since = none
   }
+}
+
+// The learner may be halfway through an answer. If a notice pushed that out of sight, they would
+// type it again, though the terminal still has the first half.
+fn Relay.show_notice(edit self, text: Str) {
+  if @has_echo and @session.is_waiting_for_learner() and can_insert_row(text) {
+    @screen.insert_above(text)
+  } else {
+    @screen.show_text(text)
+  }
+}
+
+fn can_insert_row(text: Str) -> Bool {
+  can_move_cursor = Env.get("TERM") is some(name) and name != "dumb"
+  can_move_cursor and Terminal.size(:output) is :ok(columns, _) and text.size < columns
 }

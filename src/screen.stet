@@ -35,6 +35,14 @@ pub fn Screen.show_text(edit self, text: Str) {
   @write("{text}\n")
 }
 
+// Shows one row of text above the cursor's row, and leaves that as it is. It needs a terminal.
+pub fn Screen.insert_above(edit self, text: Str) {
+  make_room_below = "\u{1b}D\u{1b}[A"
+  insert_row = "\u{1b}7\u{1b}[L\r"
+  return_to_cursor = "\u{1b}8\u{1b}[B"
+  @unwritten.extend("{make_room_below}{insert_row}{text}{return_to_cursor}")
+}
+
 // Prints the prompt again if a notice or a command has come after it.
 pub fn Screen.restore_prompt(edit self) {
   if @is_at_line_start and @program_line.size <= longest_repeated_line { @write(@program_line) }
@@ -75,4 +83,12 @@ test "a line that the terminal echoed isn't shown twice" {
   screen.show_sent("chien", was_echoed: true)
   screen.show_text("[bye]")
   expect screen.take_output() == "> [bye]\n".bytes
+}
+
+test "the prompt needn't come back after a notice that went above it" {
+  var screen = Screen.new()
+  screen.show_output("> ")
+  screen.insert_above("[hurry]")
+  screen.restore_prompt()
+  expect screen.take_output().count(byte => byte == '>') == 1
 }
