@@ -21,3 +21,30 @@
    section's cap.
 5. The program is sent its save command, and given time to act on it, before it's stopped.
 6. My statement accounts for the whole session: thinking, delays and breaks add up to its length.
+
+## Other rules that a user would notice
+- An answer is received when its line is complete. A line that's half typed at the end is dropped,
+  and doesn't reach the shell. A line that comes after the end is refused with a notice.
+- If the wrapper itself is held up past a deadline, the lines that are waiting for it (up to 64 KB)
+  count as on time, and the time past the deadline counts as a delay.
+- A prompt counts once it has reached the screen and the program has been silent for 20 ms. That
+  time counts as a delay.
+- Time at a prompt that the plan doesn't list counts as a delay. No delay ever ends a session.
+- Any line, including `/time`, starts the idle allowance again. Idle time is charged as thinking.
+- When a break runs out, the clock starts again, whether or not the learner is back. The unused part
+  of a break is lost.
+- A section begins at the first prompt after its heading. Of several headings before one prompt,
+  the last counts. Time before the first heading counts against the session, but no section.
+- A section that the program comes back to goes on with what it had left. One that's skipped passes
+  nothing on. Carried time never lengthens the session's own limit.
+- A warning is only given for the nearer of the session's and the section's limits, and for the idle
+  limit when that's nearer still. There's none for a threshold that an allowance starts at or below.
+- Once the session has ended, held answers and the save command still wait for a prompt each. If
+  none comes within `save_wait`, they're all sent at once.
+- The program is stopped at its first prompt after saving, or after `save_wait`. It gets SIGTERM,
+  and SIGKILL two seconds later, along with whatever it started.
+- The save command is one line. A program that asks a question before it saves isn't answered.
+- Ctrl-Z does nothing, and a second Ctrl-C doesn't cut the save short. SIGKILL to the wrapper kills
+  the program unsaved.
+- The statement rounds each time down to a tenth of a second, so its rows may add up to slightly
+  less than its total.
