@@ -16,6 +16,10 @@ pub type Section {
   // No time is both used and carried out.
   claim 0s <= @used <= @limit + @carried_in - @carried_out
   claim if not @has_begun { @carried_in == 0s }
+  // A section is credited once.
+  claim every method {
+    not old @has_begun or (@has_begun and @carried_in == old @carried_in)
+  }
 
 pub fn Section.new(terms: plan.Section) -> Section {
   Section { name: terms.name, limit: terms.limit.length, carry_cap: terms.carry_cap.length }

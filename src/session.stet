@@ -68,6 +68,12 @@ pub type Session {
   claim every method except [pass_time] {
     @accounts.thinking <= old @accounts.thinking and @accounts.total() == old @accounts.total()
   }
+  // A break only gets longer by counting as another one.
+  claim every method {
+    @breaks_taken >= old @breaks_taken + if @break_left > old @break_left { 1 } else { 0 }
+  }
+  // An answer that was taken in is never forgotten.
+  claim every method except [answer] { @outbox.accepted == old @outbox.accepted }
   // A session that has ended stays ended, for the same reason.
   claim every method { old @ending is none or @ending == old @ending }
 
