@@ -41,6 +41,8 @@
   limit when that's nearer still. There's none for a threshold that an allowance starts at or below.
 - Once the session has ended, held answers and the save command still wait for a prompt each. If
   none comes within `save_wait`, they're all sent at once.
+- The end of the input ends the session at once, even if lines are still held, as they are when a
+  file is piped in. Those lines are delivered, but cost nothing and begin no section.
 - The program is stopped at its first prompt after saving, or after `save_wait`. It gets SIGTERM,
   and SIGKILL two seconds later, along with whatever it started.
 - The save command is one line. A program that asks a question before it saves isn't answered.

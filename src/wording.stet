@@ -34,7 +34,8 @@ table describe(ending: Ending) -> Str {
 
 pub fn greeting(state: Session) -> Text {
   breaks = if state.breaks_allowed > 0 { " /break for a rest," } else { "" }
-  "[You have {rounded_up(state.accounts.session_limit)}. The clock runs only while the program waits for you.]\n"
+  allowed = rounded_up(state.accounts.session_limit)
+  "[You have {allowed}. The clock runs only while the program waits for you.]\n"
     + "[Type /time to see what's left,{breaks} or /quit to save and stop.]"
 }
 
@@ -50,7 +51,9 @@ pub fn notice(news: Notice) -> Text {
     :warning(:idle, left) =>
       "[Still there? Answer or type /time within {rounded_up(left)}, or the session ends.]"
     :time_left(times) => "[{time_left(times)}.]"
-    :break_began(length, more_allowed) => "[On a break for up to {rounded_up(length)}, with {more_allowed} more allowed. Type /resume to go on.]"
+    :break_began(length, more_allowed) =>
+      "[On a break for up to {rounded_up(length)}, with {more_allowed} more allowed. "
+        + "Type /resume to go on.]"
     :break_refused => "[There's no break to take.]"
     :break_over => "[The break is over.]"
     :no_break_to_end => "[You aren't on a break.]"
@@ -115,7 +118,8 @@ pub fn statement(state: Session, exit: exec.ExitStatus?) -> Text {
     ("Program delays", "{in_tenths(times.delays)} (not charged)"),
     (
       "Breaks",
-      "{in_tenths(times.breaks)} (not charged), {state.breaks_taken} of {state.breaks_allowed} taken",
+      "{in_tenths(times.breaks)} (not charged), "
+        + "{state.breaks_taken} of {state.breaks_allowed} taken",
     ),
     ("Total", in_tenths(times.total())),
     ("Ended because", describe(state.ending else panic("a statement comes after the end"))),

@@ -77,7 +77,8 @@ class Learner:
     def finish(self, code):
         assert self.process.wait(PATIENCE) == code, self.process.returncode
         with open("pid") as file:
-            assert not os.path.exists(f"/proc/{file.read().strip()}"), "the program is still running"
+            pid = file.read().strip()
+        assert not os.path.exists(f"/proc/{pid}"), "the program is still running"
 
 
 def delays_are_free_and_a_half_typed_line_is_dropped():
