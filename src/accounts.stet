@@ -27,6 +27,21 @@ pub type Accounts {
   // Carrying moves time between sections, and never makes any.
   claim @sections.sum(section => section.carried_in.micros())
     == @sections.sum(section => section.carried_out.micros())
+  // The sections' used times are parts of `thinking`.
+  claim @sections.sum(section => section.used.micros()) <= @thinking.micros()
+  // Nothing is entered for a section that hasn't begun, so the statement can leave its row blank.
+  claim every section in @sections {
+    section.has_begun or (section.used == 0s and section.carried_out == 0s)
+  }
+  claim if @current is some(index) {
+    @sections[index].has_begun
+  } else {
+    every section in @sections { not section.has_begun }
+  }
+  // Once a section has begun, all further thinking is some section's.
+  claim every method {
+    old @current is none or (@current is not none and @before_sections() == old @before_sections())
+  }
 
 pub type Total = Duration where it >= 0s
 
@@ -39,6 +54,15 @@ pub fn Accounts.new(terms: Plan) -> Accounts {
 }
 
 pub fn Accounts.total(self) -> Duration { @thinking + @delays + @breaks }
+
+// The thinking that came before the first heading, which no section was charged for.
+pub fn Accounts.before_sections(self) -> Duration {
+  claim result >= 0s
+  claim result.micros() + @sections.sum(section => section.used.micros()) == @thinking.micros()
+  claim if @current is none { result == @thinking }
+
+  @thinking - @sections.sum(section => section.used.micros()) * 1us
+}
 
 // Returns none if there's no such limit.
 pub fn Accounts.left_of(self, limit: Limit) -> Duration? {

@@ -52,4 +52,5 @@ test "thinking is charged to the current section, and refunded to it" {
   accounts.charge_thinking(2m)
   accounts.refund_turn()
   expect accounts.nearest_limit() == (:section, 8m) and accounts.thinking == 8m
+  expect accounts.before_sections() == 1m
 }

@@ -83,7 +83,7 @@ fn section_table(times: Accounts) -> Text {
     rows.push([section.name] + shown.map(amount => in_tenths(amount)))
   }
 
-  outside = times.thinking - times.sections.sum(section => section.used.micros()) * 1us
+  outside = times.before_sections()
   if outside > 0s {
     rows.push(["(before any section)", "", "", in_tenths(outside)])
   }
