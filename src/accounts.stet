@@ -42,10 +42,37 @@ pub type Accounts {
   claim every method {
     old @current is none or (@current is not none and @before_sections() == old @before_sections())
   }
+  // The plan's limits and caps never change.
+  claim every method {
+    @session_limit == old @session_limit
+      and @idle_limit == old @idle_limit
+      and @sections.size == old @sections.size
+      and every i in 0..@sections.size {
+        @sections[i].limit == (old @sections)[i].limit
+          and @sections[i].carry_cap == (old @sections)[i].carry_cap
+      }
+  }
+  // No section is charged, refunded or credited unless the learner is in it, or has just left it.
+  claim every method {
+    every i in 0..min(@sections.size, old @sections.size) {
+      @current == i or old @current == i or identical(@sections[i], (old @sections)[i])
+    }
+  }
 
 pub type Total = Duration where it >= 0s
 
 pub fn Accounts.new(terms: Plan) -> Accounts {
+  // The learner starts with all that the plan allows.
+  claim result.total() == 0s and result.current is none
+  claim result.left_of(:session) == terms.session_limit.length
+  claim result.left_of(:idle) == terms.idle_limit.map(limit => limit.length)
+  claim result.sections.size == terms.sections.size
+  claim every i, section in result.sections {
+    section.limit == terms.sections[i].limit.length
+      and section.left() == section.limit
+      and section.carry_cap == terms.sections[i].carry_cap.length
+  }
+
   Accounts {
     session_limit: terms.session_limit.length,
     idle_limit: terms.idle_limit.map(limit => limit.length),
@@ -155,6 +182,22 @@ pub fn Accounts.enter_section(edit self, index: Size) {
     if (old @sections)[i].has_begun {
       @sections[i].has_begun and @sections[i].carried_in == (old @sections)[i].carried_in
     }
+  }
+
+  // Moving on costs nothing, and no used time moves with the learner.
+  claim @thinking == old @thinking and @delays == old @delays and @breaks == old @breaks
+  claim every i, section in @sections { section.used == (old @sections)[i].used }
+
+  // A first visit brings all the unused time that the cap admits, out of the section that's left,
+  // and none of what was carried into that one. Any other move leaves every allowance as it was.
+  claim if old @current is some(previous) and not (old @sections)[index].has_begun {
+    spec last = (old @sections)[previous]
+    spec carried = @sections[index].carried_in
+    carried == min(@sections[index].carry_cap, min(last.left(), last.limit - last.carried_out))
+      and @sections[index].left() == @sections[index].limit + carried
+      and @sections[previous].left() == last.left() - carried
+  } else {
+    every i, section in @sections { section.left() == (old @sections)[i].left() }
   }
 
   @end_turn()

@@ -29,12 +29,14 @@ pub fn Section.left(self) -> Duration { @limit + @carried_in - @carried_out - @u
 
 pub fn Section.charge(edit self, time: Duration) {
   require 0s <= time <= @left()
+  claim identical(self, Section { ..old self, used: old @used + time })
 
   @used += time
 }
 
 pub fn Section.refund(edit self, time: Duration) {
   require 0s <= time <= @used
+  claim identical(self, Section { ..old self, used: old @used - time })
 
   @used -= time
 }
@@ -45,7 +47,8 @@ pub fn Section.begin(edit self) { @has_begun = true }
 // Moves on from `previous`. Only a section's first visit brings time with it, and what the cap
 // doesn't admit stays behind.
 pub fn Section.begin_after(edit self, edit previous: Section) {
-  claim @has_begun
+  claim identical(self, Section { ..old self, has_begun: true, carried_in: @carried_in })
+  claim identical(previous, Section { ..old previous, carried_out: previous.carried_out })
   claim @left() + previous.left() == old @left() + old previous.left()
   claim @carried_in
     == if old @has_begun {
