@@ -231,6 +231,8 @@ fn Relay.interrupt(edit self, signal: SignalKind) {
 }
 
 fn Relay.end_early(edit self, reason: Ending) {
+  proved require reason is not :out_of_time(_)
+
   if @session.ending is none { @take_waiting_input() }
   @session.end(reason)
 }

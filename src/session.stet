@@ -68,16 +68,58 @@ pub type Session {
   claim every method except [pass_time] {
     @accounts.thinking <= old @accounts.thinking and @accounts.total() == old @accounts.total()
   }
+  // Apart from the carry into a new section, nothing but time takes from any allowance.
+  claim every method except [pass_time, enter_section] {
+    @accounts.current == old @accounts.current
+      and every limit: Limit { has_no_less(@accounts, old @accounts, limit) }
+  }
+  // A refund is the only other step that touches the charge or the sections.
+  claim every method except [pass_time, enter_section, program_printed] {
+    is_same_statement(@accounts, old @accounts)
+  }
   // A break only gets longer by counting as another one.
   claim every method {
     @breaks_taken >= old @breaks_taken + if @break_left > old @break_left { 1 } else { 0 }
   }
+  // Only time and the learner's own lines shorten a break, until the session ends.
+  claim every method except [pass_time, answer, request, end_break] {
+    @ending is not none or @break_left >= old @break_left
+  }
+  // The plan's terms never change.
+  claim every method {
+    @breaks_allowed == old @breaks_allowed
+      and @break_length == old @break_length
+      and @save_wait == old @save_wait
+  }
   // An answer that was taken in is never forgotten.
   claim every method except [answer] { @outbox.accepted == old @outbox.accepted }
+  // No other step ends a session.
+  claim every method except [enforce, end, request] { @ending == old @ending }
   // A session that has ended stays ended, for the same reason.
   claim every method { old @ending is none or @ending == old @ending }
 
+spec fn has_no_less(now: Accounts, before: Accounts, limit: Limit) -> Bool {
+  if before.left_of(limit) is some(had) { now.left_of(limit) is some(left) and left >= had }
+}
+
+// Whether all is the same, except for how much belongs to the current turn.
+spec fn is_same_statement(now: Accounts, before: Accounts) -> Bool {
+  now.thinking == before.thinking
+    and now.delays == before.delays
+    and now.breaks == before.breaks
+    and identical(now.sections, before.sections)
+}
+
 pub fn Session.new(terms: Plan) -> Session {
+  claim identical(result.accounts, Accounts.new(terms))
+  claim result.ending is none and not result.is_prompting and result.breaks_taken == 0
+  claim result.save_wait == terms.save_wait.length
+  claim if terms.breaks is some(approved) {
+    result.breaks_allowed == approved.count and result.break_length == approved.length.length
+  } else {
+    result.breaks_allowed == 0
+  }
+
   Session {
     accounts: Accounts.new(terms),
     confirmation: if terms.saved_message is none { :not_expected } else { :missing },
@@ -97,8 +139,12 @@ pub fn Session.pass_time(edit self, time: Total) {
 
   // The learner loses nothing unless the program is prompting for an answer that it hasn't got,
   // outside a break.
-  claim if not old @is_prompting or old @outbox.held.size > 0 or time <= old @break_left {
+  claim if not old @is_prompting
+      or old @outbox.held.size > 0
+      or time <= old @break_left
+      or old @ending is not none {
     @accounts.thinking == old @accounts.thinking
+      and identical(@accounts.sections, old @accounts.sections)
       and every limit: Limit { @accounts.left_of(limit) == (old @accounts).left_of(limit) }
   }
 
@@ -111,6 +157,14 @@ pub fn Session.pass_time(edit self, time: Total) {
       and time > old @break_left {
     @accounts.thinking
       == old @accounts.thinking + min(time - old @break_left, old @accounts.time_left())
+  }
+
+  // Each allowance that applies goes down by the charge, and by nothing more.
+  claim @accounts.current == old @accounts.current
+  claim every limit: Limit {
+    if (old @accounts).left_of(limit) is some(left) {
+      @accounts.left_of(limit) == left - (@accounts.thinking - old @accounts.thinking)
+    }
   }
 
   // Time alone doesn't end a session, so the relay can look for answers before it calls `enforce`.
@@ -153,6 +207,11 @@ pub fn Session.enforce(edit self) {
     (@ending is not none) == any limit: Limit { (old @accounts).left_of(limit) == 0s }
   }
 
+  // The reason names an allowance that's used up.
+  claim if old @ending is none and @ending is some(reason) {
+    reason is :out_of_time(limit) and (old @accounts).left_of(limit) == 0s
+  }
+
   claim @save == old @save or (@save is :no_reply and @waited >= @save_wait)
 
   if @is_out_of_time() { @end(:out_of_time(@accounts.nearest_limit().0)) }
@@ -161,6 +220,9 @@ pub fn Session.enforce(edit self) {
 
 // Only the first reason counts.
 pub fn Session.end(edit self, reason: Ending) {
+  proved require if reason is :out_of_time(limit) { @accounts.left_of(limit) == 0s }
+  claim @ending == (old @ending else reason)
+
   if @ending is not none { return }
   @ending = reason
   @break_left = 0s
@@ -174,6 +236,11 @@ pub fn Session.end(edit self, reason: Ending) {
 pub fn Session.program_printed(edit self) {
   claim not @is_prompting and @accounts.thinking == old @accounts.thinking - old @accounts.turn
 
+  // The section gets back all that the session does.
+  claim if (old @accounts).left_of(:section) is some(left) {
+    @accounts.left_of(:section) == left + old @accounts.turn
+  }
+
   @accounts.refund_turn()
   @is_prompting = false
 }
@@ -181,6 +248,19 @@ pub fn Session.program_printed(edit self) {
 // A heading that's printed again for the current section changes nothing.
 pub fn Session.enter_section(edit self, index: Size) {
   require index < @accounts.sections.size
+  claim if old @ending is none and old @accounts.current != index {
+    @accounts.current == index and @accounts.thinking == old @accounts.thinking
+  } else {
+    identical(self, old self)
+  }
+
+  // The only time that a section loses is what the new one gains.
+  claim every i, section in @accounts.sections {
+    spec before = old @accounts.sections
+    spec gained = @accounts.sections[index].left() - before[index].left()
+    spec lost = before[i].left() - section.left()
+    lost <= 0s or (old @accounts.current == i and lost == gained)
+  }
 
   if @ending is not none or @accounts.current == index { return }
   @accounts.enter_section(index)
@@ -215,6 +295,18 @@ pub fn Session.answer(edit self, line: [u8]) {
 pub fn Session.request(edit self, request: Request) {
   // A request isn't an answer, and doesn't change the charge.
   claim @outbox.accepted == old @outbox.accepted and @accounts.thinking == old @accounts.thinking
+
+  // Only /quit ends the session, and only that or /resume cuts a break short.
+  claim request is :quit | :resume or @break_left >= old @break_left
+  claim @ending == if request is :quit and old @ending is none { :quit } else { old @ending }
+
+  // An approved break can always be had, in full.
+  claim if request is :take_break
+      and old @ending is none
+      and old @break_left == 0s
+      and old @breaks_taken < @breaks_allowed {
+    @break_left == @break_length and @breaks_taken == old @breaks_taken + 1
+  }
 
   @accounts.reset_idle()
   match request {
