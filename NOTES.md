@@ -45,6 +45,9 @@
   file is piped in. Those lines are delivered, but cost nothing and begin no section.
 - The program is stopped at its first prompt after saving, or after `save_wait`. It gets SIGTERM,
   and SIGKILL two seconds later, along with whatever it started.
+- The wrapper can't tell whether a line that `/send` forced met a prompt or a busy program. So unless
+  the program prints its `saved_message`, it's given one more prompt for each such line, or
+  `save_wait` if none comes, before it's stopped.
 - The save command is one line. A program that asks a question before it saves isn't answered.
 - Ctrl-Z does nothing, and a second Ctrl-C doesn't cut the save short. SIGKILL to the wrapper kills
   the program unsaved.

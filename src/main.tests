@@ -224,6 +224,24 @@ test "/send gets past a prompt that the plan doesn't list" {
   })
 }
 
+test "a line that /send forces on a busy program doesn't cut its save short" {
+  steps: List<ScriptStep> = [
+    :sleep(5s),
+    :stdout("Q1> "),
+    :read_until("un\n"),
+    :sleep(5s),
+    :stdout("Q2> "),
+    :read_until("SAVE\n"),
+    :sleep(5s),
+    :stdout("Written.\n> "),
+    :read_to_end,
+  ]
+  with_session(one_minute, steps, learner => {
+    learner.type_text("un\n/send\n/quit\n")
+    expect learner.wait_for_exit(16s) == 0 and learner.stdout().contains("Written.")
+  })
+}
+
 test "a signal ends the session, after the answers and the save" {
   signal = each(SignalKind.term, SignalKind.int, SignalKind.hup, SignalKind.quit)
   with_session(one_minute, exercise(["un", "deux", "SAVE"], delay: 20s), learner => {

@@ -16,7 +16,8 @@ pub type Ending =
   | program_ended
 
 // How far the program has got with saving. After `prompted` or `no_reply`, it may be stopped.
-pub type Save = not_sent | sent | prompted | no_reply
+// It's `in_doubt` after a prompt that may be the one at which it only reads the save command.
+pub type Save = not_sent | sent | in_doubt | prompted | no_reply
 
 // Whether the program has printed the plan's `saved_message`.
 pub type Confirmation = not_expected | missing | seen
@@ -53,6 +54,9 @@ pub type Session {
   // How many lines were sent without a prompt, because the program took longer than `save_wait`.
   // That many more prompts come before the one that follows the save command.
   unprompted_lines: Int = 0,
+  // How many lines were forced through by /send. Each answered a prompt that the plan doesn't list,
+  // or else the program was busy, and then one more prompt comes before the save is read.
+  forced_lines: Int = 0,
   warning_times: List<Duration>,
   notices: List<Notice> = [],
 }
@@ -61,7 +65,7 @@ pub type Session {
   claim if @ending is not none { @break_left == 0s }
   // The program isn't stopped before it has been sent the save command.
   claim (@save is not :not_sent) == (@outbox.state is :finished)
-  claim if @save is :prompted { @confirmation is not :missing }
+  claim if @save is :in_doubt | :prompted { @confirmation is not :missing }
   // Nothing is refunded but the time since a prompt that is still open.
   claim if not @is_prompting or @ending is not none { @accounts.turn == 0s }
   // Only the passing of time is charged, and no time ever leaves the accounts.
@@ -212,10 +216,11 @@ pub fn Session.enforce(edit self) {
     reason is :out_of_time(limit) and (old @accounts).left_of(limit) == 0s
   }
 
-  claim @save == old @save or (@save is :no_reply and @waited >= @save_wait)
+  claim @save == old @save or @waited >= @save_wait
 
   if @is_out_of_time() { @end(:out_of_time(@accounts.nearest_limit().0)) }
   if @save is :sent and @waited >= @save_wait { @save = :no_reply }
+  if @save is :in_doubt and @waited >= @save_wait { @save = :prompted }
 }
 
 // Only the first reason counts.
@@ -268,11 +273,15 @@ pub fn Session.enter_section(edit self, index: Size) {
 }
 
 pub fn Session.program_prompted(edit self) {
-  if @save is not :sent {
+  if @save is :not_sent | :prompted | :no_reply {
     @is_prompting = true
   } else if @unprompted_lines > 0 {
     @unprompted_lines -= 1
     @waited = 0s
+  } else if @forced_lines > 0 and @confirmation is not :seen {
+    @forced_lines -= 1
+    @waited = 0s
+    if @confirmation is :not_expected { @save = :in_doubt }
   } else if @confirmation is not :missing {
     @save = :prompted
   }
@@ -314,8 +323,11 @@ pub fn Session.request(edit self, request: Request) {
     :take_break => @begin_break()
     :resume if @break_left > 0s => @end_break()
     :resume => @notices.push(:no_break_to_end)
-    // The learner can see a prompt that the plan doesn't list.
-    :send if not @outbox.held.is_empty() => @is_prompting = true
+    // The learner may be able to see a prompt that the plan doesn't list.
+    :send if not @outbox.held.is_empty() => {
+      @is_prompting = true
+      @forced_lines += 1
+    }
     :send => @notices.push(:nothing_held)
     :quit => @end(:quit)
   }

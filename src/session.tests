@@ -92,6 +92,34 @@ test "a program that stops prompting is sent everything, and gets time for each 
   expect session.save is :no_reply
 }
 
+// Ends a session in which /send forced one line through, as far as the save command.
+fn saving_after_send(limits: Str) -> Session {
+  var session = session_for(limits)
+  session.answer("un")
+  session.request(:send)
+  expect session.sent() == "un"
+  session.end(:quit)
+  expect session.prompt() == "SAVE"
+  session
+}
+
+test "after /send, the program is stopped at a second prompt, or once it has had time to save" {
+  var session = saving_after_send(one_minute)
+  session.wait(29s)
+  _ = session.prompt()
+  session.wait(29s)
+  expect not session.may_stop_program() and session.quiet_time() == 1s
+  if each(true, false) { session.wait(1s) } else { _ = session.prompt() }
+  expect session.save is :prompted
+}
+
+test "after /send, the saved message leaves no doubt about the next prompt" {
+  var session = saving_after_send(one_minute + `, "saved_message": "Saved"`)
+  session.program_confirmed_save()
+  _ = session.prompt()
+  expect session.save is :prompted
+}
+
 test "an idle learner's session ends" {
   var session = session_for(`"session_limit": "1h", "idle_limit": "2m"`)
   _ = session.prompt()

@@ -103,12 +103,12 @@ fn program_outcome(exit: exec.ExitStatus?) -> Text {
 }
 
 table save_outcome(save: Save, confirmation: Confirmation) -> Str {
-  :not_sent | _        => "not sent, as the program had ended"
-  _         | :seen    => "sent, and the program confirmed it"
-  _         | :missing => "sent, but NOT CONFIRMED"
-  :sent     | _        => "sent, and then the program ended"
-  :prompted | _        => "sent, and the program prompted again"
-  :no_reply | _        => "sent, but NOT ACKNOWLEDGED in time"
+  :not_sent          | _        => "not sent, as the program had ended"
+  _                  | :seen    => "sent, and the program confirmed it"
+  _                  | :missing => "sent, but NOT CONFIRMED"
+  :sent or :in_doubt | _        => "sent, and then the program ended"
+  :prompted          | _        => "sent, and the program prompted again"
+  :no_reply          | _        => "sent, but NOT ACKNOWLEDGED in time"
 }
 
 pub fn statement(state: Session, exit: exec.ExitStatus?) -> Text {
