@@ -35,6 +35,19 @@ pub type Notice =
   | too_late
   | ended(Ending)
 
+// A step in the exchange with the program: a prompt that it showed, or a line that it was sent.
+pub type Step = prompt | line
+
+// How many more prompts the program has to show before it has dealt with every line and is asking
+// for another. It prompts once before each line that it reads, and a spare prompt earns no credit.
+pub spec fn prompts_owed(exchange: [Step]) -> Int {
+  claim result >= 0
+
+  last = exchange.last() else return 1
+  before = prompts_owed(exchange[..exchange.size - 1])
+  if last is :line { before + 1 } else { max(before - 1, 0) }
+}
+
 pub type Session {
   pub readonly accounts: Accounts,
   pub readonly outbox: Outbox = Outbox.new(),
@@ -53,10 +66,11 @@ pub type Session {
   pub readonly waited: Total = 0s,
   // How many lines were sent without a prompt, because the program took longer than `save_wait`.
   // That many more prompts come before the one that follows the save command.
-  unprompted_lines: Int = 0,
+  pub readonly unprompted_lines: Int = 0,
   // How many lines were forced through by /send. Each answered a prompt that the plan doesn't list,
   // or else the program was busy, and then one more prompt comes before the save is read.
-  forced_lines: Int = 0,
+  pub readonly forced_lines: Int = 0,
+  pub readonly exchange: ProofOnly<List<Step>> = proof_only([]),
   warning_times: List<Duration>,
   notices: List<Notice> = [],
 }
@@ -66,6 +80,20 @@ pub type Session {
   // The program isn't stopped before it has been sent the save command.
   claim (@save is not :not_sent) == (@outbox.state is :finished)
   claim if @save is :in_doubt | :prompted { @confirmation is not :missing }
+  // The counts never miss a prompt that's owed.
+  claim @unprompted_lines >= 0 and @forced_lines >= 0
+  claim prompts_owed(@exchange)
+    <= @unprompted_lines + @forced_lines + if @is_prompting { 0 } else { 1 }
+  claim if @save is :sent | :in_doubt { not @is_prompting }
+  // The save is never cut short: the program has caught up, says that it has saved, or is overdue.
+  claim if @save is :prompted | :no_reply {
+    prompts_owed(@exchange) == 0 or @confirmation is :seen or @waited >= @save_wait
+  }
+  claim every method except [program_prompted, next_line] { @exchange == old @exchange }
+  claim every method except [program_confirmed_save] { @confirmation == old @confirmation }
+  // Only time brings the program nearer to being overdue, and only once the session has ended.
+  claim every method except [pass_time] { @waited <= old @waited }
+  claim if @ending is none { @waited == 0s }
   // Nothing is refunded but the time since a prompt that is still open.
   claim if not @is_prompting or @ending is not none { @accounts.turn == 0s }
   // Only the passing of time is charged, and no time ever leaves the accounts.
@@ -117,7 +145,8 @@ spec fn is_same_statement(now: Accounts, before: Accounts) -> Bool {
 pub fn Session.new(terms: Plan) -> Session {
   claim identical(result.accounts, Accounts.new(terms))
   claim result.ending is none and not result.is_prompting and result.breaks_taken == 0
-  claim result.save_wait == terms.save_wait.length
+  claim result.save_wait == terms.save_wait.length and result.exchange.is_empty()
+  claim result.confirmation == if terms.saved_message is none { :not_expected } else { :missing }
   claim if terms.breaks is some(approved) {
     result.breaks_allowed == approved.count and result.break_length == approved.length.length
   } else {
@@ -171,6 +200,8 @@ pub fn Session.pass_time(edit self, time: Total) {
     }
   }
 
+  claim @waited == old @waited + if @ending is none { 0s } else { time }
+
   // Time alone doesn't end a session, so the relay can look for answers before it calls `enforce`.
   claim @ending == old @ending
 
@@ -216,7 +247,12 @@ pub fn Session.enforce(edit self) {
     reason is :out_of_time(limit) and (old @accounts).left_of(limit) == 0s
   }
 
-  claim @save == old @save or @waited >= @save_wait
+  // The program has all of `save_wait`, and no more.
+  claim @save == match old @save {
+    :sent if old @waited >= @save_wait => Save.no_reply
+    :in_doubt if old @waited >= @save_wait => Save.prompted
+    else => old @save
+  }
 
   if @is_out_of_time() { @end(:out_of_time(@accounts.nearest_limit().0)) }
   if @save is :sent and @waited >= @save_wait { @save = :no_reply }
@@ -273,6 +309,22 @@ pub fn Session.enter_section(edit self, index: Size) {
 }
 
 pub fn Session.program_prompted(edit self) {
+  claim @exchange == old @exchange + [Step.prompt]
+  claim if old @save is :not_sent { @is_prompting }
+
+  // A prompt counts as the one after the save once every unprompted line has had its own. Until
+  // then, each gives the program the whole of `save_wait` again.
+  claim if old @save is :sent | :in_doubt {
+    if old @unprompted_lines > 0 {
+      @unprompted_lines == old @unprompted_lines - 1 and @save == old @save and @waited == 0s
+    } else if old @forced_lines > 0 and @confirmation is not :seen {
+      @forced_lines == old @forced_lines - 1 and @save is not :prompted and @waited == 0s
+    } else {
+      (@save is :prompted) == (@confirmation is not :missing)
+    }
+  }
+
+  @exchange = proof_only(@exchange + [Step.prompt])
   if @save is :not_sent | :prompted | :no_reply {
     @is_prompting = true
   } else if @unprompted_lines > 0 {
@@ -288,6 +340,9 @@ pub fn Session.program_prompted(edit self) {
 }
 
 pub fn Session.program_confirmed_save(edit self) {
+  // The message means nothing until the save command has gone out.
+  claim @confirmation == if @save is :not_sent { old @confirmation } else { :seen }
+
   if @save is not :not_sent { @confirmation = :seen }
 }
 
@@ -366,6 +421,17 @@ pub fn Session.next_line(edit self) -> Outgoing? {
   claim if old @save is not :not_sent { result is none }
 
   claim if result is not none { not @is_prompting }
+  claim @exchange == if result is none { old @exchange } else { old @exchange + [Step.line] }
+
+  // A line only goes without a prompt when the program is overdue, and then it's counted.
+  claim if result is not none and not old @is_prompting {
+    old @waited >= @save_wait and @unprompted_lines == old @unprompted_lines + 1
+  } else {
+    @unprompted_lines == old @unprompted_lines
+  }
+
+  // The wait for the save starts when its command goes out.
+  claim if result is some(:save) { @waited == 0s }
 
   // A prompt gets whatever is due, and a program that doesn't prompt can't put off the save.
   claim if old @is_prompting and old @outbox.held.size > 0 { result is some(:answer(_)) }
@@ -376,6 +442,7 @@ pub fn Session.next_line(edit self) -> Outgoing? {
   is_overdue = @ending is not none and @waited >= @save_wait
   if not @is_prompting and not is_overdue { return none }
   line = try @outbox.next()
+  @exchange = proof_only(@exchange + [Step.line])
 
   if not @is_prompting { @unprompted_lines += 1 }
   if @is_prompting or line is :save { @waited = 0s }
@@ -387,6 +454,9 @@ pub fn Session.next_line(edit self) -> Outgoing? {
 
 pub fn Session.may_stop_program(self) -> Bool {
   claim if result { @outbox.state is :finished }
+  claim if result {
+    prompts_owed(@exchange) == 0 or @confirmation is :seen or @waited >= @save_wait
+  }
 
   @save is :prompted | :no_reply
 }
