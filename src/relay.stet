@@ -56,9 +56,21 @@ type Relay {
   exit: exec.ExitStatus? = none,
   signal: SignalKind? = none,
 }
+  // The accounts grow by just the time between one reading of the clock and the next. A
+  // Duration's sums are only exact below its ceiling, and `forever` is some 30 years.
+  claim every method {
+    spec total = @session.accounts.total()
+    spec added = total - old @session.accounts.total()
+    added >= 0s and (added == @now - old @now or total >= forever)
+  }
 
 // Runs a whole session, and returns once the program is gone.
 pub fn run(terms: Plan, command: Command) -> Outcome {
+  // Nothing gets around the claims on stopping the program and sending it lines.
+  claim never uses Program.stop except [Relay.run_round]
+  claim never uses Program.send_line except [Relay.carry_out]
+  claim never uses Session.next_line except [Relay.carry_out]
+
   // Ctrl-Z is caught so that it does nothing, since a suspended wrapper couldn't keep a deadline.
   sockets.receive_signals([:int, :term, :hup, :quit, :tstp], signals => {
     run_with_signals(terms, command, signals)
@@ -101,6 +113,11 @@ fn read_waiting_input() -> Stdin.read {
 
 fn Relay.run_round(edit self, signals: SignalQueue) {
   claim before Program.stop(_) { last Session.may_stop_program returned true }
+
+  // A deadline isn't acted on without a last look for answers that are waiting.
+  claim before Session.enforce(state) {
+    not state.is_out_of_time() or Relay.take_waiting_input called
+  }
 
   Display.add(@screen.take_output())
   (signal, input) = @wait(signals)
@@ -211,6 +228,13 @@ fn Relay.handle_input(edit self, outcome: Stdin.read) -> Int {
 }
 
 fn Relay.handle_line(edit self, line: [u8]) {
+  // Until the session ends, every line but a request is taken in as an answer, unchanged.
+  claim if old @session.ending is none and requests.parse(line) is none {
+    @session.outbox.accepted == old @session.outbox.accepted + [line]
+  } else {
+    @session.outbox.accepted == old @session.outbox.accepted
+  }
+
   if @has_echo { @screen.note_echo() }
   if requests.parse(line) is some(request) {
     @session.request(request)
@@ -251,6 +275,18 @@ fn Relay.take_waiting_input(edit self) {
 
 // Shows the session's notices, and sends the lines that are due.
 fn Relay.carry_out(edit self, was_echoed: Bool) {
+  // The program is sent just the lines that the session gives out, each once and in order.
+  claim before Program.send_line(_, line) {
+    Program.send_line.calls.size + 1 == Session.next_line.calls.size
+      and last Session.next_line returned some(outgoing)
+      and line == if outgoing is :answer(answer) { answer[..] } else { (old @save_command).bytes }
+  }
+
+  claim if old @exit is none {
+    last Session.next_line returned none
+      and Program.send_line.calls.size + 1 == Session.next_line.calls.size
+  }
+
   for notice in @session.take_notices() { @show_notice(wording.notice(notice)) }
   if @exit is not none { return }
 
