@@ -5,6 +5,7 @@ import tasks
 import unix { SignalKind }
 import extra/tui
 import server/scenarios { CommandResult, HostProcess, run_command, start_command }
+import ./model { Story }
 
 // An exercise that takes `delay` before each of its prompts, and expects these lines.
 fn exercise(lines: [Str], delay: Duration = 0s) -> List<ScriptStep> {
@@ -288,107 +289,31 @@ test "whatever fails, the program gets nothing but the answers in order and then
   })
 }
 
-type Seconds = Int where 0 <= it <= 70
-type Part = Int where 0 <= it <= 2
-
-// The program takes `delay` and may print a heading. The learner may rest, and then thinks.
-data Question { delay: Seconds, part: Part?, rest: Seconds?, thinking: Seconds }
-
-const model_limits = `"session_limit": "150s", "idle_limit": "60s", `
-  + `"breaks": {"count": 2, "length": "40s"}, "sections": [`
-  + `{"name": "A", "heading": "PART 0", "limit": "80s", "carry_cap": "5s"},`
-  + `{"name": "B", "heading": "PART 1", "limit": "30s", "carry_cap": "50s"},`
-  + `{"name": "C", "heading": "PART 2", "limit": "20s", "carry_cap": "70s"}]`
-
-// Each step of the learner's takes this many milliseconds extra, so that none ties with a deadline.
-const extra_ms = 7
-
-// A plain model of the rules under `model_limits`, in milliseconds.
-data Model {
-  thinking: Int = 0,
-  rested: Int = 0,
-  breaks: Int = 2,
-  own_time: List<Int> = [80_000, 30_000, 20_000],
-  carried_time: List<Int> = [0, 0, 0],
-  seen: Set<Int> = Set(),
-  part: Int? = none,
+// Returns the statement's rows, with one space between words.
+fn stated_rows(output: Str) -> List<Text> {
+  statement = output.cut_text("\nStatement of time\n").1 else panic("there's no statement")
+  statement.lines().filter(row => not row.is_blank()).map(row => row.words().list().join(" "))
 }
 
-// Returns whether the learner is still in time at the end of the stretch.
-fn Model.think(edit self, ms: Int) -> Bool {
-  var room = min(60_000, 150_000 - @thinking)
-  if @part is some(part) {
-    room = min(room, @own_time[part] + @carried_time[part])
-    from_carried = min(min(ms, room), @carried_time[part])
-    @carried_time[part] -= from_carried
-    @own_time[part] -= min(ms, room) - from_carried
-  }
-
-  @thinking += min(ms, room)
-  ms < room
-}
-
-// Returns whether the question is answered in time.
-fn Model.ask(edit self, question: Question) -> Bool {
-  if question.part is some(part) {
-    if not @seen.has(part) and @part is some(previous) {
-      @carried_time[part] = min(@own_time[previous], [5_000, 50_000, 70_000][part])
-      @own_time[previous] -= @carried_time[part]
-    }
-
-    @seen.add(part)
-    @part = part
-  }
-
-  if question.rest is some(seconds) {
-    if not @think(extra_ms) { return false }
-    away = seconds * 1000 + extra_ms
-    approved = if @breaks > 0 { min(away, 40_000) } else { 0 }
-    @breaks -= 1
-    @rested += approved
-    if not @think(away - approved) { return false }
-  }
-
-  @think(question.thinking * 1000 + extra_ms)
-}
-
-fn stated_ms(statement: Str, label: Str) -> Int {
-  row = statement.lines().first_where(line => line.starts_with("  {label} ")) else panic("no row")
-  digits = (row.words().get(1) else "").replace(".", ":").split(':').filter_map(n => n.to_int())
-  digits[0] * 60_000 + digits[1] * 1000 + digits[2] * 100
-}
-
-test "a whole session agrees with a plain model" (questions: List<Question>) {
-  set_time_limit(120s)
-  var model = Model {}, steps = List<ScriptStep>(), answered = 0, is_in_time = true
-  for index, question in questions {
-    heading = if question.part is some(part) { "PART {part}\n" } else { "" }
-    steps.append([:sleep(question.delay * 1s), :stdout("{heading}Q{index}> "), :read_until("\n")])
-    is_in_time = model.ask(question)
-    if not is_in_time { break }
-    answered += 1
-  }
-
-  // The learner carries on past the deadline, and the program takes an hour to exit.
-  steps.append([:stdout("Closing.\n"), :sleep(1h)])
-  with_session(model_limits + `, "save_wait": "2h"`, steps, learner => {
-    for index, question in questions.first_items(answered + 1) {
-      wait(question.delay * 1s + 20ms)
-      if question.rest is some(seconds) {
-        wait(extra_ms * 1ms)
-        learner.type_text("/break\n")
-        wait(seconds * 1s + extra_ms * 1ms)
-        learner.type_text("/resume\n")
-      }
-
-      wait(question.thinking * 1s + extra_ms * 1ms)
-      learner.type_text("answer {index}\n")
+fn compare_with_model(story: Story) {
+  expected = model.play(story)
+  with_session(model.limits, expected.script, learner => {
+    start = Clock.monotonic()
+    for (at, text) in expected.typing {
+      if learner.wait_for_exit(start + at * 1ms - Clock.monotonic()) is not none { break }
+      learner.type_text(text)
     }
 
     expect learner.wait_for_exit(2h) == 0
-    answers = List.filled_by(answered, index => "answer {index}\n").join("")
-    expect Exec.stdin_of(0) == answers + if is_in_time { "" } else { "SAVE\n" }
-    expect stated_ms(learner.stdout(), "Thinking") == model.thinking / 100 * 100
-    expect stated_ms(learner.stdout(), "Breaks") == model.rested / 100 * 100
+    passed = Clock.monotonic() - start
+    rows = stated_rows(learner.stdout())
+    expect Exec.stdin_of(0) == expected.sent
+    expect rows == expected.statement()
+    expect rows.has("Total {model.in_tenths(passed.ms())}") and passed == expected.now * 1ms
   })
+}
+
+test "a whole session agrees with a plain model" (story: Story) {
+  set_time_limit(120s)
+  compare_with_model(story)
 }
