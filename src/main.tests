@@ -5,7 +5,7 @@ import tasks
 import unix { SignalKind }
 import extra/tui
 import server/scenarios { CommandResult, HostProcess, run_command, start_command }
-import ./model { Story }
+import ./model { BreakTerms, SectionTerms, Story, Terms }
 
 // An exercise that takes `delay` before each of its prompts, and expects these lines.
 fn exercise(lines: [Str], delay: Duration = 0s) -> List<ScriptStep> {
@@ -295,9 +295,9 @@ fn stated_rows(output: Str) -> List<Text> {
   statement.lines().filter(row => not row.is_blank()).map(row => row.words().list().join(" "))
 }
 
-fn compare_with_model(story: Story) {
-  expected = model.play(story)
-  with_session(model.limits, expected.script, learner => {
+fn compare_with_model(terms: Terms, story: Story) {
+  expected = model.play(terms, story)
+  with_session(terms.json(), expected.script, learner => {
     start = Clock.monotonic()
     for (at, text) in expected.typing {
       if learner.wait_for_exit(start + at * 1ms - Clock.monotonic()) is not none { break }
@@ -313,7 +313,25 @@ fn compare_with_model(story: Story) {
   })
 }
 
+// Many drawn plans end a session early. This one has every kind of limit, and room to meet them.
+const full_terms = Terms {
+  session: 150,
+  idle: 60,
+  breaks: BreakTerms { count: 2, length: 40 },
+  sections: [
+    SectionTerms { limit: 80, cap: 5 },
+    SectionTerms { limit: 30, cap: 50 },
+    SectionTerms { limit: 20, cap: 70 },
+  ],
+  has_saved_message: false,
+}
+
 test "a whole session agrees with a plain model" (story: Story) {
   set_time_limit(120s)
-  compare_with_model(story)
+  compare_with_model(full_terms, story)
+}
+
+test "a whole session agrees with a plain model under any plan" (terms: Terms, story: Story) {
+  set_time_limit(120s)
+  compare_with_model(terms, story)
 }

@@ -11,11 +11,44 @@ pub data Question { delay: Seconds, part: Part?, rest: Seconds?, thinking: Secon
 // The program takes `closing` over its last piece of work, which is to save if it's asked to.
 pub data Story { questions: List<Question>, closing: Seconds }
 
-pub const limits = `"session_limit": "150s", "idle_limit": "60s", "save_wait": "2h", `
-  + `"breaks": {"count": 2, "length": "40s"}, "sections": [`
-  + `{"name": "S0", "heading": "PART 0", "limit": "80s", "carry_cap": "5s"},`
-  + `{"name": "S1", "heading": "PART 1", "limit": "30s", "carry_cap": "50s"},`
-  + `{"name": "S2", "heading": "PART 2", "limit": "20s", "carry_cap": "70s"}]`
+// The plan's terms, in seconds.
+type Limit = Int where 1 <= it <= 150
+type BreakCount = Int where 0 <= it <= 2
+pub data SectionTerms { limit: Limit, cap: Seconds }
+pub data BreakTerms { count: BreakCount, length: Limit }
+type AllSectionTerms = List<SectionTerms> where it.size <= 3
+
+pub data Terms {
+  session: Limit,
+  idle: Limit?,
+  breaks: BreakTerms?,
+  sections: AllSectionTerms,
+  has_saved_message: Bool,
+}
+
+// Returns the plan's fields, apart from its prompts and its save command.
+pub fn Terms.json(self) -> Text {
+  var sections = List<Text>()
+  for index, section in @sections {
+    sections.push(
+      "\{\"name\": \"S{index}\", \"heading\": \"PART {index}\", "
+        + "\"limit\": \"{section.limit}s\", \"carry_cap\": \"{section.cap}s\"}"
+    )
+  }
+
+  var fields: List<Text> = [
+    "\"session_limit\": \"{@session}s\"",
+    `"save_wait": "2h"`,
+    `"sections": [` + sections.join(", ") + "]",
+  ]
+  if @idle is some(idle) { fields.push("\"idle_limit\": \"{idle}s\"") }
+  if @breaks is some(breaks) {
+    fields.push("\"breaks\": \{\"count\": {breaks.count}, \"length\": \"{breaks.length}s\"}")
+  }
+
+  if @has_saved_message { fields.push(`"saved_message": "Saved."`) }
+  fields.join(", ")
+}
 
 // Each step of the learner's takes this much extra, so that none ties with a deadline.
 const extra_ms = 7
@@ -38,11 +71,12 @@ data Pots {
   is_seen: Bool = false,
 }
 
-fn pots(limit: Int, cap: Int) -> Pots {
-  Pots { limit: limit * 1000, cap: cap * 1000, own: limit * 1000 }
+fn pots(terms: SectionTerms) -> Pots {
+  Pots { limit: terms.limit * 1000, cap: terms.cap * 1000, own: terms.limit * 1000 }
 }
 
 pub data Model {
+  terms: Terms,
   // What the program does, and what the learner types and when.
   script: List<ScriptStep> = [],
   typing: List<(Int, Text)> = [],
@@ -54,7 +88,7 @@ pub data Model {
   rested: Int = 0,
   before_sections: Int = 0,
   breaks_taken: Int = 0,
-  sections: List<Pots> = [pots(80, 5), pots(30, 50), pots(20, 70)],
+  sections: List<Pots>,
   part: Int? = none,
   // Why the session ended, unless the program came to its own end.
   ending: Text? = none,
@@ -97,12 +131,15 @@ fn Model.charge(edit self, ms: Int) {
 // Spends a stretch between two of the learner's lines, or as much of it as they're allowed.
 fn Model.think(edit self, ms: Int) {
   if @ending is not none { return }
-  var rooms: List<(Int, Text)> = [(150_000 - @thinking, "the session's time ran out")]
+  var rooms: List<(Int, Text)> = [(@terms.session * 1000 - @thinking, "the session's time ran out")]
   if @part is some(part) {
     rooms.push((@sections[part].own + @sections[part].carried, "the section's time ran out"))
   }
 
-  rooms.push((60_000, "nothing was entered for too long"))
+  if @terms.idle is some(idle) {
+    rooms.push((idle * 1000, "nothing was entered for too long"))
+  }
+
   (room, reason) = rooms.sorted_by(each_room => each_room.0)[0]
   @charge(min(ms, room))
   if ms >= room {
@@ -114,9 +151,9 @@ fn Model.think(edit self, ms: Int) {
 // The learner asks for a break, and is away for this long whether or not they get one.
 fn Model.rest(edit self, ms: Int) {
   var approved = 0
-  if @ending is none and @breaks_taken < 2 {
+  if @ending is none and @terms.breaks is some(breaks) and @breaks_taken < breaks.count {
     @breaks_taken += 1
-    approved = min(ms, 40_000)
+    approved = min(ms, breaks.length * 1000)
     @now += approved
     @rested += approved
   }
@@ -141,7 +178,7 @@ fn Model.enter(edit self, part: Int) {
 fn Model.ask(edit self, question: Question, answer: Str) {
   @work(question.delay * 1000)
   @prompt(if question.part is some(part) { "PART {part}\nQ> " } else { "Q> " })
-  if question.part is some(part) { @enter(part) }
+  if question.part is some(part) and part < @sections.size { @enter(part) }
 
   var at = @now
   if question.rest is some(seconds) {
@@ -158,8 +195,8 @@ fn Model.ask(edit self, question: Question, answer: Str) {
   if @ending is none { @send(answer) }
 }
 
-pub fn play(story: Story) -> Model {
-  var model = Model {}
+pub fn play(terms: Terms, story: Story) -> Model {
+  var model = Model { terms, sections: terms.sections.map(section => pots(section)) }
   for index, question in story.questions {
     if model.ending is none { model.ask(question, "answer {index}") }
   }
@@ -186,23 +223,26 @@ pub fn in_tenths(ms: Int) -> Text {
   "{hours}:{(ms / 1000 % 60).zero_pad(2)}.{ms / 100 % 10}"
 }
 
+table save_outcome(is_saved: Bool, has_saved_message: Bool) -> Str {
+  false | _     => "not sent, as the program had ended"
+  true  | true  => "sent, and the program confirmed it"
+  true  | false => "sent, and the program prompted again"
+}
+
 // Returns the statement's rows, with one space between words.
 pub fn Model.statement(self) -> List<Text> {
   is_saved = @ending is not none
   var rows: List<Text> = [
-    "Thinking {in_tenths(@thinking)} of 2:30.0 allowed",
+    "Thinking {in_tenths(@thinking)} of {in_tenths(@terms.session * 1000)} allowed",
     "Program delays {in_tenths(@delays)} (not charged)",
-    "Breaks {in_tenths(@rested)} (not charged), {@breaks_taken} of 2 taken",
+    "Breaks {in_tenths(@rested)} (not charged), {@breaks_taken} of {@terms.breaks?.count else 0} taken",
     "Total {in_tenths(@now)}",
     "Ended because " + (@ending else "the program ended"),
-    if is_saved {
-      "Save command sent, and the program prompted again"
-    } else {
-      "Save command not sent, as the program had ended"
-    },
+    "Save command " + save_outcome(is_saved, @terms.has_saved_message),
     if is_saved { "Program stopped" } else { "Program exited with code 0" },
   ]
 
+  if @sections.is_empty() { return rows }
   rows.push("Section Limit Carried in Used Carried out Unused")
   for index, section in @sections {
     var amounts: List<Int> = [section.limit]
