@@ -304,7 +304,7 @@ fn compare_with_model(terms: Terms, story: Story) {
       learner.type_text(text)
     }
 
-    expect learner.wait_for_exit(2h) == 0
+    expect learner.wait_for_exit(expected.now * 1ms + 1s) == 0
     passed = Clock.monotonic() - start
     rows = stated_rows(learner.stdout())
     expect Exec.stdin_of(0) == expected.sent

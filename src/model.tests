@@ -5,8 +5,16 @@ import exec { ScriptStep }
 pub type Seconds = Int where 0 <= it <= 70
 type Part = Int where 0 <= it <= 2
 
-// The program takes `delay` and may print a heading. The learner may rest, and then thinks.
-pub data Question { delay: Seconds, part: Part?, rest: Seconds?, thinking: Seconds }
+// The program takes `delay`, may show a false prompt for a while, and may print a heading. The
+// learner typed the answer along with the one before, or else may rest, and then thinks.
+pub data Question {
+  delay: Seconds,
+  false_prompt: Seconds?,
+  part: Part?,
+  is_typed_ahead: Bool,
+  rest: Seconds?,
+  thinking: Seconds,
+}
 
 // The program takes `closing` over its last piece of work, which is to save if it's asked to.
 pub data Story { questions: List<Question>, closing: Seconds }
@@ -55,6 +63,7 @@ const extra_ms = 7
 
 // A prompt counts after this much silence.
 const settle_ms = 20
+const flicker_ms = 5
 
 // The wrapper looks this long for waiting answers before it ends a session.
 const last_look_ms = 1
@@ -82,7 +91,9 @@ pub data Model {
   typing: List<(Int, Text)> = [],
   // All that the program has to be sent.
   sent: Text = "",
+  is_saved: Bool = false,
   now: Int = 0,
+  last_answer_at: Int = 0,
   thinking: Int = 0,
   delays: Int = 0,
   rested: Int = 0,
@@ -174,12 +185,30 @@ fn Model.enter(edit self, part: Int) {
   @part = part
 }
 
-// The learner carries on with the question even if the session ends meanwhile.
-fn Model.ask(edit self, question: Question, answer: Str) {
-  @work(question.delay * 1000)
-  @prompt(if question.part is some(part) { "PART {part}\nQ> " } else { "Q> " })
-  if question.part is some(part) and part < @sections.size { @enter(part) }
+// The program shows what looks like a prompt, and works on. That's a delay, unless the session ends
+// first, since the wrapper can't know better by then. A line that's due would go to such a prompt,
+// so then it's only shown for less than the time in which a prompt settles.
+fn Model.show_false_prompt(edit self, ms: Int, is_line_due: Bool) {
+  @script.push(:stdout("Loading> "))
+  if is_line_due {
+    @work(flicker_ms)
+  } else {
+    @work(settle_ms)
+    var misled = copy self
+    misled.think(ms)
+    if misled.ending is not none {
+      self = misled
+      return
+    }
 
+    @work(ms)
+  }
+
+  @script.push(:stdout("done\n"))
+}
+
+// The learner carries on with the question even if the session ends meanwhile.
+fn Model.reply(edit self, question: Question, answer: Str) {
   var at = @now
   if question.rest is some(seconds) {
     away = seconds * 1000 + extra_ms
@@ -190,26 +219,50 @@ fn Model.ask(edit self, question: Question, answer: Str) {
   }
 
   thought = question.thinking * 1000 + extra_ms
-  @typing.push((at + thought, "{answer}\n"))
+  @last_answer_at = at + thought
+  @typing.push((@last_answer_at, "{answer}\n"))
   @think(thought)
-  if @ending is none { @send(answer) }
+}
+
+// Returns whether the answer was in time. If it wasn't, the program is left at a prompt.
+fn Model.ask(edit self, question: Question, answer: Str) -> Bool {
+  @work(question.delay * 1000)
+  if question.false_prompt is some(seconds) {
+    is_line_due = question.is_typed_ahead or @ending is not none
+    @show_false_prompt(seconds * 1000 + extra_ms, is_line_due)
+    if not is_line_due and @ending is not none { return false }
+  }
+
+  @prompt(if question.part is some(part) { "PART {part}\nQ> " } else { "Q> " })
+  if @ending is none and question.part is some(part) and part < @sections.size { @enter(part) }
+
+  if question.is_typed_ahead {
+    @typing.push((@last_answer_at, "{answer}\n"))
+
+    // It costs nothing, and is delivered even if its section has no time left.
+    @think(0)
+  } else {
+    @reply(question, answer)
+    if @ending is not none { return false }
+  }
+
+  @send(answer)
+  true
 }
 
 pub fn play(terms: Terms, story: Story) -> Model {
   var model = Model { terms, sections: terms.sections.map(section => pots(section)) }
   for index, question in story.questions {
-    if model.ending is none { model.ask(question, "answer {index}") }
-  }
-
-  if model.ending is none {
-    model.work(story.closing * 1000 + extra_ms)
-  } else {
+    if model.ask(question, "answer {index}") { continue }
+    model.is_saved = true
     model.send("SAVE")
     model.work(story.closing * 1000)
     model.prompt("Saved.\n> ")
     model.script.push(:read_to_end)
+    return model
   }
 
+  model.work(story.closing * 1000 + extra_ms)
   model
 }
 
@@ -231,15 +284,14 @@ table save_outcome(is_saved: Bool, has_saved_message: Bool) -> Str {
 
 // Returns the statement's rows, with one space between words.
 pub fn Model.statement(self) -> List<Text> {
-  is_saved = @ending is not none
   var rows: List<Text> = [
     "Thinking {in_tenths(@thinking)} of {in_tenths(@terms.session * 1000)} allowed",
     "Program delays {in_tenths(@delays)} (not charged)",
     "Breaks {in_tenths(@rested)} (not charged), {@breaks_taken} of {@terms.breaks?.count else 0} taken",
     "Total {in_tenths(@now)}",
     "Ended because " + (@ending else "the program ended"),
-    "Save command " + save_outcome(is_saved, @terms.has_saved_message),
-    if is_saved { "Program stopped" } else { "Program exited with code 0" },
+    "Save command " + save_outcome(@is_saved, @terms.has_saved_message),
+    if @is_saved { "Program stopped" } else { "Program exited with code 0" },
   ]
 
   if @sections.is_empty() { return rows }
