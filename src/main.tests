@@ -299,12 +299,23 @@ fn compare_with_model(terms: Terms, story: Story) {
   expected = model.play(terms, story)
   with_session(terms.json(), expected.script, learner => {
     start = Clock.monotonic()
-    for (at, text) in expected.typing {
+    var exit_code = 0
+    for (at, action) in expected.actions.sorted_by(timed => timed.0) {
       if learner.wait_for_exit(start + at * 1ms - Clock.monotonic()) is not none { break }
-      learner.type_text(text)
+      match action {
+        :type_text(text) => learner.type_text(text)
+        :send_signal => {
+          learner.signal(:term)
+          exit_code = Int(SignalKind.term.exit_code())
+        }
+        :close_input => {
+          learner.close_input()
+          break
+        }
+      }
     }
 
-    expect learner.wait_for_exit(expected.now * 1ms + 1s) == 0
+    expect learner.wait_for_exit(expected.now * 1ms + 1s) == exit_code
     passed = Clock.monotonic() - start
     rows = stated_rows(learner.stdout())
     expect Exec.stdin_of(0) == expected.sent

@@ -16,8 +16,20 @@ pub data Question {
   thinking: Seconds,
 }
 
+pub table WayOut | reason: Str {
+  quit           | "you quit"
+  signal         | "it was interrupted"
+  close_input    | "the input ended"
+}
+
+// The learner leaves this long after the start, whatever is going on by then.
+type Elapsed = Int where 0 <= it <= 200
+pub data Leaving { way: WayOut, after: Elapsed }
+
+pub type Action = type_text(Text) | send_signal | close_input
+
 // The program takes `closing` over its last piece of work, which is to save if it's asked to.
-pub data Story { questions: List<Question>, closing: Seconds }
+pub data Story { questions: List<Question>, closing: Seconds, leaving: Leaving? }
 
 // The plan's terms, in seconds.
 type Limit = Int where 1 <= it <= 150
@@ -61,6 +73,9 @@ pub fn Terms.json(self) -> Text {
 // Each step of the learner's takes this much extra, so that none ties with a deadline.
 const extra_ms = 7
 
+// Likewise for leaving, which mustn't tie with any other step either.
+const leaving_extra_ms = 3
+
 // A prompt counts after this much silence.
 const settle_ms = 20
 const flicker_ms = 5
@@ -86,9 +101,10 @@ fn pots(terms: SectionTerms) -> Pots {
 
 pub data Model {
   terms: Terms,
-  // What the program does, and what the learner types and when.
+  leaving: Leaving?,
+  // What the program does, and what the learner does and when.
   script: List<ScriptStep> = [],
-  typing: List<(Int, Text)> = [],
+  actions: List<(Int, Action)> = [],
   // All that the program has to be sent.
   sent: Text = "",
   is_saved: Bool = false,
@@ -105,7 +121,36 @@ pub data Model {
   ending: Text? = none,
 }
 
+fn Leaving.at(self) -> Int { @after * 1000 + leaving_extra_ms }
+
+fn Leaving.action(self) -> Action {
+  match @way {
+    :quit => :type_text("/quit\n")
+    :signal => :send_signal
+    :close_input => :close_input
+  }
+}
+
+// Returns how much of the next stretch is left before the learner leaves, and ends the session if
+// that's not all of it.
+fn Model.stay(edit self, ms: Int) -> Int {
+  leaving = @leaving else return ms
+  if @ending is not none or @now + ms <= leaving.at() { return ms }
+  @ending = leaving.way.reason
+  leaving.at() - @now
+}
+
+// Like `stay`, where the save command would go out as soon as the session ends.
+fn Model.stay_at_prompt(edit self, ms: Int) -> Int {
+  stayed = @stay(ms)
+  if stayed < ms and @leaving?.way == :signal { @delay(last_look_ms) }
+  stayed
+}
+
+fn Model.type_line(edit self, at: Int, line: Str) { @actions.push((at, :type_text("{line}\n"))) }
+
 fn Model.delay(edit self, ms: Int) {
+  _ = @stay(ms)
   @now += ms
   @delays += ms
 }
@@ -152,8 +197,8 @@ fn Model.think(edit self, ms: Int) {
   }
 
   (room, reason) = rooms.sorted_by(each_room => each_room.0)[0]
-  @charge(min(ms, room))
-  if ms >= room {
+  @charge(@stay_at_prompt(min(ms, room)))
+  if @ending is none and ms >= room {
     @ending = reason
     @delay(last_look_ms)
   }
@@ -164,7 +209,7 @@ fn Model.rest(edit self, ms: Int) {
   var approved = 0
   if @ending is none and @terms.breaks is some(breaks) and @breaks_taken < breaks.count {
     @breaks_taken += 1
-    approved = min(ms, breaks.length * 1000)
+    approved = @stay_at_prompt(min(ms, breaks.length * 1000))
     @now += approved
     @rested += approved
   }
@@ -212,7 +257,8 @@ fn Model.reply(edit self, question: Question, answer: Str) {
   var at = @now
   if question.rest is some(seconds) {
     away = seconds * 1000 + extra_ms
-    @typing.append([(at + extra_ms, "/break\n"), (at + extra_ms + away, "/resume\n")])
+    @type_line(at + extra_ms, "/break")
+    @type_line(at + extra_ms + away, "/resume")
     at += extra_ms + away
     @think(extra_ms)
     @rest(away)
@@ -220,7 +266,7 @@ fn Model.reply(edit self, question: Question, answer: Str) {
 
   thought = question.thinking * 1000 + extra_ms
   @last_answer_at = at + thought
-  @typing.push((@last_answer_at, "{answer}\n"))
+  @type_line(@last_answer_at, answer)
   @think(thought)
 }
 
@@ -237,7 +283,7 @@ fn Model.ask(edit self, question: Question, answer: Str) -> Bool {
   if @ending is none and question.part is some(part) and part < @sections.size { @enter(part) }
 
   if question.is_typed_ahead {
-    @typing.push((@last_answer_at, "{answer}\n"))
+    @type_line(@last_answer_at, answer)
 
     // It costs nothing, and is delivered even if its section has no time left.
     @think(0)
@@ -251,7 +297,13 @@ fn Model.ask(edit self, question: Question, answer: Str) -> Bool {
 }
 
 pub fn play(terms: Terms, story: Story) -> Model {
-  var model = Model { terms, sections: terms.sections.map(section => pots(section)) }
+  var model = Model {
+    terms,
+    leaving: story.leaving,
+    sections: terms.sections.map(section => pots(section)),
+  }
+
+  if story.leaving is some(leaving) { model.actions.push((leaving.at(), leaving.action())) }
   for index, question in story.questions {
     if model.ask(question, "answer {index}") { continue }
     model.is_saved = true
