@@ -48,6 +48,8 @@
 - The wrapper can't tell whether a line that `/send` forced met a prompt or a busy program. So unless
   the program prints its `saved_message`, it's given one more prompt for each such line, or
   `save_wait` if none comes, before it's stopped.
+- When lines were all sent at once, a program that gets through them in under 20 ms each shows too
+  few prompts to count. Without a `saved_message`, its save is then reported as not acknowledged.
 - The save command is one line. A program that asks a question before it saves isn't answered.
 - Ctrl-Z does nothing, and a second Ctrl-C doesn't cut the save short. SIGKILL to the wrapper kills
   the program unsaved.

@@ -243,6 +243,43 @@ test "a line that /send forces on a busy program doesn't cut its save short" {
   })
 }
 
+// Seconds of work: within the default `save_wait` of 30s, or within twice that.
+type Work = Int where 0 <= it < 30
+type SlowWork = Int where 0 <= it < 60
+type LineWork = List<Work> where it.size <= 4
+type ForcedCount = Int where 0 <= it <= 2
+
+// The program is busy with `first` while the learner types some lines, forces some through and
+// quits.
+data Backlog { first: SlowWork, lines: LineWork, forced: ForcedCount, saving: Work }
+
+test "a program that works through its lines is never stopped before it has saved" (
+  backlog: Backlog,
+  has_saved_message: Bool,
+) {
+  set_time_limit(120s)
+  var steps: List<ScriptStep> = [:sleep(backlog.first * 1s + 500ms)], answers = ""
+  for index, work in backlog.lines {
+    answers.add("answer {index}\n")
+    steps.append([:stdout("Q> "), :read_until("answer {index}\n"), :sleep(work * 1s)])
+  }
+
+  steps.append([:stdout("Q> "), :read_until("SAVE\n"), :sleep(backlog.saving * 1s)])
+  steps.append([:stdout("Saved\n> "), :read_to_end])
+
+  // Prompts with no work between them look like one. If that leaves too few for the lines that
+  // went without a prompt, only the saved message can tell the wrapper that all went well.
+  unprompted = if backlog.first < 30 { 0 } else { max(backlog.lines.size - backlog.forced, 0) + 1 }
+  prompts = 1 + (backlog.lines + [backlog.saving]).count(work => work > 0)
+  exit_code = if has_saved_message or prompts > unprompted { 0 } else { 1 }
+
+  with_session(if has_saved_message { confirms } else { one_minute }, steps, learner => {
+    learner.type_text(answers + "/send\n".repeat(backlog.forced) + "/quit\n")
+    expect learner.wait_for_exit(1h) == exit_code
+    expect Exec.stdin_of(0) == answers + "SAVE\n" and learner.stdout().contains("Saved\n")
+  })
+}
+
 test "a signal ends the session, after the answers and the save" {
   signal = each(SignalKind.term, SignalKind.int, SignalKind.hup, SignalKind.quit)
   with_session(one_minute, exercise(["un", "deux", "SAVE"], delay: 20s), learner => {
