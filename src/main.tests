@@ -225,6 +225,18 @@ test "/send gets past a prompt that the plan doesn't list" {
   })
 }
 
+test "a prompt that /send answers before it has settled doesn't start the clock" {
+  first: List<ScriptStep> = [:stdout("> "), :read_until("un\n")]
+  with_session(one_minute, first + exercise(["SAVE"], delay: 10m), learner => {
+    wait(10ms)
+    learner.type_text("un\n/send\n")
+    wait(10m + 30s)
+    learner.type_text("/quit\n")
+    expect learner.wait_for_exit(1h) == 0 and Exec.stdin_of(0) == "un\nSAVE\n"
+    expect learner.stdout().contains("Thinking         0:29.9")
+  })
+}
+
 test "a line that /send forces on a busy program doesn't cut its save short" {
   steps: List<ScriptStep> = [
     :sleep(5s),

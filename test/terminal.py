@@ -119,6 +119,18 @@ def a_frozen_screen_does_not_hold_up_the_save():
     learner.finish(0)
 
 
+def a_prompt_that_has_not_reached_the_screen_is_free():
+    learner = Learner(session_limit="3s")
+    learner.type("\x13un\n")
+    time.sleep(3.5)
+    learner.type("\x11")
+    learner.expect("Answer? ")
+    learner.type("deux\n/quit\n")
+    learner.expect("Ended because +you quit")
+    learner.finish(0)
+    assert received() == [b"un", b"deux", b"SAVE"]
+
+
 def control_keys_do_not_reach_the_program_as_signals():
     learner = Learner(session_limit="1m")
     learner.type("\x1a")
@@ -150,6 +162,7 @@ for case in [
     delays_are_free_and_a_half_typed_line_is_dropped,
     answers_get_through_though_the_wrapper_is_held_up,
     a_frozen_screen_does_not_hold_up_the_save,
+    a_prompt_that_has_not_reached_the_screen_is_free,
     control_keys_do_not_reach_the_program_as_signals,
     a_closed_terminal_saves_the_program,
     a_runaway_program_that_ignores_sigterm_is_stopped,
