@@ -9,6 +9,8 @@
   that receives the time, and it counts the carried time alone.
 - **May carried time be carried again?** "Credited once" is read strictly, so it may not. A section
   spends its carried time first, and passes on only what's left of its own.
+- **May a section give away time that it needs later?** Here it may. If the program comes back to a
+  section whose unused time was all carried on, that section has none, and the session ends at once.
 - **Does a saved session keep its clock?** Here it doesn't. Each run has the plan's full allowances.
 
 ## Rules that must always hold
@@ -35,8 +37,8 @@
   of a break is lost.
 - A section begins at the first prompt after its heading. Of several headings before one prompt,
   the last counts. Time before the first heading counts against the session, but no section.
-- A section that the program comes back to goes on with what it had left. One that's skipped passes
-  nothing on. Carried time never lengthens the session's own limit.
+- A section that the program comes back to goes on with what it had left after the carry. One that's
+  skipped passes nothing on. Carried time never lengthens the session's own limit.
 - A warning is only given for the nearer of the session's and the section's limits, and for the idle
   limit when that's nearer still. There's none for a threshold that an allowance starts at or below.
 - Once the session has ended, held answers and the save command still wait for a prompt each. If

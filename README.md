@@ -41,7 +41,8 @@ It's a JSON file like [example/plan.json](example/plan.json). Times are written 
 
 Colors and spacing are ignored in prompts, headings and the saved message. Choose prompts that the
 program prints only when it's waiting. If it goes on printing after one, that time is refunded, but
-a deadline that passed before then stands.
+a deadline that passed before then stands. The same goes for the prompt after a line that `/send`
+forced on a program that was only busy.
 
 The exit code is 0 if the program finished or saved, 1 if it failed or didn't acknowledge the save,
 2 if the session couldn't start, and 3 if the statement couldn't be written. After a signal, the
@@ -49,19 +50,39 @@ wrapper saves, prints the statement and then ends by that signal.
 
 ## What's proved
 These hold for the session's rules, in any order of events:
-- The learner is charged only while a prompt is open, no answer is waiting for it and no break is
-  running. Other time reduces no allowance, and every moment goes into exactly one account.
-- No allowance is overdrawn, and the check of the deadlines ends a session exactly when one is used
-  up. No more breaks are taken than were approved.
+- The learner starts with the plan's allowances, and is charged only while a prompt is open, no
+  answer is waiting for it and no break is running. Nothing else reduces an allowance, except that
+  time which is carried into a section leaves the one before.
+- No allowance is overdrawn. The check of the deadlines ends a session exactly when one is used up,
+  and names one that is. An approved break can be had in full, and no more are taken than that.
 - Every answer that's taken in before the session ends is given out once, in order, before the save
   command is. Nothing is given out after that.
-- A section is credited only on its first visit, and never above its cap. The time credited equals
-  the unused time that other sections gave up.
-- The event loop asks to stop the program only after the save command has been given out.
+- A section is credited only on its first visit, with as much of the last section's own unused time
+  as its cap admits. That section gives up the same amount, and the others stay as they were.
+- The program may be stopped only after the save command, and then only if it has prompted again
+  after every line that it was sent, or has confirmed the save, or has had all of `save_wait`. That
+  includes lines that went without a prompt, or by `/send`.
+- Every moment goes into exactly one account. The sections' used times add up to the thinking time,
+  less what came before the first section.
+
+And for the event loop:
+- Until the session ends, each line that isn't a request is taken in unchanged. The loop queues for
+  the program just what the rules give out, and asks to stop it only when they allow that.
+- The accounts grow by exactly the time between its readings of the clock, for the first 30 years.
+- It looks for waiting answers before it acts on a deadline. What it finds is only tested.
+
+The proofs take a prompt to be whatever was recognized as one. If the program shows a false prompt
+around the end, only a `saved_message` keeps it from being stopped too soon.
 
 ## What's only tested
-Everything that feeds those rules or acts on them: recognizing prompts and headings, reading the
-clock, looking for waiting answers just before a deadline, writing the lines to the program, waiting
-for it to save, signals, warnings, reading the plan and wording the statement. Whole sessions are
-compared with a plain model in simulated time, and the scripts in test/ use real terminals, real
-signals and large inputs. That an index or a time stays in range is checked at run time.
+Everything that feeds those rules or acts on them: recognizing prompts, headings, requests and the
+saved message, splitting the input into lines, waking on time, writing the lines to the program,
+signals, warnings, reading the plan, the exit code and wording the statement.
+
+Whole sessions run in simulated time against a plain model, in src/model.tests. It draws the plan,
+delays, breaks, lines typed ahead, false prompts and early ends. It checks what the program is sent,
+every row of the statement, and the total against the time that passed. Another test draws slow
+programs and forced lines, and checks that the save is finished. The scripts in test/ use real
+terminals, real signals and large inputs.
+
+That an index or a time stays in range is checked at run time.
