@@ -295,6 +295,9 @@ pub fn Session.enter_section(edit self, index: Size) {
     identical(self, old self)
   }
 
+  claim has_no_less(@accounts, old @accounts, :session)
+  claim has_no_less(@accounts, old @accounts, :idle)
+
   // The only time that a section loses is what the new one gains.
   claim every i, section in @accounts.sections {
     spec before = old @accounts.sections
