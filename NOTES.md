@@ -47,8 +47,8 @@
   file is piped in. Those lines are delivered, but cost nothing and begin no section.
 - The program is stopped at its first prompt after saving, or after `save_wait`. It gets SIGTERM,
   and SIGKILL two seconds later, along with whatever it started.
-- The wrapper can't tell whether a line that `/send` forced met a prompt or a busy program. So unless
-  the program prints its `saved_message`, it's given one more prompt for each such line, or
+- The wrapper can't tell whether a line that `/send` forced met a prompt or a busy program. So
+  unless the program prints its `saved_message`, it's given one more prompt for each such line, or
   `save_wait` if none comes, before it's stopped.
 - When lines were all sent at once, a program that gets through them in under 20 ms each shows too
   few prompts to count. Without a `saved_message`, its save is then reported as not acknowledged.

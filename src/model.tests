@@ -339,7 +339,8 @@ pub fn Model.statement(self) -> List<Text> {
   var rows: List<Text> = [
     "Thinking {in_tenths(@thinking)} of {in_tenths(@terms.session * 1000)} allowed",
     "Program delays {in_tenths(@delays)} (not charged)",
-    "Breaks {in_tenths(@rested)} (not charged), {@breaks_taken} of {@terms.breaks?.count else 0} taken",
+    "Breaks {in_tenths(@rested)} (not charged), "
+      + "{@breaks_taken} of {@terms.breaks?.count else 0} taken",
     "Total {in_tenths(@now)}",
     "Ended because " + (@ending else "the program ended"),
     "Save command " + save_outcome(@is_saved, @terms.has_saved_message),
