@@ -74,6 +74,15 @@ class Learner:
         self.screen = self.screen[found.end():]
         return found
 
+    def resume_in_fits(self):
+        """Lets the wrapper run for a moment at a time, as on a machine that's badly overloaded."""
+        for _ in range(300):
+            self.process.send_signal(signal.SIGCONT)
+            time.sleep(0)
+            self.process.send_signal(signal.SIGSTOP)
+            time.sleep(0.002)
+        self.process.send_signal(signal.SIGCONT)
+
     def finish(self, code):
         assert self.process.wait(PATIENCE) == code, self.process.returncode
         with open("pid") as file:
@@ -107,6 +116,18 @@ def answers_get_through_though_the_wrapper_is_held_up():
     learner.process.send_signal(signal.SIGCONT)
     learner.finish(0)
     assert received() == [b"un", b"deux", b"trois", b"SAVE"]
+
+
+def an_answer_gets_through_though_the_wrapper_is_held_up_while_it_reads():
+    learner = Learner(session_limit="2s")
+    learner.process.send_signal(signal.SIGSTOP)
+    # A terminal gives up one line at a time, so each request is a chance to miss the answer.
+    learner.type("/time\n" * 600 + "un\n")
+    time.sleep(2)
+    learner.resume_in_fits()
+    learner.expect("Statement of time")
+    learner.finish(0)
+    assert received() == [b"un", b"SAVE"], received()
 
 
 def a_frozen_screen_does_not_hold_up_the_save():
@@ -161,6 +182,7 @@ def a_runaway_program_that_ignores_sigterm_is_stopped():
 for case in [
     delays_are_free_and_a_half_typed_line_is_dropped,
     answers_get_through_though_the_wrapper_is_held_up,
+    an_answer_gets_through_though_the_wrapper_is_held_up_while_it_reads,
     a_frozen_screen_does_not_hold_up_the_save,
     a_prompt_that_has_not_reached_the_screen_is_free,
     control_keys_do_not_reach_the_program_as_signals,
