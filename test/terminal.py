@@ -3,6 +3,7 @@
 import fcntl
 import json
 import os
+import random
 import re
 import select
 import signal
@@ -130,6 +131,23 @@ def an_answer_gets_through_though_the_wrapper_is_held_up_while_it_reads():
     assert received() == [b"un", b"SAVE"], received()
 
 
+def every_answer_before_any_end_gets_through_on_an_overloaded_machine():
+    for ending in "deadline", signal.SIGTERM, signal.SIGINT, signal.SIGHUP:
+        lines = [f"a{n}" if random.random() < 0.05 else "/time" for n in range(600)]
+        learner = Learner(session_limit="2s" if ending == "deadline" else "1m")
+        learner.process.send_signal(signal.SIGSTOP)
+        learner.type("".join(f"{line}\n" for line in lines))
+        if ending == "deadline":
+            time.sleep(2)
+        else:
+            learner.process.send_signal(ending)
+        learner.resume_in_fits()
+        learner.expect("Statement of time")
+        learner.finish(0 if ending == "deadline" else -ending)
+        answers = [line.encode() for line in lines if line != "/time"]
+        assert received() == answers + [b"SAVE"], (ending, answers, received())
+
+
 def a_frozen_screen_does_not_hold_up_the_save():
     learner = Learner(session_limit="2s")
     learner.type("\x13")
@@ -183,6 +201,7 @@ for case in [
     delays_are_free_and_a_half_typed_line_is_dropped,
     answers_get_through_though_the_wrapper_is_held_up,
     an_answer_gets_through_though_the_wrapper_is_held_up_while_it_reads,
+    every_answer_before_any_end_gets_through_on_an_overloaded_machine,
     a_frozen_screen_does_not_hold_up_the_save,
     a_prompt_that_has_not_reached_the_screen_is_free,
     control_keys_do_not_reach_the_program_as_signals,
