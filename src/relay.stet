@@ -107,8 +107,11 @@ fn discard_unfinished_line() {
   _ = Terminal.set_input_mode(usual_mode)
 }
 
+// A race starts its last side first, so the input is looked at before the timer begins. Under a
+// time limit, it wouldn't be looked at at all if the wrapper was held up just before the read.
 fn read_waiting_input() -> Stdin.read {
-  tasks.limit_waits(1ms, () => Stdin.read(input_buffer_bytes))
+  (_, input) = tasks.race(() => tasks.sleep(1ms), () => Stdin.read(input_buffer_bytes))
+  input
 }
 
 fn Relay.run_round(edit self, signals: SignalQueue) {
