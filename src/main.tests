@@ -255,6 +255,24 @@ test "a line that /send forces on a busy program doesn't cut its save short" {
   })
 }
 
+test "a saved message that's printed for an earlier line doesn't cut the save short" {
+  steps: List<ScriptStep> = [
+    :sleep(5s),
+    :stdout("Q1> "),
+    :read_until("un\n"),
+    :sleep(5s),
+    :stdout("Saved your answer.\nQ2> "),
+    :read_until("SAVE\n"),
+    :sleep(5s),
+    :stdout("Saved your work.\n> "),
+    :read_to_end,
+  ]
+  with_session(confirms, steps, learner => {
+    learner.type_text("un\n/send\n/quit\n")
+    expect learner.wait_for_exit(16s) == 0 and learner.stdout().contains("Saved your work.")
+  })
+}
+
 // Seconds of work: within the default `save_wait` of 30s, or within twice that.
 type Work = Int where 0 <= it < 30
 type SlowWork = Int where 0 <= it < 60
