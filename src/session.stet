@@ -85,10 +85,9 @@ pub type Session {
   claim prompts_owed(@exchange)
     <= @unprompted_lines + @forced_lines + if @is_prompting { 0 } else { 1 }
   claim if @save is :sent | :in_doubt { not @is_prompting }
-  // The save is never cut short: the program has caught up, says that it has saved, or is overdue.
-  claim if @save is :prompted | :no_reply {
-    prompts_owed(@exchange) == 0 or @confirmation is :seen or @waited >= @save_wait
-  }
+  // The save is never cut short: the program has caught up, or is overdue. Its saved message is no
+  // excuse, since it may have printed that for an earlier line.
+  claim if @save is :prompted | :no_reply { prompts_owed(@exchange) == 0 or @waited >= @save_wait }
   claim every method except [program_prompted, next_line] { @exchange == old @exchange }
   claim every method except [program_confirmed_save] { @confirmation == old @confirmation }
   // Only time brings the program nearer to being overdue, and only once the session has ended.
@@ -457,9 +456,7 @@ pub fn Session.next_line(edit self) -> Outgoing? {
 
 pub fn Session.may_stop_program(self) -> Bool {
   claim if result { @outbox.state is :finished }
-  claim if result {
-    prompts_owed(@exchange) == 0 or @confirmation is :seen or @waited >= @save_wait
-  }
+  claim if result { prompts_owed(@exchange) == 0 or @waited >= @save_wait }
 
   @save is :prompted | :no_reply
 }
