@@ -48,8 +48,8 @@
 - The program is stopped at its first prompt after saving, or after `save_wait`. It gets SIGTERM,
   and SIGKILL two seconds later, along with whatever it started.
 - The wrapper can't tell whether a line that `/send` forced met a prompt or a busy program. So
-  unless the program prints its `saved_message`, it's given one more prompt for each such line, or
-  `save_wait` if none comes, before it's stopped.
+  the program is given one more prompt for each such line, or `save_wait` if none comes, before it's
+  stopped. That's so even if it has printed its `saved_message`.
 - When lines were all sent at once, a program that gets through them in under 20 ms each shows too
   few prompts to count. Without a `saved_message`, its save is then reported as not acknowledged.
 - The save command is one line. A program that asks a question before it saves isn't answered.

@@ -60,8 +60,8 @@ These hold for the session's rules, in any order of events:
 - A section is credited only on its first visit, with as much of the last section's own unused time
   as its cap admits. That section gives up the same amount, and the others stay as they were.
 - The program may be stopped only after the save command, and then only if it has prompted again
-  after every line that it was sent, or has confirmed the save, or has had all of `save_wait`. That
-  includes lines that went without a prompt, or by `/send`.
+  after every line that it was sent, or has had all of `save_wait`. That includes lines that went
+  without a prompt, or by `/send`.
 - Every moment goes into exactly one account. The sections' used times add up to the thinking time,
   less what came before the first section.
 

@@ -314,12 +314,12 @@ pub fn Session.program_prompted(edit self) {
   claim @exchange == old @exchange + [Step.prompt]
   claim if old @save is :not_sent { @is_prompting }
 
-  // A prompt counts as the one after the save once every unprompted line has had its own. Until
-  // then, each gives the program the whole of `save_wait` again.
+  // A prompt counts as the one after the save once every unprompted or forced line has had its own.
+  // Until then, each gives the program the whole of `save_wait` again.
   claim if old @save is :sent | :in_doubt {
     if old @unprompted_lines > 0 {
       @unprompted_lines == old @unprompted_lines - 1 and @save == old @save and @waited == 0s
-    } else if old @forced_lines > 0 and @confirmation is not :seen {
+    } else if old @forced_lines > 0 {
       @forced_lines == old @forced_lines - 1 and @save is not :prompted and @waited == 0s
     } else {
       (@save is :prompted) == (@confirmation is not :missing)
@@ -332,10 +332,10 @@ pub fn Session.program_prompted(edit self) {
   } else if @unprompted_lines > 0 {
     @unprompted_lines -= 1
     @waited = 0s
-  } else if @forced_lines > 0 and @confirmation is not :seen {
+  } else if @forced_lines > 0 {
     @forced_lines -= 1
     @waited = 0s
-    if @confirmation is :not_expected { @save = :in_doubt }
+    if @confirmation is not :missing { @save = :in_doubt }
   } else if @confirmation is not :missing {
     @save = :prompted
   }

@@ -113,10 +113,13 @@ test "after /send, the program is stopped at a second prompt, or once it has had
   expect session.save is :prompted
 }
 
-test "after /send, the saved message leaves no doubt about the next prompt" {
+test "after /send, the saved message doesn't stand in for the second prompt" {
   var session = saving_after_send(one_minute + `, "saved_message": "Saved"`)
   session.program_confirmed_save()
   _ = session.prompt()
+  session.wait(29s)
+  expect not session.may_stop_program()
+  if each(true, false) { session.wait(1s) } else { _ = session.prompt() }
   expect session.save is :prompted
 }
 
