@@ -18,6 +18,7 @@ while printf 'Answer? '; read -r line; do
   printf '%s\n' "$line" >> received
   case $line in
     slow) sleep 4 ;;
+    long) sleep 1; seq 100000 ;;
     flood) yes ;;
     SAVE) echo Saved. ;;
   esac
@@ -158,6 +159,16 @@ def a_frozen_screen_does_not_hold_up_the_save():
     learner.finish(0)
 
 
+def a_frozen_screen_does_not_hold_up_a_program_with_much_to_print_before_it_saves():
+    learner = Learner(session_limit="1m", save_wait="10s")
+    learner.type("\x13long\nun\n/quit\n")
+    wait_until("the save", lambda: received() == [b"long", b"un", b"SAVE"])
+    learner.type("\x11")
+    learner.expect("\n100000\r\n")
+    learner.expect("Statement of time")
+    learner.finish(0)
+
+
 def a_prompt_that_has_not_reached_the_screen_is_free():
     learner = Learner(session_limit="3s")
     learner.type("\x13un\n")
@@ -203,6 +214,7 @@ for case in [
     an_answer_gets_through_though_the_wrapper_is_held_up_while_it_reads,
     every_answer_before_any_end_gets_through_on_an_overloaded_machine,
     a_frozen_screen_does_not_hold_up_the_save,
+    a_frozen_screen_does_not_hold_up_a_program_with_much_to_print_before_it_saves,
     a_prompt_that_has_not_reached_the_screen_is_free,
     control_keys_do_not_reach_the_program_as_signals,
     a_closed_terminal_saves_the_program,
