@@ -66,8 +66,9 @@ type Relay {
 
 // Runs a whole session, and returns once the program is gone.
 pub fn run(terms: Plan, command: Command) -> Outcome {
-  // Nothing gets around the claims on stopping the program and sending it lines.
+  // Nothing gets around the claims on stopping the program, blocking it and sending it lines.
   claim never uses Program.stop except [Relay.run_round]
+  claim never uses Program.pause_output except [Relay.wait]
   claim never uses Program.send_line except [Relay.carry_out]
   claim never uses Session.next_line except [Relay.carry_out]
 
@@ -142,6 +143,10 @@ fn Relay.run_round(edit self, signals: SignalQueue) {
 }
 
 fn Relay.wait(edit self, signals: SignalQueue) -> (SignalKind?, Stdin.read?) {
+  // The program is never blocked while its time to save is running out.
+  claim before Program.pause_output(_, is_paused) { not is_paused or old @session.ending is none }
+  claim Program.pause_output called
+
   shown = Display.status()
   wants_input = @wants_input()
   timeout = @time_until_due()
