@@ -43,6 +43,8 @@
   limit when that's nearer still. There's none for a threshold that an allowance starts at or below.
 - Once the session has ended, held answers and the save command still wait for a prompt each. If
   none comes within `save_wait`, they're all sent at once.
+- A slow or frozen screen makes the program wait, but only until the session ends. After that, what
+  it prints is left out, with a notice, whenever the screen is 4 MB behind.
 - The end of the input ends the session at once, even if lines are still held, as they are when a
   file is piped in. Those lines are delivered, but cost nothing and begin no section.
 - The program is stopped at its first prompt after saving, or after `save_wait`. It gets SIGTERM,

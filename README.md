@@ -68,6 +68,7 @@ These hold for the session's rules, in any order of events:
 And for the event loop:
 - Until the session ends, each line that isn't a request is taken in unchanged. The loop queues for
   the program just what the rules give out, and asks to stop it only when they allow that.
+- Once the session has ended, it never makes the program wait for a slow screen.
 - The accounts grow by exactly the time between its readings of the clock, for the first 30 years.
 - It looks for waiting answers before it acts on a deadline. What it finds is only tested.
 

@@ -19,8 +19,11 @@ import ./wording
 // "Ready?" and the line break after it in separate pieces.
 const settle_time = 20ms
 
-// The program is made to wait when the screen is this many bytes behind.
+// During the session, the program is made to wait when the screen is this many bytes behind.
 const max_unwritten_bytes = 256 << 10
+
+// After it, the program has to be free to save. So what it prints is left out beyond this.
+const max_kept_bytes = 4 << 20
 
 // Input is left unread while this many lines are held. No deadline can pass meanwhile, since the
 // clock doesn't run while a line is held.
@@ -52,6 +55,7 @@ type Relay {
   // When the output began to look like a prompt, if the session has yet to be told.
   prompt_since: MonotonicTime? = none,
   has_input: Bool = true,
+  is_skipping_output: Bool = false,
   is_stopping: Bool = false,
   exit: exec.ExitStatus? = none,
   signal: SignalKind? = none,
@@ -150,9 +154,9 @@ fn Relay.wait(edit self, signals: SignalQueue) -> (SignalKind?, Stdin.read?) {
   shown = Display.status()
   wants_input = @wants_input()
   timeout = @time_until_due()
-  edit child = @program
-  child.pause_output(shown.unwritten_bytes > max_unwritten_bytes)
+  @program.pause_output(@session.ending is none and shown.unwritten_bytes > max_unwritten_bytes)
 
+  edit child = @program
   (_, _, signal, input) = tasks.race(
     () => child.wait(),
     () => display.wait_for_change(shown),
@@ -192,7 +196,7 @@ fn Relay.handle_program(edit self) {
   while @program.next_event() is some(event) {
     match event {
       :printed(output) => {
-        @screen.show_output(output)
+        @show_output(output)
         if @watcher.read(output) {
           @session.program_printed()
           if @watcher.has_seen_message { @session.program_confirmed_save() }
@@ -211,6 +215,17 @@ fn Relay.handle_program(edit self) {
     if @watcher.take_heading() is some(index) { @session.enter_section(index) }
     @session.program_prompted()
   }
+}
+
+fn Relay.show_output(edit self, output: [u8]) {
+  has_room = Display.status().unwritten_bytes <= max_kept_bytes
+  if has_room {
+    @screen.show_output(output)
+  } else if not @is_skipping_output {
+    @screen.show_text(wording.output_skipped)
+  }
+
+  @is_skipping_output = not has_room
 }
 
 // Returns how many bytes were read.

@@ -42,6 +42,8 @@ pub fn greeting(state: Session) -> Text {
 pub const line_held =
   "[Kept for the next prompt. If the program is waiting for it now, type /send.]"
 
+pub const output_skipped = "[Some output is left out here, as the screen was too far behind.]"
+
 pub fn notice(news: Notice) -> Text {
   match news {
     :section_entered(section) =>

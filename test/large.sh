@@ -21,3 +21,13 @@ test -f succeeded
 tail -n +3 out | head -c "$(wc -c < expected)" | cmp - expected
 grep -q 'Thinking  *0:00.0 ' out
 grep -q 'exited with code 0' out
+
+# The session has ended and the screen is stuck, so the program saves and most of that is left out.
+# The screen gives up waiting after a minute.
+rm received
+until_saved() { timeout 60 sh -c 'until grep -qs SAVE received; do sleep 0.1; done'; }
+"$PROGRAM" --plan plan sh -c "sleep 1; cat expected; $copy_lines" < /dev/null \
+  | { until_saved; cat; } > out
+test "$(wc -c < out)" -lt 5000000
+grep -q 'Some output is left out here' out
+grep -q 'sent, and the program prompted again' out
