@@ -170,6 +170,19 @@ test "unused time is carried once, and a section's limit ends the session" {
   })
 }
 
+test "a new section doesn't promise more time than the session has left" {
+  limits = `"session_limit": "100s", "sections": [`
+    + `{"name": "Words", "heading": "PART 1", "limit": "95s"},`
+    + `{"name": "Essay", "heading": "PART 2", "limit": "10m"}]`
+  steps: List<ScriptStep> = [:stdout("PART 1\n> "), :read_until("oui\n"), :stdout("PART 2\n")]
+  with_session(limits, steps + exercise(["SAVE"]), learner => {
+    wait(92.03s)
+    learner.type_text("oui\n")
+    expect learner.wait_for_exit(9s) == 0
+    expect learner.stdout().contains("[Essay: you have 0:08")
+  })
+}
+
 test "a break stops the clock until it runs out" {
   limits = one_minute + `, "idle_limit": "40s", "breaks": {"count": 1, "length": "5m"}`
   with_session(limits, exercise(["SAVE"]), learner => {
