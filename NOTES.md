@@ -41,6 +41,7 @@
   skipped passes nothing on. Carried time never lengthens the session's own limit.
 - A warning is only given for the nearer of the session's and the section's limits, and for the idle
   limit when that's nearer still. There's none for a threshold that an allowance starts at or below.
+- On entering a section, the learner is told its time, or the session's if that's less.
 - Once the session has ended, held answers and the save command still wait for a prompt each. If
   none comes within `save_wait`, they're all sent at once.
 - A slow or frozen screen makes the program wait, but only until the session ends. After that, what

@@ -24,7 +24,7 @@ pub type Confirmation = not_expected | missing | seen
 
 // Something to tell the learner.
 pub type Notice =
-  | section_entered(Section)
+  | section_entered(Section, left_in_session: Duration)
   | warning(Limit, left: Duration)
   | time_left(Accounts)
   | break_began(length: Duration, more_allowed: Int)
@@ -307,7 +307,8 @@ pub fn Session.enter_section(edit self, index: Size) {
 
   if @ending is not none or @accounts.current == index { return }
   @accounts.enter_section(index)
-  @notices.push(:section_entered(@accounts.sections[index]))
+  left_in_session = @accounts.session_limit - @accounts.thinking
+  @notices.push(:section_entered(@accounts.sections[index], left_in_session))
 }
 
 pub fn Session.program_prompted(edit self) {

@@ -46,7 +46,9 @@ pub const output_skipped = "[Some output is left out here, as the screen was too
 
 pub fn notice(news: Notice) -> Text {
   match news {
-    :section_entered(section) =>
+    :section_entered(section, left_in_session) if left_in_session < section.left() =>
+      "[{section.name}: you have {rounded_up(left_in_session)} until the session ends.]"
+    :section_entered(section, _) =>
       "[{section.name}: you have {rounded_up(section.left())}{carried(section)}.]"
     :warning(:session, left) => "[Warning: {rounded_up(left)} left in the session.]"
     :warning(:section, left) => "[Warning: {rounded_up(left)} left in this section.]"
