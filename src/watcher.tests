@@ -24,6 +24,14 @@ test "colors and spacing don't matter" {
   expect not is_prompt("Your answer:", "Youranswer:")
 }
 
+test "a window title or a line that was written over doesn't hide a prompt or a heading" {
+  unseen = each("\u{1b}]0;Quiz\u{7}", "\u{1b}]2;Quiz\u{1b}\\", "Loading...\r\u{1b}[K")
+  expect is_prompt("\n>", "{unseen}> ") and is_prompt(">", "> \u{1b}]0;Quiz\u{7}")
+  var watcher = Watcher.new([">"], ["PART 1"])
+  _ = watcher.read("{unseen}PART 1\n> ")
+  expect watcher.take_heading() == 0
+}
+
 test "blanks and control codes after a prompt aren't more output" {
   var watcher = Watcher.new([">"])
   expect watcher.read(">")
