@@ -1,3 +1,5 @@
+import extra/tui
+
 fn is_prompt(prompt: Str, output: Str) -> Bool {
   var watcher = Watcher.new([prompt])
   _ = watcher.read(output)
@@ -74,6 +76,13 @@ table Piece | text: Str {
   blank     | " "
   newline   | "\r\n"
   color     | "\u{1b}[1m"
+  charset   | "\u{1b}(B"
+  bell      | "\u{7}"
+  title     | "\u{1b}]0;Go >\u{7}"
+  link      | "\u{1b}]8;;help:Go\u{1b}\\"
+  query     | "\u{1b}P$qm\u{1b}\\"
+  picture   | "\u{1b}_Gi=1\u{1b}\\"
+  overwrite | "\r\u{1b}[KGo"
 }
 
 test "it doesn't matter where the output is split" (pieces: List<Piece>) {
@@ -81,4 +90,22 @@ test "it doesn't matter where the output is split" (pieces: List<Piece>) {
   var watcher = Watcher.new(["\nGo > "])
   for byte in output.bytes { _ = watcher.read([byte]) }
   expect watcher.is_at_prompt() == is_prompt("\nGo > ", output)
+}
+
+// Few enough that they fit on the screen below.
+type Pieces = List<Piece> where it.size <= 20
+
+test "prompts and headings are found just where a terminal shows them" (pieces: Pieces) {
+  output = pieces.map(piece => piece.text).join("")
+  var pane = tui.Pane.new(100, 24, 0)
+  _ = pane.push(output.bytes)
+  shown = (pane.frame(0).text() + "\n".repeat(24)).lines()
+  rows = shown.map(row => row.words().list().join(" "))
+  cursor_row = pieces.count(piece => piece is :newline)
+
+  expect is_prompt(">", output) == rows[cursor_row].ends_with(">")
+  expect is_prompt("\nGo >", output) == (rows[cursor_row] == "Go >")
+  var watcher = Watcher.new([">"], ["Go"])
+  _ = watcher.read(output)
+  expect (watcher.take_heading() is not none) == rows[..cursor_row].has("Go")
 }
