@@ -39,10 +39,11 @@ It's a JSON file like [example/plan.json](example/plan.json). Times are written 
 | `warnings` | how much is left of an allowance when a warning is given | `["1m", "10s"]` |
 | `sections` | each has a `name`, a `limit`, and the `heading` line with which the program begins it. `carry_cap` is the most unused time that it may take over from the section before | no sections, and a cap of `"0s"` |
 
-Colors and spacing are ignored in prompts, headings and the saved message. Choose prompts that the
-program prints only when it's waiting. If it goes on printing after one, that time is refunded, but
-a deadline that passed before then stands. The same goes for the prompt after a line that `/send`
-forced on a program that was only busy.
+Colors, window titles and spacing are ignored in prompts, headings and the saved message. Text
+that's written over a line counts as the start of one. Choose prompts that the program prints only
+when it's waiting. If it goes on printing after one, that time is refunded, but a deadline that
+passed before then stands. The same goes for the prompt after a line that `/send` forced on a
+program that was only busy.
 
 The exit code is 0 if the program finished or saved, 1 if it failed or didn't acknowledge the save,
 2 if the session couldn't start, and 3 if the statement couldn't be written. After a signal, the

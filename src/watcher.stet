@@ -2,23 +2,37 @@
 // saved.
 //
 // It compares what a reader would see, and not the bytes: colors and other control codes are left
-// out, a run of blanks is one space, and blanks at either end of a line don't count.
+// out, a run of blanks is one space, and blanks at either end of a line don't count. Text that's
+// written over a line, after a carriage return, begins a line too.
 
+const bell: u8 = 0x07
 const escape: u8 = 0x1b
 const delete: u8 = 0x7f
 
-// How far the output is into an escape sequence, which may be split between two reads.
-type Sequence = outside | after_escape | in_parameters
+// How far the output is into an escape sequence, which may be split between two reads. A string is
+// text for the terminal itself, such as the window's title.
+type Sequence = outside | after_escape | in_parameters | in_string
 
 // What a reader would see of a stream of bytes.
-type Visible { text: List<u8> = [], sequence: Sequence = :outside, has_pending_blank: Bool = false }
+type Visible {
+  text: List<u8> = [],
+  sequence: Sequence = :outside,
+  // The space or line break that goes before the next character, unless that's at a line's edge.
+  separator: u8? = none,
+}
 
 // Returns whether the byte added anything to the text.
 fn Visible.push(edit self, byte: u8) -> Bool {
   match @sequence {
     :after_escape if byte == '[' => @sequence = :in_parameters
+    :after_escape if byte is ']' | 'P' | 'X' | '^' | '_' => @sequence = :in_string
     :after_escape => if byte >= '0' { @sequence = :outside }
     :in_parameters => if byte >= '@' { @sequence = :outside }
+    // A line break ends a string too, so that a stray one can't hide every later prompt.
+    :in_string => if byte == bell or byte == escape or byte == '\n' {
+      @sequence = :outside
+      return @push_plain(byte)
+    }
     :outside => return @push_plain(byte)
   }
 
@@ -27,12 +41,12 @@ fn Visible.push(edit self, byte: u8) -> Bool {
 
 fn Visible.push_plain(edit self, byte: u8) -> Bool {
   if byte == escape { @sequence = :after_escape }
-  if byte is ' ' | '\t' | '\r' { @has_pending_blank = true }
+  if byte is ' ' | '\t' and @separator is none { @separator = ' ' }
+  if byte == '\r' { @separator = '\n' }
   if byte != '\n' and (byte <= ' ' or byte == delete) { return false }
 
   is_within_line = byte != '\n' and @text.last() is some(last) and last != '\n'
-  if @has_pending_blank and is_within_line { @text.push(' ') }
-  @has_pending_blank = false
+  if @separator.take() is some(separator) and is_within_line { @text.push(separator) }
   @text.push(byte)
   true
 }

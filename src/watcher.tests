@@ -34,6 +34,10 @@ test "a window title or a line that was written over doesn't hide a prompt or a 
   expect watcher.take_heading() == 0
 }
 
+test "a title that's never closed only hides the rest of its line" {
+  expect is_prompt("\n>", "\u{1b}]0;Quiz\n> ") and not is_prompt(">", "\u{1b}]0;Quiz> ")
+}
+
 test "blanks and control codes after a prompt aren't more output" {
   var watcher = Watcher.new([">"])
   expect watcher.read(">")
