@@ -192,6 +192,14 @@ def control_keys_do_not_reach_the_program_as_signals():
     assert received() == [b"a\x03b", b"SAVE"]
 
 
+def ctrl_d_drops_a_half_typed_line():
+    learner = Learner(session_limit="1m")
+    learner.type("un\nchi\x04\x04")
+    learner.expect("Ended because +the input ended")
+    learner.finish(0)
+    assert received() == [b"un", b"SAVE"], received()
+
+
 def a_closed_terminal_saves_the_program():
     learner = Learner(session_limit="1m")
     os.close(learner.keyboard)
@@ -217,6 +225,7 @@ for case in [
     a_frozen_screen_does_not_hold_up_a_program_with_much_to_print_before_it_saves,
     a_prompt_that_has_not_reached_the_screen_is_free,
     control_keys_do_not_reach_the_program_as_signals,
+    ctrl_d_drops_a_half_typed_line,
     a_closed_terminal_saves_the_program,
     a_runaway_program_that_ignores_sigterm_is_stopped,
 ]:
