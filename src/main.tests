@@ -8,7 +8,7 @@ import server/scenarios { CommandResult, HostProcess, run_command, start_command
 import ./model { BreakTerms, SectionTerms, Story, Terms }
 
 // An exercise that takes `delay` before each of its prompts, and expects these lines.
-fn exercise(lines: [Str], delay: Duration = 0s) -> List<ScriptStep> {
+fn exercise(lines: [Text], delay: Duration = 0s) -> List<ScriptStep> {
   var steps = List<ScriptStep>()
   for index, line in lines {
     steps.append([:sleep(delay), :stdout("Q{index + 1}> "), :read_until("{line}\n")])
@@ -209,6 +209,33 @@ test "a warning goes above the line that the learner is typing on" {
       .text()
       .trim_end()
       .ends_with("stop.]\n[Warning: 0:10 left in the session.]\nQ1>")
+  })
+}
+
+type Numbers = List<u8> where it.size <= 4
+type Departure = time_runs_out | input_ends | signal_comes
+
+test "at a terminal, just the lines that were entered are answers, however the session ends" (
+  entered: Numbers,
+  half_typed: u8?,
+  departure: Departure,
+) {
+  set_time_limit(120s)
+  answers = entered.map(number => "{number}")
+  source = `{"prompts": ["> "], "save_command": "SAVE", "session_limit": "1m"}`
+  scenarios.run(main, autostart: false, files: [("plan", source)], () => {
+    Exec.register("quiz", Script { steps: exercise(answers + ["SAVE"]) })
+    learner = start_command("--plan plan quiz", has_terminal: true)
+    lines = answers.map(answer => "{answer}\n").join("")
+    learner.type_text(if half_typed is some(number) { "{lines}{number}" } else { lines })
+    wait(10s)
+    match departure {
+      :time_runs_out => {}
+      :input_ends => learner.close_input()
+      :signal_comes => learner.signal(:term)
+    }
+
+    expect learner.wait_for_exit(1h) is not none and Exec.stdin_of(0) == lines + "SAVE\n"
   })
 }
 
