@@ -239,10 +239,9 @@ fn Relay.handle_input(edit self, outcome: Stdin.read) -> Int {
 
   count = bytes.size
 
-  // A last line needs no line break, but one that a failure cut off isn't an answer.
-  while @typed.next_from_buffer(edit bytes, outcome is :closed) catch _ {
-    panic("lines have no limit")
-  } {
+  // A file's last line needs no line break. One that Ctrl-D or a failure cut off isn't an answer.
+  ends_line = outcome is :closed and not Terminal.is_terminal(:input)
+  while @typed.next_from_buffer(edit bytes, ends_line) catch _ { panic("lines have no limit") } {
     @handle_line(copy @typed.line())
   }
 
