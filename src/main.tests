@@ -121,6 +121,18 @@ test "a save that isn't confirmed is reported, whether the program exits or prom
   )
 }
 
+test "a plan can tell the saved message from a failure that contains it" {
+  (reply, exit_code) = each(("SAVED", 0), ("Disk full: NOT SAVED", 1), ("SAVED 0 OF 4", 1))
+  with_session(
+    one_minute + `, "saved_message": "\nSAVED\n"`,
+    [:stdout("> "), :read_until("SAVE\n"), :stdout("{reply}\n> "), :read_to_end],
+    learner => {
+      expect learner.wait_for_exit(1h) == exit_code
+      expect learner.stdout().contains("NOT CONFIRMED") == (exit_code == 1)
+    },
+  )
+}
+
 test "a program that ends by itself isn't sent the save command" {
   with_session(one_minute, [:stdout("> "), :read_until("\n"), :stdout("Bye")], learner => {
     learner.type_text("un\n")
