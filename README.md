@@ -31,7 +31,7 @@ It's a JSON file like [example/plan.json](example/plan.json). Times are written 
 |-|-|-|
 | `prompts` | what the output ends with when the program is waiting. Put `\n` before one to tie it to the start of a line, or after one that ends its line | required |
 | `save_command` | the line that makes the program save | required |
-| `saved_message` | what the program prints once it has saved. Give it if you can | the next prompt counts as saved |
+| `saved_message` | what the program prints once it has saved. Give it if you can. It's found anywhere in a line unless `\n` ties it, so write `"\nSAVED"` if a failure says `NOT SAVED` | the next prompt counts as saved |
 | `save_wait` | how long the program may take over each line, once the session has ended | `"30s"` |
 | `session_limit` | thinking time for the whole session | required |
 | `idle_limit` | thinking time without entering any line | no limit |

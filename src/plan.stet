@@ -26,8 +26,9 @@ pub Span is FromText {
 
 pub type Limit = Span where it.length > 0s, "must be more than 0s"
 
-type Prompt = Text where has_visible_text(it), "can't be blank"
-type Prompts = List<Prompt> where not it.is_empty(), "needs at least one prompt"
+// Text to look for in the output. A line break at either end ties it to that end of a line.
+type Cue = Text where has_visible_text(it), "can't be blank"
+type Prompts = List<Cue> where not it.is_empty(), "needs at least one prompt"
 type Line = Text where has_visible_text(it) and not it.contains("\n"), "must be one line of text"
 
 pub data Section is Json {
@@ -48,7 +49,7 @@ pub data Plan is Json {
   prompts: Prompts,
   save_command: Line,
   // What the program prints once it has saved. Without it, the next prompt is taken to mean that.
-  saved_message: Line? = none,
+  saved_message: Cue? = none,
   // How long the program may take over each line, once the session has ended.
   save_wait: Limit = Span { length: 30s },
   session_limit: Limit,
