@@ -1,6 +1,12 @@
 # Notes
 
 ## Open questions about the spec
+- **Is a prompt's text enough to tell that the program is waiting?** Here it's all that's used, and
+  it can be wrong both ways. If the program shows a prompt and works on, or `/send` forces a line on
+  it while it's busy, its delay can use up the learner's time, against rule 1. If it waits with no
+  prompt, as `scanf` does after an empty line, the clock and the idle limit stop until `/send`. The
+  alternative is to ask Linux whether the program is reading its terminal, which wouldn't work for
+  one that runs under ssh or an emulator.
 - **Does a section's limit end the whole session?** Here it does: the program is saved and stopped.
   The spec names no command that would move the old program on to its next section.
 - **Who approves a break?** Here the plan does, in advance, by giving a number of breaks and their
@@ -11,6 +17,15 @@
   spends its carried time first, and passes on only what's left of its own.
 - **May a section give away time that it needs later?** Here it may. If the program comes back to a
   section whose unused time was all carried on, that section has none, and the session ends at once.
+- **Can a heading appear where its section doesn't begin?** Here it's taken that it can't. A menu
+  that lists the headings begins the last one, which then never gets carried time. If the program
+  echoes answers, a learner can type a heading to get that section's time. Ignoring a line that
+  repeats the answer would miss a section that's chosen by name.
+- **Should the saved message have to be a whole line?** Here it needn't, so a plan that just says
+  `SAVED` takes `NOT SAVED` for success. A whole line would be safer, but would miss a message that
+  names a file.
+- **Can an answer be longer than 4,095 bytes?** At a terminal, Linux drops the rest of such a line
+  without a warning. Taking more would need a line editor in the wrapper. A pipe has no limit.
 - **Does a saved session keep its clock?** Here it doesn't. Each run has the plan's full allowances.
 
 ## Rules that must always hold
@@ -49,7 +64,8 @@
 - The end of the input ends the session at once, even if lines are still held, as they are when a
   file is piped in. Those lines are delivered, but cost nothing and begin no section.
 - The program is stopped at its first prompt after saving, or after `save_wait`. It gets SIGTERM,
-  and SIGKILL two seconds later, along with whatever it started.
+  and SIGKILL two seconds later, along with whatever it started. If it's a script that SIGTERM ends
+  at once, what it started gets SIGHUP then too.
 - The wrapper can't tell whether a line that `/send` forced met a prompt or a busy program. So
   the program is given one more prompt for each such line, or `save_wait` if none comes, before it's
   stopped. That's so even if it has printed its `saved_message`.

@@ -40,10 +40,12 @@ It's a JSON file like [example/plan.json](example/plan.json). Times are written 
 | `sections` | each has a `name`, a `limit`, and the `heading` line with which the program begins it. `carry_cap` is the most unused time that it may take over from the section before | no sections, and a cap of `"0s"` |
 
 Colors, window titles and spacing are ignored in prompts, headings and the saved message. Text
-that's written over a line counts as the start of one. Choose prompts that the program prints only
-when it's waiting. If it goes on printing after one, that time is refunded, but a deadline that
-passed before then stands. The same goes for the prompt after a line that `/send` forced on a
-program that was only busy.
+that's written over a line counts as the start of one.
+
+Choose prompts that the program prints only when it's waiting. If it goes on printing after one,
+that time is refunded, unless an answer or a deadline came first. The same goes for the prompt after
+a line that `/send` forced on a program that was only busy. Likewise, choose a saved message that
+only a successful save command prints.
 
 The exit code is 0 if the program finished or saved, 1 if it failed or didn't acknowledge the save,
 2 if the session couldn't start, and 3 if the statement couldn't be written. After a signal, the
@@ -73,18 +75,20 @@ And for the event loop:
 - The accounts grow by exactly the time between its readings of the clock, for the first 30 years.
 - It looks for waiting answers before it acts on a deadline. What it finds is only tested.
 
-The proofs take a prompt to be whatever was recognized as one. If the program shows a false prompt
-around the end, only a `saved_message` keeps it from being stopped too soon.
+The proofs take a prompt to be whatever was recognized as one. If a line is sent at a false prompt,
+the wrapper runs one prompt ahead for as long as more lines are waiting. If that lasts until the
+end, only a `saved_message` keeps the program from being stopped too soon.
 
 ## What's only tested
 Everything that feeds those rules or acts on them: recognizing prompts, headings, requests and the
 saved message, splitting the input into lines, waking on time, writing the lines to the program,
-signals, warnings, reading the plan, the exit code and wording the statement.
+signals, notices, reading the plan, the exit code and wording the statement.
 
 Whole sessions run in simulated time against a plain model, in src/model.tests. It draws the plan,
 delays, breaks, lines typed ahead, false prompts and early ends. It checks what the program is sent,
-every row of the statement, and the total against the time that passed. Another test draws slow
-programs and forced lines, and checks that the save is finished. The scripts in test/ use real
-terminals, real signals and large inputs.
+every row of the statement, and the total against the time that passed. Other tests draw slow
+programs and forced lines to check that the save is finished, compare the times in notices with the
+real cut-off, and compare prompts and headings with what a terminal shows. The scripts in test/ use
+real terminals, real signals, large inputs and a wrapper that's held up again and again.
 
 That an index or a time stays in range is checked at run time.
