@@ -396,6 +396,19 @@ test "a session that can't start exits with 2" {
   )
 }
 
+test "if the input can't be read, the program is saved and the statement says why" {
+  with_session(one_minute, exercise(["SAVE"], delay: 1s), learner => {
+    wait(1ms)
+    simulate(replay: "short_reads(stdin, 1), error(Stdin.read, 1, failed(other))", () => {
+      learner.type_text("un\ndeux\n")
+      expect learner.wait_for_exit(3h) == 0
+    })
+
+    expect Exec.stdin_of(0) == "SAVE\n"
+    expect learner.stdout().contains("Ended because    the input couldn't be read")
+  })
+}
+
 test "whatever fails, the program gets nothing but the answers in order and then the save" {
   with_session(one_minute, exercise(["un", "deux", "SAVE"], delay: 1s), learner => {
     wait(1ms)
