@@ -417,7 +417,12 @@ test "whatever fails, the program gets nothing but the answers in order and then
       expect learner.wait_for_exit(3h) is not none
     })
 
-    expect ["", "un\n", "un\ndeux\n", "un\ndeux\nSAVE\n"].has(Exec.stdin_of(0))
+    // Answers may only be missing before the save if the learner is told that they weren't read.
+    sent = Exec.stdin_of(0)
+    is_excused = learner.stdout().contains("the input couldn't be read")
+    expect ["", "un\n", "un\ndeux\n", "un\ndeux\nSAVE\n"].has(sent)
+      or (is_excused and ["SAVE\n", "un\nSAVE\n"].has(sent))
+    expect not learner.stdout().contains("the input ended")
   })
 }
 
