@@ -63,6 +63,8 @@
   it prints is left out, with a notice, whenever the screen is 4 MB behind.
 - The end of the input ends the session at once, even if lines are still held, as they are when a
   file is piped in. Those lines are delivered, but cost nothing and begin no section.
+- So does a failure to read the input. The statement says so, and the exit code still only tells
+  whether the program saved.
 - The program is stopped at its first prompt after saving, or after `save_wait`. It gets SIGTERM,
   and SIGKILL two seconds later, along with whatever it started. If it's a script that SIGTERM ends
   at once, what it started gets SIGHUP then too.

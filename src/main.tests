@@ -417,11 +417,11 @@ test "whatever fails, the program gets nothing but the answers in order and then
       expect learner.wait_for_exit(3h) is not none
     })
 
-    // Answers may only be missing before the save if the learner is told that they weren't read.
+    // Answers may only be missing before the save if they couldn't be read.
     sent = Exec.stdin_of(0)
-    is_excused = learner.stdout().contains("the input couldn't be read")
+    has_input_failed = Stdin.read.calls.any(call => call.result is some(:failed(_)))
     expect ["", "un\n", "un\ndeux\n", "un\ndeux\nSAVE\n"].has(sent)
-      or (is_excused and ["SAVE\n", "un\nSAVE\n"].has(sent))
+      or (has_input_failed and ["SAVE\n", "un\nSAVE\n"].has(sent))
     expect not learner.stdout().contains("the input ended")
   })
 }

@@ -245,7 +245,10 @@ fn Relay.handle_input(edit self, outcome: Stdin.read) -> Int {
     @handle_line(copy @typed.line())
   }
 
-  if not @has_input { @session.end(:input_ended) }
+  if not @has_input {
+    @session.end(if outcome is :closed { :input_ended } else { :input_lost })
+  }
+
   count
 }
 

@@ -12,6 +12,7 @@ pub type Ending =
   | quit
   | interrupted
   | input_ended
+  | input_lost
   | screen_lost
   | program_ended
 

@@ -28,6 +28,7 @@ table describe(ending: Ending) -> Str {
   :quit                  => "you quit"
   :interrupted           => "it was interrupted"
   :input_ended           => "the input ended"
+  :input_lost            => "the input couldn't be read"
   :screen_lost           => "the screen was lost"
   :program_ended         => "the program ended"
 }
