@@ -483,3 +483,17 @@ test "a whole session agrees with a plain model under any plan" (terms: Terms, s
   set_time_limit(120s)
   compare_with_model(terms, story)
 }
+
+test "an answer that would tie with the last look doesn't confuse the model" {
+  quick = model.Question {
+    delay: 0,
+    false_prompt: none,
+    part: none,
+    is_typed_ahead: false,
+    rest: none,
+    thinking: 0,
+  }
+
+  story = Story { questions: List.filled(143, quick), closing: 0, leaving: none }
+  compare_with_model(Terms { ..full_terms, session: 1 }, story)
+}

@@ -184,9 +184,8 @@ fn Model.charge(edit self, ms: Int) {
   }
 }
 
-// Spends a stretch between two of the learner's lines, or as much of it as they're allowed.
-fn Model.think(edit self, ms: Int) {
-  if @ending is not none { return }
+// Returns how long the learner may think before their next line, and what happens then.
+fn Model.room(self) -> (Int, Text) {
   var rooms: List<(Int, Text)> = [(@terms.session * 1000 - @thinking, "the session's time ran out")]
   if @part is some(part) {
     rooms.push((@sections[part].own + @sections[part].carried, "the section's time ran out"))
@@ -196,7 +195,19 @@ fn Model.think(edit self, ms: Int) {
     rooms.push((idle * 1000, "nothing was entered for too long"))
   }
 
-  (room, reason) = rooms.sorted_by(each_room => each_room.0)[0]
+  rooms.sorted_by(each_room => each_room.0)[0]
+}
+
+// Many extras can add up to a whole second. A line that would then come during the last look, where
+// it may be taken or refused, is put off a little.
+fn Model.untied(self, ms: Int) -> Int {
+  if @ending is none and 0 <= ms - @room().0 <= last_look_ms { ms + extra_ms } else { ms }
+}
+
+// Spends a stretch between two of the learner's lines, or as much of it as they're allowed.
+fn Model.think(edit self, ms: Int) {
+  if @ending is not none { return }
+  (room, reason) = @room()
   @charge(@stay_at_prompt(min(ms, room)))
   if @ending is none and ms >= room {
     @ending = reason
@@ -204,8 +215,8 @@ fn Model.think(edit self, ms: Int) {
   }
 }
 
-// The learner asks for a break, and is away for this long whether or not they get one.
-fn Model.rest(edit self, ms: Int) {
+// The learner asks for a break, and stays away whether or not they get one. Returns for how long.
+fn Model.rest(edit self, ms: Int) -> Int {
   var approved = 0
   if @ending is none and @terms.breaks is some(breaks) and @breaks_taken < breaks.count {
     @breaks_taken += 1
@@ -214,7 +225,9 @@ fn Model.rest(edit self, ms: Int) {
     @rested += approved
   }
 
-  @think(ms - approved)
+  unapproved = @untied(ms - approved)
+  @think(unapproved)
+  approved + unapproved
 }
 
 fn Model.enter(edit self, part: Int) {
@@ -256,15 +269,15 @@ fn Model.show_false_prompt(edit self, ms: Int, is_line_due: Bool) {
 fn Model.reply(edit self, question: Question, answer: Str) {
   var at = @now
   if question.rest is some(seconds) {
-    away = seconds * 1000 + extra_ms
-    @type_line(at + extra_ms, "/break")
-    @type_line(at + extra_ms + away, "/resume")
-    at += extra_ms + away
-    @think(extra_ms)
-    @rest(away)
+    lead = @untied(extra_ms)
+    @think(lead)
+    at += lead
+    @type_line(at, "/break")
+    at += @rest(seconds * 1000 + extra_ms)
+    @type_line(at, "/resume")
   }
 
-  thought = question.thinking * 1000 + extra_ms
+  thought = @untied(question.thinking * 1000 + extra_ms)
   @last_answer_at = at + thought
   @type_line(@last_answer_at, answer)
   @think(thought)
