@@ -92,6 +92,19 @@ test "a program that hangs is still sent the save command, and that's reported" 
   })
 }
 
+test "a false prompt doesn't get the program stopped in mid-save" {
+  var steps: List<ScriptStep> = [:stdout("> "), :sleep(300ms), :stdout("\n")]
+  for (line, work) in [("un", 200ms), ("deux", 200ms), ("SAVE", 1s)] {
+    steps.append([:stdout("> "), :read_until("{line}\n"), :sleep(work)])
+  }
+
+  steps.append([:stdout("Written.\n> "), :read_to_end])
+  with_session(one_minute + `, "save_wait": "3s"`, steps, learner => {
+    learner.type_text("un\ndeux\n/quit\n")
+    expect learner.wait_for_exit(4s) == 0 and learner.stdout().contains("Written.")
+  })
+}
+
 const confirms = one_minute + `, "saved_message": "Saved"`
 
 test "with a saved message, the program isn't stopped at a prompt that comes before it" {

@@ -34,3 +34,21 @@ expect_text err 'no such file or folder'
 
 expect_exit 0 "$PROGRAM" --help
 expect_text out usage
+
+# Runs the exercise in quiz.sh with an exit code to expect, more fields for the plan, and the input.
+expect_session() {
+  echo '{"prompts": ["Answer? "], "save_command": "SAVE", "session_limit": "1m", '"$2}" > plan.json
+  printf '%b' "$3" > answers
+  expect_exit "$1" "$PROGRAM" --plan plan.json bash quiz.sh < answers
+}
+
+# A false prompt puts the wrapper one prompt ahead, and the save is still finished.
+cat > quiz.sh << 'END'
+printf "Answer? "; sleep 0.3; echo
+while printf "Answer? "; read -r line; do
+  all="$all $line"
+  if [ "$line" = SAVE ]; then sleep 1; printf "%s\n" $all > quiz.saved; else sleep 0.2; fi
+done
+END
+expect_session 0 '"save_wait": "3s"' 'un\ndeux\n/quit\n'
+printf 'un\ndeux\nSAVE\n' | cmp - quiz.saved
