@@ -240,6 +240,14 @@ test "a warning goes above the line that the learner is typing on" {
 type Numbers = List<u8> where it.size <= 4
 type Departure = time_runs_out | input_ends | signal_comes
 
+fn depart(learner: HostProcess, departure: Departure) {
+  match departure {
+    :time_runs_out => {}
+    :input_ends => learner.close_input()
+    :signal_comes => learner.signal(:term)
+  }
+}
+
 test "at a terminal, just the lines that were entered are answers, however the session ends" (
   entered: Numbers,
   half_typed: u8?,
@@ -254,12 +262,7 @@ test "at a terminal, just the lines that were entered are answers, however the s
     lines = answers.map(answer => "{answer}\n").join("")
     learner.type_text(if half_typed is some(number) { "{lines}{number}" } else { lines })
     wait(10s)
-    match departure {
-      :time_runs_out => {}
-      :input_ends => learner.close_input()
-      :signal_comes => learner.signal(:term)
-    }
-
+    depart(learner, departure)
     expect learner.wait_for_exit(1h) is not none and Exec.stdin_of(0) == lines + "SAVE\n"
   })
 }
@@ -372,6 +375,26 @@ test "a program that works through its lines is never stopped before it has save
     learner.type_text(answers + "/send\n".repeat(backlog.forced) + "/quit\n")
     expect learner.wait_for_exit(1h) == exit_code
     expect Exec.stdin_of(0) == answers + "SAVE\n" and learner.stdout().contains("Saved\n")
+  })
+}
+
+// The seconds between the prompts that a program shows as it saves, within the default `save_wait`.
+type Gap = Int where 0 <= it <= 7
+type Gaps = List<Gap> where it.size <= 4
+
+test "however often it prompts, a program has all of save_wait to save in" (
+  gaps: Gaps,
+  departure: Departure,
+  has_saved_message: Bool,
+) {
+  set_time_limit(120s)
+  var steps: List<ScriptStep> = [:stdout("> "), :read_until("SAVE\n")]
+  for gap in gaps { steps.append([:stdout("Saving> "), :sleep(gap * 1s)]) }
+  steps.append([:sleep(30s - gaps.sum() * 1s - 100us), :stdout("\nSaved\n"), :read_to_end])
+  with_session(if has_saved_message { confirms } else { one_minute }, steps, learner => {
+    wait(10s)
+    depart(learner, departure)
+    expect learner.wait_for_exit(81s) is not none and learner.stdout().contains("\nSaved\n")
   })
 }
 

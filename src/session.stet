@@ -460,6 +460,9 @@ pub fn Session.may_stop_program(self) -> Bool {
   claim if result { @outbox.state is :finished }
   claim if result { prompts_owed(@exchange) == 0 or @waited >= @save_wait }
 
+  // Any prompt may be a false one, so only the program's own word cuts its time to save short.
+  claim if result { @confirmation is :seen or @waited >= @save_wait }
+
   @save is :prompted | :no_reply
 }
 
