@@ -36,7 +36,8 @@
 3. I'm never cut off while I still have time, and I'm never charged more than I was allowed.
 4. Carried time is credited once, comes out of time that I didn't use, and never exceeds the
    section's cap.
-5. The program is sent its save command, and given time to act on it, before it's stopped.
+5. The program is sent its save command before it's stopped, and is never stopped until it has
+   confirmed the save or had all of `save_wait`.
 6. My statement accounts for the whole session: thinking, delays and breaks add up to its length.
 
 ## Other rules that a user would notice
@@ -65,9 +66,11 @@
   file is piped in. Those lines are delivered, but cost nothing and begin no section.
 - So does a failure to read the input. The statement says so, and the exit code still only tells
   whether the program saved.
-- The program is stopped at its first prompt after saving, or after `save_wait`. It gets SIGTERM,
-  and SIGKILL two seconds later, along with whatever it started. If it's a script that SIGTERM ends
-  at once, what it started gets SIGHUP then too.
+- The program is stopped at its first prompt after its `saved_message`, or else after `save_wait`.
+  It gets SIGTERM, and SIGKILL two seconds later, along with whatever it started. If it's a script
+  that SIGTERM ends at once, what it started gets SIGHUP then too.
+- Without a `saved_message`, a prompt after the save command acknowledges the save. If the program
+  then fails during `save_wait`, the statement shows that, but the exit code is still 0.
 - The wrapper can't tell whether a line that `/send` forced met a prompt or a busy program. So
   the program is given one more prompt for each such line, or `save_wait` if none comes, before it's
   stopped. That's so even if it has printed its `saved_message`.

@@ -31,7 +31,7 @@ It's a JSON file like [example/plan.json](example/plan.json). Times are written 
 |-|-|-|
 | `prompts` | what the output ends with when the program is waiting. Put `\n` before one to tie it to the start of a line, or after one that ends its line | required |
 | `save_command` | the line that makes the program save | required |
-| `saved_message` | what the program prints once it has saved. Give it if you can. It's found anywhere in a line unless `\n` ties it, so write `"\nSAVED"` if a failure says `NOT SAVED` | the next prompt counts as saved |
+| `saved_message` | what the program prints once it has saved. Give it if you can. It's found anywhere in a line unless `\n` ties it, so write `"\nSAVED"` if a failure says `NOT SAVED` | the program has all of `save_wait` after the save command, and a prompt counts as saved |
 | `save_wait` | how long the program may take over each line, once the session has ended | `"30s"` |
 | `session_limit` | thinking time for the whole session | required |
 | `idle_limit` | thinking time without entering any line | no limit |
@@ -62,9 +62,9 @@ These hold for the session's rules, in any order of events:
   command is. Nothing is given out after that.
 - A section is credited only on its first visit, with as much of the last section's own unused time
   as its cap admits. That section gives up the same amount, and the others stay as they were.
-- The program may be stopped only after the save command, and then only if it has prompted again
-  after every line that it was sent, or has had all of `save_wait`. That includes lines that went
-  without a prompt, or by `/send`.
+- The program may be stopped only after the save command, and then only if it has had all of
+  `save_wait`, or has both confirmed the save and prompted again after every line that it was sent.
+  That includes lines that went without a prompt, or by `/send`.
 - Every moment goes into exactly one account. The sections' used times add up to the thinking time,
   less what came before the first section.
 
@@ -77,7 +77,7 @@ And for the event loop:
 
 The proofs take a prompt to be whatever was recognized as one. If a line is sent at a false prompt,
 the wrapper runs one prompt ahead for as long as more lines are waiting. If that lasts until the
-end, only a `saved_message` keeps the program from being stopped too soon.
+end, the save command goes a prompt early, and only a `saved_message` shows that the program saved.
 
 ## What's only tested
 Everything that feeds those rules or acts on them: recognizing prompts, headings, requests and the

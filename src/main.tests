@@ -52,9 +52,9 @@ test "a session runs out of time, and the program is saved and stopped" {
 
       Statement of time
         Thinking         1:00.0 of 1:00.0 allowed
-        Program delays   20:00.0 (not charged)
+        Program delays   20:30.0 (not charged)
         Breaks           0:00.0 (not charged), 0 of 0 taken
-        Total            21:00.0
+        Total            21:30.0
         Ended because    the session's time ran out
         Save command     sent, and the program prompted again
         Program          stopped
@@ -157,7 +157,7 @@ test "a program that ends by itself isn't sent the save command" {
 test "the program is saved if the screen is lost" {
   with_session(one_minute, exercise(["SAVE"], delay: 1s), learner => {
     learner.close_output()
-    expect learner.wait_for_exit(5s) == 3 and Exec.stdin_of(0) == "SAVE\n"
+    expect learner.wait_for_exit(35s) == 3 and Exec.stdin_of(0) == "SAVE\n"
   })
 }
 
@@ -203,7 +203,7 @@ test "a new section doesn't promise more time than the session has left" {
   with_session(limits, steps + exercise(["SAVE"]), learner => {
     wait(92.03s)
     learner.type_text("oui\n")
-    expect learner.wait_for_exit(9s) == 0
+    expect learner.wait_for_exit(39s) == 0
     expect learner.stdout().contains("[Essay: you have 0:08")
   })
 }
@@ -216,7 +216,7 @@ test "a break stops the clock until it runs out" {
     wait(5m + 20s)
     expect learner.stdout().ends_with("[The break is over.]\nQ1> ")
     learner.type_text("/break\n")
-    expect learner.wait_for_exit(29s) is none and learner.wait_for_exit(2s) == 0
+    expect learner.wait_for_exit(59s) is none and learner.wait_for_exit(2s) == 0
     expect learner.stdout().contains("[There's no break to take.]")
     expect learner.stdout().contains("Breaks           5:00.0 (not charged), 1 of 1 taken")
   })
@@ -275,7 +275,7 @@ test "/time counts as a sign of life, and /quit saves" {
     }
 
     learner.type_text("/quit\nchien\n")
-    expect learner.wait_for_exit(1s) == 0 and Exec.stdin_of(0) == "SAVE\n"
+    expect learner.wait_for_exit(31s) == 0 and Exec.stdin_of(0) == "SAVE\n"
     expect learner.stdout().contains("[57:31 left in the session.]")
     expect learner.stdout().contains("Ended because    you quit")
     expect learner.stdout().contains("after the session ended, and wasn't sent")
@@ -319,7 +319,7 @@ test "a line that /send forces on a busy program doesn't cut its save short" {
   ]
   with_session(one_minute, steps, learner => {
     learner.type_text("un\n/send\n/quit\n")
-    expect learner.wait_for_exit(16s) == 0 and learner.stdout().contains("Written.")
+    expect learner.wait_for_exit(41s) == 0 and learner.stdout().contains("Written.")
   })
 }
 
@@ -390,7 +390,7 @@ test "however often it prompts, a program has all of save_wait to save in" (
   set_time_limit(120s)
   var steps: List<ScriptStep> = [:stdout("> "), :read_until("SAVE\n")]
   for gap in gaps { steps.append([:stdout("Saving> "), :sleep(gap * 1s)]) }
-  steps.append([:sleep(30s - gaps.sum() * 1s - 100us), :stdout("\nSaved\n"), :read_to_end])
+  steps.append([:sleep(30s - gaps.sum() * 1s), :stdout("\nSaved\n"), :read_to_end])
   with_session(if has_saved_message { confirms } else { one_minute }, steps, learner => {
     wait(10s)
     depart(learner, departure)

@@ -58,7 +58,7 @@ pub fn Terms.json(self) -> Text {
 
   var fields: List<Text> = [
     "\"session_limit\": \"{@session}s\"",
-    `"save_wait": "2h"`,
+    "\"save_wait\": \"{save_wait_ms / 1000}s\"",
     `"sections": [` + sections.join(", ") + "]",
   ]
   if @idle is some(idle) { fields.push("\"idle_limit\": \"{idle}s\"") }
@@ -75,6 +75,9 @@ const extra_ms = 7
 
 // Likewise for leaving, which mustn't tie with any other step either.
 const leaving_extra_ms = 3
+
+// This is longer than the program ever takes over a line.
+const save_wait_ms = 7_200_000
 
 // A prompt counts after this much silence.
 const settle_ms = 20
@@ -321,8 +324,10 @@ pub fn play(terms: Terms, story: Story) -> Model {
     if model.ask(question, "answer {index}") { continue }
     model.is_saved = true
     model.send("SAVE")
+    sent_at = model.now
     model.work(story.closing * 1000)
     model.prompt("Saved.\n> ")
+    if not terms.has_saved_message { model.delay(sent_at + save_wait_ms - model.now) }
     model.script.push(:read_to_end)
     return model
   }

@@ -48,7 +48,7 @@ pub data Breaks is Json { count: Size, length: Limit }
 pub data Plan is Json {
   prompts: Prompts,
   save_command: Line,
-  // What the program prints once it has saved. Without it, the next prompt is taken to mean that.
+  // What the program prints once it has saved. Without it, the program has all of `save_wait`.
   saved_message: Cue? = none,
   // How long the program may take over each line, once the session has ended.
   save_wait: Limit = Span { length: 30s },

@@ -312,6 +312,9 @@ fn Relay.carry_out(edit self, was_echoed: Bool) {
       and Program.send_line.calls.size + 1 == Session.next_line.calls.size
   }
 
+  // Time that went on the last look for answers mustn't come out of the program's time to save.
+  if @session.ending is not none { @read_clock() }
+
   for notice in @session.take_notices() { @show_notice(wording.notice(notice)) }
   if @exit is not none { return }
 

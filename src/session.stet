@@ -16,7 +16,7 @@ pub type Ending =
   | screen_lost
   | program_ended
 
-// How far the program has got with saving. After `prompted` or `no_reply`, it may be stopped.
+// How far the program has got with saving. It isn't stopped before `prompted` or `no_reply`.
 // It's `in_doubt` after a prompt that may be the one at which it only reads the save command.
 pub type Save = not_sent | sent | in_doubt | prompted | no_reply
 
@@ -463,7 +463,7 @@ pub fn Session.may_stop_program(self) -> Bool {
   // Any prompt may be a false one, so only the program's own word cuts its time to save short.
   claim if result { @confirmation is :seen or @waited >= @save_wait }
 
-  @save is :prompted | :no_reply
+  @save is :prompted | :no_reply and (@confirmation is :seen or @waited >= @save_wait)
 }
 
 pub fn Session.take_notices(edit self) -> List<Notice> { replace(edit @notices, []) }

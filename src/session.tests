@@ -52,7 +52,7 @@ test "what only looked like a prompt is refunded" {
   expect session.accounts.time_left() == 1m and session.accounts.delays == 50s
 }
 
-test "at the deadline the program is saved, and may be stopped at its next prompt" {
+test "at the deadline the program is saved, and a prompt acknowledges that but doesn't stop it" {
   var session = session_for(one_minute)
   _ = session.prompt()
   session.wait(1m - 1us)
@@ -63,6 +63,10 @@ test "at the deadline the program is saved, and may be stopped at its next promp
   expect session.take_notices() == [:ended(:out_of_time(:session)), :too_late]
   expect session.sent() == "SAVE" and not session.may_stop_program()
   expect session.prompt() == "" and session.save is :prompted
+  session.wait(30s - 1us)
+  expect not session.may_stop_program() and session.quiet_time() == 1us
+  session.wait(1us)
+  expect session.may_stop_program() and session.save is :prompted
   expect session.accounts.thinking == 1m
 }
 

@@ -1,7 +1,7 @@
 #!/bin/sh
 # Relays large amounts in both directions through the built program, $PROGRAM.
 set -eu
-echo '{"prompts": ["> "], "save_command": "SAVE", "session_limit": "1m"}' > plan
+echo '{"prompts": ["> "], "save_command": "SAVE", "session_limit": "1m", "save_wait": "10s"}' > plan
 
 # The exercise is quoted so that its own shell expands it.
 copy_lines='while printf "> "; read -r line; do printf "%s\n" "$line" >> received; done'

@@ -41,8 +41,9 @@ def received():
 
 class Learner:
     def __init__(self, exercise=EXERCISE, **limits):
+        terms = {"prompts": ["Answer? "], "save_command": "SAVE", "saved_message": "Saved."}
         with open("plan", "w") as file:
-            json.dump({"prompts": ["Answer? "], "save_command": "SAVE", **limits}, file)
+            json.dump({**terms, **limits}, file)
         open("received", "w").close()
         self.keyboard, self.terminal = os.openpty()
         self.screen = b""
@@ -208,7 +209,8 @@ def a_closed_terminal_saves_the_program():
 
 
 def a_runaway_program_that_ignores_sigterm_is_stopped():
-    learner = Learner("trap '' TERM\n" + EXERCISE, session_limit="1m", save_wait="1s")
+    learner = Learner(
+        "trap '' TERM\n" + EXERCISE, session_limit="1m", save_wait="1s", saved_message=None)
     learner.type("flood\n")
     learner.expect("y\r\ny\r\n")
     learner.process.terminate()
