@@ -134,6 +134,16 @@ test "a save that isn't confirmed is reported, whether the program exits or prom
   )
 }
 
+test "a failure that contains the saved message doesn't confirm the save" {
+  with_session(
+    one_minute + `, "saved_message": "SAVED"`,
+    [:stdout("> "), :read_until("SAVE\n"), :stdout("DISK FULL: NOT SAVED\n> "), :read_to_end],
+    learner => {
+      expect learner.wait_for_exit(1h) == 1 and learner.stdout().contains("sent, but NOT CONFIRMED")
+    },
+  )
+}
+
 test "a plan can tell the saved message from a failure that contains it" {
   (reply, exit_code) = each(("SAVED", 0), ("Disk full: NOT SAVED", 1), ("SAVED 0 OF 4", 1))
   with_session(

@@ -52,3 +52,12 @@ done
 END
 expect_session 0 '"save_wait": "3s"' 'un\ndeux\n/quit\n'
 printf 'un\ndeux\nSAVE\n' | cmp - quiz.saved
+
+# Makes quiz.sh run a command, and then give the same reply to every line.
+write_quiz() {
+  echo "$1; while printf 'Answer? '; read -r line; do echo '$2'; done" > quiz.sh
+}
+
+write_quiz true 'DISK FULL: NOT SAVED'
+expect_session 1 '"saved_message": "SAVED", "save_wait": "1s"' ''
+expect_text out 'sent, but NOT CONFIRMED'
