@@ -99,12 +99,17 @@ test "it doesn't matter where the output is split" (pieces: List<Piece>) {
 // Few enough that they fit on the screen below.
 type Pieces = List<Piece> where it.size <= 20
 
-test "prompts and headings are found just where a terminal shows them" (pieces: Pieces) {
-  output = pieces.map(piece => piece.text).join("")
-  var pane = tui.Pane.new(100, 24, 0)
+// Returns what a terminal shows of the output, with one space between words.
+fn rows_on_screen(output: Str) -> List<Text> {
+  var pane = tui.Pane.new(200, 24, 0)
   _ = pane.push(output.bytes)
   shown = (pane.frame(0).text() + "\n".repeat(24)).lines()
-  rows = shown.map(row => row.words().list().join(" "))
+  shown.map(row => row.words().list().join(" "))
+}
+
+test "prompts and headings are found just where a terminal shows them" (pieces: Pieces) {
+  output = pieces.map(piece => piece.text).join("")
+  rows = rows_on_screen(output)
   cursor_row = pieces.count(piece => piece is :newline)
 
   expect is_prompt(">", output) == rows[cursor_row].ends_with(">")
@@ -112,4 +117,33 @@ test "prompts and headings are found just where a terminal shows them" (pieces: 
   var watcher = Watcher.new([">"], ["Go"])
   _ = watcher.read(output)
   expect (watcher.take_heading() is not none) == rows[..cursor_row].has("Go")
+}
+
+table Form    | message: Str   | may_follow_prompt: Bool | may_follow_text: Bool | may_go_on: Bool {
+  plain       | "SAVED"        | true                    | false                 | true
+  dotted      | "...SAVED"     | true                    | true                  | true
+  spaced      | " ... SAVED"   | true                    | true                  | true
+  tied_start  | "\nSAVED"      | false                   | false                 | true
+  tied_end    | "SAVED\n"      | true                    | false                 | false
+  dotted_end  | "...SAVED\n"   | true                    | true                  | false
+  dotted_tied | "...\nSAVED\n" | false                   | false                 | false
+}
+
+test "a saved message is found just where a terminal shows it in a place that the plan allows" (
+  form: Form,
+  before: Pieces,
+  goes_on: Bool,
+) {
+  rest = if goes_on { " TO DISK" } else { "" }
+  output = before.map(piece => piece.text).join("") + "SAVED{rest}\r\n"
+  row = rows_on_screen(output)[before.count(piece => piece is :newline)]
+  lead = row.cut_text("SAVED").0.trim()
+  follows_prompt = lead.ends_with("Go >") or lead == ">"
+  starts_well =
+    lead.is_empty() or form.may_follow_text or (form.may_follow_prompt and follows_prompt)
+
+  var watcher = Watcher.new(["Go > ", "\n>"])
+  watcher.look_for(form.message)
+  for byte in output.bytes { _ = watcher.read([byte]) }
+  expect watcher.has_seen_message == (starts_well and (form.may_go_on or not goes_on))
 }
