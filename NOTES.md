@@ -21,9 +21,6 @@
   that lists the headings begins the last one, which then never gets carried time. If the program
   echoes answers, a learner can type a heading to get that section's time. Ignoring a line that
   repeats the answer would miss a section that's chosen by name.
-- **Should the saved message have to be a whole line?** Here it needn't, so a plan that just says
-  `SAVED` takes `NOT SAVED` for success. A whole line would be safer, but would miss a message that
-  names a file.
 - **Can an answer be longer than 4,095 bytes?** At a terminal, Linux drops the rest of such a line
   without a warning. Taking more would need a line editor in the wrapper. A pipe has no limit.
 - **Does a saved session keep its clock?** Here it doesn't. Each run has the plan's full allowances.
@@ -69,6 +66,8 @@
 - The program is stopped at its first prompt after its `saved_message`, or else after `save_wait`.
   It gets SIGTERM, and SIGKILL two seconds later, along with whatever it started. If it's a script
   that SIGTERM ends at once, what it started gets SIGHUP then too.
+- Only the first three dots of a `saved_message` are dropped, so `"...."` finds any full stop. To look
+  for a line that really begins with dots, write `"\n...done"`.
 - Without a `saved_message`, a prompt after the save command acknowledges the save. If the program
   then fails during `save_wait`, the statement shows that, but the exit code is still 0.
 - The wrapper can't tell whether a line that `/send` forced met a prompt or a busy program. So

@@ -31,7 +31,7 @@ It's a JSON file like [example/plan.json](example/plan.json). Times are written 
 |-|-|-|
 | `prompts` | what the output ends with when the program is waiting. Put `\n` before one to tie it to the start of a line, or after one that ends its line | required |
 | `save_command` | the line that makes the program save | required |
-| `saved_message` | what the program prints once it has saved. Give it if you can. It's found anywhere in a line unless `\n` ties it, so write `"\nSAVED"` if a failure says `NOT SAVED` | the program has all of `save_wait` after the save command, and a prompt counts as saved |
+| `saved_message` | what the program prints once it has saved. Give it if you can. It has to begin a line or come straight after a prompt, and the line may go on. With three dots in front, as in `"...done"`, it's found anywhere in a line. `\n` ties either end, as for a prompt | the program has all of `save_wait` after the save command, and a prompt counts as saved |
 | `save_wait` | how long the program may take over each line, once the session has ended | `"30s"` |
 | `session_limit` | thinking time for the whole session | required |
 | `idle_limit` | thinking time without entering any line | no limit |

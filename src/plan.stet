@@ -28,6 +28,7 @@ pub type Limit = Span where it.length > 0s, "must be more than 0s"
 
 // Text to look for in the output. A line break at either end ties it to that end of a line.
 type Cue = Text where has_visible_text(it), "can't be blank"
+type Message = Text where not is_blank(watcher.visible_message(it).0), "can't be blank"
 type Prompts = List<Cue> where not it.is_empty(), "needs at least one prompt"
 type Line = Text where has_visible_text(it) and not it.contains("\n"), "must be one line of text"
 
@@ -49,7 +50,7 @@ pub data Plan is Json {
   prompts: Prompts,
   save_command: Line,
   // What the program prints once it has saved. Without it, the program has all of `save_wait`.
-  saved_message: Cue? = none,
+  saved_message: Message? = none,
   // How long the program may take over each line, once the session has ended.
   save_wait: Limit = Span { length: 30s },
   session_limit: Limit,
@@ -60,7 +61,9 @@ pub data Plan is Json {
   sections: Sections = [],
 }
 
-fn has_visible_text(text: Str) -> Bool { watcher.visible_text(text).any(byte => byte != '\n') }
+fn is_blank(visible: [u8]) -> Bool { visible.all(byte => byte == '\n') }
+
+fn has_visible_text(text: Str) -> Bool { not is_blank(watcher.visible_text(text)) }
 
 fn has_distinct_headings(sections: [Section]) -> Bool {
   Set.of(sections.map(section => watcher.visible_text(section.heading))).size == sections.size

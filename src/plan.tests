@@ -32,6 +32,12 @@ test "a plan that couldn't work is refused" {
   expect problem(with_field(`"idle": "1m"`)).contains("idle")
 }
 
+test "a saved message needs more than the dots in front of it" {
+  blank = each("", " ", "...", " ... ", `...\n`)
+  expect problem(with_field("\"saved_message\": \"{blank}\"")).contains("can't be blank")
+  expect parse(with_field(`"saved_message": "...done"`)).saved_message == "...done"
+}
+
 test "two sections can't have headings that look the same" {
   sections = `"sections": [{"name": "A", "heading": "PART 1", "limit": "1m"}, `
     + `{"name": "B", "heading": "PART  2", "limit": "1m", "carry_cap": "0s"}]`

@@ -58,12 +58,21 @@ pub fn visible_text(text: Str) -> List<u8> {
   visible.text
 }
 
+// Returns the form in which the saved message is compared with the output, and whether it had the
+// three dots in front that let it stand anywhere in a line.
+pub fn visible_message(message: Str) -> (List<u8>, Bool) {
+  text = visible_text(message)
+  rest = text.strip_prefix("...") else return (text, false)
+  (rest.strip_prefix(" ") else rest, true)
+}
+
 pub type Watcher {
   prompts: List<List<u8>>,
   // Each has a line break at both ends, so that it only matches a whole line.
   headings: List<List<u8>>,
   last_heading: Size? = none,
-  message: List<u8> = [],
+  // The saved message, once with each thing that may come before it.
+  messages: List<List<u8>> = [],
   pub readonly has_seen_message: Bool = false,
   // The end of the output. It begins as a line break, since the output starts on a line of its own.
   recent: Visible = Visible { text: ['\n'] },
@@ -83,7 +92,7 @@ pub fn Watcher.read(edit self, output: [u8]) -> Bool {
     if not @recent.push(byte) { continue }
     has_visible_text = true
     if byte == '\n' { @look_for_heading() }
-    if not @message.is_empty() and @recent.text.ends_with(@message) { @has_seen_message = true }
+    if @messages.any(message => @recent.text.ends_with(message)) { @has_seen_message = true }
   }
 
   @forget_old_output()
@@ -100,11 +109,24 @@ fn Watcher.look_for_heading(edit self) {
 // they may have been a table of contents.
 pub fn Watcher.take_heading(edit self) -> Size? { @last_heading.take() }
 
-// Starts to look for a message anywhere in the output that's still to come.
-pub fn Watcher.look_for(edit self, message: Str) { @message = visible_text(message) }
+// Starts to look for the saved message in the output that's still to come. It has to begin a line
+// or follow a prompt, unless it says otherwise. A program that's behind shows its prompt only after
+// the save command was sent, so nothing has ended that line.
+pub fn Watcher.look_for(edit self, message: Str) {
+  (text, may_be_anywhere) = visible_message(message)
+  if may_be_anywhere or text.starts_with("\n") {
+    @messages = [text]
+    return
+  }
+
+  @messages = [concat(["\n", text])]
+  for prompt in @prompts {
+    @messages.append([concat([prompt, text]), concat([prompt, " ", text])])
+  }
+}
 
 fn Watcher.forget_old_output(edit self) {
-  longest = (@prompts + @headings + [@message]).map(pattern => pattern.size).max() else 0
+  longest = (@prompts + @headings + @messages).map(pattern => pattern.size).max() else 0
   @recent.text = copy @recent.text.last_items(longest + 1)
 }
 

@@ -67,9 +67,9 @@ test "a message counts only once it's looked for, and may come in pieces" {
   var watcher = Watcher.new([">"])
   _ = watcher.read("Work saved\n")
   watcher.look_for("Work saved")
-  _ = watcher.read("[Work sav")
+  _ = watcher.read("Work sav")
   expect not watcher.has_seen_message
-  _ = watcher.read("ed]\n> ")
+  _ = watcher.read("ed.\n> ")
   expect watcher.has_seen_message
 }
 

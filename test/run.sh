@@ -61,3 +61,12 @@ write_quiz() {
 write_quiz true 'DISK FULL: NOT SAVED'
 expect_session 1 '"saved_message": "SAVED", "save_wait": "1s"' ''
 expect_text out 'sent, but NOT CONFIRMED'
+
+# The program is overdue, so its message comes straight after its first prompt.
+write_quiz 'sleep 3' 'SAVED TO QUIZ.DAT'
+expect_session 0 '"saved_message": "SAVED", "save_wait": "2s"' ''
+expect_text out 'sent, and the program confirmed it'
+
+write_quiz true 'Saving to quiz.dat: done'
+expect_session 0 '"saved_message": "...done", "save_wait": "1s"' ''
+expect_text out 'sent, and the program confirmed it'
