@@ -303,6 +303,22 @@ test "/send gets past a prompt that the plan doesn't list" {
   })
 }
 
+test "/send on a busy program doesn't get the learner charged for its delay" {
+  var steps = List<ScriptStep>()
+  for (line, work) in [("un", 1s), ("deux", 4s)] {
+    steps.append([:stdout("> "), :read_until("{line}\n"), :sleep(work)])
+  }
+
+  with_session(`"session_limit": "3s"`, steps + exercise(["SAVE"]), learner => {
+    wait(100ms)
+    learner.type_text("un\ndeux\n/send\n")
+    wait(5.2s)
+    learner.type_text("/quit\n")
+    expect learner.wait_for_exit(1h) == 0 and Exec.stdin_of(0) == "un\ndeux\nSAVE\n"
+    expect learner.stdout().contains("Thinking         0:00.2 of")
+  })
+}
+
 test "a prompt that /send answers before it has settled doesn't start the clock" {
   first: List<ScriptStep> = [:stdout("> "), :read_until("un\n")]
   with_session(one_minute, first + exercise(["SAVE"], delay: 10m), learner => {

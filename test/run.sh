@@ -70,3 +70,15 @@ expect_text out 'sent, and the program confirmed it'
 write_quiz true 'Saving to quiz.dat: done'
 expect_session 0 '"saved_message": "...done", "save_wait": "1s"' ''
 expect_text out 'sent, and the program confirmed it'
+
+# The program fails if the line comes before its first prompt.
+cat > quiz.sh << 'END'
+sleep 0.5
+if read -t 0; then exit 1; fi
+while printf "Answer? "; read -r line; do
+  if [ "$line" = SAVE ]; then echo Saved.; fi
+done
+END
+expect_session 0 '"saved_message": "Saved.", "save_wait": "5s"' 'un\n/send\n'
+expect_text out '[The program may be busy. The line goes in 0:05, unless it prompts first.]'
+expect_text out 'sent, and the program confirmed it'
