@@ -404,6 +404,43 @@ test "a program that works through its lines is never stopped before it has save
   })
 }
 
+// The program asks for a line, at a prompt that the plan may not list, and then works on it.
+data Exchange { is_listed: Bool, work: Work, shows_progress: Bool }
+type Exchanges = List<Exchange> where it.size <= 4
+type Pauses = List<Work> where it.size <= 6
+
+test "a learner who's always ahead of the program is never charged, whenever they type /send" (
+  first: Work,
+  exchanges: Exchanges,
+  pauses: Pauses,
+) {
+  set_time_limit(120s)
+  var steps: List<ScriptStep> = [:sleep(first * 1s + 900ms)], answers = ""
+  for index, exchange in exchanges {
+    answers.add("answer {index}\n")
+    steps.push(:stdout(if exchange.is_listed { "Q> " } else { "Go on: " }))
+    steps.append([:read_until("answer {index}\n"), :sleep(exchange.work * 1s)])
+    if exchange.shows_progress { steps.push(:stdout("Marking\n")) }
+    steps.push(:sleep(900ms))
+  }
+
+  // The limit is so short that a charge would end the session before it could be refunded.
+  with_session(`"session_limit": "500ms"`, steps, learner => {
+    learner.type_text(answers)
+    for pause in pauses {
+      if learner.wait_for_exit(pause * 1s) is not none { break }
+      learner.type_text("/send\n")
+    }
+
+    for _ in exchanges {
+      if learner.wait_for_exit(3m) is none { learner.type_text("/send\n") }
+    }
+
+    expect learner.wait_for_exit(3m) == 0 and Exec.stdin_of(0) == answers
+    expect learner.stdout().contains("Thinking         0:00.0 of")
+  })
+}
+
 // The seconds between the prompts that a program shows as it saves, within the default `save_wait`.
 type Gap = Int where 0 <= it <= 7
 type Gaps = List<Gap> where it.size <= 4
