@@ -27,7 +27,8 @@
 
 ## Rules that must always hold
 1. I'm charged only while the program is waiting for me. Its delays and my approved breaks never
-   reduce my allowance.
+   reduce my allowance. If it takes less than `save_wait` over each line, `/send` never gets me
+   charged for its delay.
 2. An answer that I gave before the deadline reaches the program once, in order, and before the save
    command. Nothing reaches it after that command.
 3. I'm never cut off while I still have time, and I'm never charged more than I was allowed.
@@ -70,6 +71,9 @@
   for a line that really begins with dots, write `"\n...done"`.
 - Without a `saved_message`, a prompt after the save command acknowledges the save. If the program
   then fails during `save_wait`, the statement shows that, but the exit code is still 0.
+- While `/send` waits, any output starts the wait again with no new notice, even a control code. So
+  does a screen that's so far behind that the program is made to wait. A break doesn't stop it.
+- The end of the session drops a `/send` that's waiting. One that's typed after the end still works.
 - The wrapper can't tell whether a line that `/send` forced met a prompt or a busy program. So
   the program is given one more prompt for each such line, or `save_wait` if none comes, before it's
   stopped. That's so even if it has printed its `saved_message`.

@@ -18,7 +18,7 @@ Arguments after the program's name are passed to it. Answers may also come from 
 | `/time` | see what's left |
 | `/break` | stop the clock, if the plan has a break left |
 | `/resume` | end a break early. An answer ends it too |
-| `/send` | deliver a held line now, at a prompt that the plan doesn't list |
+| `/send` | deliver the first held line at a prompt that the plan doesn't list. It goes once the program has gone `save_wait` without printing or being sent anything, or at a prompt that comes first. The wait is free |
 | `/quit` | save and stop. So do Ctrl-C, Ctrl-D, SIGTERM and closing the terminal |
 
 Any other line is an answer. One that's typed while the program is busy is held for its next prompt.
@@ -32,7 +32,7 @@ It's a JSON file like [example/plan.json](example/plan.json). Times are written 
 | `prompts` | what the output ends with when the program is waiting. Put `\n` before one to tie it to the start of a line, or after one that ends its line | required |
 | `save_command` | the line that makes the program save | required |
 | `saved_message` | what the program prints once it has saved. Give it if you can. It has to begin a line or come straight after a prompt, and the line may go on. With three dots in front, as in `"...done"`, it's found anywhere in a line. `\n` ties either end, as for a prompt | the program has all of `save_wait` after the save command, and a prompt counts as saved |
-| `save_wait` | how long the program may take over each line, once the session has ended | `"30s"` |
+| `save_wait` | how long the program may take over each line, before `/send` forces another on it or once the session has ended | `"30s"` |
 | `session_limit` | thinking time for the whole session | required |
 | `idle_limit` | thinking time without entering any line | no limit |
 | `breaks` | the `count` of approved breaks, and the `length` of each | no breaks |
@@ -44,7 +44,7 @@ that's written over a line counts as the start of one.
 
 Choose prompts that the program prints only when it's waiting. If it goes on printing after one,
 that time is refunded, unless an answer or a deadline came first. The same goes for the prompt after
-a line that `/send` forced on a program that was only busy. Likewise, choose a saved message that
+a line that `/send` forced on a program that was still busy after `save_wait`. Likewise, choose a saved message that
 only a successful save command prints.
 
 The exit code is 0 if the program finished or saved, 1 if it failed or didn't acknowledge the save,
@@ -65,6 +65,8 @@ These hold for the session's rules, in any order of events:
 - The program may be stopped only after the save command, and then only if it has had all of
   `save_wait`, or has both confirmed the save and prompted again after every line that it was sent.
   That includes lines that went without a prompt, or by `/send`.
+- Until the session ends, a line goes without a prompt only after `/send`, one for each, and only
+  once the program has gone `save_wait` without printing or being sent anything.
 - Every moment goes into exactly one account. The sections' used times add up to the thinking time,
   less what came before the first section.
 

@@ -319,9 +319,33 @@ test "/send on a busy program doesn't get the learner charged for its delay" {
   })
 }
 
+test "/send waits until the program has printed nothing for save_wait, even on a break" {
+  output = each("Working", "\u{1b}]0;Working\u{7}")
+  steps: List<ScriptStep> = [:sleep(10s), :stdout(output), :read_to_end]
+  with_session(one_minute + `, "breaks": {"count": 1, "length": "5m"}`, steps, learner => {
+    wait(2.5s)
+    learner.type_text("un\ndeux\n/send\n" + each("", "/break\n"))
+    wait(17.6s)
+    learner.type_text("/send\n")
+    wait(19.8s)
+    expect Exec.stdin_of(0) == ""
+    wait(200ms)
+    expect Exec.stdin_of(0) == "un\n"
+    wait(1h)
+    expect Exec.stdin_of(0) == "un\n"
+    expect learner.stdout().lines().filter(line => line.contains("may be busy")) == [
+      "[The program may be busy. The line goes in 0:28, unless it prompts first.]",
+      "[The program may be busy. The line goes in 0:20, unless it prompts first.]",
+    ]
+  })
+}
+
 test "a prompt that /send answers before it has settled doesn't start the clock" {
   first: List<ScriptStep> = [:stdout("> "), :read_until("un\n")]
-  with_session(one_minute, first + exercise(["SAVE"], delay: 10m), learner => {
+
+  // With so short a `save_wait`, the line is forced. Otherwise it waits for the prompt.
+  limits = one_minute + each("", `, "save_wait": "5ms", "saved_message": "Done."`)
+  with_session(limits, first + exercise(["SAVE"], delay: 10m), learner => {
     wait(10ms)
     learner.type_text("un\n/send\n")
     wait(10m + 30s)
@@ -333,7 +357,7 @@ test "a prompt that /send answers before it has settled doesn't start the clock"
 
 test "a line that /send forces on a busy program doesn't cut its save short" {
   steps: List<ScriptStep> = [
-    :sleep(5s),
+    :sleep(35s),
     :stdout("Q1> "),
     :read_until("un\n"),
     :sleep(5s),
@@ -344,6 +368,7 @@ test "a line that /send forces on a busy program doesn't cut its save short" {
     :read_to_end,
   ]
   with_session(one_minute, steps, learner => {
+    wait(30s)
     learner.type_text("un\n/send\n/quit\n")
     expect learner.wait_for_exit(41s) == 0 and learner.stdout().contains("Written.")
   })
@@ -351,7 +376,7 @@ test "a line that /send forces on a busy program doesn't cut its save short" {
 
 test "a saved message that's printed for an earlier line doesn't cut the save short" {
   steps: List<ScriptStep> = [
-    :sleep(5s),
+    :sleep(35s),
     :stdout("Q1> "),
     :read_until("un\n"),
     :sleep(5s),
@@ -362,6 +387,7 @@ test "a saved message that's printed for an earlier line doesn't cut the save sh
     :read_to_end,
   ]
   with_session(confirms, steps, learner => {
+    wait(30s)
     learner.type_text("un\n/send\n/quit\n")
     expect learner.wait_for_exit(16s) == 0 and learner.stdout().contains("Saved your work.")
   })
@@ -373,8 +399,8 @@ type SlowWork = Int where 0 <= it < 60
 type LineWork = List<Work> where it.size <= 4
 type ForcedCount = Int where 0 <= it <= 2
 
-// The program is busy with `first` while the learner types some lines, forces some through and
-// quits.
+// The program is busy while the learner types some lines and forces some through, and for `first`
+// after they quit.
 data Backlog { first: SlowWork, lines: LineWork, forced: ForcedCount, saving: Work }
 
 test "a program that works through its lines is never stopped before it has saved" (
@@ -382,7 +408,9 @@ test "a program that works through its lines is never stopped before it has save
   has_saved_message: Bool,
 ) {
   set_time_limit(120s)
-  var steps: List<ScriptStep> = [:sleep(backlog.first * 1s + 500ms)], answers = ""
+  forcing = 31s
+  var steps: List<ScriptStep> = [:sleep(backlog.forced * forcing + backlog.first * 1s + 500ms)]
+  var answers = ""
   for index, work in backlog.lines {
     answers.add("answer {index}\n")
     steps.append([:stdout("Q> "), :read_until("answer {index}\n"), :sleep(work * 1s)])
@@ -398,7 +426,13 @@ test "a program that works through its lines is never stopped before it has save
   exit_code = if has_saved_message or prompts > unprompted { 0 } else { 1 }
 
   with_session(if has_saved_message { confirms } else { one_minute }, steps, learner => {
-    learner.type_text(answers + "/send\n".repeat(backlog.forced) + "/quit\n")
+    learner.type_text(answers)
+    for _ in 0..backlog.forced {
+      learner.type_text("/send\n")
+      wait(forcing)
+    }
+
+    learner.type_text("/quit\n")
     expect learner.wait_for_exit(1h) == exit_code
     expect Exec.stdin_of(0) == answers + "SAVE\n" and learner.stdout().contains("Saved\n")
   })

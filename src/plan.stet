@@ -51,7 +51,7 @@ pub data Plan is Json {
   save_command: Line,
   // What the program prints once it has saved. Without it, the program has all of `save_wait`.
   saved_message: Message? = none,
-  // How long the program may take over each line, once the session has ended.
+  // How long the program may take over each line, after /send or once the session has ended.
   save_wait: Limit = Span { length: 30s },
   session_limit: Limit,
   idle_limit: Limit? = none,

@@ -55,6 +55,7 @@ type Relay {
   // When the output began to look like a prompt, if the session has yet to be told.
   prompt_since: MonotonicTime? = none,
   has_input: Bool = true,
+  is_output_paused: Bool = false,
   is_skipping_output: Bool = false,
   is_stopping: Bool = false,
   exit: exec.ExitStatus? = none,
@@ -154,7 +155,8 @@ fn Relay.wait(edit self, signals: SignalQueue) -> (SignalKind?, Stdin.read?) {
   shown = Display.status()
   wants_input = @wants_input()
   timeout = @time_until_due()
-  @program.pause_output(@session.ending is none and shown.unwritten_bytes > max_unwritten_bytes)
+  @is_output_paused = @session.ending is none and shown.unwritten_bytes > max_unwritten_bytes
+  @program.pause_output(@is_output_paused)
 
   edit child = @program
   (_, _, signal, input) = tasks.race(
@@ -193,10 +195,14 @@ fn Relay.read_clock(edit self) {
 }
 
 fn Relay.handle_program(edit self) {
+  // A program whose output isn't being read may be in the middle of printing.
+  if @is_output_paused { @session.break_silence() }
+
   while @program.next_event() is some(event) {
     match event {
       :printed(output) => {
         @show_output(output)
+        @session.break_silence()
         if @watcher.read(output) {
           @session.program_printed()
           if @watcher.has_seen_message { @session.program_confirmed_save() }

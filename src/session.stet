@@ -33,6 +33,7 @@ pub type Notice =
   | break_over
   | no_break_to_end
   | nothing_held
+  | send_put_off(left: Duration)
   | too_late
   | ended(Ending)
 
@@ -65,6 +66,10 @@ pub type Session {
   pub readonly save_wait: Allowance,
   // Once the session has ended, how long the program has been busy with its current line.
   pub readonly waited: Total = 0s,
+  // How long the program has gone without printing or being sent anything.
+  pub readonly silence: Total = 0s,
+  // The learner has typed /send, and the first held line has yet to go.
+  pub readonly is_send_pending: Bool = false,
   // How many lines were sent without a prompt, because the program took longer than `save_wait`.
   // That many more prompts come before the one that follows the save command.
   pub readonly unprompted_lines: Int = 0,
@@ -94,6 +99,12 @@ pub type Session {
   // Only time brings the program nearer to being overdue, and only once the session has ended.
   claim every method except [pass_time] { @waited <= old @waited }
   claim if @ending is none { @waited == 0s }
+  // Likewise, only time makes it seem to be waiting at a prompt that the plan doesn't list.
+  claim every method except [pass_time] { @silence <= old @silence }
+  // A /send is for a line that's already held, and opens no prompt.
+  claim if @is_send_pending { not @outbox.held.is_empty() }
+  claim every method except [request] { old @is_send_pending or not @is_send_pending }
+  claim every method except [program_prompted] { old @is_prompting or not @is_prompting }
   // Nothing is refunded but the time since a prompt that is still open.
   claim if not @is_prompting or @ending is not none { @accounts.turn == 0s }
   // Only the passing of time is charged, and no time ever leaves the accounts.
@@ -146,6 +157,7 @@ pub fn Session.new(terms: Plan) -> Session {
   claim identical(result.accounts, Accounts.new(terms))
   claim result.ending is none and not result.is_prompting and result.breaks_taken == 0
   claim result.save_wait == terms.save_wait.length and result.exchange.is_empty()
+  claim result.silence == 0s and not result.is_send_pending
   claim result.confirmation == if terms.saved_message is none { :not_expected } else { :missing }
   claim if terms.breaks is some(approved) {
     result.breaks_allowed == approved.count and result.break_length == approved.length.length
@@ -201,6 +213,7 @@ pub fn Session.pass_time(edit self, time: Total) {
   }
 
   claim @waited == old @waited + if @ending is none { 0s } else { time }
+  claim @silence == old @silence + time
 
   // Time alone doesn't end a session, so the relay can look for answers before it calls `enforce`.
   claim @ending == old @ending
@@ -219,6 +232,7 @@ pub fn Session.pass_time(edit self, time: Total) {
   }
 
   if @ending is not none { @waited += time }
+  @silence += time
 }
 
 // Returns how long nothing will need doing, if the learner and the program stay silent.
@@ -227,11 +241,16 @@ pub fn Session.quiet_time(self) -> Duration {
   claim if @is_waiting_for_learner() { result <= @accounts.time_left() }
 
   if @may_stop_program() { return forever }
+  if @is_send_pending and @break_left > 0s { return min(@time_until_forced(), @break_left) }
+  if @is_send_pending { return @time_until_forced() }
   if @ending is not none { return @save_wait - @waited }
   if @break_left > 0s { return @break_left }
   if not @is_waiting_for_learner() { return forever }
   warnings.time_until_next(@warning_times, @accounts)
 }
+
+// Once the session has ended, an overdue program gets its lines even if it has been printing.
+fn Session.time_until_forced(self) -> Duration { @save_wait - max(@silence, @waited) }
 
 pub fn Session.is_out_of_time(self) -> Bool { @ending is none and @accounts.time_left() == 0s }
 
@@ -267,9 +286,17 @@ pub fn Session.end(edit self, reason: Ending) {
   if @ending is not none { return }
   @ending = reason
   @break_left = 0s
+  @is_send_pending = false
   @outbox.close()
   @accounts.end_turn()
   @notices.push(:ended(reason))
+}
+
+// Any output shows that the program is busy, even if a reader would see none of it.
+pub fn Session.break_silence(edit self) {
+  claim @silence == 0s
+
+  @silence = 0s
 }
 
 // The program has no clock, so it prints nothing while it waits. If it prints after what looked
@@ -368,6 +395,13 @@ pub fn Session.request(edit self, request: Request) {
   claim request is :quit | :resume or @break_left >= old @break_left
   claim @ending == if request is :quit and old @ending is none { :quit } else { old @ending }
 
+  // Only /send asks for a held line to be forced.
+  claim if request is :send {
+    @is_send_pending == not @outbox.held.is_empty()
+  } else {
+    old @is_send_pending or not @is_send_pending
+  }
+
   // An approved break can always be had, in full.
   claim if request is :take_break
       and old @ending is none
@@ -384,8 +418,9 @@ pub fn Session.request(edit self, request: Request) {
     :resume => @notices.push(:no_break_to_end)
     // The learner may be able to see a prompt that the plan doesn't list.
     :send if not @outbox.held.is_empty() => {
-      @is_prompting = true
-      @forced_lines += 1
+      @is_send_pending = true
+      left = @time_until_forced()
+      if not @is_prompting and left > 0s { @notices.push(:send_put_off(left)) }
     }
     :send => @notices.push(:nothing_held)
     :quit => @end(:quit)
@@ -427,12 +462,22 @@ pub fn Session.next_line(edit self) -> Outgoing? {
   claim if result is not none { not @is_prompting }
   claim @exchange == if result is none { old @exchange } else { old @exchange + [Step.line] }
 
-  // A line only goes without a prompt when the program is overdue, and then it's counted.
-  claim if result is not none and not old @is_prompting {
-    old @waited >= @save_wait and @unprompted_lines == old @unprompted_lines + 1
+  // A line only goes without a prompt when the program is overdue, or after /send when it has been
+  // silent for all of `save_wait`. Either way, it's counted.
+  claim if result is none or old @is_prompting {
+    @unprompted_lines == old @unprompted_lines and @forced_lines == old @forced_lines
+  } else if old @waited >= @save_wait and @ending is not none {
+    @unprompted_lines == old @unprompted_lines + 1 and @forced_lines == old @forced_lines
   } else {
-    @unprompted_lines == old @unprompted_lines
+    old @is_send_pending
+      and old @silence >= @save_wait
+      and @unprompted_lines == old @unprompted_lines
+      and @forced_lines == old @forced_lines + 1
   }
+
+  // Any line spends the /send, and the program has all of `save_wait` before another is forced.
+  claim if result is not none { not @is_send_pending and @silence == 0s }
+  claim if old @is_send_pending and old @silence >= @save_wait { result is some(:answer(_)) }
 
   // The wait for the save starts when its command goes out.
   claim if result is some(:save) { @waited == 0s }
@@ -443,15 +488,19 @@ pub fn Session.next_line(edit self) -> Outgoing? {
     result is not none
   }
 
-  is_overdue = @ending is not none and @waited >= @save_wait
-  if not @is_prompting and not is_overdue { return none }
+  is_overdue = not @is_prompting and @ending is not none and @waited >= @save_wait
+  is_forced = not @is_prompting and not is_overdue and @is_send_pending and @silence >= @save_wait
+  if not (@is_prompting or is_overdue or is_forced) { return none }
   line = try @outbox.next()
   @exchange = proof_only(@exchange + [Step.line])
 
-  if not @is_prompting { @unprompted_lines += 1 }
-  if @is_prompting or line is :save { @waited = 0s }
+  if is_overdue { @unprompted_lines += 1 }
+  if is_forced { @forced_lines += 1 }
+  if not is_overdue or line is :save { @waited = 0s }
   if line is :save { @save = :sent }
   @is_prompting = false
+  @is_send_pending = false
+  @silence = 0s
   @accounts.end_turn()
   line
 }

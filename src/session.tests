@@ -96,12 +96,52 @@ test "a program that stops prompting is sent everything, and gets time for each 
   expect session.save is :no_reply
 }
 
+// The learner has typed two lines and /send, and the program has been busy for 10 seconds.
+fn waiting_after_send() -> Session {
+  var session = session_for(one_minute)
+  for line in ["un", "deux"] { session.answer(line) }
+  session.wait(10s)
+  session.request(:send)
+  expect session.sent() == "" and session.take_notices() == [:send_put_off(20s)]
+  session
+}
+
+test "a prompt that comes first spends the /send, and nothing counts as forced" {
+  var session = waiting_after_send()
+  expect session.prompt() == "un" and session.quiet_time() == forever
+  session.wait(1h)
+  expect session.sent() == "" and session.forced_lines == 0
+}
+
+test "a /send that's still waiting when the session ends is dropped" {
+  var session = waiting_after_send()
+  session.end(:quit)
+  session.wait(29s)
+  expect session.sent() == "" and session.quiet_time() == 1s
+  session.wait(1s)
+  expect session.sent() == "un deux SAVE"
+}
+
+test "after the end, /send tells the time until the line really goes" {
+  var session = waiting_after_send()
+  session.end(:quit)
+  session.wait(5s)
+  has_printed = each(false, true)
+  if has_printed { session.break_silence() }
+  session.request(:send)
+  left = if has_printed { 25s } else { 15s }
+  expect session.take_notices().last() == :send_put_off(left) and session.quiet_time() == left
+  session.wait(left)
+  expect session.sent() == if has_printed { "un deux SAVE" } else { "un" }
+}
+
 // Ends a session in which /send forced one line through, as far as the save command.
 fn saving_after_send(limits: Str) -> Session {
   var session = session_for(limits)
   session.answer("un")
+  session.wait(30s)
   session.request(:send)
-  expect session.sent() == "un"
+  expect session.sent() == "un" and session.take_notices() == []
   session.end(:quit)
   expect session.prompt() == "SAVE"
   session

@@ -170,6 +170,17 @@ def a_frozen_screen_does_not_hold_up_a_program_with_much_to_print_before_it_save
     learner.finish(0)
 
 
+def a_program_that_a_frozen_screen_holds_up_is_not_taken_for_silent():
+    learner = Learner(session_limit="3s", save_wait="5s")
+    learner.type("\x13long\nslow\n/send\n")
+    time.sleep(7)
+    learner.type("\x11")
+    learner.expect("\n100000\r\nAnswer? slow\r\nAnswer? ")
+    learner.type("/quit\n")
+    learner.expect("Ended because +you quit")
+    learner.finish(0)
+
+
 def a_prompt_that_has_not_reached_the_screen_is_free():
     learner = Learner(session_limit="3s")
     learner.type("\x13un\n")
@@ -225,6 +236,7 @@ for case in [
     every_answer_before_any_end_gets_through_on_an_overloaded_machine,
     a_frozen_screen_does_not_hold_up_the_save,
     a_frozen_screen_does_not_hold_up_a_program_with_much_to_print_before_it_saves,
+    a_program_that_a_frozen_screen_holds_up_is_not_taken_for_silent,
     a_prompt_that_has_not_reached_the_screen_is_free,
     control_keys_do_not_reach_the_program_as_signals,
     ctrl_d_drops_a_half_typed_line,
