@@ -292,6 +292,18 @@ test "/time counts as a sign of life, and /quit saves" {
   })
 }
 
+test "a blank line doesn't stop the clock, if the plan says that it isn't an answer" {
+  // This program skips blank lines without prompting again.
+  with_session(`"session_limit": "3s", "blank_answers": false`, exercise(["SAVE"]), learner => {
+    wait(100ms)
+    learner.type_text("\n")
+    wait(8s)
+    expect learner.stdout().contains("[A blank line isn't an answer.]\nQ1> ")
+    expect learner.stdout().contains("the session's time ran out")
+    expect learner.wait_for_exit(1h) == 0 and Exec.stdin_of(0) == "SAVE\n"
+  })
+}
+
 test "/send gets past a prompt that the plan doesn't list" {
   pause: List<ScriptStep> = [:stdout("Press Enter"), :read_until("\n")]
   with_session(one_minute, pause + exercise(["SAVE"]), learner => {

@@ -82,3 +82,17 @@ END
 expect_session 0 '"saved_message": "Saved.", "save_wait": "5s"' 'un\n/send\n'
 expect_text out '[The program may be busy. The line goes in 0:05, unless it prompts first.]'
 expect_text out 'sent, and the program confirmed it'
+
+# The program fails if it gets a blank line.
+cat > quiz.sh << 'END'
+while printf "Answer? "; read -r line; do
+  case $line in "") exit 1;; SAVE) echo Saved.;; esac
+done
+END
+expect_session 0 '"saved_message": "Saved.", "blank_answers": false' 'un\n\n \t\ndeux\n'
+test "$(grep -cF "[A blank line isn't an answer.]" out)" = 2
+expect_text out 'sent, and the program confirmed it'
+
+expect_session 2 '"blank_answers": "no"' ''
+expect_text err blank_answers
+test ! -s out
