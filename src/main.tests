@@ -304,6 +304,41 @@ test "a blank line doesn't stop the clock, if the plan says that it isn't an ans
   })
 }
 
+table Key   | text: Str | is_blank: Bool {
+  space     | " "       | true
+  tab       | "\t"      | true
+  form_feed | "\u{c}"   | false
+  no_break  | "\u{a0}"  | false
+  letter    | "a"       | false
+}
+
+type Keys = List<Key> where it.size <= 3
+type KeyedLines = List<Keys> where it.size <= 5
+
+test "the program gets every line, except the blank ones if the plan turns them off" (
+  typed: KeyedLines,
+  blank_answers: Bool,
+  is_busy: Bool,
+) {
+  set_time_limit(120s)
+  var input = "", answers = List<Text>()
+  for keys in typed {
+    line = keys.map(key => key.text).join("")
+    input.add("{line}\n")
+    if blank_answers or not keys.all(key => key.is_blank) { answers.push(line) }
+  }
+
+  limits = one_minute + ", \"blank_answers\": {blank_answers}"
+  with_session(limits, exercise(answers + ["SAVE"], delay: 1s), learner => {
+    if not is_busy { wait(2s) }
+    learner.type_text(input)
+    learner.close_input()
+    expect learner.wait_for_exit(1h) == 0
+    expect Exec.stdin_of(0) == (answers + ["SAVE\n"]).join("\n")
+    expect learner.stdout().count("[A blank line isn't an answer.]") == typed.size - answers.size
+  })
+}
+
 test "/send gets past a prompt that the plan doesn't list" {
   pause: List<ScriptStep> = [:stdout("Press Enter"), :read_until("\n")]
   with_session(one_minute, pause + exercise(["SAVE"]), learner => {
@@ -617,6 +652,7 @@ const full_terms = Terms {
     SectionTerms { limit: 20, cap: 70 },
   ],
   has_saved_message: false,
+  blank_answers: false,
 }
 
 test "a whole session agrees with a plain model" (story: Story) {
@@ -635,6 +671,7 @@ test "an answer that would tie with the last look doesn't confuse the model" {
     false_prompt: none,
     part: none,
     is_typed_ahead: false,
+    blank: none,
     rest: none,
     thinking: 0,
   }

@@ -6,12 +6,14 @@ pub type Seconds = Int where 0 <= it <= 70
 type Part = Int where 0 <= it <= 2
 
 // The program takes `delay`, may show a false prompt for a while, and may print a heading. The
-// learner typed the answer along with the one before, or else may rest, and then thinks.
+// learner typed the answer along with the one before, or else may rest, and then thinks. If
+// blank lines aren't answers, they may enter one first, after `blank`, and another as they rest.
 pub data Question {
   delay: Seconds,
   false_prompt: Seconds?,
   part: Part?,
   is_typed_ahead: Bool,
+  blank: Seconds?,
   rest: Seconds?,
   thinking: Seconds,
 }
@@ -44,6 +46,7 @@ pub data Terms {
   breaks: BreakTerms?,
   sections: AllSectionTerms,
   has_saved_message: Bool,
+  blank_answers: Bool,
 }
 
 // Returns the plan's fields, apart from its prompts and its save command.
@@ -67,6 +70,7 @@ pub fn Terms.json(self) -> Text {
   }
 
   if @has_saved_message { fields.push(`"saved_message": "Saved."`) }
+  if not @blank_answers { fields.push(`"blank_answers": false`) }
   fields.join(", ")
 }
 
@@ -268,14 +272,27 @@ fn Model.show_false_prompt(edit self, ms: Int, is_line_due: Bool) {
   @script.push(:stdout("done\n"))
 }
 
+// Returns how long the learner thinks before they enter a blank line, if they do.
+fn Model.blank_after(self, question: Question) -> Int? {
+  if @terms.blank_answers { none } else { (try question.blank) * 1000 + extra_ms }
+}
+
 // The learner carries on with the question even if the session ends meanwhile.
 fn Model.reply(edit self, question: Question, answer: Str) {
   var at = @now
+  if @blank_after(question) is some(ms) {
+    lead = @untied(ms)
+    @think(lead)
+    at += lead
+    @type_line(at, "")
+  }
+
   if question.rest is some(seconds) {
     lead = @untied(extra_ms)
     @think(lead)
     at += lead
     @type_line(at, "/break")
+    if @blank_after(question) is not none { @type_line(at, " \t") }
     at += @rest(seconds * 1000 + extra_ms)
     @type_line(at, "/resume")
   }
@@ -299,6 +316,7 @@ fn Model.ask(edit self, question: Question, answer: Str) -> Bool {
   if @ending is none and question.part is some(part) and part < @sections.size { @enter(part) }
 
   if question.is_typed_ahead {
+    if @blank_after(question) is not none { @type_line(@last_answer_at, "") }
     @type_line(@last_answer_at, answer)
 
     // It costs nothing, and is delivered even if its section has no time left.
