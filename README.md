@@ -22,6 +22,8 @@ Arguments after the program's name are passed to it. Answers may also come from 
 | `/quit` | save and stop. So do Ctrl-C, Ctrl-D, SIGTERM and closing the terminal |
 
 Any other line is an answer. One that's typed while the program is busy is held for its next prompt.
+If the plan turns off `blank_answers`, a blank line gets only a notice. Like `/time`, it restarts the
+idle allowance, and doesn't stop the clock or end a break.
 
 ## The plan
 It's a JSON file like [example/plan.json](example/plan.json). Times are written as `"90s"` or
@@ -33,6 +35,7 @@ It's a JSON file like [example/plan.json](example/plan.json). Times are written 
 | `save_command` | the line that makes the program save | required |
 | `saved_message` | what the program prints once it has saved. Give it if you can. It has to begin a line or come straight after a prompt, and the line may go on. With three dots in front, as in `"...done"`, it's found anywhere in a line. `\n` ties either end, as for a prompt | the program has all of `save_wait` after the save command, and a prompt counts as saved |
 | `save_wait` | how long the program may take over each line, before `/send` forces another on it or once the session has ended | `"30s"` |
+| `blank_answers` | whether a line that's empty, or only spaces and tabs, is an answer. If it's `false`, such a line is never sent | `true` |
 | `session_limit` | thinking time for the whole session | required |
 | `idle_limit` | thinking time without entering any line | no limit |
 | `breaks` | the `count` of approved breaks, and the `length` of each | no breaks |
@@ -71,8 +74,9 @@ These hold for the session's rules, in any order of events:
   less what came before the first section.
 
 And for the event loop:
-- Until the session ends, each line that isn't a request is taken in unchanged. The loop queues for
-  the program just what the rules give out, and asks to stop it only when they allow that.
+- Until the session ends, each line is taken in unchanged, unless it's a request or a blank line
+  that the plan turns off. Those leave an open prompt open. The loop queues for the program just
+  what the rules give out, and asks to stop it only when they allow that.
 - Once the session has ended, it never makes the program wait for a slow screen.
 - The accounts grow by exactly the time between its readings of the clock, for the first 30 years.
 - It looks for waiting answers before it acts on a deadline. What it finds is only tested.
@@ -82,9 +86,9 @@ the wrapper runs one prompt ahead for as long as more lines are waiting. If that
 end, the save command goes a prompt early, and only a `saved_message` shows that the program saved.
 
 ## What's only tested
-Everything that feeds those rules or acts on them: recognizing prompts, headings, requests and the
-saved message, splitting the input into lines, waking on time, writing the lines to the program,
-signals, notices, reading the plan, the exit code and wording the statement.
+Everything that feeds those rules or acts on them: recognizing prompts, headings, requests, blank
+lines and the saved message, noticing output, splitting the input into lines, waking on time, writing
+the lines to the program, signals, notices, reading the plan, the exit code and wording the statement.
 
 Whole sessions run in simulated time against a plain model, in src/model.tests. It draws the plan,
 delays, breaks, lines typed ahead, false prompts and early ends. It checks what the program is sent,

@@ -53,6 +53,8 @@ pub data Plan is Json {
   saved_message: Message? = none,
   // How long the program may take over each line, after /send or once the session has ended.
   save_wait: Limit = Span { length: 30s },
+  // Whether a blank line is sent to the program. Some programs skip one without prompting again.
+  blank_answers: Bool = true,
   session_limit: Limit,
   idle_limit: Limit? = none,
   breaks: Breaks? = none,

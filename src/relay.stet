@@ -48,6 +48,7 @@ type Relay {
   typed: LineReader = LineReader.new(system.no_limit),
   save_command: Text,
   saved_message: Text?,
+  blank_answers: Bool,
   // Whether a typed line appears on the screen without the wrapper's help.
   has_echo: Bool,
   // The session has been told of all the time up to here.
@@ -90,6 +91,7 @@ fn run_with_signals(terms: Plan, command: Command, signals: SignalQueue) -> Outc
     watcher: Watcher.new(terms.prompts, terms.sections.map(section => section.heading)),
     save_command: terms.save_command,
     saved_message: terms.saved_message,
+    blank_answers: terms.blank_answers,
     has_echo: Terminal.is_terminal(:input) and Terminal.is_terminal(:output),
     now: Clock.monotonic(),
   }
@@ -260,14 +262,14 @@ fn Relay.handle_input(edit self, outcome: Stdin.read) -> Int {
 
 fn Relay.handle_line(edit self, line: [u8]) {
   // Until the session ends, every line but a request is taken in as an answer, unchanged.
-  claim if old @session.ending is none and requests.parse(line) is none {
+  claim if old @session.ending is none and requests.parse(line, old @blank_answers) is none {
     @session.outbox.accepted == old @session.outbox.accepted + [line]
   } else {
     @session.outbox.accepted == old @session.outbox.accepted
   }
 
   if @has_echo { @screen.note_echo() }
-  if requests.parse(line) is some(request) {
+  if requests.parse(line, @blank_answers) is some(request) {
     @session.request(request)
     return @carry_out(was_echoed: false)
   }

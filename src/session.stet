@@ -33,6 +33,7 @@ pub type Notice =
   | break_over
   | no_break_to_end
   | nothing_held
+  | blank_line
   | send_put_off(left: Duration)
   | too_late
   | ended(Ending)
@@ -391,6 +392,9 @@ pub fn Session.request(edit self, request: Request) {
   // A request isn't an answer, and doesn't change the charge.
   claim @outbox.accepted == old @outbox.accepted and @accounts.thinking == old @accounts.thinking
 
+  // It's a sign of life, and leaves an open prompt open.
+  claim @accounts.idle == 0s and @is_prompting == old @is_prompting
+
   // Only /quit ends the session, and only that or /resume cuts a break short.
   claim request is :quit | :resume or @break_left >= old @break_left
   claim @ending == if request is :quit and old @ending is none { :quit } else { old @ending }
@@ -424,6 +428,7 @@ pub fn Session.request(edit self, request: Request) {
     }
     :send => @notices.push(:nothing_held)
     :quit => @end(:quit)
+    :blank => @notices.push(:blank_line)
   }
 }
 

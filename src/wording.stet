@@ -63,6 +63,7 @@ pub fn notice(news: Notice) -> Text {
     :break_over => "[The break is over.]"
     :no_break_to_end => "[You aren't on a break.]"
     :nothing_held => "[No line is waiting to be sent.]"
+    :blank_line => "[A blank line isn't an answer.]"
     :send_put_off(left) =>
       "[The program may be busy. The line goes in {rounded_up(left)}, unless it prompts first.]"
     :too_late => "[That line came after the session ended, and wasn't sent.]"
