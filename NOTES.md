@@ -1,29 +1,7 @@
 # Notes
 
 ## Open questions about the spec
-- **Is a prompt's text enough to tell that the program is waiting?** Here it's all that's used, and
-  it can be wrong both ways. If the program shows a prompt and works on, or `/send` forces a line on
-  it while it's busy, its delay can use up the learner's time, against rule 1. If it waits with no
-  prompt, as `scanf` does after an empty line, the clock and the idle limit stop until `/send`. The
-  alternative is to ask Linux whether the program is reading its terminal, which wouldn't work for
-  one that runs under ssh or an emulator.
-- **Does a section's limit end the whole session?** Here it does: the program is saved and stopped.
-  The spec names no command that would move the old program on to its next section.
-- **Who approves a break?** Here the plan does, in advance, by giving a number of breaks and their
-  length. No supervisor is asked.
-- **Whose cap limits carried time, and what does the cap count?** Here it's stated on the section
-  that receives the time, and it counts the carried time alone.
-- **May carried time be carried again?** "Credited once" is read strictly, so it may not. A section
-  spends its carried time first, and passes on only what's left of its own.
-- **May a section give away time that it needs later?** Here it may. If the program comes back to a
-  section whose unused time was all carried on, that section has none, and the session ends at once.
-- **Can a heading appear where its section doesn't begin?** Here it's taken that it can't. A menu
-  that lists the headings begins the last one, which then never gets carried time. If the program
-  echoes answers, a learner can type a heading to get that section's time. Ignoring a line that
-  repeats the answer would miss a section that's chosen by name.
-- **Can an answer be longer than 4,095 bytes?** At a terminal, Linux drops the rest of such a line
-  without a warning. Taking more would need a line editor in the wrapper. A pipe has no limit.
-- **Does a saved session keep its clock?** Here it doesn't. Each run has the plan's full allowances.
+None.
 
 ## Rules that must always hold
 1. I'm charged only while the program is waiting for me. Its delays and my approved breaks never
@@ -39,6 +17,12 @@
 6. My statement accounts for the whole session: thinking, delays and breaks add up to its length.
 
 ## Other rules that a user would notice
+- Whether the program is waiting is judged by its prompt's text alone, without asking Linux.
+- A section's limit ends the whole session. The program is saved and stopped.
+- The plan approves breaks in advance, by their number and length. No supervisor is asked.
+- Carried time is never carried again. A section spends it first, and passes on only what's left of
+  its own. The cap is the receiving section's, and counts the carried time alone.
+- A saved session doesn't keep its clock. Each run has the plan's full allowances.
 - An answer is received when its line is complete. A line that's half typed at the end is dropped,
   and doesn't reach the shell. A line that comes after the end is refused with a notice.
 - If the wrapper itself is held up past a deadline, the lines that are waiting for it (up to 64 KB)
@@ -50,9 +34,11 @@
 - When a break runs out, the clock starts again, whether or not the learner is back. The unused part
   of a break is lost.
 - A section begins at the first prompt after its heading. Of several headings before one prompt,
-  the last counts. Time before the first heading counts against the session, but no section.
-- A section that the program comes back to goes on with what it had left after the carry. One that's
-  skipped passes nothing on. Carried time never lengthens the session's own limit.
+  the last counts, wherever it was printed. Time before the first heading counts against the
+  session, but no section.
+- A section that the program comes back to goes on with what it had left after the carry. If that's
+  nothing, the session ends at once. One that's skipped passes nothing on. Carried time never
+  lengthens the session's own limit.
 - A warning is only given for the nearer of the session's and the section's limits, and for the idle
   limit when that's nearer still. There's none for a threshold that an allowance starts at or below.
 - On entering a section, the learner is told its time, or the session's if that's less.
@@ -67,8 +53,8 @@
 - The program is stopped at its first prompt after its `saved_message`, or else after `save_wait`.
   It gets SIGTERM, and SIGKILL two seconds later, along with whatever it started. If it's a script
   that SIGTERM ends at once, what it started gets SIGHUP then too.
-- Only the first three dots of a `saved_message` are dropped, so `"...."` finds any full stop. To look
-  for a line that really begins with dots, write `"\n...done"`.
+- Only the first three dots of a `saved_message` are dropped, so `"...."` finds any full stop. To
+  look for a line that really begins with dots, write `"\n...done"`.
 - Without a `saved_message`, a prompt after the save command acknowledges the save. If the program
   then fails during `save_wait`, the statement shows that, but the exit code is still 0.
 - While `/send` waits, any output starts the wait again with no new notice, even a control code. So

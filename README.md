@@ -22,8 +22,8 @@ Arguments after the program's name are passed to it. Answers may also come from 
 | `/quit` | save and stop. So do Ctrl-C, Ctrl-D, SIGTERM and closing the terminal |
 
 Any other line is an answer. One that's typed while the program is busy is held for its next prompt.
-If the plan turns off `blank_answers`, a blank line gets only a notice. Like `/time`, it restarts the
-idle allowance, and doesn't stop the clock or end a break.
+If the plan turns off `blank_answers`, a blank line gets only a notice. Like `/time`, it restarts
+the idle allowance, and doesn't stop the clock or end a break.
 
 ## The plan
 It's a JSON file like [example/plan.json](example/plan.json). Times are written as `"90s"` or
@@ -45,14 +45,28 @@ It's a JSON file like [example/plan.json](example/plan.json). Times are written 
 Colors, window titles and spacing are ignored in prompts, headings and the saved message. Text
 that's written over a line counts as the start of one.
 
-Choose prompts that the program prints only when it's waiting. If it goes on printing after one,
-that time is refunded, unless an answer or a deadline came first. The same goes for the prompt after
-a line that `/send` forced on a program that was still busy after `save_wait`. Likewise, choose a saved message that
-only a successful save command prints.
-
 The exit code is 0 if the program finished or saved, 1 if it failed or didn't acknowledge the save,
 2 if the session couldn't start, and 3 if the statement couldn't be written. After a signal, the
 wrapper saves, prints the statement and then ends by that signal.
+
+## Limits for the institute to know
+The wrapper knows the program only by the text that it prints.
+- **False prompts.** Choose prompts that the program prints only when it's waiting. If it goes on
+  printing after one, that time is refunded, unless an answer or a deadline came first. So a false
+  prompt can cost the learner time, and even end the session. So can `/send`, if the program works
+  in silence for longer than `save_wait`. Without a `saved_message`, a false prompt can also pass
+  for an acknowledged save. Choose a message that only a successful save command prints.
+- **Headings printed elsewhere.** A heading begins its section wherever it's printed as a whole
+  line. A menu that lists the headings begins the last one, which then never gets carried time. If
+  the program echoes answers, a learner can type a heading to get that section's time.
+- **Going back.** Time that's carried on leaves the section that it came from. If learners return to
+  a section that has none left, the session ends at once. So where they can go back, leave
+  `carry_cap` at `"0s"` on any section that can come next.
+- **Blank lines.** Set `blank_answers` to `false` if the program skips a blank line without
+  prompting again, as `scanf` does. Otherwise Enter alone stops the clock, and the real answer is
+  held until `/send`. Leave it on if the program ever asks for Enter alone.
+- **Long answers.** At a terminal, Linux cuts an answer at 4,095 bytes, without a warning. A pipe
+  has no limit.
 
 ## What's proved
 These hold for the session's rules, in any order of events:
@@ -87,14 +101,17 @@ end, the save command goes a prompt early, and only a `saved_message` shows that
 
 ## What's only tested
 Everything that feeds those rules or acts on them: recognizing prompts, headings, requests, blank
-lines and the saved message, noticing output, splitting the input into lines, waking on time, writing
-the lines to the program, signals, notices, reading the plan, the exit code and wording the statement.
+lines and the saved message, noticing output, splitting the input into lines, waking on time,
+writing the lines to the program, signals, notices, reading the plan, the exit code and wording the
+statement.
 
 Whole sessions run in simulated time against a plain model, in src/model.tests. It draws the plan,
-delays, breaks, lines typed ahead, false prompts and early ends. It checks what the program is sent,
-every row of the statement, and the total against the time that passed. Other tests draw slow
-programs and forced lines to check that the save is finished, compare the times in notices with the
-real cut-off, and compare prompts and headings with what a terminal shows. The scripts in test/ use
-real terminals, real signals, large inputs and a wrapper that's held up again and again.
+delays, breaks, blank lines, lines typed ahead, false prompts and early ends. It checks what the
+program is sent, every row of the statement, and the total against the time that passed. Other tests
+draw slow programs, false prompts and forced lines to check that the save is finished, and draw
+times for `/send` to check that it costs nothing if the program takes less than `save_wait` over
+each line. They compare the times in notices with the real cut-off, and prompts, headings and the
+saved message with what a terminal shows. The scripts in test/ use real terminals, real signals,
+large inputs and a wrapper that's held up again and again.
 
 That an index or a time stays in range is checked at run time.
