@@ -8,17 +8,34 @@ None.
    reduce my allowance. If it takes less than `save_wait` over each line, `/send` never gets me
    charged for its delay.
 2. An answer that I gave before the deadline reaches the program once, in order, and before the save
-   command. Nothing reaches it after that command.
-3. I'm never cut off while I still have time, and I'm never charged more than I was allowed.
+   command, unless I completed it during a move. Nothing reaches it after that command.
+3. I'm never cut off while I still have time, unless the program doesn't move on from a closed
+   section. I'm never charged more than I was allowed.
 4. Carried time is credited once, comes out of time that I didn't use, and never exceeds the
    section's cap.
 5. The program is sent its save command before it's stopped, and is never stopped until it has
    confirmed the save or had all of `save_wait`.
-6. My statement accounts for the whole session: thinking, delays and breaks add up to its length.
+6. My statement accounts for the whole session: thinking, delays, breaks and moves add up to its
+   length.
+7. A section's `move_on` line is sent only at a prompt in that section, once it's closed, and no
+   more than `at_most` times. It never skips a question in a section that's still open.
+8. An answer that I gave before a section closed reaches the program once, before any line is sent
+   to skip that section.
+9. Moving on costs me no thinking time, and neither uses nor restarts my idle allowance.
 
 ## Other rules that a user would notice
 - Whether the program is waiting is judged by its prompt's text alone, without asking Linux.
-- A section's limit ends the whole session. The program is saved and stopped.
+- The limit of a section without `move_on` ends the whole session. The program is saved and stopped.
+- A carriage return in a `move_on` line counts as a line break. The line counts as the save command
+  only if it's exactly the same.
+- `/next` is a request under every plan, so it never reaches the program. One that's refused doesn't
+  end a break.
+- Held answers don't sit out a move's 3 seconds. If they bring the program to an open section, the
+  move ends there, and any that are left go to that section.
+- Closing a section makes its charge final, even if the prompt turns out to be a false one. During a
+  move, `/time` gives the section 0:00.
+- A closed section that the program comes back to is the one that's left for the next. So a section
+  that begins then takes its carried time from that one.
 - The plan approves breaks in advance, by their number and length. No supervisor is asked.
 - Carried time is never carried again. A section spends it first, and passes on only what's left of
   its own. The cap is the receiving section's, and counts the carried time alone.
@@ -30,17 +47,19 @@ None.
 - A prompt counts once it has reached the screen and the program has been silent for 20 ms. That
   time counts as a delay.
 - Time at a prompt that the plan doesn't list counts as a delay. No delay ever ends a session.
-- Any line, including `/time`, starts the idle allowance again. Idle time is charged as thinking.
+- Any line starts the idle allowance again, even `/time` or an answer that's refused during a move.
+  Idle time is charged as thinking.
 - When a break runs out, the clock starts again, whether or not the learner is back. The unused part
   of a break is lost.
 - A section begins at the first prompt after its heading. Of several headings before one prompt,
   the last counts, wherever it was printed. Time before the first heading counts against the
   session, but no section.
 - A section that the program comes back to goes on with what it had left after the carry. If that's
-  nothing, the session ends at once. One that's skipped passes nothing on. Carried time never
+  nothing, its time runs out at once. One that never begins passes nothing on. Carried time never
   lengthens the session's own limit.
 - A warning is only given for the nearer of the session's and the section's limits, and for the idle
   limit when that's nearer still. There's none for a threshold that an allowance starts at or below.
+  An idle warning that a section's limit hid is given when the move ends, with the time that's left.
 - On entering a section, the learner is told its time, or the session's if that's less.
 - Once the session has ended, held answers and the save command still wait for a prompt each. If
   none comes within `save_wait`, they're all sent at once.
