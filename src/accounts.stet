@@ -17,11 +17,11 @@ pub type Accounts {
   pub readonly breaks: Total = 0s,
   // The part of `thinking` since the current prompt, which is refunded if that wasn't a real one.
   pub readonly turn: Allowance = 0s,
-  // The part of `turn` since the learner last typed a line.
+  // The part of `thinking` since the learner last typed a line, which may be several prompts ago.
   pub readonly idle: Allowance = 0s,
 }
   // Nobody is charged more than they were allowed.
-  claim @idle <= @turn <= @thinking <= @session_limit
+  claim max(@idle, @turn) <= @thinking <= @session_limit
   claim if @idle_limit is some(limit) { @idle <= limit }
   claim if @current is some(index) { index < @sections.size and @turn <= @sections[index].used }
   // Carrying moves time between sections, and never makes any.
@@ -156,10 +156,7 @@ pub fn Accounts.add_break(edit self, time: Total) {
 pub fn Accounts.reset_idle(edit self) { @idle = 0s }
 
 // Makes the charge for the current prompt final.
-pub fn Accounts.end_turn(edit self) {
-  @turn = 0s
-  @idle = 0s
-}
+pub fn Accounts.end_turn(edit self) { @turn = 0s }
 
 // The program wasn't waiting after all, so the time since its prompt was a delay of its own.
 pub fn Accounts.refund_turn(edit self) {
@@ -169,8 +166,8 @@ pub fn Accounts.refund_turn(edit self) {
   if @current is some(index) { @sections[index].refund(@turn) }
   @thinking -= @turn
   @delays += @turn
+  @idle -= min(@idle, @turn)
   @turn = 0s
-  @idle = 0s
 }
 
 pub fn Accounts.enter_section(edit self, index: Size) {

@@ -21,8 +21,18 @@ test "the idle allowance starts again with each sign of life" {
   expect accounts.nearest_limit() == (:idle, 30s)
   accounts.reset_idle()
   accounts.charge_thinking(90s)
-  accounts.end_turn()
+  accounts.reset_idle()
   expect accounts.nearest_limit() == (:session, 2m)
+}
+
+test "idle time outlasts a turn, and a refund gives back only that turn's" {
+  var accounts = accounts_for(`"session_limit": "5m", "idle_limit": "2m"`)
+  accounts.charge_thinking(90s)
+  accounts.end_turn()
+  accounts.charge_thinking(20s)
+  expect accounts.nearest_limit() == (:idle, 10s)
+  accounts.refund_turn()
+  expect accounts.nearest_limit() == (:idle, 30s)
 }
 
 test "a refund covers the current turn alone" {

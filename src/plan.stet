@@ -2,6 +2,7 @@
 // learner is allowed.
 import json { Json }
 import time
+import ./requests
 import ./watcher
 
 // A year is far beyond any session, and keeps sums of allowances well inside a Duration's range.
@@ -32,6 +33,15 @@ type Message = Text where not is_blank(watcher.visible_message(it).0), "can't be
 type Prompts = List<Cue> where not it.is_empty(), "needs at least one prompt"
 type Line = Text where has_visible_text(it) and not it.contains("\n"), "must be one line of text"
 
+// Some programs take a carriage return for Enter, and would then skip two questions.
+type SkipLine = Text
+  where not it.contains("\n") and not it.contains("\r"), "can't have a line break"
+
+type SkipCount = Int where it >= 1, "must be 1 or more"
+
+// The line that makes the program skip a question or a whole section, and how often it may be sent.
+pub data MoveOn is Json { line: SkipLine, at_most: SkipCount }
+
 pub data Section is Json {
   name: Line,
   // The line that the program prints when it comes to this section.
@@ -39,6 +49,8 @@ pub data Section is Json {
   limit: Limit,
   // The most time that may be carried into this section.
   carry_cap: Span = Span { length: 0s },
+  // Without it, the session ends when this section's time runs out.
+  move_on: MoveOn? = none,
 }
 
 type Sections = List<Section> where has_distinct_headings(it), "can't repeat a heading"
@@ -61,6 +73,13 @@ pub data Plan is Json {
   // A warning is given when this much is left of an allowance.
   warnings: List<Limit> = [Span { length: 1m }, Span { length: 10s }],
   sections: Sections = [],
+}
+  where not skip_lines(sections).has(save_command), "a move_on line can't be the save command",
+    blank_answers or not skip_lines(sections).any(line => requests.is_blank(line)),
+    "a move_on line can't be blank while blank_answers is false"
+
+fn skip_lines(sections: [Section]) -> List<Text> {
+  sections.filter_map(section => section.move_on?.line)
 }
 
 fn is_blank(visible: [u8]) -> Bool { visible.all(byte => byte == '\n') }

@@ -45,3 +45,28 @@ test "two sections can't have headings that look the same" {
   expect parse(source).sections.size == 2
   expect problem(source.replace("PART  2", "PART  1")).contains("can't repeat a heading")
 }
+
+fn with_move_on(parts: Str, blank_answers: Bool = true) -> Text {
+  section = `{"name": "A", "heading": "PART 1", "limit": "1m", "move_on": {` + parts + "}}"
+  with_field("\"blank_answers\": {blank_answers}, \"sections\": [{section}]")
+}
+
+test "a move_on that couldn't work is refused by name" {
+  (parts, reason) = each(
+    (`"line": "PASS"`, "at_most"),
+    (`"at_most": 1`, "line"),
+    (`"line": "PASS", "at_most": 0`, "must be 1 or more"),
+    (`"line": "PASS\n", "at_most": 1`, "can't have a line break"),
+    (`"line": "A\rB", "at_most": 1`, "can't have a line break"),
+    (`"line": "SAVE", "at_most": 1`, "can't be the save command"),
+  )
+  message = problem(with_move_on(parts))
+  expect message.contains("move_on") and message.contains(reason)
+}
+
+test "a move_on line may be blank only if an answer may" {
+  (written, line) = each(("", ""), (` \t`, " \t"))
+  parts = "\"line\": \"{written}\", \"at_most\": 1"
+  expect parse(with_move_on(parts)).sections[0].move_on == MoveOn { line, at_most: 1 }
+  expect problem(with_move_on(parts, blank_answers: false)).contains("move_on line can't be blank")
+}

@@ -383,6 +383,7 @@ pub fn Session.answer(edit self, line: [u8]) {
   claim @outbox.accepted
     == if old @ending is none { old @outbox.accepted + [line] } else { old @outbox.accepted }
 
+  @accounts.reset_idle()
   if not @outbox.accept(line) { return @notices.push(:too_late) }
   @accounts.end_turn()
   @end_break()

@@ -96,3 +96,20 @@ expect_text out 'sent, and the program confirmed it'
 expect_session 2 '"blank_answers": "no"' ''
 expect_text err blank_answers
 test ! -s out
+
+# Prints a plan's sections, of which the first has a move_on with this line and count.
+sections_with() {
+  echo '"sections": [{"name": "A", "heading": "PART 1", "limit": "20s",
+    "move_on": {"line": "'"$1"'", "at_most": '"$2"'}},
+    {"name": "B", "heading": "PART 2", "limit": "20s"}]'
+}
+
+expect_refusal() {
+  expect_session 2 "$2" ''
+  expect_text err "$1"
+  test ! -s out
+}
+
+expect_refusal move_on "$(sections_with SAVE 3)"
+expect_refusal move_on "\"blank_answers\": false, $(sections_with '' 3)"
+expect_refusal at_most "$(sections_with PASS 0)"
