@@ -25,7 +25,9 @@ expect_text quiz.saved 'score 2'
 expect_text out 'Thinking         0:00.0 of 2:00.0 allowed'
 expect_text out 'sent, and the program confirmed it'
 
-expect_exit 1 "$PROGRAM" --plan "$example/plan.json" sh -c 'kill -SEGV $$' < answers
+# The program crashes only once the wrapper has read the lines. Later ones would be refused.
+crash='until grep -q "the input ended" out; do sleep 0.1; done; kill -SEGV $$'
+expect_exit 1 "$PROGRAM" --plan "$example/plan.json" sh -c "$crash" < answers
 expect_text out 'killed by signal 11'
 expect_text out 'Never asked for  2 lines'
 
