@@ -15,6 +15,8 @@ pub type Accounts {
   pub readonly thinking: Allowance = 0s,
   pub readonly delays: Total = 0s,
   pub readonly breaks: Total = 0s,
+  // The time spent getting the program out of closed sections.
+  pub readonly moves: Total = 0s,
   // The part of `thinking` since the current prompt, which is refunded if that wasn't a real one.
   pub readonly turn: Allowance = 0s,
   // The part of `thinking` since the learner last typed a line, which may be several prompts ago.
@@ -80,7 +82,9 @@ pub fn Accounts.new(terms: Plan) -> Accounts {
   }
 }
 
-pub fn Accounts.total(self) -> Duration { @thinking + @delays + @breaks }
+pub fn Accounts.total(self) -> Duration { @thinking + @delays + @breaks + @moves }
+
+pub fn Accounts.section(self) -> read Section? { @sections[try @current] }
 
 // The thinking that came before the first heading, which no section was charged for.
 pub fn Accounts.before_sections(self) -> Duration {
@@ -91,17 +95,22 @@ pub fn Accounts.before_sections(self) -> Duration {
   @thinking - @sections.sum(section => section.used.micros()) * 1us
 }
 
-// Returns none if there's no such limit.
+pub fn Accounts.is_section_closed(self) -> Bool {
+  @section() is some(section) and section.is_closed
+}
+
+// Returns none if there's no such limit. A closed section's can't run out again.
 pub fn Accounts.left_of(self, limit: Limit) -> Duration? {
   match limit {
     :session => @session_limit - @thinking
+    :section if @is_section_closed() => none
     :section => @sections[try @current].left()
     :idle => (try @idle_limit) - @idle
   }
 }
 
-// Returns the limit that will run out first, and how much of it is left. The wider limit wins a
-// tie.
+// Returns the limit that will run out first, and how much of it is left. In a tie the session's
+// comes first, and then the section's, unless that one would let the session go on.
 pub fn Accounts.nearest_limit(self) -> (Limit, Duration) {
   claim result.1 >= 0s and @left_of(result.0) == result.1
   claim every limit: Limit {
@@ -109,7 +118,8 @@ pub fn Accounts.nearest_limit(self) -> (Limit, Duration) {
   }
 
   fixed = @nearest_fixed_limit()
-  if @left_of(:idle) is some(left) and left < fixed.1 { (:idle, left) } else { fixed }
+  left = @left_of(:idle) else return fixed
+  if left < fixed.1 or (left == fixed.1 and @moves_on_at(fixed.0)) { (:idle, left) } else { fixed }
 }
 
 // Like `nearest_limit`, among the limits that typing a line doesn't put off.
@@ -117,6 +127,11 @@ pub fn Accounts.nearest_fixed_limit(self) -> (Limit, Duration) {
   in_session = @session_limit - @thinking
   if @left_of(:section) is some(left) and left < in_session { return (:section, left) }
   (:session, in_session)
+}
+
+// Whether running out of this limit closes the section, and doesn't end the session.
+pub fn Accounts.moves_on_at(self, limit: Limit) -> Bool {
+  limit is :section and @section() is some(section) and section.can_close()
 }
 
 pub fn Accounts.time_left(self) -> Duration { @nearest_limit().1 }
@@ -153,6 +168,12 @@ pub fn Accounts.add_break(edit self, time: Total) {
   @breaks += time
 }
 
+pub fn Accounts.add_move(edit self, time: Total) {
+  claim identical(self, Accounts { ..old self, moves: old @moves + time })
+
+  @moves += time
+}
+
 pub fn Accounts.reset_idle(edit self) { @idle = 0s }
 
 // Makes the charge for the current prompt final.
@@ -168,6 +189,16 @@ pub fn Accounts.refund_turn(edit self) {
   @delays += @turn
   @idle -= min(@idle, @turn)
   @turn = 0s
+}
+
+pub fn Accounts.close_section(edit self) {
+  @end_turn()
+  @sections[@current else panic("only the current section is closed")].close()
+}
+
+// Returns the current section's `move_on` line, and counts it as sent.
+pub fn Accounts.skip(edit self) -> Text {
+  @sections[@current else panic("only the current section is skipped")].skip()
 }
 
 pub fn Accounts.enter_section(edit self, index: Size) {

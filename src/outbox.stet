@@ -1,6 +1,8 @@
 // The lines that are on their way to the program: the learner's answers, and then the save command.
 
-pub type Outgoing = answer(List<u8>) | save
+// A `skip` is a closed section's `move_on` line. It's for one prompt alone, so it's never held
+// here.
+pub type Outgoing = answer(List<u8>) | skip(Text) | save
 
 // A closed outbox takes no more answers, and a finished one has given out the save command.
 pub type State = open | closed | finished
@@ -37,6 +39,7 @@ pub fn Outbox.next(edit self) -> Outgoing? {
   claim @accepted == old @accepted
   claim match result {
     some(:answer(line)) => @delivered == old @delivered + [line] and @state == old @state
+    some(:skip(_)) => false
     some(:save) => old @state is :closed and @state is :finished and @delivered == old @delivered
     none => identical(self, old self) and @held.is_empty() and @state is not :closed
   }

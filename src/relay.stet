@@ -139,6 +139,9 @@ fn Relay.run_round(edit self, signals: SignalQueue) {
   if Display.status().is_lost { @end_early(:screen_lost) }
 
   if @session.is_out_of_time() { @take_waiting_input() }
+
+  // Time that went on the last look mustn't come out of the wait with which a move begins.
+  if @session.is_out_of_time() and @session.accounts.moves_on_at(:section) { @read_clock() }
   @session.enforce()
   @carry_out(was_echoed: false)
 
@@ -278,7 +281,8 @@ fn Relay.handle_line(edit self, line: [u8]) {
   @session.answer(line)
   @carry_out(was_echoed: @has_echo and is_at_prompt)
 
-  is_first_held = @session.outbox.held.size == 1 and @session.ending is none
+  is_first_held =
+    @session.outbox.held.size == 1 and @session.ending is none and not @session.is_moving()
   if @has_echo and is_first_held and @prompt_since is none { @screen.show_text(wording.line_held) }
 }
 
@@ -312,7 +316,11 @@ fn Relay.carry_out(edit self, was_echoed: Bool) {
   claim before Program.send_line(_, line) {
     Program.send_line.calls.size + 1 == Session.next_line.calls.size
       and last Session.next_line returned some(outgoing)
-      and line == if outgoing is :answer(answer) { answer[..] } else { (old @save_command).bytes }
+      and line == match outgoing {
+        :answer(answer) => answer[..]
+        :skip(text) => text.bytes
+        :save => (old @save_command).bytes
+      }
   }
 
   claim if old @exit is none {
@@ -327,7 +335,12 @@ fn Relay.carry_out(edit self, was_echoed: Bool) {
   if @exit is not none { return }
 
   while @session.next_line() is some(outgoing) {
-    line = if outgoing is :answer(answer) { answer[..] } else { @save_command.bytes }
+    line = match outgoing {
+      :answer(answer) => answer[..]
+      :skip(text) => text.bytes
+      :save => @save_command.bytes
+    }
+
     @program.send_line(line)
     @screen.show_sent(line, was_echoed)
     @watcher.end_line()

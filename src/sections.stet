@@ -1,14 +1,18 @@
-// One section's allowance, and the rule for carrying time from one section into the next.
-import ./plan { Allowance }
+// One section's allowance, how it's closed, and the rule for carrying time into the next.
+import ./plan { Allowance, MoveOn }
 
 pub type Section {
   pub readonly name: Text,
   pub readonly limit: Allowance,
   pub readonly carry_cap: Allowance,
+  pub readonly move_on: MoveOn? = none,
   pub readonly has_begun: Bool = false,
   pub readonly carried_in: Allowance = 0s,
   pub readonly carried_out: Allowance = 0s,
   pub readonly used: Duration = 0s,
+  pub readonly is_closed: Bool = false,
+  // How often the `move_on` line has been sent.
+  pub readonly skipped: Int = 0,
 }
   claim @carried_in <= @carry_cap
   // Time that was carried in isn't carried out again.
@@ -22,7 +26,12 @@ pub type Section {
   }
 
 pub fn Section.new(terms: plan.Section) -> Section {
-  Section { name: terms.name, limit: terms.limit.length, carry_cap: terms.carry_cap.length }
+  Section {
+    name: terms.name,
+    limit: terms.limit.length,
+    carry_cap: terms.carry_cap.length,
+    move_on: terms.move_on,
+  }
 }
 
 pub fn Section.left(self) -> Duration { @limit + @carried_in - @carried_out - @used }
@@ -39,6 +48,26 @@ pub fn Section.refund(edit self, time: Duration) {
   claim identical(self, Section { ..old self, used: old @used - time })
 
   @used -= time
+}
+
+pub fn Section.can_close(self) -> Bool { @move_on is not none and not @is_closed }
+
+pub fn Section.close(edit self) {
+  require @can_close()
+
+  @is_closed = true
+}
+
+pub fn Section.can_skip(self) -> Bool {
+  @is_closed and @move_on is some(terms) and @skipped < terms.at_most
+}
+
+// Counts one more skip, and returns the line that makes it.
+pub fn Section.skip(edit self) -> Text {
+  require @can_skip()
+
+  @skipped += 1
+  @move_on?.line else panic("only a section with move_on is closed")
 }
 
 // Begins the session's first section, which has nothing before it to take time from.

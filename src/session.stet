@@ -7,6 +7,10 @@ import ./requests { Request }
 import ./sections { Section }
 import ./warnings
 
+// When a section's time is up, the learner has this long to stop typing before the program moves
+// on.
+const move_wait = 3s
+
 pub type Ending =
   | out_of_time(Limit)
   | quit
@@ -15,6 +19,7 @@ pub type Ending =
   | input_lost
   | screen_lost
   | program_ended
+  | did_not_move_on
 
 // How far the program has got with saving. It isn't stopped before `prompted` or `no_reply`.
 // It's `in_doubt` after a prompt that may be the one at which it only reads the save command.
@@ -26,6 +31,8 @@ pub type Confirmation = not_expected | missing | seen
 // Something to tell the learner.
 pub type Notice =
   | section_entered(Section, left_in_session: Duration)
+  | time_up(name: Text)
+  | section_closed(name: Text)
   | warning(Limit, left: Duration)
   | time_left(Accounts)
   | break_began(length: Duration, more_allowed: Int)
@@ -36,6 +43,7 @@ pub type Notice =
   | blank_line
   | send_put_off(left: Duration)
   | too_late
+  | too_late_for_section
   | ended(Ending)
 
 // A step in the exchange with the program: a prompt that it showed, or a line that it was sent.
@@ -61,6 +69,8 @@ pub type Session {
   pub readonly breaks_taken: Size = 0,
   // What's left of the current break, or 0s if there isn't one.
   pub readonly break_left: Allowance = 0s,
+  // What's left of the wait with which a move begins.
+  pub readonly move_wait_left: Allowance = 0s,
   pub readonly ending: Ending? = none,
   pub readonly save: Save = :not_sent,
   pub readonly confirmation: Confirmation,
@@ -176,9 +186,20 @@ pub fn Session.new(terms: Plan) -> Session {
   }
 }
 
-pub fn Session.is_waiting_for_learner(self) -> Bool {
-  @is_prompting and @outbox.held.is_empty() and @break_left == 0s and @ending is none
+// A move lasts for as long as the session goes on in a closed section.
+pub fn Session.is_moving(self) -> Bool { @ending is none and @accounts.is_section_closed() }
+
+fn Session.needs_line(self) -> Bool {
+  @is_prompting and @outbox.held.is_empty() and @ending is none
 }
+
+pub fn Session.is_waiting_for_learner(self) -> Bool {
+  @needs_line() and @break_left == 0s and not @is_moving()
+}
+
+fn Session.is_skip_due(self) -> Bool { @needs_line() and @is_moving() and @move_wait_left == 0s }
+
+fn Session.can_skip(self) -> Bool { @accounts.section() is some(section) and section.can_skip() }
 
 pub fn Session.pass_time(edit self, time: Total) {
   claim @accounts.total() == old @accounts.total() + time
@@ -228,10 +249,13 @@ pub fn Session.pass_time(edit self, time: Total) {
     for (limit, left) in warnings.due(@warning_times, @accounts, time - on_break) {
       @notices.push(:warning(limit, left))
     }
+  } else if @is_moving() {
+    @accounts.add_move(time - on_break)
   } else {
     @accounts.add_delay(time - on_break)
   }
 
+  @move_wait_left -= min(time, @move_wait_left)
   if @ending is not none { @waited += time }
   @silence += time
 }
@@ -242,6 +266,11 @@ pub fn Session.quiet_time(self) -> Duration {
   claim if @is_waiting_for_learner() { result <= @accounts.time_left() }
 
   if @may_stop_program() { return forever }
+  if @is_moving() and @needs_line() and @break_left > 0s {
+    return min(@move_wait_left, @break_left)
+  }
+
+  if @is_moving() and @needs_line() { return @move_wait_left }
   if @is_send_pending and @break_left > 0s { return min(@time_until_forced(), @break_left) }
   if @is_send_pending { return @time_until_forced() }
   if @ending is not none { return @save_wait - @waited }
@@ -274,9 +303,24 @@ pub fn Session.enforce(edit self) {
     else => old @save
   }
 
-  if @is_out_of_time() { @end(:out_of_time(@accounts.nearest_limit().0)) }
+  if @is_out_of_time() {
+    limit = @accounts.nearest_limit().0
+    if @accounts.moves_on_at(limit) {
+      @accounts.close_section()
+      @move_wait_left = move_wait
+      @notices.push(:time_up(@section_name()))
+    } else {
+      @end(:out_of_time(limit))
+    }
+  }
+
+  if @is_skip_due() and not @can_skip() { @end(:did_not_move_on) }
   if @save is :sent and @waited >= @save_wait { @save = :no_reply }
   if @save is :in_doubt and @waited >= @save_wait { @save = :prompted }
+}
+
+fn Session.section_name(self) -> Text {
+  @accounts.section()?.name else panic("no section has begun")
 }
 
 // Only the first reason counts.
@@ -336,6 +380,8 @@ pub fn Session.enter_section(edit self, index: Size) {
 
   if @ending is not none or @accounts.current == index { return }
   @accounts.enter_section(index)
+  @move_wait_left = 0s
+  if @is_moving() { return @notices.push(:section_closed(@section_name())) }
   left_in_session = @accounts.session_limit - @accounts.thinking
   @notices.push(:section_entered(@accounts.sections[index], left_in_session))
 }
@@ -384,6 +430,7 @@ pub fn Session.answer(edit self, line: [u8]) {
     == if old @ending is none { old @outbox.accepted + [line] } else { old @outbox.accepted }
 
   @accounts.reset_idle()
+  if @is_moving() { return @notices.push(:too_late_for_section) }
   if not @outbox.accept(line) { return @notices.push(:too_late) }
   @accounts.end_turn()
   @end_break()
@@ -497,7 +544,8 @@ pub fn Session.next_line(edit self) -> Outgoing? {
   is_overdue = not @is_prompting and @ending is not none and @waited >= @save_wait
   is_forced = not @is_prompting and not is_overdue and @is_send_pending and @silence >= @save_wait
   if not (@is_prompting or is_overdue or is_forced) { return none }
-  line = try @outbox.next()
+  is_skip = @is_skip_due() and @can_skip()
+  line = if is_skip { Outgoing.skip(@accounts.skip()) } else { try @outbox.next() }
   @exchange = proof_only(@exchange + [Step.line])
 
   if is_overdue { @unprompted_lines += 1 }

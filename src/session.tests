@@ -11,7 +11,11 @@ fn Session.wait(edit self, time: Total) {
 fn Session.sent(edit self) -> Text {
   var lines = List<Text>()
   while @next_line() is some(line) {
-    lines.push(if line is :answer(bytes) { bytes.utf8_lossy() } else { "SAVE" })
+    lines.push(match line {
+      :answer(bytes) => bytes.utf8_lossy()
+      :skip(text) => text
+      :save => "SAVE"
+    })
   }
 
   lines.join(" ")
@@ -213,4 +217,104 @@ test "an idle warning doesn't hide the session's" {
   _ = session.prompt()
   expect session.run_out()
     == [:warning(:idle, 10s), :warning(:session, 1m), :ended(:out_of_time(:idle))]
+}
+
+// The program is at its first prompt in A, which can be skipped twice. B can't be skipped.
+fn in_first_section(limits: Str = one_minute) -> Session {
+  var session = session_for(
+    limits
+      + `, "sections": [`
+      + `{"name": "A", "heading": "A", "limit": "10s", "move_on": {"line": "PASS", "at_most": 2}},`
+      + `{"name": "B", "heading": "B", "limit": "10s", "carry_cap": "4s"}]`
+  )
+  expect session.prompt_in(0) == ""
+  _ = session.take_notices()
+  session
+}
+
+fn Session.prompt_in(edit self, section: Size) -> Text {
+  @program_printed()
+  @enter_section(section)
+  @program_prompted()
+  @enforce()
+  @sent()
+}
+
+test "when a section's time is up, its line goes after a wait, and answers are refused" {
+  var session = in_first_section()
+  session.wait(10s)
+  session.wait(3s - 1us)
+  session.answer("late")
+  expect session.take_notices() == [:time_up("A"), :too_late_for_section]
+  expect session.sent() == "" and session.quiet_time() == 1us
+  session.wait(1us)
+  expect session.sent() == "PASS" and session.quiet_time() == forever
+  session.wait(1h)
+  expect session.sent() == "" and session.prompt_in(0) == "PASS" and session.prompt_in(1) == ""
+  expect session.accounts.thinking == 10s and session.accounts.moves == 1h + 3s
+  expect session.is_waiting_for_learner()
+}
+
+test "a limit that runs out along with the section's ends the session instead" {
+  (limits, limit) = each(
+    (`"session_limit": "10s"`, Limit.session),
+    (`"session_limit": "10s", "idle_limit": "10s"`, Limit.session),
+    (`"session_limit": "1m", "idle_limit": "10s"`, Limit.idle),
+  )
+  var session = in_first_section(limits)
+  session.wait(10s)
+  expect session.take_notices() == [:ended(:out_of_time(limit))] and session.sent() == "SAVE"
+  expect not session.accounts.is_section_closed()
+}
+
+test "answers that are found along with a section's deadline go before its line" {
+  var session = in_first_section()
+  session.pass_time(11s)
+  for line in ["un", "deux"] { session.answer(line) }
+  session.enforce()
+  expect session.sent() == "un"
+  session.wait(3s)
+  expect session.prompt_in(0) == "deux" and session.prompt_in(0) == "PASS"
+}
+
+test "a move can end during its wait, and a return to the section has none" {
+  var session = in_first_section()
+  session.pass_time(11s)
+  session.answer("un")
+  session.enforce()
+  expect session.sent() == "un" and session.prompt_in(1) == "" and not session.is_moving()
+  session.answer("back")
+  expect session.sent() == "back" and session.prompt_in(0) == "PASS"
+  expect session.take_notices().last() == :section_closed("A")
+}
+
+test "at_most counts over the whole session" {
+  var session = in_first_section()
+  session.wait(10s)
+  session.wait(3s)
+  expect session.sent() == "PASS" and session.prompt_in(1) == ""
+  expect session.prompt_in(0) == "PASS" and session.prompt_in(0) == "SAVE"
+  expect session.ending == :did_not_move_on
+}
+
+test "a break doesn't hold up a move, and its time stays the break's" {
+  length = each(2s, 5m)
+  var session =
+    in_first_section(one_minute + ", \"breaks\": \{\"count\": 1, \"length\": \"{length}\"}")
+  session.wait(10s)
+  session.request(:take_break)
+  expect session.quiet_time() == min(length, 3s)
+  session.wait(3s)
+  expect session.sent() == "PASS" and session.accounts.breaks == min(length, 3s)
+  expect session.accounts.breaks + session.accounts.moves == 3s
+}
+
+test "the end of the session stops a move" {
+  var session = in_first_section()
+  session.wait(10s)
+  session.wait(1s)
+  session.request(:quit)
+  expect session.sent() == "SAVE"
+  session.wait(5s)
+  expect session.prompt_in(0) == "" and session.accounts.moves == 1s
 }

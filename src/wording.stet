@@ -31,6 +31,7 @@ table describe(ending: Ending) -> Str {
   :input_lost            => "the input couldn't be read"
   :screen_lost           => "the screen was lost"
   :program_ended         => "the program ended"
+  :did_not_move_on       => "the program didn't move on"
 }
 
 pub fn greeting(state: Session) -> Text {
@@ -51,6 +52,8 @@ pub fn notice(news: Notice) -> Text {
       "[{section.name}: you have {rounded_up(left_in_session)} until the session ends.]"
     :section_entered(section, _) =>
       "[{section.name}: you have {rounded_up(section.left())}{carried(section)}.]"
+    :time_up(name) => "[{name}: time is up. Moving on.]"
+    :section_closed(name) => "[{name}: closed. Moving on.]"
     :warning(:session, left) => "[Warning: {rounded_up(left)} left in the session.]"
     :warning(:section, left) => "[Warning: {rounded_up(left)} left in this section.]"
     :warning(:idle, left) =>
@@ -67,6 +70,7 @@ pub fn notice(news: Notice) -> Text {
     :send_put_off(left) =>
       "[The program may be busy. The line goes in {rounded_up(left)}, unless it prompts first.]"
     :too_late => "[That line came after the session ended, and wasn't sent.]"
+    :too_late_for_section => "[That line came after the section closed, and wasn't sent.]"
     :ended(reason) => "[The session is over: {describe(reason)}.]"
   }
 }
@@ -79,7 +83,8 @@ fn carried(section: Section) -> Text {
 
 fn time_left(times: Accounts) -> Text {
   in_session = "{rounded_up(times.session_limit - times.thinking)} left in the session"
-  left = times.left_of(:section) else return in_session
+  section = times.section() else return in_session
+  left = if section.is_closed { 0s } else { section.left() }
   "{in_session}, and {rounded_up(left)} in this section"
 }
 
