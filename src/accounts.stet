@@ -95,6 +95,8 @@ pub fn Accounts.before_sections(self) -> Duration {
   @thinking - @sections.sum(section => section.used.micros()) * 1us
 }
 
+pub fn Accounts.has_move_on(self) -> Bool { @sections.any(section => section.move_on is not none) }
+
 pub fn Accounts.is_section_closed(self) -> Bool {
   @section() is some(section) and section.is_closed
 }

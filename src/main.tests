@@ -679,3 +679,77 @@ test "an answer that would tie with the last look doesn't confuse the model" {
   story = Story { questions: List.filled(143, quick), closing: 0, leaving: none }
   compare_with_model(Terms { ..full_terms, session: 1 }, story)
 }
+
+fn moving_plan(at_most: Int = 3) -> Text {
+  confirms
+    + `, "sections": [{"name": "A", "heading": "PART 1", "limit": "2s", `
+    + "\"move_on\": \{\"line\": \"PASS\", \"at_most\": {at_most}}},"
+    + `{"name": "B", "heading": "PART 2", "limit": "3s", "carry_cap": "1s"}]`
+}
+
+// An exercise with three questions in its first part and two in its second, which expects these
+// lines.
+fn two_parts(lines: [Text]) -> List<ScriptStep> {
+  var steps: List<ScriptStep> = [:stdout("PART 1\n")]
+  for index, line in lines {
+    if index == 3 { steps.push(:stdout("PART 2\n")) }
+    steps.append([:stdout("Q{index + 1}> "), :read_until("{line}\n"), :sleep(200ms)])
+    if line == "SAVE" {
+      steps.append([:stdout("Saved\nQ{index + 1}> "), :read_to_end])
+    }
+  }
+
+  steps
+}
+
+test "a learner who has walked away is moved on, and still timed out" {
+  steps = two_parts(["PASS", "PASS", "PASS", "SAVE"])
+  with_session(moving_plan() + `, "idle_limit": "3s"`, steps, learner => {
+    expect learner.wait_for_exit(7s) == 0 and Exec.stdin_of(0) == "PASS\nPASS\nPASS\nSAVE\n"
+    expect learner.stdout().cut_text("stop.]\n").1 == """
+      PART 1
+      Q1>\u{20}
+      [A: you have 0:02.]
+      Q1>\u{20}
+      [A: time is up. Moving on.]
+      Q1> PASS
+      Q2> PASS
+      Q3> PASS
+      PART 2
+      Q4>\u{20}
+      [B: you have 0:03.]
+      Q4>\u{20}
+      [The session is over: nothing was entered for too long.]
+      Q4> SAVE
+      Saved
+      Q4>\u{20}
+
+      Statement of time
+        Thinking         0:03.0 of 1:00.0 allowed
+        Program delays   0:00.2 (not charged)
+        Breaks           0:00.0 (not charged), 0 of 0 taken
+        Moving on        0:03.6 (not charged)
+        Total            0:06.9
+        Ended because    nothing was entered for too long
+        Save command     sent, and the program confirmed it
+        Program          stopped
+
+        Section   Limit  Carried in    Used  Carried out  Unused  Skipped
+        A        0:02.0      0:00.0  0:02.0       0:00.0  0:00.0        3
+        B        0:03.0      0:00.0  0:01.0       0:00.0  0:02.0
+
+      """
+  })
+}
+
+test "a section that closed shows its count, even if its line never went" {
+  departure = each(Departure.input_ends, Departure.signal_comes)
+  with_session(moving_plan(), two_parts(["SAVE"]), learner => {
+    wait(3.05s)
+    depart(learner, departure)
+    expect learner.wait_for_exit(1s) is not none and Exec.stdin_of(0) == "SAVE\n"
+    rows = stated_rows(learner.stdout())
+    expect rows.has("Moving on 0:01.0 (not charged)")
+    expect rows.has("A 0:02.0 0:00.0 0:02.0 0:00.0 0:00.0 0")
+  })
+}

@@ -90,10 +90,13 @@ fn time_left(times: Accounts) -> Text {
 
 fn section_table(times: Accounts) -> Text {
   var rows: List<List<Text>> = [["Section", "Limit", "Carried in", "Used", "Carried out", "Unused"]]
+  if times.has_move_on() { rows[0].push("Skipped") }
   for section in times.sections {
     amounts = [section.limit, section.carried_in, section.used, section.carried_out, section.left()]
     shown = if section.has_begun { amounts[..] } else { amounts[..1] }
-    rows.push([section.name] + shown.map(amount => in_tenths(amount)))
+    var row = [section.name] + shown.map(amount => in_tenths(amount))
+    if section.is_closed { row.push("{section.skipped}") }
+    rows.push(row)
   }
 
   outside = times.before_sections()
@@ -101,7 +104,7 @@ fn section_table(times: Accounts) -> Text {
     rows.push(["(before any section)", "", "", in_tenths(outside)])
   }
 
-  table_text = unicode.format_table(rows, [:left, :right, :right, :right, :right, :right])
+  table_text = unicode.format_table(rows, [:left, :right, :right, :right, :right, :right, :right])
   table_text.lines().map(line => "\n  {line}").join("")
 }
 
@@ -134,11 +137,18 @@ pub fn statement(state: Session, exit: exec.ExitStatus?) -> Text {
       "{in_tenths(times.breaks)} (not charged), "
         + "{state.breaks_taken} of {state.breaks_allowed} taken",
     ),
+  ]
+
+  if times.has_move_on() {
+    rows.push(("Moving on", "{in_tenths(times.moves)} (not charged)"))
+  }
+
+  rows.append([
     ("Total", in_tenths(times.total())),
     ("Ended because", describe(state.ending else panic("a statement comes after the end"))),
     ("Save command", save_outcome(state.save, state.confirmation)),
     ("Program", program_outcome(exit)),
-  ]
+  ])
 
   unsent = state.outbox.held.size
   if unsent > 0 {
