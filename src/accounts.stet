@@ -97,6 +97,10 @@ pub fn Accounts.before_sections(self) -> Duration {
 
 pub fn Accounts.has_move_on(self) -> Bool { @sections.any(section => section.move_on is not none) }
 
+pub fn Accounts.can_close_section(self) -> Bool {
+  @section() is some(section) and section.can_close()
+}
+
 pub fn Accounts.is_section_closed(self) -> Bool {
   @section() is some(section) and section.is_closed
 }
@@ -121,7 +125,8 @@ pub fn Accounts.nearest_limit(self) -> (Limit, Duration) {
 
   fixed = @nearest_fixed_limit()
   left = @left_of(:idle) else return fixed
-  if left < fixed.1 or (left == fixed.1 and @moves_on_at(fixed.0)) { (:idle, left) } else { fixed }
+  wins_tie = fixed.0 is :section and @can_close_section()
+  if left < fixed.1 or (left == fixed.1 and wins_tie) { (:idle, left) } else { fixed }
 }
 
 // Like `nearest_limit`, among the limits that typing a line doesn't put off.
@@ -129,11 +134,6 @@ pub fn Accounts.nearest_fixed_limit(self) -> (Limit, Duration) {
   in_session = @session_limit - @thinking
   if @left_of(:section) is some(left) and left < in_session { return (:section, left) }
   (:session, in_session)
-}
-
-// Whether running out of this limit closes the section, and doesn't end the session.
-pub fn Accounts.moves_on_at(self, limit: Limit) -> Bool {
-  limit is :section and @section() is some(section) and section.can_close()
 }
 
 pub fn Accounts.time_left(self) -> Duration { @nearest_limit().1 }

@@ -753,3 +753,30 @@ test "a section that closed shows its count, even if its line never went" {
     expect rows.has("A 0:02.0 0:00.0 0:02.0 0:00.0 0:00.0 0")
   })
 }
+
+test "/next moves on at once, and unused time is carried" {
+  with_session(moving_plan(), two_parts(["PASS", "PASS", "PASS", "avons", "vont"]), learner => {
+    wait(550ms)
+    learner.type_text("/next\n")
+    wait(1s)
+    learner.type_text("avons\nvont\n")
+    expect learner.wait_for_exit(1s) == 0 and Exec.stdin_of(0) == "PASS\nPASS\nPASS\navons\nvont\n"
+    expect learner.stdout().contains("what's left, /next to move on, or /quit")
+    expect learner.stdout().contains("[A: closed. Moving on.]\nQ1> PASS\n")
+    expect learner.stdout().contains("[B: you have 0:04, with 0:01 carried over.]")
+    rows = stated_rows(learner.stdout())
+    expect rows.has("Moving on 0:00.6 (not charged)")
+    expect rows.has("A 0:02.0 0:00.0 0:00.5 0:01.0 0:00.4 3")
+  })
+}
+
+test "a program that doesn't move on is saved" {
+  with_session(moving_plan(at_most: 2), two_parts(["PASS", "PASS", "SAVE"]), learner => {
+    wait(550ms)
+    learner.type_text("/next\n")
+    expect learner.wait_for_exit(1s) == 0 and Exec.stdin_of(0) == "PASS\nPASS\nSAVE\n"
+    rows = stated_rows(learner.stdout())
+    expect rows.has("Ended because the program didn't move on")
+    expect rows.has("A 0:02.0 0:00.0 0:00.5 0:00.0 0:01.4 2") and rows.has("B 0:03.0")
+  })
+}

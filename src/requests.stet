@@ -5,6 +5,7 @@ pub table Request | word: Str? {
   take_break      | "/break"
   resume          | "/resume"
   send            | "/send"
+  next            | "/next"
   quit            | "/quit"
   blank           | none
 }

@@ -33,6 +33,7 @@ pub type Notice =
   | section_entered(Section, left_in_session: Duration)
   | time_up(name: Text)
   | section_closed(name: Text)
+  | move_refused
   | warning(Limit, left: Duration)
   | time_left(Accounts)
   | break_began(length: Duration, more_allowed: Int)
@@ -305,7 +306,7 @@ pub fn Session.enforce(edit self) {
 
   if @is_out_of_time() {
     limit = @accounts.nearest_limit().0
-    if @accounts.moves_on_at(limit) {
+    if limit is :section and @accounts.can_close_section() {
       @accounts.close_section()
       @move_wait_left = move_wait
       @notices.push(:time_up(@section_name()))
@@ -475,6 +476,12 @@ pub fn Session.request(edit self, request: Request) {
       if not @is_prompting and left > 0s { @notices.push(:send_put_off(left)) }
     }
     :send => @notices.push(:nothing_held)
+    :next if @needs_line() and @accounts.can_close_section() => {
+      @accounts.close_section()
+      @end_break()
+      @notices.push(:section_closed(@section_name()))
+    }
+    :next => @notices.push(:move_refused)
     :quit => @end(:quit)
     :blank => @notices.push(:blank_line)
   }

@@ -318,3 +318,39 @@ test "the end of the session stops a move" {
   session.wait(5s)
   expect session.prompt_in(0) == "" and session.accounts.moves == 1s
 }
+
+const one_break = one_minute + `, "breaks": {"count": 1, "length": "5m"}`
+
+test "/next ends a break, and its charge is final" {
+  var session = in_first_section(one_break)
+  session.wait(1s)
+  session.request(:take_break)
+  session.request(:next)
+  expect session.take_notices()[1..] == [:break_over, :section_closed("A")]
+  expect session.prompt_in(0) == "PASS" and session.accounts.thinking == 1s
+}
+
+type Obstacle = busy_program | held_line | no_move_on | closed_section | ended_session | no_sections
+
+test "a /next that's refused changes nothing" {
+  var session = in_first_section(one_break)
+  match each(Obstacle.all) {
+    :busy_program => session.program_printed()
+    :held_line => session.answer("un")
+    :no_move_on => expect session.prompt_in(1) == ""
+    :closed_section => session.wait(10s)
+    :ended_session => session.end(:quit)
+    :no_sections => {
+      session = session_for(one_break)
+      session.program_prompted()
+    }
+  }
+
+  session.request(:take_break)
+  _ = session.take_notices()
+  before = session
+  session.request(:next)
+  expect session.take_notices() == [:move_refused]
+  expect session.accounts == before.accounts and session.break_left == before.break_left
+  expect session.move_wait_left == before.move_wait_left
+}

@@ -36,9 +36,10 @@ table describe(ending: Ending) -> Str {
 
 pub fn greeting(state: Session) -> Text {
   breaks = if state.breaks_allowed > 0 { " /break for a rest," } else { "" }
+  next = if state.accounts.has_move_on() { " /next to move on," } else { "" }
   allowed = rounded_up(state.accounts.session_limit)
   "[You have {allowed}. The clock runs only while the program waits for you.]\n"
-    + "[Type /time to see what's left,{breaks} or /quit to save and stop.]"
+    + "[Type /time to see what's left,{breaks}{next} or /quit to save and stop.]"
 }
 
 pub const line_held =
@@ -54,6 +55,7 @@ pub fn notice(news: Notice) -> Text {
       "[{section.name}: you have {rounded_up(section.left())}{carried(section)}.]"
     :time_up(name) => "[{name}: time is up. Moving on.]"
     :section_closed(name) => "[{name}: closed. Moving on.]"
+    :move_refused => "[You can't move on now.]"
     :warning(:session, left) => "[Warning: {rounded_up(left)} left in the session.]"
     :warning(:section, left) => "[Warning: {rounded_up(left)} left in this section.]"
     :warning(:idle, left) =>

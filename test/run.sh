@@ -115,3 +115,15 @@ expect_refusal() {
 expect_refusal move_on "$(sections_with SAVE 3)"
 expect_refusal move_on "\"blank_answers\": false, $(sections_with '' 3)"
 expect_refusal at_most "$(sections_with PASS 0)"
+
+# /next comes before the first prompt, and the program fails if it gets that or PASS.
+cat > quiz.sh << 'END'
+sleep 0.5
+echo "PART 1"
+while printf "Answer? "; read -r line; do
+  case $line in /next|PASS) exit 1;; SAVE) echo Saved.;; esac
+done
+END
+expect_session 0 "\"saved_message\": \"Saved.\", $(sections_with PASS 3)" 'un\n/next\ndeux\n'
+expect_text out "[You can't move on now.]"
+expect_text out 'Moving on        0:00.0 (not charged)'
