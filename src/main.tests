@@ -780,3 +780,40 @@ test "a program that doesn't move on is saved" {
     expect rows.has("A 0:02.0 0:00.0 0:00.5 0:00.0 0:01.4 2") and rows.has("B 0:03.0")
   })
 }
+
+test "nothing that's typed during a move reaches the next section" {
+  has_terminal = each(false, true)
+  source = `{"prompts": ["> "], "save_command": "SAVE", ` + moving_plan() + "}"
+  scenarios.run(main, autostart: false, files: [("plan", source)], () => {
+    sim.set_max_delay(0ms)
+    Exec.register("quiz", Script { steps: two_parts(["un", "PASS", "PASS", "avons", "vont"]) })
+    learner = start_command("--plan plan quiz", has_terminal: has_terminal)
+    for (pause, keys) in [(500ms, "un\n"), (2.7s, "deux\ntr"), (3s, "avons\n"), (1s, "vont\n")] {
+      wait(pause)
+      learner.type_text(keys)
+    }
+
+    expect learner.wait_for_exit(1s) == 0 and Exec.stdin_of(0) == "un\nPASS\nPASS\navons\nvont\n"
+    shown = if has_terminal { learner.terminal_output() } else { learner.stdout() }
+    expect shown.count("[That line came after the section closed, and wasn't sent.]") == 1
+    rows = stated_rows(shown.replace("\r", ""))
+    expect rows.has("Moving on 0:03.4 (not charged)")
+    expect rows.has("A 0:02.0 0:00.0 0:02.0 0:00.0 0:00.0 2")
+    expect rows.has("B 0:03.0 0:00.0 0:01.2 0:00.0 0:01.7")
+  })
+}
+
+test "as a move ends, an answer is still refused, and a request still works" {
+  with_session(moving_plan(), two_parts(["PASS", "PASS", "PASS", "SAVE"]), learner => {
+    wait(500ms)
+    learner.type_text("/next\n")
+
+    // Each of the three lines takes 200 ms, and 20 more for the next prompt to settle.
+    wait(each(650ms, 659ms, 660ms, 660.5ms))
+    learner.type_text("deux\n/time\ntr")
+    expect learner.wait_for_exit(5s) == 0 and Exec.stdin_of(0) == "PASS\nPASS\nPASS\nSAVE\n"
+    expect learner.stdout().contains(
+      "closed, and wasn't sent.]\n[1:00 left in the session, and 0:00 in this section.]\n[B: "
+    )
+  })
+}

@@ -98,7 +98,9 @@ fn run_with_signals(terms: Plan, command: Command, signals: SignalQueue) -> Outc
 
   relay.screen.show_text(wording.greeting(relay.session))
   while relay.exit is none { relay.run_round(signals) }
-  discard_unfinished_line()
+
+  // What the learner was in the middle of typing would otherwise be read by their shell.
+  _ = read_unfinished_line()
 
   exit = if relay.is_stopping and relay.exit is some(:canceled) { none } else { relay.exit }
   relay.screen.show_text(wording.statement(relay.session, exit))
@@ -106,13 +108,13 @@ fn run_with_signals(terms: Plan, command: Command, signals: SignalQueue) -> Outc
   Outcome { session: relay.session, exit, signal: relay.signal }
 }
 
-// What the learner was in the middle of typing would otherwise be read by their shell. A terminal
-// only gives up an unfinished line in raw mode.
-fn discard_unfinished_line() {
-  if not Terminal.is_terminal(:input) { return }
-  :done(usual_mode) = Terminal.set_input_mode(:raw) else return
-  _ = read_waiting_input()
+// A terminal only gives up an unfinished line in raw mode.
+fn read_unfinished_line() -> Stdin.read? {
+  if not Terminal.is_terminal(:input) { return none }
+  :done(usual_mode) = Terminal.set_input_mode(:raw) else return none
+  input = read_waiting_input()
   _ = Terminal.set_input_mode(usual_mode)
+  input
 }
 
 // A race starts its last side first, so the input is looked at before the timer begins. Under a
@@ -134,7 +136,13 @@ fn Relay.run_round(edit self, signals: SignalQueue) {
   (signal, input) = @wait(signals)
   @read_clock()
   @handle_program()
+
+  // Input that comes along with the prompt that ends a move was typed during the move.
+  is_move_ending = @is_move_ending()
+  if not is_move_ending { @take_prompt() }
   if input is some(outcome) { _ = @handle_input(outcome) }
+  if is_move_ending { @finish_move() }
+
   if signal is some(kind) and kind is not :tstp { @interrupt(kind) }
   if Display.status().is_lost { @end_early(:screen_lost) }
 
@@ -220,12 +228,32 @@ fn Relay.handle_program(edit self) {
       }
     }
   }
+}
 
-  if @time_until_prompt() is some(time) and time <= 0s {
-    @prompt_since = none
-    if @watcher.take_heading() is some(index) { @session.enter_section(index) }
-    @session.program_prompted()
-  }
+fn Relay.has_prompt_settled(self) -> Bool { @time_until_prompt() is some(time) and time <= 0s }
+
+fn Relay.take_prompt(edit self) {
+  if not @has_prompt_settled() { return }
+  @prompt_since = none
+  if @watcher.take_heading() is some(index) { @session.enter_section(index) }
+  @session.program_prompted()
+}
+
+fn Relay.is_move_ending(self) -> Bool {
+  @session.is_moving()
+    and @has_prompt_settled()
+    and @watcher.last_heading is some(index)
+    and not @session.accounts.sections[index].is_closed
+}
+
+// Nothing that was typed for a closed section may become an answer in the next one. The time that
+// it takes to clear that away is the move's.
+fn Relay.finish_move(edit self) {
+  @take_waiting_input()
+  if read_unfinished_line() is some(outcome) { _ = @handle_input(outcome) }
+  @typed = LineReader.new(system.no_limit)
+  @read_clock()
+  @take_prompt()
 }
 
 fn Relay.show_output(edit self, output: [u8]) {

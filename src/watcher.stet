@@ -70,7 +70,7 @@ pub type Watcher {
   prompts: List<List<u8>>,
   // Each has a line break at both ends, so that it only matches a whole line.
   headings: List<List<u8>>,
-  last_heading: Size? = none,
+  pub readonly last_heading: Size? = none,
   // The saved message, once with each thing that may come before it.
   messages: List<List<u8>> = [],
   pub readonly has_seen_message: Bool = false,

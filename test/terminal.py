@@ -20,6 +20,8 @@ while printf 'Answer? '; read -r line; do
     slow) sleep 4 ;;
     long) sleep 1; seq 100000 ;;
     flood) yes ;;
+    start) echo PART 1 ;;
+    PASS) sleep 1; echo PART 2 ;;
     SAVE) echo Saved. ;;
   esac
 done
@@ -229,6 +231,42 @@ def a_runaway_program_that_ignores_sigterm_is_stopped():
     learner.finish(-signal.SIGTERM)
 
 
+def in_a_section_that_moves_on():
+    move_on = {"line": "PASS", "at_most": 1}
+    learner = Learner(session_limit="5m", sections=[
+        {"name": "A", "heading": "PART 1", "limit": "3s", "move_on": move_on},
+        {"name": "B", "heading": "PART 2", "limit": "1m"}])
+    learner.type("start\n")
+    learner.expect("A: you have")
+    return learner
+
+
+def a_line_that_is_half_typed_when_a_move_ends_is_dropped():
+    learner = in_a_section_that_moves_on()
+    learner.type("de")
+    learner.expect("A: time is up")
+    learner.type("ux\ntr")
+    learner.expect("after the section closed")
+    learner.expect("B: you have")
+    learner.type("avonx\x7fs\n/quit\n")
+    learner.expect("Ended because +you quit")
+    learner.finish(0)
+    assert received() == [b"start", b"PASS", b"avons", b"SAVE"], received()
+
+
+def answers_go_before_the_skip_though_the_wrapper_is_held_up():
+    learner = in_a_section_that_moves_on()
+    learner.process.send_signal(signal.SIGSTOP)
+    learner.type("un\n" + "/time\n" * 600 + "deux\n")
+    time.sleep(7)
+    learner.resume_in_fits()
+    learner.expect("B: you have")
+    learner.type("/quit\n")
+    learner.expect("Ended because +you quit")
+    learner.finish(0)
+    assert received() == [b"start", b"un", b"deux", b"PASS", b"SAVE"], received()
+
+
 for case in [
     delays_are_free_and_a_half_typed_line_is_dropped,
     answers_get_through_though_the_wrapper_is_held_up,
@@ -242,6 +280,8 @@ for case in [
     ctrl_d_drops_a_half_typed_line,
     a_closed_terminal_saves_the_program,
     a_runaway_program_that_ignores_sigterm_is_stopped,
+    a_line_that_is_half_typed_when_a_move_ends_is_dropped,
+    answers_go_before_the_skip_though_the_wrapper_is_held_up,
 ]:
     print(case.__name__, flush=True)
     case()
