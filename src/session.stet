@@ -385,6 +385,11 @@ pub fn Session.enter_section(edit self, index: Size) {
   if @is_moving() { return @notices.push(:section_closed(@section_name())) }
   left_in_session = @accounts.session_limit - @accounts.thinking
   @notices.push(:section_entered(@accounts.sections[index], left_in_session))
+
+  // Idle time outlasts a move, and the closed section's limit hid its warnings.
+  if warnings.overdue_for_idle(@warning_times, @accounts) is some(left) {
+    @notices.push(:warning(:idle, left))
+  }
 }
 
 pub fn Session.program_prompted(edit self) {

@@ -354,3 +354,17 @@ test "a /next that's refused changes nothing" {
   expect session.accounts == before.accounts and session.break_left == before.break_left
   expect session.move_wait_left == before.move_wait_left
 }
+
+test "an idle warning that the section's limit hid comes when the move ends" {
+  (idle_limit, has_typed, is_warned) =
+    each((13s, false, true), (13s, true, false), (16s, false, false))
+  var session =
+    in_first_section(one_minute + ", \"warnings\": [\"5s\"], \"idle_limit\": \"{idle_limit}\"")
+  while not session.is_moving() { session.wait(session.quiet_time()) }
+  expect session.take_notices() == [:warning(:section, 5s), :time_up("A")]
+  if has_typed { session.answer("late") }
+  session.wait(3s)
+  expect session.sent() == "PASS" and session.prompt_in(1) == ""
+  warned = session.take_notices().filter(notice => notice is :warning(_, _))
+  expect warned == if is_warned { [Notice.warning(:idle, 3s)] } else { [] }
+}

@@ -7,6 +7,11 @@ pub fn due(thresholds: [Duration], times: Accounts, charged: Duration) -> List<(
   countdowns(times).filter(((_, left)) => thresholds.any(at => left <= at < left + charged))
 }
 
+// Returns what's left of the idle allowance, if that's the nearest limit and is past a threshold.
+pub fn overdue_for_idle(thresholds: [Duration], times: Accounts) -> Duration? {
+  due(thresholds, times, times.idle).first_where(((limit, _)) => limit is :idle)?.1
+}
+
 // Returns how much more may be charged before a warning or a deadline is due.
 pub fn time_until_next(thresholds: [Duration], times: Accounts) -> Duration {
   claim 0s <= result <= times.time_left()
