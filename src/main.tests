@@ -647,9 +647,9 @@ const full_terms = Terms {
   idle: 60,
   breaks: BreakTerms { count: 2, length: 40 },
   sections: [
-    SectionTerms { limit: 80, cap: 5 },
-    SectionTerms { limit: 30, cap: 50 },
-    SectionTerms { limit: 20, cap: 70 },
+    SectionTerms { limit: 80, cap: 5, skips: none },
+    SectionTerms { limit: 30, cap: 50, skips: none },
+    SectionTerms { limit: 20, cap: 70, skips: none },
   ],
   has_saved_message: false,
   blank_answers: false,
@@ -658,6 +658,16 @@ const full_terms = Terms {
 test "a whole session agrees with a plain model" (story: Story) {
   set_time_limit(120s)
   compare_with_model(full_terms, story)
+}
+
+test "a whole session agrees with a plain model when sections move on" (story: Story) {
+  set_time_limit(120s)
+  sections: List<SectionTerms> = [
+    SectionTerms { limit: 40, cap: 5, skips: 6 },
+    SectionTerms { limit: 20, cap: 50, skips: 4 },
+    SectionTerms { limit: 10, cap: 70, skips: 2 },
+  ]
+  compare_with_model(Terms { ..full_terms, sections }, story)
 }
 
 test "a whole session agrees with a plain model under any plan" (terms: Terms, story: Story) {
@@ -674,6 +684,8 @@ test "an answer that would tie with the last look doesn't confuse the model" {
     blank: none,
     rest: none,
     thinking: 0,
+    tries_next: false,
+    types_late: false,
   }
 
   story = Story { questions: List.filled(143, quick), closing: 0, leaving: none }

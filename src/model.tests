@@ -8,6 +8,7 @@ type Part = Int where 0 <= it <= 2
 // The program takes `delay`, may show a false prompt for a while, and may print a heading. The
 // learner typed the answer along with the one before, or else may rest, and then thinks. If
 // blank lines aren't answers, they may enter one first, after `blank`, and another as they rest.
+// They may try /next before they answer, and may go on typing when the section's time is up.
 pub data Question {
   delay: Seconds,
   false_prompt: Seconds?,
@@ -16,6 +17,8 @@ pub data Question {
   blank: Seconds?,
   rest: Seconds?,
   thinking: Seconds,
+  tries_next: Bool,
+  types_late: Bool,
 }
 
 pub table WayOut | reason: Str {
@@ -36,7 +39,8 @@ pub data Story { questions: List<Question>, closing: Seconds, leaving: Leaving? 
 // The plan's terms, in seconds.
 type Limit = Int where 1 <= it <= 150
 type BreakCount = Int where 0 <= it <= 2
-pub data SectionTerms { limit: Limit, cap: Seconds }
+type SkipCount = Int where 1 <= it <= 6
+pub data SectionTerms { limit: Limit, cap: Seconds, skips: SkipCount? }
 pub data BreakTerms { count: BreakCount, length: Limit }
 type AllSectionTerms = List<SectionTerms> where it.size <= 3
 
@@ -53,8 +57,10 @@ pub data Terms {
 pub fn Terms.json(self) -> Text {
   var sections = List<Text>()
   for index, section in @sections {
+    move_on = section.skips.map(most => "\{\"line\": \"PASS {index}\", \"at_most\": {most}}")
     sections.push(
       "\{\"name\": \"S{index}\", \"heading\": \"PART {index}\", "
+        + (move_on.map(parts => "\"move_on\": {parts}, ") else "")
         + "\"limit\": \"{section.limit}s\", \"carry_cap\": \"{section.cap}s\"}"
     )
   }
@@ -87,8 +93,10 @@ const save_wait_ms = 7_200_000
 const settle_ms = 20
 const flicker_ms = 5
 
-// The wrapper looks this long for waiting answers before it ends a session.
+// The wrapper looks this long for waiting answers before it ends a session, a section or a move.
 const last_look_ms = 1
+
+const move_wait_ms = 3000
 
 // A section's own time and its carried time are kept in two pots.
 data Pots {
@@ -100,6 +108,8 @@ data Pots {
   carried_out: Int = 0,
   used: Int = 0,
   is_seen: Bool = false,
+  // How often it has been skipped, once it's closed.
+  skipped: Int? = none,
 }
 
 fn pots(terms: SectionTerms) -> Pots {
@@ -117,9 +127,14 @@ pub data Model {
   is_saved: Bool = false,
   now: Int = 0,
   last_answer_at: Int = 0,
+  was_last_skipped: Bool = false,
+  no_skip_before: Int = 0,
+  // The thinking since the learner's last line, in sections whose time ran out.
+  idle: Int = 0,
   thinking: Int = 0,
   delays: Int = 0,
   rested: Int = 0,
+  moved: Int = 0,
   before_sections: Int = 0,
   breaks_taken: Int = 0,
   sections: List<Pots>,
@@ -156,10 +171,19 @@ fn Model.stay_at_prompt(edit self, ms: Int) -> Int {
 
 fn Model.type_line(edit self, at: Int, line: Str) { @actions.push((at, :type_text("{line}\n"))) }
 
+fn Model.skips_allowed(self) -> Int? { try @terms.sections[try @part].skips }
+
+fn Model.is_moving(self) -> Bool {
+  @ending is none and @part is some(part) and @sections[part].skipped is not none
+}
+
 fn Model.delay(edit self, ms: Int) {
-  _ = @stay(ms)
+  was_moving = @is_moving()
+  stayed = @stay(ms)
+  moved = if was_moving { stayed } else { 0 }
   @now += ms
-  @delays += ms
+  @moved += moved
+  @delays += ms - moved
 }
 
 fn Model.work(edit self, ms: Int) {
@@ -191,15 +215,18 @@ fn Model.charge(edit self, ms: Int) {
   }
 }
 
+const section_is_over = "the section's time ran out"
+
 // Returns how long the learner may think before their next line, and what happens then.
 fn Model.room(self) -> (Int, Text) {
   var rooms: List<(Int, Text)> = [(@terms.session * 1000 - @thinking, "the session's time ran out")]
   if @part is some(part) {
-    rooms.push((@sections[part].own + @sections[part].carried, "the section's time ran out"))
+    rooms.push((@sections[part].own + @sections[part].carried, section_is_over))
   }
 
   if @terms.idle is some(idle) {
-    rooms.push((idle * 1000, "nothing was entered for too long"))
+    rank = if @skips_allowed() is none { rooms.size } else { 1 }
+    rooms.insert(rank, (idle * 1000 - @idle, "nothing was entered for too long"))
   }
 
   rooms.sorted_by(each_room => each_room.0)[0]
@@ -216,10 +243,45 @@ fn Model.think(edit self, ms: Int) {
   if @ending is not none { return }
   (room, reason) = @room()
   @charge(@stay_at_prompt(min(ms, room)))
-  if @ending is none and ms >= room {
+  if @ending is not none or ms < room {
+    @idle = 0
+  } else if reason == section_is_over and @skips_allowed() is not none {
+    @idle += room
+    @delay(last_look_ms)
+    @close(move_wait_ms)
+  } else {
     @ending = reason
     @delay(last_look_ms)
   }
+}
+
+fn Model.close(edit self, wait_ms: Int) {
+  @sections[@part else panic("there's no section to close")].skipped = 0
+  @no_skip_before = @now + wait_ms
+}
+
+// Returns whether the question was skipped. If it wasn't, the session has ended at its prompt.
+fn Model.skip(edit self, question: Question) -> Bool {
+  wait_ms = max(@no_skip_before - @now, 0)
+  if question.types_late and wait_ms > extra_ms {
+    // Half a line would spoil a /quit.
+    half = if @leaving?.way == :quit { "" } else { "half" }
+    @actions.push((@now + extra_ms, :type_text("late\n{half}")))
+    @idle = 0
+  }
+
+  waited = @stay_at_prompt(wait_ms)
+  @now += waited
+  @moved += waited
+
+  part = @part else panic("there's no section to skip")
+  skipped = @sections[part].skipped else panic("the section is open")
+  if @ending is none and skipped == @skips_allowed() { @ending = "the program didn't move on" }
+  if @ending is not none { return false }
+  @sections[part].skipped = skipped + 1
+  @send("PASS {part}")
+  @was_last_skipped = true
+  true
 }
 
 // The learner asks for a break, and stays away whether or not they get one. Returns for how long.
@@ -238,6 +300,8 @@ fn Model.rest(edit self, ms: Int) -> Int {
 }
 
 fn Model.enter(edit self, part: Int) {
+  if @is_moving() and @sections[part].skipped is none { @delay(last_look_ms) }
+  if @part != part { @no_skip_before = 0 }
   if not @sections[part].is_seen and @part is some(previous) {
     carried = min(@sections[previous].own, @sections[part].cap)
     @sections[previous].own -= carried
@@ -250,7 +314,7 @@ fn Model.enter(edit self, part: Int) {
   @part = part
 }
 
-// The program shows what looks like a prompt, and works on. That's a delay, unless the session ends
+// The program shows what looks like a prompt, and works on. That's a delay, unless a deadline comes
 // first, since the wrapper can't know better by then. A line that's due would go to such a prompt,
 // so then it's only shown for less than the time in which a prompt settles.
 fn Model.show_false_prompt(edit self, ms: Int, is_line_due: Bool) {
@@ -266,7 +330,13 @@ fn Model.show_false_prompt(edit self, ms: Int, is_line_due: Bool) {
       return
     }
 
-    @work(ms)
+    // If the section closes, the program goes on before the move's wait is over.
+    if misled.is_moving() {
+      misled.script.push(:sleep((misled.now - @now) * 1ms))
+      self = misled
+    }
+
+    @work(if @is_moving() { flicker_ms } else { ms })
   }
 
   @script.push(:stdout("done\n"))
@@ -277,12 +347,14 @@ fn Model.blank_after(self, question: Question) -> Int? {
   if @terms.blank_answers { none } else { (try question.blank) * 1000 + extra_ms }
 }
 
-// The learner carries on with the question even if the session ends meanwhile.
+// The learner carries on with the question even if the session ends meanwhile, but not if the
+// section closes.
 fn Model.reply(edit self, question: Question, answer: Str) {
   var at = @now
   if @blank_after(question) is some(ms) {
     lead = @untied(ms)
     @think(lead)
+    if @is_moving() { return }
     at += lead
     @type_line(at, "")
   }
@@ -290,24 +362,35 @@ fn Model.reply(edit self, question: Question, answer: Str) {
   if question.rest is some(seconds) {
     lead = @untied(extra_ms)
     @think(lead)
+    if @is_moving() { return }
     at += lead
     @type_line(at, "/break")
     if @blank_after(question) is not none { @type_line(at, " \t") }
     at += @rest(seconds * 1000 + extra_ms)
+    if @is_moving() { return }
     @type_line(at, "/resume")
   }
 
   thought = @untied(question.thinking * 1000 + extra_ms)
-  @last_answer_at = at + thought
-  @type_line(@last_answer_at, answer)
   @think(thought)
+  if @is_moving() { return }
+  @last_answer_at = at + thought
+  if question.tries_next {
+    @type_line(@last_answer_at, "/next")
+    if @ending is none and @skips_allowed() is not none { return @close(wait_ms: 0) }
+  }
+
+  @type_line(@last_answer_at, answer)
 }
 
-// Returns whether the answer was in time. If it wasn't, the program is left at a prompt.
+// Returns whether the question was answered in time or skipped. If not, the program is left at a
+// prompt.
 fn Model.ask(edit self, question: Question, answer: Str) -> Bool {
+  is_typed_ahead = question.is_typed_ahead and not @was_last_skipped
+  @was_last_skipped = false
   @work(question.delay * 1000)
   if question.false_prompt is some(seconds) {
-    is_line_due = question.is_typed_ahead or @ending is not none
+    is_line_due = is_typed_ahead or @is_moving() or @ending is not none
     @show_false_prompt(seconds * 1000 + extra_ms, is_line_due)
     if not is_line_due and @ending is not none { return false }
   }
@@ -315,14 +398,15 @@ fn Model.ask(edit self, question: Question, answer: Str) -> Bool {
   @prompt(if question.part is some(part) { "PART {part}\nQ> " } else { "Q> " })
   if @ending is none and question.part is some(part) and part < @sections.size { @enter(part) }
 
-  if question.is_typed_ahead {
+  if is_typed_ahead {
     if @blank_after(question) is not none { @type_line(@last_answer_at, "") }
     @type_line(@last_answer_at, answer)
 
     // It costs nothing, and is delivered even if its section has no time left.
-    @think(0)
+    if not @is_moving() { @think(0) }
   } else {
-    @reply(question, answer)
+    if not @is_moving() { @reply(question, answer) }
+    if @is_moving() { return @skip(question) }
     if @ending is not none { return false }
   }
 
@@ -384,7 +468,13 @@ pub fn Model.statement(self) -> List<Text> {
   ]
 
   if @sections.is_empty() { return rows }
-  rows.push("Section Limit Carried in Used Carried out Unused")
+  can_move = @terms.sections.any(section => section.skips is not none)
+  if can_move {
+    rows.insert(3, "Moving on {in_tenths(@moved)} (not charged)")
+  }
+
+  last_column = if can_move { " Skipped" } else { "" }
+  rows.push("Section Limit Carried in Used Carried out Unused{last_column}")
   for index, section in @sections {
     var amounts: List<Int> = [section.limit]
     if section.is_seen {
@@ -392,7 +482,8 @@ pub fn Model.statement(self) -> List<Text> {
       amounts.append([section.carried_in, section.used, section.carried_out, unused])
     }
 
-    rows.push("S{index} " + amounts.map(ms => in_tenths(ms)).join(" "))
+    skipped = if section.skipped is some(count) { " {count}" } else { "" }
+    rows.push("S{index} " + amounts.map(ms => in_tenths(ms)).join(" ") + skipped)
   }
 
   if @before_sections > 0 {
