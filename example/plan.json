@@ -7,7 +7,9 @@
   "warnings": ["30s", "10s"],
   "breaks": {"count": 1, "length": "5m"},
   "sections": [
-    {"name": "Vocabulary", "heading": "PART 1: VOCABULARY", "limit": "1m"},
-    {"name": "Grammar", "heading": "PART 2: GRAMMAR", "limit": "1m", "carry_cap": "20s"}
+    {"name": "Vocabulary", "heading": "PART 1: VOCABULARY", "limit": "1m",
+     "move_on": {"line": "PASS", "at_most": 2}},
+    {"name": "Grammar", "heading": "PART 2: GRAMMAR", "limit": "1m", "carry_cap": "20s",
+     "move_on": {"line": "PASS", "at_most": 2}}
   ]
 }

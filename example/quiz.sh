@@ -1,6 +1,6 @@
 #!/bin/sh
 # A stand-in for the institute's old program. It has no clock, takes a second to mark each answer,
-# and writes its score to quiz.saved when it's sent SAVE.
+# skips a question when it's sent PASS, and writes its score to quiz.saved when it's sent SAVE.
 score=0
 
 ask() {
@@ -11,6 +11,11 @@ ask() {
     echo "score $score" > quiz.saved
     echo "Saved."
   done
+
+  if [ "$answer" = PASS ]; then
+    echo "Skipped."
+    return
+  fi
 
   sleep 1
   if [ "$answer" = "$2" ]; then

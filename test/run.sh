@@ -25,6 +25,20 @@ expect_text quiz.saved 'score 2'
 expect_text out 'Thinking         0:00.0 of 2:00.0 allowed'
 expect_text out 'sent, and the program confirmed it'
 
+# The learner skips each of the example's sections as soon as it has begun.
+skip_sections() {
+  for name in Vocabulary Grammar; do
+    timeout 30 sh -c "until grep -qs '$name: you have' out; do sleep 0.1; done"
+    echo /next
+  done
+  timeout 30 sh -c 'until grep -q Statement out; do sleep 0.1; done'
+}
+
+rm out
+skip_sections | expect_exit 0 "$PROGRAM" --plan "$example/plan.json" "$example/quiz.sh"
+test "$(grep -c '^Skipped\.' out)" = 4
+expect_text out 'Ended because    the program ended'
+
 # The program crashes only once the wrapper has read the lines. Later ones would be refused.
 crash='until grep -q "the input ended" out; do sleep 0.1; done; kill -SEGV $$'
 expect_exit 1 "$PROGRAM" --plan "$example/plan.json" sh -c "$crash" < answers
