@@ -44,7 +44,7 @@ pub type Accounts {
   claim every method {
     old @current is none or (@current is not none and @before_sections() == old @before_sections())
   }
-  // The plan's limits and caps never change.
+  // The plan's limits, caps and lines never change.
   claim every method {
     @session_limit == old @session_limit
       and @idle_limit == old @idle_limit
@@ -52,6 +52,7 @@ pub type Accounts {
       and every i in 0..@sections.size {
         @sections[i].limit == (old @sections)[i].limit
           and @sections[i].carry_cap == (old @sections)[i].carry_cap
+          and @sections[i].move_on == (old @sections)[i].move_on
       }
   }
   // No section is charged, refunded or credited unless the learner is in it, or has just left it.
@@ -73,6 +74,8 @@ pub fn Accounts.new(terms: Plan) -> Accounts {
     section.limit == terms.sections[i].limit.length
       and section.left() == section.limit
       and section.carry_cap == terms.sections[i].carry_cap.length
+      and section.move_on == terms.sections[i].move_on
+      and not section.is_closed
   }
 
   Accounts {

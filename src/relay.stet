@@ -292,8 +292,10 @@ fn Relay.handle_input(edit self, outcome: Stdin.read) -> Int {
 }
 
 fn Relay.handle_line(edit self, line: [u8]) {
-  // Until the session ends, every line but a request is taken in as an answer, unchanged.
-  claim if old @session.ending is none and requests.parse(line, old @blank_answers) is none {
+  // Until the session ends, and outside a move, every line but a request is taken in unchanged.
+  claim if old @session.ending is none
+      and not old @session.is_moving()
+      and requests.parse(line, old @blank_answers) is none {
     @session.outbox.accepted == old @session.outbox.accepted + [line]
   } else {
     @session.outbox.accepted == old @session.outbox.accepted

@@ -24,6 +24,16 @@ pub type Section {
   claim every method {
     not old @has_begun or (@has_begun and @carried_in == old @carried_in)
   }
+  // Its line only goes once it's closed, and no more often than the plan allows.
+  claim if @is_closed {
+    @has_begun and @move_on is some(terms) and 0 <= @skipped <= terms.at_most
+  } else {
+    @skipped == 0
+  }
+  // It's closed for good, and its count never starts again.
+  claim every method {
+    (@is_closed or not old @is_closed) and @skipped >= old @skipped
+  }
 
 pub fn Section.new(terms: plan.Section) -> Section {
   Section {
@@ -35,6 +45,15 @@ pub fn Section.new(terms: plan.Section) -> Section {
 }
 
 pub fn Section.left(self) -> Duration { @limit + @carried_in - @carried_out - @used }
+
+pub spec fn Section.has_times_of(self, other: Section) -> Bool {
+  @limit == other.limit
+    and @carry_cap == other.carry_cap
+    and @has_begun == other.has_begun
+    and @carried_in == other.carried_in
+    and @carried_out == other.carried_out
+    and @used == other.used
+}
 
 pub fn Section.charge(edit self, time: Duration) {
   require 0s <= time <= @left()
@@ -53,7 +72,8 @@ pub fn Section.refund(edit self, time: Duration) {
 pub fn Section.can_close(self) -> Bool { @move_on is not none and not @is_closed }
 
 pub fn Section.close(edit self) {
-  require @can_close()
+  require @has_begun and @can_close()
+  claim identical(self, Section { ..old self, is_closed: true })
 
   @is_closed = true
 }
@@ -65,6 +85,8 @@ pub fn Section.can_skip(self) -> Bool {
 // Counts one more skip, and returns the line that makes it.
 pub fn Section.skip(edit self) -> Text {
   require @can_skip()
+  claim identical(self, Section { ..old self, skipped: old @skipped + 1 })
+  claim result == @move_on?.line
 
   @skipped += 1
   @move_on?.line else panic("only a section with move_on is closed")

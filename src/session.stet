@@ -123,14 +123,32 @@ pub type Session {
   claim every method except [pass_time] {
     @accounts.thinking <= old @accounts.thinking and @accounts.total() == old @accounts.total()
   }
-  // Apart from the carry into a new section, nothing but time takes from any allowance.
+  // Apart from the carry into a new section, nothing but time takes from any allowance. Closing a
+  // section leaves it what it had, to be carried.
   claim every method except [pass_time, enter_section] {
     @accounts.current == old @accounts.current
       and every limit: Limit { has_no_less(@accounts, old @accounts, limit) }
   }
-  // A refund is the only other step that touches the charge or the sections.
+  // A refund is the only other step that touches the charge or the sections' times.
   claim every method except [pass_time, enter_section, program_printed] {
     is_same_statement(@accounts, old @accounts)
+  }
+  // Only a deadline or a request closes a section, and only giving out a line counts as a skip.
+  claim every method except [enforce, request] { closes_only(@accounts, old @accounts, none) }
+  claim every method except [next_line] { skips_only(@accounts, old @accounts, none) }
+  claim if @move_wait_left > 0s { @accounts.is_section_closed() }
+  // Nothing is charged in a closed section, so nothing is refunded there.
+  claim if @accounts.is_section_closed() { @accounts.turn == 0s }
+  // As a move begins, and all through it, only the learner's own lines touch the idle allowance.
+  claim every method except [answer, request, pass_time, program_printed] {
+    @accounts.idle == old @accounts.idle
+  }
+  claim every method except [answer, request] {
+    not old @is_moving() or @accounts.idle == old @accounts.idle
+  }
+  // Only time, or the program's leaving the section, shortens a move's wait.
+  claim every method except [pass_time, enter_section] {
+    not old @is_moving() or @move_wait_left == old @move_wait_left
   }
   // A break only gets longer by counting as another one.
   claim every method {
@@ -154,15 +172,35 @@ pub type Session {
   claim every method { old @ending is none or @ending == old @ending }
 
 spec fn has_no_less(now: Accounts, before: Accounts, limit: Limit) -> Bool {
-  if before.left_of(limit) is some(had) { now.left_of(limit) is some(left) and left >= had }
+  if unused(before, limit) is some(had) { unused(now, limit) is some(left) and left >= had }
 }
 
-// Whether all is the same, except for how much belongs to the current turn.
+spec fn unused(times: Accounts, limit: Limit) -> Duration? {
+  if limit is :section { times.sections[try times.current].left() } else { times.left_of(limit) }
+}
+
+// Whether the section at this position, if any, is now closed, and the others are as they were.
+spec fn closes_only(now: Accounts, before: Accounts, index: Size?) -> Bool {
+  now.sections.size == before.sections.size and every i, section in now.sections {
+    section.is_closed == (before.sections[i].is_closed or index == i)
+  }
+}
+
+// Whether the section at this position, if any, has one more skip, and the others have no more.
+spec fn skips_only(now: Accounts, before: Accounts, index: Size?) -> Bool {
+  now.sections.size == before.sections.size and every i, section in now.sections {
+    section.skipped == before.sections[i].skipped + if index == i { 1 } else { 0 }
+  }
+}
+
+// Whether all the times are the same, except for how much belongs to the current turn.
 spec fn is_same_statement(now: Accounts, before: Accounts) -> Bool {
   now.thinking == before.thinking
     and now.delays == before.delays
     and now.breaks == before.breaks
-    and identical(now.sections, before.sections)
+    and now.moves == before.moves
+    and now.sections.size == before.sections.size
+    and every i, section in now.sections { section.has_times_of(before.sections[i]) }
 }
 
 pub fn Session.new(terms: Plan) -> Session {
@@ -206,10 +244,11 @@ pub fn Session.pass_time(edit self, time: Total) {
   claim @accounts.total() == old @accounts.total() + time
 
   // The learner loses nothing unless the program is prompting for an answer that it hasn't got,
-  // outside a break.
+  // outside a break or a move.
   claim if not old @is_prompting
       or old @outbox.held.size > 0
       or time <= old @break_left
+      or old @is_moving()
       or old @ending is not none {
     @accounts.thinking == old @accounts.thinking
       and identical(@accounts.sections, old @accounts.sections)
@@ -222,6 +261,7 @@ pub fn Session.pass_time(edit self, time: Total) {
   claim if old @is_prompting
       and old @outbox.held.size == 0
       and @ending is none
+      and not old @is_moving()
       and time > old @break_left {
     @accounts.thinking
       == old @accounts.thinking + min(time - old @break_left, old @accounts.time_left())
@@ -234,6 +274,11 @@ pub fn Session.pass_time(edit self, time: Total) {
       @accounts.left_of(limit) == left - (@accounts.thinking - old @accounts.thinking)
     }
   }
+
+  // A move's account gets all of its time that a break doesn't, and its wait runs either way.
+  claim @accounts.moves
+    == old @accounts.moves + if old @is_moving() { time - min(time, old @break_left) } else { 0s }
+  claim @move_wait_left == old @move_wait_left - min(time, old @move_wait_left)
 
   claim @waited == old @waited + if @ending is none { 0s } else { time }
   claim @silence == old @silence + time
@@ -265,6 +310,7 @@ pub fn Session.pass_time(edit self, time: Total) {
 pub fn Session.quiet_time(self) -> Duration {
   // The relay never sleeps past the deadline.
   claim if @is_waiting_for_learner() { result <= @accounts.time_left() }
+  claim if @is_moving() and @needs_line() { result <= @move_wait_left }
 
   if @may_stop_program() { return forever }
   if @is_moving() and @needs_line() and @break_left > 0s {
@@ -285,16 +331,42 @@ fn Session.time_until_forced(self) -> Duration { @save_wait - max(@silence, @wai
 
 pub fn Session.is_out_of_time(self) -> Bool { @ending is none and @accounts.time_left() == 0s }
 
+// Whether this allowance is used up, and isn't that of a section with `move_on`.
+spec fn ends_session(times: Accounts, limit: Limit) -> Bool {
+  times.left_of(limit) == 0s and (limit is not :section or times.section()?.move_on is none)
+}
+
+// Whether a closed section's line is due again when it has gone `at_most` times.
+spec fn Session.is_stuck(self) -> Bool {
+  @is_prompting
+    and @outbox.held.is_empty()
+    and @move_wait_left == 0s
+    and @accounts.section() is some(section)
+    and section.skipped == section.move_on?.at_most
+}
+
 // Acts on the deadlines that have passed.
 pub fn Session.enforce(edit self) {
-  // Nobody is cut off while they have time, or carries on without it.
+  // Nobody carries on without time, or is cut off while they have it unless the program is stuck.
   claim if old @ending is none {
-    (@ending is not none) == any limit: Limit { (old @accounts).left_of(limit) == 0s }
+    (@ending is not none)
+      == (old @is_stuck() or any limit: Limit { ends_session(old @accounts, limit) })
   }
 
-  // The reason names an allowance that's used up.
+  // The reason is true.
   claim if old @ending is none and @ending is some(reason) {
-    reason is :out_of_time(limit) and (old @accounts).left_of(limit) == 0s
+    if reason is :out_of_time(limit) {
+      ends_session(old @accounts, limit)
+    } else {
+      reason is :did_not_move_on and old @is_stuck()
+    }
+  }
+
+  // A section is closed just when its time is used up and the session goes on.
+  claim if @ending is none and (old @accounts).left_of(:section) == 0s {
+    closes_only(@accounts, old @accounts, @accounts.current) and @move_wait_left == 3s
+  } else {
+    closes_only(@accounts, old @accounts, none)
   }
 
   // The program has all of `save_wait`, and no more.
@@ -431,9 +503,13 @@ pub fn Session.program_confirmed_save(edit self) {
 }
 
 pub fn Session.answer(edit self, line: [u8]) {
-  // Every answer is taken until the session ends, and none afterward.
+  // Every answer is taken until the session ends, except during a move, and none afterward.
   claim @outbox.accepted
-    == if old @ending is none { old @outbox.accepted + [line] } else { old @outbox.accepted }
+    == if old @ending is none and not old @is_moving() {
+      old @outbox.accepted + [line]
+    } else {
+      old @outbox.accepted
+    }
 
   @accounts.reset_idle()
   if @is_moving() { return @notices.push(:too_late_for_section) }
@@ -449,9 +525,25 @@ pub fn Session.request(edit self, request: Request) {
   // It's a sign of life, and leaves an open prompt open.
   claim @accounts.idle == 0s and @is_prompting == old @is_prompting
 
-  // Only /quit ends the session, and only that or /resume cuts a break short.
-  claim request is :quit | :resume or @break_left >= old @break_left
+  // Only /quit ends the session, and only that, /resume or a /next that works cuts a break short.
+  claim request is :quit | :resume | :next or @break_left >= old @break_left
   claim @ending == if request is :quit and old @ending is none { :quit } else { old @ending }
+
+  // /next works just at an open prompt, with no line held, in an open section that has `move_on`.
+  claim if request is :next
+      and old @is_prompting
+      and old @outbox.held.size == 0
+      and old @ending is none
+      and (old @accounts).section() is some(section)
+      and section.move_on is not none
+      and not section.is_closed {
+    closes_only(@accounts, old @accounts, @accounts.current)
+      and @break_left == 0s
+      and @move_wait_left == 0s
+  } else {
+    closes_only(@accounts, old @accounts, none)
+      and (request is not :next or @break_left == old @break_left)
+  }
 
   // Only /send asks for a held line to be forced.
   claim if request is :send {
@@ -523,6 +615,26 @@ pub fn Session.next_line(edit self) -> Outgoing? {
 
   claim if result is some(:save) { @outbox.delivered == @outbox.accepted and @save is :sent }
   claim if old @save is not :not_sent { result is none }
+
+  // A section's line goes only at a prompt in that section, once it's closed and the wait is over,
+  // and after every answer that was taken in. It's counted for that section.
+  claim if result is some(:skip(line)) {
+    old @is_prompting
+      and @ending is none
+      and old @move_wait_left == 0s
+      and @outbox.delivered == @outbox.accepted
+      and (old @accounts).section() is some(section)
+      and section.is_closed
+      and line == section.move_on?.line
+      and skips_only(@accounts, old @accounts, @accounts.current)
+  } else {
+    skips_only(@accounts, old @accounts, none)
+  }
+
+  // After its wait, nothing holds up a move, not even a break.
+  claim if old @is_moving() and old @is_prompting and old @move_wait_left == 0s {
+    result is not none or old @is_stuck()
+  }
 
   claim if result is not none { not @is_prompting }
   claim @exchange == if result is none { old @exchange } else { old @exchange + [Step.line] }
