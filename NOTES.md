@@ -82,6 +82,9 @@ None.
 - The wrapper can't tell whether a line that `/send` forced met a prompt or a busy program. So
   the program is given one more prompt for each such line, or `save_wait` if none comes, before it's
   stopped. That's so even if it has printed its `saved_message`.
+- For the same reason, no `move_on` line goes after a forced line until the program has once rested
+  at a prompt for `save_wait`, even after `/next`. There's no notice of that wait. Until then, under
+  a plan with `move_on`, a heading also counts if it comes straight after a prompt.
 - When lines were all sent at once, a program that gets through them in under 20 ms each shows too
   few prompts to count. Without a `saved_message`, its save is then reported as not acknowledged.
 - The save command is one line. A program that asks a question before it saves isn't answered.

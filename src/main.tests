@@ -829,3 +829,22 @@ test "as a move ends, an answer is still refused, and a request still works" {
     )
   })
 }
+
+test "a line that /send forced on a busy program doesn't get the next section's question skipped" {
+  steps: List<ScriptStep> = [
+    :sleep(35s),
+    :stdout("PART 1\nQ1> "),
+    :read_until("un\n"),
+    :sleep(10s),
+    :stdout("PART 2\nQ2> "),
+    :read_until("SAVE\n"),
+    :stdout("Saved\n"),
+  ]
+  with_session(moving_plan(), steps, learner => {
+    learner.type_text("un\n/send\n")
+    wait(36s)
+    if each(true, false) { learner.type_text("/next\n") }
+    expect learner.wait_for_exit(1h) == 0 and Exec.stdin_of(0) == "un\nSAVE\n"
+    expect learner.stdout().contains("Moving on.]") and learner.stdout().contains("[B: you have")
+  })
+}

@@ -216,7 +216,10 @@ fn Relay.handle_program(edit self) {
       :printed(output) => {
         @show_output(output)
         @session.break_silence()
-        if @watcher.read(output) {
+
+        // If a heading were missed, a move would go on to skip that section's questions.
+        may_be_behind = @session.may_be_behind and @session.accounts.has_move_on()
+        if @watcher.read(output, may_be_behind) {
           @session.program_printed()
           if @watcher.has_seen_message { @session.program_confirmed_save() }
           @prompt_since = if @watcher.is_at_prompt() { @now } else { none }

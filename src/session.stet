@@ -88,6 +88,9 @@ pub type Session {
   // How many lines were forced through by /send. Each answered a prompt that the plan doesn't list,
   // or else the program was busy, and then one more prompt comes before the save is read.
   pub readonly forced_lines: Int = 0,
+  // The program hasn't rested at a prompt for `save_wait` since a line was forced on it, so it may
+  // already have a line for each prompt that it shows.
+  pub readonly may_be_behind: Bool = false,
   pub readonly exchange: ProofOnly<List<Step>> = proof_only([]),
   warning_times: List<Duration>,
   notices: List<Notice> = [],
@@ -150,6 +153,8 @@ pub type Session {
   claim every method except [pass_time, enter_section] {
     not old @is_moving() or @move_wait_left == old @move_wait_left
   }
+  // Only time shows that the program has caught up.
+  claim every method except [pass_time] { @may_be_behind or not old @may_be_behind }
   // A break only gets longer by counting as another one.
   claim every method {
     @breaks_taken >= old @breaks_taken + if @break_left > old @break_left { 1 } else { 0 }
@@ -236,7 +241,12 @@ pub fn Session.is_waiting_for_learner(self) -> Bool {
   @needs_line() and @break_left == 0s and not @is_moving()
 }
 
-fn Session.is_skip_due(self) -> Bool { @needs_line() and @is_moving() and @move_wait_left == 0s }
+// A program that's behind would read the line at a later prompt, which may be in an open section.
+fn Session.time_until_skip(self) -> Duration {
+  if @may_be_behind { max(@move_wait_left, @save_wait - @silence) } else { @move_wait_left }
+}
+
+fn Session.is_skip_due(self) -> Bool { @needs_line() and @is_moving() and @time_until_skip() == 0s }
 
 fn Session.can_skip(self) -> Bool { @accounts.section() is some(section) and section.can_skip() }
 
@@ -282,6 +292,7 @@ pub fn Session.pass_time(edit self, time: Total) {
 
   claim @waited == old @waited + if @ending is none { 0s } else { time }
   claim @silence == old @silence + time
+  claim @may_be_behind == (old @may_be_behind and not (@is_prompting and @silence >= @save_wait))
 
   // Time alone doesn't end a session, so the relay can look for answers before it calls `enforce`.
   claim @ending == old @ending
@@ -304,20 +315,21 @@ pub fn Session.pass_time(edit self, time: Total) {
   @move_wait_left -= min(time, @move_wait_left)
   if @ending is not none { @waited += time }
   @silence += time
+  if @is_prompting and @silence >= @save_wait { @may_be_behind = false }
 }
 
 // Returns how long nothing will need doing, if the learner and the program stay silent.
 pub fn Session.quiet_time(self) -> Duration {
   // The relay never sleeps past the deadline.
   claim if @is_waiting_for_learner() { result <= @accounts.time_left() }
-  claim if @is_moving() and @needs_line() { result <= @move_wait_left }
+  claim if @is_moving() and @needs_line() { result <= @time_until_skip() }
 
   if @may_stop_program() { return forever }
   if @is_moving() and @needs_line() and @break_left > 0s {
-    return min(@move_wait_left, @break_left)
+    return min(@time_until_skip(), @break_left)
   }
 
-  if @is_moving() and @needs_line() { return @move_wait_left }
+  if @is_moving() and @needs_line() { return @time_until_skip() }
   if @is_send_pending and @break_left > 0s { return min(@time_until_forced(), @break_left) }
   if @is_send_pending { return @time_until_forced() }
   if @ending is not none { return @save_wait - @waited }
@@ -336,11 +348,14 @@ spec fn ends_session(times: Accounts, limit: Limit) -> Bool {
   times.left_of(limit) == 0s and (limit is not :section or times.section()?.move_on is none)
 }
 
+spec fn Session.has_caught_up(self) -> Bool { not @may_be_behind or @silence >= @save_wait }
+
 // Whether a closed section's line is due again when it has gone `at_most` times.
 spec fn Session.is_stuck(self) -> Bool {
   @is_prompting
     and @outbox.held.is_empty()
     and @move_wait_left == 0s
+    and @has_caught_up()
     and @accounts.section() is some(section)
     and section.skipped == section.move_on?.at_most
 }
@@ -622,6 +637,7 @@ pub fn Session.next_line(edit self) -> Outgoing? {
     old @is_prompting
       and @ending is none
       and old @move_wait_left == 0s
+      and old @has_caught_up()
       and @outbox.delivered == @outbox.accepted
       and (old @accounts).section() is some(section)
       and section.is_closed
@@ -631,8 +647,11 @@ pub fn Session.next_line(edit self) -> Outgoing? {
     skips_only(@accounts, old @accounts, none)
   }
 
-  // After its wait, nothing holds up a move, not even a break.
-  claim if old @is_moving() and old @is_prompting and old @move_wait_left == 0s {
+  // Nothing else holds up a move, not even a break.
+  claim if old @is_moving()
+      and old @is_prompting
+      and old @move_wait_left == 0s
+      and old @has_caught_up() {
     result is not none or old @is_stuck()
   }
 
@@ -651,6 +670,8 @@ pub fn Session.next_line(edit self) -> Outgoing? {
       and @unprompted_lines == old @unprompted_lines
       and @forced_lines == old @forced_lines + 1
   }
+
+  claim @may_be_behind == (old @may_be_behind or @forced_lines > old @forced_lines)
 
   // Any line spends the /send, and the program has all of `save_wait` before another is forced.
   claim if result is not none { not @is_send_pending and @silence == 0s }
@@ -673,7 +694,11 @@ pub fn Session.next_line(edit self) -> Outgoing? {
   @exchange = proof_only(@exchange + [Step.line])
 
   if is_overdue { @unprompted_lines += 1 }
-  if is_forced { @forced_lines += 1 }
+  if is_forced {
+    @forced_lines += 1
+    @may_be_behind = true
+  }
+
   if not is_overdue or line is :save { @waited = 0s }
   if line is :save { @save = :sent }
   @is_prompting = false

@@ -368,3 +368,18 @@ test "an idle warning that the section's limit hid comes when the move ends" {
   warned = session.take_notices().filter(notice => notice is :warning(_, _))
   expect warned == if is_warned { [Notice.warning(:idle, 3s)] } else { [] }
 }
+
+test "after a forced line, a move waits once for the program to rest at a prompt" {
+  var session = in_first_section()
+  for line in ["un", "deux"] { session.answer(line) }
+  expect session.sent() == "un"
+  session.request(:send)
+  session.wait(30s)
+  expect session.sent() == "deux" and session.prompt_in(0) == ""
+  session.wait(8s)
+  session.request(:next)
+  expect session.sent() == "" and session.quiet_time() == 22s
+  session.wait(22s)
+  expect session.sent() == "PASS" and session.prompt_in(0) == "PASS"
+  expect session.accounts.thinking == 8s
+}

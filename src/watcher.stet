@@ -85,13 +85,15 @@ pub fn Watcher.new(prompts: [Text], headings: [Text] = []) -> Watcher {
   }
 }
 
-// Takes the next piece of output, and returns whether a reader would see any of it.
-pub fn Watcher.read(edit self, output: [u8]) -> Bool {
+// Takes the next piece of output, and returns whether a reader would see any of it. A program
+// that's behind already has a line when it prompts, so nothing ends the prompt's line before a
+// heading.
+pub fn Watcher.read(edit self, output: [u8], may_be_behind: Bool = false) -> Bool {
   var has_visible_text = false
   for byte in output {
     if not @recent.push(byte) { continue }
     has_visible_text = true
-    if byte == '\n' { @look_for_heading() }
+    if byte == '\n' { @look_for_heading(may_be_behind) }
     if @messages.any(message => @recent.text.ends_with(message)) { @has_seen_message = true }
   }
 
@@ -99,10 +101,19 @@ pub fn Watcher.read(edit self, output: [u8]) -> Bool {
   has_visible_text
 }
 
-fn Watcher.look_for_heading(edit self) {
-  if @headings.find_where(heading => @recent.text.ends_with(heading)) is some(index) {
-    @last_heading = index
-  }
+fn Watcher.look_for_heading(edit self, may_follow_prompt: Bool) {
+  found = @headings.find_where(heading => {
+    @recent.text.ends_with(heading) or (may_follow_prompt and @follows_prompt(heading[1..]))
+  })
+
+  if found is some(index) { @last_heading = index }
+}
+
+// Whether the output so far ends with a prompt and then this text.
+fn Watcher.follows_prompt(self, text: [u8]) -> Bool {
+  before = @recent.text.strip_suffix(text) else return false
+  trimmed = before.strip_suffix(" ") else before
+  @prompts.any(prompt => trimmed.ends_with(prompt))
 }
 
 // Returns the position of the last heading since the previous call. Earlier ones don't count, as
@@ -125,9 +136,10 @@ pub fn Watcher.look_for(edit self, message: Str) {
   }
 }
 
+// What's kept has room for a prompt, a space and a heading.
 fn Watcher.forget_old_output(edit self) {
   longest = (@prompts + @headings + @messages).map(pattern => pattern.size).max() else 0
-  @recent.text = copy @recent.text.last_items(longest + 1)
+  @recent.text = copy @recent.text.last_items(2 * longest + 1)
 }
 
 // Whether the output so far ends with a prompt.

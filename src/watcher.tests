@@ -147,3 +147,11 @@ test "a saved message is found just where a terminal shows it in a place that th
   for byte in output.bytes { _ = watcher.read([byte]) }
   expect watcher.has_seen_message == (starts_well and (form.may_go_on or not goes_on))
 }
+
+test "a heading may follow a prompt on its line, but only if the program may be behind" {
+  may_be_behind = each(false, true)
+  (lead, is_prompt) = each(("Answer? ", true), ("Answer?", true), ("Answer? See ", false))
+  var watcher = Watcher.new(["Answer? "], ["PART 2"])
+  for byte in "{lead}PART 2\n".bytes { _ = watcher.read([byte], may_be_behind) }
+  expect (watcher.take_heading() == 0) == (may_be_behind and is_prompt)
+}
