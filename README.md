@@ -2,7 +2,8 @@
 
 Runs an old question-and-answer program under session, section, idle and break allowances, on Linux.
 The learner is charged only while the program is waiting at a prompt. When time ends, the program is
-sent its save command and then stopped, and a statement of the time is printed.
+sent its save command and then stopped, and a statement of the time is printed. If the plan says
+how, a learner who runs out of one section is moved on to the next.
 
 Build it with `stet build`, and try it on the sample exercise, which saves to `quiz.saved`:
 
@@ -19,11 +20,17 @@ Arguments after the program's name are passed to it. Answers may also come from 
 | `/break` | stop the clock, if the plan has a break left |
 | `/resume` | end a break early. An answer ends it too |
 | `/send` | deliver the first held line at a prompt that the plan doesn't list. It goes once the program has gone `save_wait` without printing or being sent anything, or at a prompt that comes first. The wait is free |
+| `/next` | close this section for good and move on, if it has `move_on`. It works only at an open prompt, with no line held. It ends a break, and unused time is carried as usual |
 | `/quit` | save and stop. So do Ctrl-C, Ctrl-D, SIGTERM and closing the terminal |
 
 Any other line is an answer. One that's typed while the program is busy is held for its next prompt.
 If the plan turns off `blank_answers`, a blank line gets only a notice. Like `/time`, it restarts
 the idle allowance, and doesn't stop the clock or end a break.
+
+When the time of a section with `move_on` is up, it's closed, and after 3 seconds its remaining
+questions are skipped. The move is free. An answer that's completed during it isn't sent, and a line
+that's half typed when it ends is dropped. The statement gives the time in moves, and how often each
+closed section's line was sent.
 
 ## The plan
 It's a JSON file like [example/plan.json](example/plan.json). Times are written as `"90s"` or
@@ -41,6 +48,7 @@ It's a JSON file like [example/plan.json](example/plan.json). Times are written 
 | `breaks` | the `count` of approved breaks, and the `length` of each | no breaks |
 | `warnings` | how much is left of an allowance when a warning is given | `["1m", "10s"]` |
 | `sections` | each has a `name`, a `limit`, and the `heading` line with which the program begins it. `carry_cap` is the most unused time that it may take over from the section before | no sections, and a cap of `"0s"` |
+| a section's `move_on` | the `line` that makes the program skip a question or the whole section, and how often it may be sent for that section in a session (`at_most`, 1 or more). The line may be empty. It can't have a line break, be the save command, or be blank if `blank_answers` is `false`. If it's due once more than `at_most` allows, the session ends and the program is saved | the session ends when the section's time does |
 
 Colors, window titles and spacing are ignored in prompts, headings and the saved message. Text
 that's written over a line counts as the start of one.
@@ -56,12 +64,17 @@ The wrapper knows the program only by the text that it prints.
   prompt can cost the learner time, and even end the session. So can `/send`, if the program works
   in silence for longer than `save_wait`. Without a `saved_message`, a false prompt can also pass
   for an acknowledged save. Choose a message that only a successful save command prints.
+- **Moving on.** A move lasts until a prompt comes in a section that isn't closed, and no delay ends
+  it. So every prompt on the way has to be in the plan. At one that isn't, the learner can only
+  quit. Every section on the way has to be in the plan too, or its questions count as the closed
+  one's and are skipped. A false prompt during a move can also get the next section's first question
+  skipped.
 - **Headings printed elsewhere.** A heading begins its section wherever it's printed as a whole
   line. A menu that lists the headings begins the last one, which then never gets carried time. If
   the program echoes answers, a learner can type a heading to get that section's time.
 - **Going back.** Time that's carried on leaves the section that it came from. If learners return to
-  a section that has none left, the session ends at once. So where they can go back, leave
-  `carry_cap` at `"0s"` on any section that can come next.
+  a section that has none left, its time runs out at once. So where they can go back, leave
+  `carry_cap` at `"0s"` on any section that can come next. A closed section never opens again.
 - **Blank lines.** Set `blank_answers` to `false` if the program skips a blank line without
   prompting again, as `scanf` does. Otherwise Enter alone stops the clock, and the real answer is
   held until `/send`. Leave it on if the program ever asks for Enter alone.
@@ -71,10 +84,16 @@ The wrapper knows the program only by the text that it prints.
 ## What's proved
 These hold for the session's rules, in any order of events:
 - The learner starts with the plan's allowances, and is charged only while a prompt is open, no
-  answer is waiting for it and no break is running. Nothing else reduces an allowance, except that
-  time which is carried into a section leaves the one before.
+  answer is waiting for it and no break or move is running. Nothing else reduces an allowance,
+  except that time which is carried into a section leaves the one before.
 - No allowance is overdrawn. The check of the deadlines ends a session exactly when one is used up,
-  and names one that is. An approved break can be had in full, and no more are taken than that.
+  and names one that is, with two exceptions. A section with `move_on` is closed instead, and the
+  session also ends if its line is due again after `at_most` times.
+- An approved break can be had in full, and no more are taken than that.
+- A section is closed only when its time is used up, or by `/next` at an open prompt with no line
+  held, and it stays closed. Its line is given out only at a prompt in it, once it's closed, after
+  every answer that was taken in, and no more than `at_most` times.
+- During a move, no answer is taken in, and only the learner's own lines touch the idle allowance.
 - Every answer that's taken in before the session ends is given out once, in order, before the save
   command is. Nothing is given out after that.
 - A section is credited only on its first visit, with as much of the last section's own unused time
@@ -88,30 +107,31 @@ These hold for the session's rules, in any order of events:
   less what came before the first section.
 
 And for the event loop:
-- Until the session ends, each line is taken in unchanged, unless it's a request or a blank line
-  that the plan turns off. Those leave an open prompt open. The loop queues for the program just
-  what the rules give out, and asks to stop it only when they allow that.
+- Until the session ends, and outside a move, each line is taken in unchanged, unless it's a request
+  or a blank line that the plan turns off. Those don't answer an open prompt. The loop queues for
+  the program just what the rules give out, and asks to stop it only when they allow that.
 - Once the session has ended, it never makes the program wait for a slow screen.
 - The accounts grow by exactly the time between its readings of the clock, for the first 30 years.
 - It looks for waiting answers before it acts on a deadline. What it finds is only tested.
 
-The proofs take a prompt to be whatever was recognized as one. If a line is sent at a false prompt,
-the wrapper runs one prompt ahead for as long as more lines are waiting. If that lasts until the
-end, the save command goes a prompt early, and only a `saved_message` shows that the program saved.
+The proofs take a prompt to be whatever was recognized as one, and its section to be that of the
+last heading that was recognized. If a line is sent at a false prompt, the wrapper runs one prompt
+ahead for as long as more lines are waiting. If that lasts until the end, the save command goes a
+prompt early, and only a `saved_message` shows that the program saved.
 
 ## What's only tested
 Everything that feeds those rules or acts on them: recognizing prompts, headings, requests, blank
-lines and the saved message, noticing output, splitting the input into lines, waking on time,
-writing the lines to the program, signals, notices, reading the plan, the exit code and wording the
-statement.
+lines and the saved message, noticing output, splitting the input into lines, dropping what's typed
+as a move ends, waking on time, writing the lines to the program, signals, notices, reading the
+plan, the exit code and wording the statement.
 
 Whole sessions run in simulated time against a plain model, in src/model.tests. It draws the plan,
-delays, breaks, blank lines, lines typed ahead, false prompts and early ends. It checks what the
-program is sent, every row of the statement, and the total against the time that passed. Other tests
-draw slow programs, false prompts and forced lines to check that the save is finished, and draw
-times for `/send` to check that it costs nothing if the program takes less than `save_wait` over
-each line. They compare the times in notices with the real cut-off, and prompts, headings and the
-saved message with what a terminal shows. The scripts in test/ use real terminals, real signals,
+delays, breaks, moves, blank lines, lines typed ahead, false prompts and early ends. It checks what
+the program is sent, every row of the statement, and the total against the time that passed. Other
+tests draw slow programs, false prompts and forced lines to check that the save is finished, and
+draw times for `/send` to check that it costs nothing if the program takes less than `save_wait`
+over each line. They compare the times in notices with the real cut-off, and prompts, headings and
+the saved message with what a terminal shows. The scripts in test/ use real terminals, real signals,
 large inputs and a wrapper that's held up again and again.
 
 That an index or a time stays in range is checked at run time.
