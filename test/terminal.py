@@ -258,7 +258,7 @@ def answers_go_before_the_skip_though_the_wrapper_is_held_up():
     learner = in_a_section_that_moves_on()
     learner.process.send_signal(signal.SIGSTOP)
     learner.type("un\n" + "/time\n" * 600 + "deux\n")
-    time.sleep(7)
+    time.sleep(3)
     learner.resume_in_fits()
     learner.expect("B: you have")
     learner.type("/quit\n")
