@@ -1,7 +1,10 @@
 # Notes
 
 ## Open questions about the spec
-None.
+- What should `give_back` do if the receiving section has less left than it received, because the
+  time was used there or its own was carried on? The ticket takes it all back, but that would
+  overdraw the section and let the same time be spent twice, against rules 3 and 4. So it gives back
+  only what it has left. If that's nothing, the section that ran out ends as usual.
 
 ## Rules that must always hold
 1. I'm charged only while the program is waiting for me. Its delays and my approved breaks never
@@ -22,6 +25,9 @@ None.
 8. An answer that I gave before a section closed reaches the program once, before any line is sent
    to skip that section.
 9. Moving on costs me no thinking time, and neither uses nor restarts my idle allowance.
+10. Time is given back only to the section that it came from, and only when I run out there.
+11. Giving back changes neither the time that I've used nor what's left of my session and idle
+    allowances.
 
 ## Other rules that a user would notice
 - Whether the program is waiting is judged by its prompt's text alone, without asking Linux.
@@ -39,6 +45,12 @@ None.
 - The plan approves breaks in advance, by their number and length. No supervisor is asked.
 - Carried time is never carried again. A section spends it first, and passes on only what's left of
   its own. The cap is the receiving section's, and counts the carried time alone.
+- A section that carried time into several others gets it back from them all at once, with a notice
+  for each, in the plan's order. What one of them couldn't give may still come the next time.
+- Time that's given back is the section's own again, so it can be carried into one that begins later.
+- Time that's given back at a false prompt stays given back. The charge is still refunded.
+- If the idle allowance runs out along with a section that would have been given time back, the
+  session ends for idleness.
 - A saved session doesn't keep its clock. Each run has the plan's full allowances.
 - An answer is received when its line is complete. A line that's half typed at the end is dropped,
   and doesn't reach the shell. A line that comes after the end is refused with a notice.
@@ -55,11 +67,12 @@ None.
   the last counts, wherever it was printed. Time before the first heading counts against the
   session, but no section.
 - A section that the program comes back to goes on with what it had left after the carry. If that's
-  nothing, its time runs out at once. One that never begins passes nothing on. Carried time never
-  lengthens the session's own limit.
+  nothing, and nothing is given back, its time runs out at once. One that never begins passes
+  nothing on. Carried time never lengthens the session's own limit.
 - A warning is only given for the nearer of the session's and the section's limits, and for the idle
   limit when that's nearer still. There's none for a threshold that an allowance starts at or below.
   An idle warning that a section's limit hid is given when the move ends, with the time that's left.
+  So is an idle or session warning when time is given back, if that limit is now the nearer.
 - On entering a section, the learner is told its time, or the session's if that's less.
 - Once the session has ended, held answers and the save command still wait for a prompt each. If
   none comes within `save_wait`, they're all sent at once.
