@@ -89,6 +89,8 @@ These hold for the session's rules, in any order of events:
 - No allowance is overdrawn. The check of the deadlines ends a session exactly when one is used up,
   and names one that is, with two exceptions. A section with `move_on` is closed instead, and the
   session also ends if its line is due again after `at_most` times.
+- Every line restarts the idle allowance, whether it's an answer or a request. Time that's refunded
+  after a false prompt no longer counts as idle.
 - An approved break can be had in full, and no more are taken than that.
 - A section is closed only when its time is used up, or by `/next` at an open prompt with no line
   held, and it stays closed. Its line is given out only at a prompt in it, once it's closed, after

@@ -304,6 +304,9 @@ fn Relay.handle_line(edit self, line: [u8]) {
     @session.outbox.accepted == old @session.outbox.accepted
   }
 
+  // Every line restarts the idle allowance.
+  claim @session.accounts.idle == 0s
+
   if @has_echo { @screen.note_echo() }
   if requests.parse(line, @blank_answers) is some(request) {
     @session.request(request)
@@ -360,6 +363,8 @@ fn Relay.carry_out(edit self, was_echoed: Bool) {
     last Session.next_line returned none
       and Program.send_line.calls.size + 1 == Session.next_line.calls.size
   }
+
+  claim @session.accounts.idle == old @session.accounts.idle
 
   // Time that went on the last look for answers mustn't come out of the program's time to save.
   if @session.ending is not none { @read_clock() }

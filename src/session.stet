@@ -442,6 +442,11 @@ pub fn Session.program_printed(edit self) {
     @accounts.left_of(:section) == left + old @accounts.turn
   }
 
+  // What's refunded no longer counts as idle. A line may already have restarted that allowance.
+  claim if (old @accounts).left_of(:idle) is some(left) and @accounts.idle_limit is some(limit) {
+    @accounts.left_of(:idle) == min(left + old @accounts.turn, limit)
+  }
+
   @accounts.refund_turn()
   @is_prompting = false
 }
@@ -525,6 +530,9 @@ pub fn Session.answer(edit self, line: [u8]) {
     } else {
       old @outbox.accepted
     }
+
+  // It restarts the idle allowance, even if it's refused.
+  claim @accounts.idle == 0s and @accounts.left_of(:idle) == @accounts.idle_limit
 
   @accounts.reset_idle()
   if @is_moving() { return @notices.push(:too_late_for_section) }
