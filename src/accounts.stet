@@ -10,6 +10,8 @@ pub type Accounts {
   pub readonly session_limit: Allowance,
   pub readonly idle_limit: Allowance?,
   pub readonly sections: List<Section>,
+  // The plan lets a section that runs out have its carried time back.
+  pub readonly gives_back: Bool,
   // The position of the section that's being charged. It's none until the first heading.
   pub readonly current: Size? = none,
   pub readonly thinking: Allowance = 0s,
@@ -48,6 +50,7 @@ pub type Accounts {
   claim every method {
     @session_limit == old @session_limit
       and @idle_limit == old @idle_limit
+      and @gives_back == old @gives_back
       and @sections.size == old @sections.size
       and every i in 0..@sections.size {
         @sections[i].limit == (old @sections)[i].limit
@@ -56,7 +59,7 @@ pub type Accounts {
       }
   }
   // No section is charged, refunded or credited unless the learner is in it, or has just left it.
-  claim every method {
+  claim every method except [give_back] {
     every i in 0..min(@sections.size, old @sections.size) {
       @current == i or old @current == i or identical(@sections[i], (old @sections)[i])
     }
@@ -69,7 +72,7 @@ pub fn Accounts.new(terms: Plan) -> Accounts {
   claim result.total() == 0s and result.current is none
   claim result.left_of(:session) == terms.session_limit.length
   claim result.left_of(:idle) == terms.idle_limit.map(limit => limit.length)
-  claim result.sections.size == terms.sections.size
+  claim result.sections.size == terms.sections.size and result.gives_back == terms.give_back
   claim every i, section in result.sections {
     section.limit == terms.sections[i].limit.length
       and section.left() == section.limit
@@ -82,6 +85,7 @@ pub fn Accounts.new(terms: Plan) -> Accounts {
     session_limit: terms.session_limit.length,
     idle_limit: terms.idle_limit.map(limit => limit.length),
     sections: terms.sections.map(section => Section.new(section)),
+    gives_back: terms.give_back,
   }
 }
 
@@ -103,6 +107,9 @@ pub fn Accounts.has_move_on(self) -> Bool { @sections.any(section => section.mov
 pub fn Accounts.can_close_section(self) -> Bool {
   @section() is some(section) and section.can_close()
 }
+
+// Whether the session can go on when the current section's time runs out.
+pub fn Accounts.can_outlast_section(self) -> Bool { @can_close_section() or @can_give_back() }
 
 pub fn Accounts.is_section_closed(self) -> Bool {
   @section() is some(section) and section.is_closed
@@ -128,7 +135,7 @@ pub fn Accounts.nearest_limit(self) -> (Limit, Duration) {
 
   fixed = @nearest_fixed_limit()
   left = @left_of(:idle) else return fixed
-  wins_tie = fixed.0 is :section and @can_close_section()
+  wins_tie = fixed.0 is :section and @can_outlast_section()
   if left < fixed.1 or (left == fixed.1 and wins_tie) { (:idle, left) } else { fixed }
 }
 
@@ -235,10 +242,39 @@ pub fn Accounts.enter_section(edit self, index: Size) {
 
   @end_turn()
   if @current is some(previous) {
-    @sections.edit_two(index, previous, (next, last) => next.begin_after(edit last))
+    @sections.edit_two(index, previous, (next, last) => next.begin_after(edit last, previous))
   } else {
     @sections[index].begin()
   }
 
   @current = index
+}
+
+// Whether the current section has time to come back to it, should it run out.
+pub fn Accounts.can_give_back(self) -> Bool {
+  @gives_back
+    and not @is_section_closed()
+    and @current is some(index)
+    and @sections.any(section => section.owed_to(index) > 0s)
+}
+
+pub fn Accounts.is_give_back_due(self) -> Bool {
+  @nearest_limit() == (:section, 0s) and @can_give_back()
+}
+
+// Gives the current section back the time that was carried out of it. Returns the name of each
+// section that gave some, and how much.
+pub fn Accounts.give_back(edit self) -> List<(Text, Duration)> {
+  require @is_give_back_due()
+
+  index = @current else panic("only the current section is given time back")
+  var given = List<(Text, Duration)>()
+  for other in 0..@sections.size {
+    time = @sections[other].owed_to(index)
+    if time == 0s { continue }
+    @sections.edit_two(other, index, (receiver, source) => receiver.give_back(edit source, time))
+    given.push((@sections[other].name, time))
+  }
+
+  given
 }

@@ -73,6 +73,8 @@ pub data Plan is Json {
   // A warning is given when this much is left of an allowance.
   warnings: List<Limit> = [Span { length: 1m }, Span { length: 10s }],
   sections: Sections = [],
+  // Whether a section that runs out gets back the time that was carried out of it.
+  give_back: Bool = false,
 }
   where not skip_lines(sections).has(save_command), "a move_on line can't be the save command",
     blank_answers or not skip_lines(sections).any(line => requests.is_blank(line)),

@@ -70,3 +70,13 @@ test "a move_on line may be blank only if an answer may" {
   expect parse(with_move_on(parts)).sections[0].move_on == MoveOn { line, at_most: 1 }
   expect problem(with_move_on(parts, blank_answers: false)).contains("move_on line can't be blank")
 }
+
+test "give_back is off unless the plan turns it on, and needs no sections" {
+  expect not parse(smallest).give_back and not parse(with_field(`"give_back": false`)).give_back
+  expect parse(with_field(`"give_back": true`)).give_back
+}
+
+test "a give_back that isn't true or false is refused by name" {
+  value = each(`"yes"`, `"true"`, "1", "null", "[]")
+  expect problem(with_field(`"give_back": ` + value)).contains("give_back")
+}

@@ -1,4 +1,4 @@
-// One section's allowance, how it's closed, and the rule for carrying time into the next.
+// One section's allowance, how it's closed, and the rules for carrying time on and giving it back.
 import ./plan { Allowance, MoveOn }
 
 pub type Section {
@@ -8,6 +8,8 @@ pub type Section {
   pub readonly move_on: MoveOn? = none,
   pub readonly has_begun: Bool = false,
   pub readonly carried_in: Allowance = 0s,
+  // The position of the section that `carried_in` came from.
+  pub readonly carried_from: Size? = none,
   pub readonly carried_out: Allowance = 0s,
   pub readonly used: Duration = 0s,
   pub readonly is_closed: Bool = false,
@@ -20,10 +22,12 @@ pub type Section {
   // No time is both used and carried out.
   claim 0s <= @used <= @limit + @carried_in - @carried_out
   claim if not @has_begun { @carried_in == 0s }
-  // A section is credited once.
+  // A section is credited once, and keeps that time unless it gives it back.
   claim every method {
-    not old @has_begun or (@has_begun and @carried_in == old @carried_in)
+    not old @has_begun
+      or (@has_begun and @carried_in <= old @carried_in and @carried_from == old @carried_from)
   }
+  claim every method except [give_back] { not old @has_begun or @carried_in == old @carried_in }
   // Its line only goes once it's closed, and no more often than the plan allows.
   claim if @is_closed {
     @has_begun and @move_on is some(terms) and 0 <= @skipped <= terms.at_most
@@ -95,10 +99,17 @@ pub fn Section.skip(edit self) -> Text {
 // Begins the session's first section, which has nothing before it to take time from.
 pub fn Section.begin(edit self) { @has_begun = true }
 
-// Moves on from `previous`. Only a section's first visit brings time with it, and what the cap
-// doesn't admit stays behind.
-pub fn Section.begin_after(edit self, edit previous: Section) {
-  claim identical(self, Section { ..old self, has_begun: true, carried_in: @carried_in })
+// Moves on from `previous`, which is at `position` in the plan. Only a section's first visit brings
+// time with it, and what the cap doesn't admit stays behind.
+pub fn Section.begin_after(edit self, edit previous: Section, position: Size) {
+  claim identical(self, Section {
+    ..old self,
+    has_begun: true,
+    carried_in: @carried_in,
+    carried_from: @carried_from,
+  })
+
+  claim @carried_from == if old @has_begun { old @carried_from } else { position }
   claim identical(previous, Section { ..old previous, carried_out: previous.carried_out })
   claim @left() + previous.left() == old @left() + old previous.left()
   claim @carried_in
@@ -114,4 +125,20 @@ pub fn Section.begin_after(edit self, edit previous: Section) {
   previous.carried_out += carried
   @has_begun = true
   @carried_in = carried
+  @carried_from = position
+}
+
+// Returns how much this section can give back to the one at `position`. That's all that came from
+// there, unless less is left here, since no time may be spent twice.
+pub fn Section.owed_to(self, position: Size) -> Duration {
+  if @carried_from == position { min(@carried_in, @left()) } else { 0s }
+}
+
+pub fn Section.give_back(edit self, edit source: Section, time: Duration) {
+  require 0s <= time <= min(@carried_in, @left()) and time <= source.carried_out
+  claim identical(self, Section { ..old self, carried_in: old @carried_in - time })
+  claim identical(source, Section { ..old source, carried_out: old source.carried_out - time })
+
+  @carried_in -= time
+  source.carried_out -= time
 }

@@ -6,7 +6,7 @@ fn carried(used: Duration, carry_cap: Allowance) -> Duration {
   var first = section(10m), second = section(5m, carry_cap)
   first.begin()
   first.charge(used)
-  second.begin_after(edit first)
+  second.begin_after(edit first, position: 0)
   second.carried_in
 }
 
@@ -21,16 +21,16 @@ test "unused time is carried up to the cap" {
 test "a second visit brings nothing" {
   var first = section(10m, 2m), second = section(5m, 2m)
   first.begin()
-  second.begin_after(edit first)
-  first.begin_after(edit second)
-  second.begin_after(edit first)
+  second.begin_after(edit first, position: 0)
+  first.begin_after(edit second, position: 1)
+  second.begin_after(edit first, position: 0)
   expect first.left() == 8m and second.left() == 7m
 }
 
 test "carried time is spent first, and isn't carried again" {
   var first = section(10m), second = section(5m, 1h), third = section(1m, 1h)
-  second.begin_after(edit first)
+  second.begin_after(edit first, position: 0)
   second.charge(3m)
-  third.begin_after(edit second)
+  third.begin_after(edit second, position: 1)
   expect third.carried_in == 5m
 }
