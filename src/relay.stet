@@ -148,8 +148,9 @@ fn Relay.run_round(edit self, signals: SignalQueue) {
 
   if @session.is_out_of_time() { @take_waiting_input() }
 
-  // Time that went on the last look mustn't come out of the wait with which a move begins.
-  if @session.is_out_of_time() and @session.accounts.can_close_section() { @read_clock() }
+  // Time that went on the last look mustn't come out of the wait with which a move begins, or out
+  // of time that's given back.
+  if @session.is_out_of_time() and @session.accounts.can_outlast_section() { @read_clock() }
   @session.enforce()
   @carry_out(was_echoed: false)
 

@@ -31,6 +31,7 @@ pub type Confirmation = not_expected | missing | seen
 // Something to tell the learner.
 pub type Notice =
   | section_entered(Section, left_in_session: Duration)
+  | given_back(name: Text, time: Duration, receiver: Text)
   | time_up(name: Text)
   | section_closed(name: Text)
   | move_refused
@@ -393,7 +394,9 @@ pub fn Session.enforce(edit self) {
 
   if @is_out_of_time() {
     limit = @accounts.nearest_limit().0
-    if limit is :section and @accounts.can_close_section() {
+    if @accounts.is_give_back_due() {
+      @give_back()
+    } else if limit is :section and @accounts.can_close_section() {
       @accounts.close_section()
       @move_wait_left = move_wait
       @notices.push(:time_up(@section_name()))
@@ -405,6 +408,13 @@ pub fn Session.enforce(edit self) {
   if @is_skip_due() and not @can_skip() { @end(:did_not_move_on) }
   if @save is :sent and @waited >= @save_wait { @save = :no_reply }
   if @save is :in_doubt and @waited >= @save_wait { @save = :prompted }
+}
+
+// The turn goes on, so all of it is still refunded if its prompt was a false one.
+fn Session.give_back(edit self) {
+  for (receiver, time) in @accounts.give_back() {
+    @notices.push(:given_back(@section_name(), time, receiver))
+  }
 }
 
 fn Session.section_name(self) -> Text {
@@ -475,6 +485,7 @@ pub fn Session.enter_section(edit self, index: Size) {
   @accounts.enter_section(index)
   @move_wait_left = 0s
   if @is_moving() { return @notices.push(:section_closed(@section_name())) }
+  if @accounts.is_give_back_due() { return @give_back() }
   left_in_session = @accounts.session_limit - @accounts.thinking
   @notices.push(:section_entered(@accounts.sections[index], left_in_session))
 

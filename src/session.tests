@@ -383,3 +383,83 @@ test "after a forced line, a move waits once for the program to rest at a prompt
   expect session.sent() == "PASS" and session.prompt_in(0) == "PASS"
   expect session.accounts.thinking == 8s
 }
+
+// The learner has spent 2 of A's 10 seconds, and is at a prompt in B, which took over 6.
+fn with_time_carried(limits: Str = one_minute) -> Session {
+  move_on = `"move_on": {"line": "PASS", "at_most": 2}`
+  var session = session_for(
+    limits
+      + `, "give_back": true, "sections": [`
+      + `{"name": "A", "heading": "A", "limit": "10s", `
+      + "{move_on}},"
+      + `{"name": "B", "heading": "B", "limit": "10s", "carry_cap": "6s", `
+      + "{move_on}}]"
+  )
+  expect session.prompt_in(0) == ""
+  session.wait(2s)
+  session.answer("next")
+  expect session.sent() == "next" and session.prompt_in(1) == ""
+  session
+}
+
+// Then they're back in A, with 2 seconds left.
+fn back_in_first_section(limits: Str = one_minute) -> Session {
+  var session = with_time_carried(limits)
+  expect session.prompt_in(0) == ""
+  _ = session.take_notices()
+  session
+}
+
+test "a closed section gives time back, and stays closed" {
+  var session = with_time_carried()
+  session.wait(3s)
+  session.request(:next)
+  expect session.sent() == "PASS" and session.prompt_in(0) == ""
+  session.wait(2s)
+  expect session.take_notices().last() == :given_back("A", 6s, "B")
+  expect session.accounts.sections[1].left() == 7s and session.prompt_in(1) == "PASS"
+}
+
+test "a section whose time was used up has none to give back" {
+  var session = with_time_carried()
+  for time in [16s, 3s] { session.wait(time) }
+  expect session.sent() == "PASS" and session.prompt_in(0) == ""
+  session.wait(2s)
+  expect session.take_notices().last() == :time_up("A")
+}
+
+test "a closed section is given nothing back" {
+  var session = back_in_first_section()
+  session.pass_time(2s)
+  session.request(:next)
+  session.enforce()
+  expect session.sent() == "PASS" and session.prompt_in(1) == "" and session.prompt_in(0) == "PASS"
+  expect session.accounts.sections[0].carried_out == 6s
+}
+
+test "nothing is given back if the session or the idle allowance ends at the same moment" {
+  (limits, limit) = each(
+    (`"session_limit": "4s"`, Limit.session),
+    (`"session_limit": "1m", "idle_limit": "3s"`, Limit.idle),
+  )
+  var session = with_time_carried(limits)
+  if limit is :idle { session.wait(1s) }
+  session.enter_section(0)
+  expect session.run_out() == [:ended(:out_of_time(limit))]
+  expect session.accounts.sections[1].carried_in == 6s
+}
+
+test "a false prompt is refunded in full, though time was given back during it" {
+  var session = back_in_first_section()
+  for time in [2s, 5s] { session.wait(time) }
+  session.program_printed()
+  expect session.accounts.thinking == 2s and session.accounts.idle == 0s
+  expect session.accounts.sections.map(section => section.left()) == [8s, 10s]
+}
+
+test "a section's warning comes again after time is given back" {
+  var session = back_in_first_section(one_minute + `, "warnings": ["1s"]`)
+  while not session.is_moving() { session.wait(session.quiet_time()) }
+  expect session.take_notices()
+    == [:warning(:section, 1s), :given_back("A", 6s, "B"), :warning(:section, 1s), :time_up("A")]
+}

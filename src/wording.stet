@@ -53,6 +53,7 @@ pub fn notice(news: Notice) -> Text {
       "[{section.name}: you have {rounded_up(left_in_session)} until the session ends.]"
     :section_entered(section, _) =>
       "[{section.name}: you have {rounded_up(section.left())}{carried(section)}.]"
+    :given_back(name, time, receiver) => "[{name}: {rounded_up(time)} given back from {receiver}.]"
     :time_up(name) => "[{name}: time is up. Moving on.]"
     :section_closed(name) => "[{name}: closed. Moving on.]"
     :move_refused => "[You can't move on now.]"
