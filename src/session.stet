@@ -415,6 +415,15 @@ fn Session.give_back(edit self) {
   for (receiver, time) in @accounts.give_back() {
     @notices.push(:given_back(@section_name(), time, receiver))
   }
+
+  // Another limit may now come first, and the section's hid its warnings.
+  if warnings.overdue_for_idle(@warning_times, @accounts) is some(left) {
+    @notices.push(:warning(:idle, left))
+  }
+
+  if warnings.overdue_for_session(@warning_times, @accounts) is some(left) {
+    @notices.push(:warning(:session, left))
+  }
 }
 
 fn Session.section_name(self) -> Text {

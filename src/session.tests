@@ -463,3 +463,18 @@ test "a section's warning comes again after time is given back" {
   expect session.take_notices()
     == [:warning(:section, 1s), :given_back("A", 6s, "B"), :warning(:section, 1s), :time_up("A")]
 }
+
+test "a warning that the section's limit hid comes when time is given back" {
+  (limits, limit) = each(
+    (`"session_limit": "7s"`, Limit.session),
+    (`"session_limit": "1m", "idle_limit": "5s"`, Limit.idle),
+  )
+  (threshold, left) = each((4s, 3s), (3s, 3s), (2s, 2s))
+  var session = back_in_first_section(limits + ", \"warnings\": [\"{threshold}\"]")
+  var expected: List<Notice> = [:given_back("A", 6s, "B"), :warning(limit, left)]
+
+  // The idle limit doesn't hide the section's own warning.
+  if limit is :idle and threshold == 4s { expected.push(:warning(:section, 4s)) }
+  expected.push(:ended(:out_of_time(limit)))
+  expect session.run_out() == expected
+}

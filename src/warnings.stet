@@ -12,6 +12,11 @@ pub fn overdue_for_idle(thresholds: [Duration], times: Accounts) -> Duration? {
   due(thresholds, times, times.idle).first_where(((limit, _)) => limit is :idle)?.1
 }
 
+// Likewise for the session's allowance, if that's no further off than the section's.
+pub fn overdue_for_session(thresholds: [Duration], times: Accounts) -> Duration? {
+  due(thresholds, times, times.thinking).first_where(((limit, _)) => limit is :session)?.1
+}
+
 // Returns how much more may be charged before a warning or a deadline is due.
 pub fn time_until_next(thresholds: [Duration], times: Accounts) -> Duration {
   claim 0s <= result <= times.time_left()
