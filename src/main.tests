@@ -658,6 +658,7 @@ const full_terms = Terms {
   ],
   has_saved_message: false,
   blank_answers: false,
+  give_back: false,
 }
 
 test "a whole session agrees with a plain model" (story: Story) {
@@ -680,19 +681,39 @@ test "a whole session agrees with a plain model under any plan" (terms: Terms, s
   compare_with_model(terms, story)
 }
 
-test "an answer that would tie with the last look doesn't confuse the model" {
-  quick = model.Question {
-    delay: 0,
-    false_prompt: none,
-    part: none,
-    is_typed_ahead: false,
-    blank: none,
-    rest: none,
-    thinking: 0,
-    tries_next: false,
-    types_late: false,
-  }
+const quick = model.Question {
+  delay: 0,
+  false_prompt: none,
+  part: none,
+  is_typed_ahead: false,
+  blank: none,
+  rest: none,
+  thinking: 0,
+  tries_next: false,
+  types_late: false,
+}
 
+// Few drawn stories last until a return. So these begin by carrying time into both of the other
+// sections, along a chain or each from the first, and then go back.
+test "a whole session agrees with a plain model when time is given back" (
+  story: Story,
+  is_chain: Bool,
+) {
+  set_time_limit(120s)
+  sections: List<SectionTerms> = [
+    SectionTerms { limit: 60, cap: 0, skips: 6 },
+    SectionTerms { limit: 20, cap: 25, skips: 4 },
+    SectionTerms { limit: 10, cap: 30, skips: none },
+  ]
+  parts: List<model.Part> = if is_chain { [0, 1, 2, 0] } else { [0, 1, 0, 2, 0] }
+  opening = parts.map(part => model.Question { ..quick, part, thinking: 3 })
+  compare_with_model(
+    Terms { ..full_terms, sections, give_back: true },
+    Story { ..story, questions: opening + story.questions },
+  )
+}
+
+test "an answer that would tie with the last look doesn't confuse the model" {
   story = Story { questions: List.filled(143, quick), closing: 0, leaving: none }
   compare_with_model(Terms { ..full_terms, session: 1 }, story)
 }

@@ -3,7 +3,7 @@
 import exec { ScriptStep }
 
 pub type Seconds = Int where 0 <= it <= 70
-type Part = Int where 0 <= it <= 2
+pub type Part = Int where 0 <= it <= 2
 
 // The program takes `delay`, may show a false prompt for a while, and may print a heading. The
 // learner typed the answer along with the one before, or else may rest, and then thinks. If
@@ -51,6 +51,7 @@ pub data Terms {
   sections: AllSectionTerms,
   has_saved_message: Bool,
   blank_answers: Bool,
+  give_back: Bool,
 }
 
 // Returns the plan's fields, apart from its prompts and its save command.
@@ -77,6 +78,7 @@ pub fn Terms.json(self) -> Text {
 
   if @has_saved_message { fields.push(`"saved_message": "Saved."`) }
   if not @blank_answers { fields.push(`"blank_answers": false`) }
+  if @give_back { fields.push(`"give_back": true`) }
   fields.join(", ")
 }
 
@@ -93,7 +95,7 @@ const save_wait_ms = 7_200_000
 const settle_ms = 20
 const flicker_ms = 5
 
-// The wrapper looks this long for waiting answers before it ends a session, a section or a move.
+// The wrapper looks this long for waiting answers before it acts on a deadline or ends a move.
 const last_look_ms = 1
 
 const move_wait_ms = 3000
@@ -105,7 +107,8 @@ data Pots {
   own: Int,
   carried: Int = 0,
   carried_in: Int = 0,
-  carried_out: Int = 0,
+  // How much has gone to each section.
+  carried_to: [Int; 3] = [0; 3],
   used: Int = 0,
   is_seen: Bool = false,
   // How often it has been skipped, once it's closed.
@@ -225,17 +228,61 @@ fn Model.room(self) -> (Int, Text) {
   }
 
   if @terms.idle is some(idle) {
-    rank = if @skips_allowed() is none { rooms.size } else { 1 }
+    rank = if @skips_allowed() is none and @returnable().sum() == 0 { rooms.size } else { 1 }
     rooms.insert(rank, (idle * 1000 - @idle, "nothing was entered for too long"))
   }
 
   rooms.sorted_by(each_room => each_room.0)[0]
 }
 
+// Returns what the current section could have back from each, without overdrawing it.
+fn Model.returnable(self) -> List<Int> {
+  part = @part else return []
+  if not @terms.give_back or @sections[part].skipped is not none { return [] }
+  List.filled_by(@sections.size, other => {
+    min(@sections[part].carried_to[other], @sections[other].own + @sections[other].carried)
+  })
+}
+
+// Whether the next deadline will only bring time back.
+fn Model.is_reprieved(self) -> Bool {
+  @ending is none and @room().1 == section_is_over and @returnable().sum() > 0
+}
+
+// Carried time that has been spent is made good out of the receiving section's own.
+fn Model.give_back(edit self) {
+  part = @part else panic("there's no section to give to")
+  for other, ms in @returnable() {
+    edit receiver = @sections[other]
+    from_carried = min(ms, receiver.carried)
+    receiver.carried -= from_carried
+    receiver.own -= ms - from_carried
+    receiver.carried_in -= ms
+    @sections[part].carried_to[other] -= ms
+    @sections[part].own += ms
+  }
+}
+
 // Many extras can add up to a whole second. A line that would then come during the last look, where
 // it may be taken or refused, is put off a little.
 fn Model.untied(self, ms: Int) -> Int {
-  if @ending is none and 0 <= ms - @room().0 <= last_look_ms { ms + extra_ms } else { ms }
+  if @ending is not none { return ms }
+  room = @room().0
+  var deadlines: List<Int> = [room]
+  if @is_reprieved() {
+    var later = copy self
+    later.charge(room)
+    later.idle += room
+    later.give_back()
+    deadlines.push(room + last_look_ms + later.room().0)
+  }
+
+  var put_off = ms
+  for deadline in deadlines {
+    if 0 <= put_off - deadline <= last_look_ms { put_off += extra_ms }
+  }
+
+  put_off
 }
 
 // Spends a stretch between two of the learner's lines, or as much of it as they're allowed.
@@ -245,6 +292,11 @@ fn Model.think(edit self, ms: Int) {
   @charge(@stay_at_prompt(min(ms, room)))
   if @ending is not none or ms < room {
     @idle = 0
+  } else if @is_reprieved() {
+    @idle += room
+    @delay(last_look_ms)
+    if @ending is none { @give_back() }
+    @think(ms - room - last_look_ms)
   } else if reason == section_is_over and @skips_allowed() is not none {
     @idle += room
     @delay(last_look_ms)
@@ -305,13 +357,14 @@ fn Model.enter(edit self, part: Int) {
   if not @sections[part].is_seen and @part is some(previous) {
     carried = min(@sections[previous].own, @sections[part].cap)
     @sections[previous].own -= carried
-    @sections[previous].carried_out += carried
+    @sections[previous].carried_to[part] = carried
     @sections[part].carried = carried
     @sections[part].carried_in = carried
   }
 
   @sections[part].is_seen = true
   @part = part
+  if @room().0 == 0 and @is_reprieved() { @give_back() }
 }
 
 // The program shows what looks like a prompt, and works on. That's a delay, unless a deadline comes
@@ -336,6 +389,8 @@ fn Model.show_false_prompt(edit self, ms: Int, is_line_due: Bool) {
       self = misled
     }
 
+    // What was given back meanwhile stays given back.
+    if @is_reprieved() and ms >= @room().0 { @give_back() }
     @work(if @is_moving() { flicker_ms } else { ms })
   }
 
@@ -479,7 +534,7 @@ pub fn Model.statement(self) -> List<Text> {
     var amounts: List<Int> = [section.limit]
     if section.is_seen {
       unused = section.own + section.carried
-      amounts.append([section.carried_in, section.used, section.carried_out, unused])
+      amounts.append([section.carried_in, section.used, section.carried_to.sum(), unused])
     }
 
     skipped = if section.skipped is some(count) { " {count}" } else { "" }
