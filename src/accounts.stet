@@ -31,6 +31,10 @@ pub type Accounts {
   // Carrying moves time between sections, and never makes any.
   claim @sections.sum(section => section.carried_in.micros())
     == @sections.sum(section => section.carried_out.micros())
+  // What has left a section is just what the others hold from it.
+  claim every i in 0..@sections.size {
+    @sections[i].carried_from != i and @sections[i].carried_out.micros() == held_from(@sections, i)
+  }
   // The sections' used times are parts of `thinking`.
   claim @sections.sum(section => section.used.micros()) <= @thinking.micros()
   // Nothing is entered for a section that hasn't begun, so the statement can leave its row blank.
@@ -66,6 +70,53 @@ pub type Accounts {
   }
 
 pub type Total = Duration where it >= 0s
+
+// The time, in microseconds, that sections hold from the one at this position.
+spec fn held_from(all: [Section], index: Int) -> Int {
+  all.sum(section => if section.carried_from == index { section.carried_in.micros() } else { 0 })
+}
+
+// Whether the section at this position is open and has run out, while the session and the idle
+// allowance haven't, and the plan lets it have back some carried time that's still to be had.
+pub spec fn Accounts.is_owed_time(self, index: Size) -> Bool {
+  @gives_back
+    and @sections.get(index) is some(source)
+    and not source.is_closed
+    and source.left() == 0s
+    and @left_of(:session) != 0s
+    and @left_of(:idle) != 0s
+    and any section in @sections {
+      section.carried_from == index and section.carried_in > 0s and section.left() > 0s
+    }
+}
+
+// The carried time that a section still holds once the one at this position has had its own back.
+spec fn kept_by(section: Section, index: Size) -> Duration {
+  if section.carried_from != index { return section.carried_in }
+  max(section.carried_in - section.left(), 0s)
+}
+
+// Whether each section that got time from the one at this position has returned as much of it as
+// it had left, that one alone has gained, and no other time in the statement has changed.
+pub spec fn Accounts.has_given_back(self, before: Accounts, index: Size) -> Bool {
+  @thinking == before.thinking
+    and @delays == before.delays
+    and @breaks == before.breaks
+    and @moves == before.moves
+    and @sections.size == before.sections.size
+    and every i, section in @sections {
+      spec had = before.sections[i]
+      section.used == had.used
+        and section.has_begun == had.has_begun
+        and section.carried_from == had.carried_from
+        and section.carried_in == kept_by(had, index)
+        and if i == index {
+          section.carried_out < had.carried_out
+        } else {
+          section.carried_out == had.carried_out
+        }
+    }
+}
 
 pub fn Accounts.new(terms: Plan) -> Accounts {
   // The learner starts with all that the plan allows.
@@ -234,11 +285,16 @@ pub fn Accounts.enter_section(edit self, index: Size) {
     spec last = (old @sections)[previous]
     spec carried = @sections[index].carried_in
     carried == min(@sections[index].carry_cap, min(last.left(), last.limit - last.carried_out))
+      and @sections[index].carried_from == previous
       and @sections[index].left() == @sections[index].limit + carried
       and @sections[previous].left() == last.left() - carried
   } else {
     every i, section in @sections { section.left() == (old @sections)[i].left() }
   }
+
+  // A later visit changes no section, and no visit changes whether this one is owed time.
+  claim if (old @sections)[index].has_begun { identical(@sections, old @sections) }
+  claim @is_owed_time(index) == (old self).is_owed_time(index)
 
   @end_turn()
   if @current is some(previous) {
@@ -259,6 +315,8 @@ pub fn Accounts.can_give_back(self) -> Bool {
 }
 
 pub fn Accounts.is_give_back_due(self) -> Bool {
+  claim result == (@current is some(index) and @is_owed_time(index))
+
   @nearest_limit() == (:section, 0s) and @can_give_back()
 }
 
@@ -266,10 +324,27 @@ pub fn Accounts.is_give_back_due(self) -> Bool {
 // section that gave some, and how much.
 pub fn Accounts.give_back(edit self) -> List<(Text, Duration)> {
   require @is_give_back_due()
+  claim @current is some(position) and @has_given_back(old self, position)
 
   index = @current else panic("only the current section is given time back")
+  spec before = @sections
   var given = List<(Text, Duration)>()
   for other in 0..@sections.size {
+    invariant @sections.size == before.size
+    invariant every i, section in @sections {
+      section.used == before[i].used
+        and section.has_begun == before[i].has_begun
+        and section.carried_from == before[i].carried_from
+        and section.carried_in
+          == if i < other { kept_by(before[i], index) } else { before[i].carried_in }
+        and (i == index or section.carried_out == before[i].carried_out)
+    }
+
+    invariant @sections[index].carried_out <= before[index].carried_out
+    invariant every i in 0..other {
+      before[i].owed_to(index) == 0s or @sections[index].carried_out < before[index].carried_out
+    }
+
     time = @sections[other].owed_to(index)
     if time == 0s { continue }
     @sections.edit_two(other, index, (receiver, source) => receiver.give_back(edit source, time))

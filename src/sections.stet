@@ -21,7 +21,8 @@ pub type Section {
   claim @carried_out <= @limit
   // No time is both used and carried out.
   claim 0s <= @used <= @limit + @carried_in - @carried_out
-  claim if not @has_begun { @carried_in == 0s }
+  claim if not @has_begun { @carried_in == 0s and @carried_from is none }
+  claim if @carried_from is none { @carried_in == 0s }
   // A section is credited once, and keeps that time unless it gives it back.
   claim every method {
     not old @has_begun
@@ -55,6 +56,7 @@ pub spec fn Section.has_times_of(self, other: Section) -> Bool {
     and @carry_cap == other.carry_cap
     and @has_begun == other.has_begun
     and @carried_in == other.carried_in
+    and @carried_from == other.carried_from
     and @carried_out == other.carried_out
     and @used == other.used
 }

@@ -127,15 +127,20 @@ pub type Session {
   claim every method except [pass_time] {
     @accounts.thinking <= old @accounts.thinking and @accounts.total() == old @accounts.total()
   }
-  // Apart from the carry into a new section, nothing but time takes from any allowance. Closing a
-  // section leaves it what it had, to be carried.
+  // Apart from the carry into a new section, nothing but time takes from an allowance that applies.
+  // Closing a section leaves it what it had, to be carried.
   claim every method except [pass_time, enter_section] {
     @accounts.current == old @accounts.current
       and every limit: Limit { has_no_less(@accounts, old @accounts, limit) }
   }
-  // A refund is the only other step that touches the charge or the sections' times.
-  claim every method except [pass_time, enter_section, program_printed] {
+  // Refunding and giving back are the only other steps that touch the charge or the sections'
+  // times.
+  claim every method except [pass_time, enter_section, program_printed, enforce, give_back] {
     is_same_statement(@accounts, old @accounts)
+  }
+  // Time only moves between sections at a deadline, or as one is entered.
+  claim every method except [enter_section, enforce, give_back] {
+    has_same_carries(@accounts, old @accounts)
   }
   // Only a deadline or a request closes a section, and only giving out a line counts as a skip.
   claim every method except [enforce, request] { closes_only(@accounts, old @accounts, none) }
@@ -196,6 +201,14 @@ spec fn closes_only(now: Accounts, before: Accounts, index: Size?) -> Bool {
 spec fn skips_only(now: Accounts, before: Accounts, index: Size?) -> Bool {
   now.sections.size == before.sections.size and every i, section in now.sections {
     section.skipped == before.sections[i].skipped + if index == i { 1 } else { 0 }
+  }
+}
+
+spec fn has_same_carries(now: Accounts, before: Accounts) -> Bool {
+  now.sections.size == before.sections.size and every i, section in now.sections {
+    section.carried_in == before.sections[i].carried_in
+      and section.carried_from == before.sections[i].carried_from
+      and section.carried_out == before.sections[i].carried_out
   }
 }
 
@@ -344,9 +357,13 @@ fn Session.time_until_forced(self) -> Duration { @save_wait - max(@silence, @wai
 
 pub fn Session.is_out_of_time(self) -> Bool { @ending is none and @accounts.time_left() == 0s }
 
-// Whether this allowance is used up, and isn't that of a section with `move_on`.
+// Whether this allowance is used up, and isn't that of a section with `move_on` or time to come
+// back.
 spec fn ends_session(times: Accounts, limit: Limit) -> Bool {
-  times.left_of(limit) == 0s and (limit is not :section or times.section()?.move_on is none)
+  times.left_of(limit) == 0s
+    and (limit is not :section
+      or (times.section()?.move_on is none
+        and not (times.current is some(index) and times.is_owed_time(index))))
 }
 
 spec fn Session.has_caught_up(self) -> Bool { not @may_be_behind or @silence >= @save_wait }
@@ -378,8 +395,27 @@ pub fn Session.enforce(edit self) {
     }
   }
 
-  // A section is closed just when its time is used up and the session goes on.
-  claim if @ending is none and (old @accounts).left_of(:section) == 0s {
+  // Time is given back just when the current section is owed it. No other deadline changes a time.
+  claim if old @ending is none
+      and @accounts.current is some(index)
+      and (old @accounts).is_owed_time(index) {
+    @accounts.has_given_back(old @accounts, index)
+      and @ending is none
+      and @accounts.time_left() > 0s
+  } else {
+    is_same_statement(@accounts, old @accounts)
+  }
+
+  // Either way, it costs the learner nothing and gains them nothing overall.
+  claim @accounts.thinking == old @accounts.thinking
+    and @accounts.left_of(:session) == (old @accounts).left_of(:session)
+    and @accounts.left_of(:idle) == (old @accounts).left_of(:idle)
+
+  // A section is closed just when its time is used up, none comes back, and the session goes on.
+  claim if @ending is none
+      and (old @accounts).left_of(:section) == 0s
+      and @accounts.current is some(index)
+      and not (old @accounts).is_owed_time(index) {
     closes_only(@accounts, old @accounts, @accounts.current) and @move_wait_left == 3s
   } else {
     closes_only(@accounts, old @accounts, none)
@@ -482,12 +518,20 @@ pub fn Session.enter_section(edit self, index: Size) {
   claim has_no_less(@accounts, old @accounts, :session)
   claim has_no_less(@accounts, old @accounts, :idle)
 
-  // The only time that a section loses is what the new one gains.
-  claim every i, section in @accounts.sections {
-    spec before = old @accounts.sections
-    spec gained = @accounts.sections[index].left() - before[index].left()
-    spec lost = before[i].left() - section.left()
-    lost <= 0s or (old @accounts.current == i and lost == gained)
+  // A section that's owed time gets it at once. Otherwise nothing is given back, and the only time
+  // that a section loses is what the new one gains.
+  claim if old @ending is none
+      and old @accounts.current != index
+      and (old @accounts).is_owed_time(index) {
+    @accounts.has_given_back(old @accounts, index)
+  } else {
+    every i, section in @accounts.sections {
+      spec before = old @accounts.sections
+      spec gained = @accounts.sections[index].left() - before[index].left()
+      spec lost = before[i].left() - section.left()
+      (lost <= 0s or (old @accounts.current == i and lost == gained))
+        and (not before[i].has_begun or section.carried_in == before[i].carried_in)
+    }
   }
 
   if @ending is not none or @accounts.current == index { return }
