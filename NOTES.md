@@ -47,7 +47,7 @@
   its own. The cap is the receiving section's, and counts the carried time alone.
 - A section that carried time into several others gets it back from them all at once, with a notice
   for each, in the plan's order. What one of them couldn't give may still come the next time.
-- Time that's given back is the section's own again, so it can be carried into one that begins later.
+- Time that's given back is the section's own again, so it can be carried into a new one.
 - Time that's given back at a false prompt stays given back. The charge is still refunded.
 - If the idle allowance runs out along with a section that would have been given time back, the
   session ends for idleness.

@@ -32,6 +32,10 @@ questions are skipped. The move is free. An answer that's completed during it is
 that's half typed when it ends is dropped. The statement gives the time in moves, and how often each
 closed section's line was sent.
 
+If the plan has `give_back`, and you run out of an open section that you've come back to, the time
+that was carried out of it is given back and the section goes on. It comes off the section that
+received it, as far as that one has time left. `/time` and the warnings don't count it until then.
+
 ## The plan
 It's a JSON file like [example/plan.json](example/plan.json). Times are written as `"90s"` or
 `"1h30m"`, up to a year.
@@ -48,6 +52,7 @@ It's a JSON file like [example/plan.json](example/plan.json). Times are written 
 | `breaks` | the `count` of approved breaks, and the `length` of each | no breaks |
 | `warnings` | how much is left of an allowance when a warning is given | `["1m", "10s"]` |
 | `sections` | each has a `name`, a `limit`, and the `heading` line with which the program begins it. `carry_cap` is the most unused time that it may take over from the section before | no sections, and a cap of `"0s"` |
+| `give_back` | whether an open section that runs out gets back the time that was carried out of it. Nothing is given back if the session's or the idle allowance runs out at the same moment | `false` |
 | a section's `move_on` | the `line` that makes the program skip a question or the whole section, and how often it may be sent for that section in a session (`at_most`, 1 or more). The line may be empty. It can't have a line break, be the save command, or be blank if `blank_answers` is `false`. If it's due once more than `at_most` allows, the session ends and the program is saved | the session ends when the section's time does |
 
 Colors, window titles and spacing are ignored in prompts, headings and the saved message. Text
@@ -73,8 +78,10 @@ The wrapper knows the program only by the text that it prints.
   line. A menu that lists the headings begins the last one, which then never gets carried time. If
   the program echoes answers, a learner can type a heading to get that section's time.
 - **Going back.** Time that's carried on leaves the section that it came from. If learners return to
-  a section that has none left, its time runs out at once. So where they can go back, leave
-  `carry_cap` at `"0s"` on any section that can come next. A closed section never opens again.
+  a section that has none left, its time runs out at once. So where they can go back, set
+  `give_back` to `true`. A section gives back no more than it has left, which may be less than it
+  received if the learner used it up, or if its own time was carried further on. A closed section
+  never opens again.
 - **Blank lines.** Set `blank_answers` to `false` if the program skips a blank line without
   prompting again, as `scanf` does. Otherwise Enter alone stops the clock, and the real answer is
   held until `/send`. Leave it on if the program ever asks for Enter alone.
@@ -85,10 +92,11 @@ The wrapper knows the program only by the text that it prints.
 These hold for the session's rules, in any order of events:
 - The learner starts with the plan's allowances, and is charged only while a prompt is open, no
   answer is waiting for it and no break or move is running. Nothing else reduces an allowance,
-  except that time which is carried into a section leaves the one before.
+  except that time which is carried on or given back leaves the section that had it.
 - No allowance is overdrawn. The check of the deadlines ends a session exactly when one is used up,
-  and names one that is, with two exceptions. A section with `move_on` is closed instead, and the
-  session also ends if its line is due again after `at_most` times.
+  and names one that is, with three exceptions. A section that's given time back goes on, one with
+  `move_on` is closed instead, and the session also ends if its line is due again after `at_most`
+  times.
 - Every line restarts the idle allowance, whether it's an answer or a request. Time that's refunded
   after a false prompt no longer counts as idle.
 - An approved break can be had in full, and no more are taken than that.
@@ -100,7 +108,12 @@ These hold for the session's rules, in any order of events:
   command is. Nothing is given out after that.
 - A section is credited only on its first visit, with as much of the last section's own unused time
   as its cap admits. That section gives up the same amount, and the others stay as they were.
-- The program may be stopped only after the save command, and then only if it has had all of
+- Under `give_back`, time is given back exactly when the check of the deadlines, or a return to a
+  section, finds that section open and used up, with session and idle time left. Each section that
+  got time from it returns that time, or all that it has left if that's less. That section alone
+  gains it, and its Carried out is always the sum of their Carried in.
+- Giving back changes no used time, and neither the session's nor the idle allowance.
+ the save command, and then only if it has had all of
   `save_wait`, or has both confirmed the save and prompted again after every line that it was sent.
   That includes lines that went without a prompt, or by `/send`.
 - Until the session ends, a line goes without a prompt only after `/send`, one for each, and only
@@ -128,12 +141,12 @@ as a move ends, waking on time, writing the lines to the program, signals, notic
 plan, the exit code and wording the statement.
 
 Whole sessions run in simulated time against a plain model, in src/model.tests. It draws the plan,
-delays, breaks, moves, blank lines, lines typed ahead, false prompts and early ends. It checks what
-the program is sent, every row of the statement, and the total against the time that passed. Other
-tests draw slow programs, false prompts and forced lines to check that the save is finished, and
-draw times for `/send` to check that it costs nothing if the program takes less than `save_wait`
-over each line. They compare the times in notices with the real cut-off, and prompts, headings and
-the saved message with what a terminal shows. The scripts in test/ use real terminals, real signals,
-large inputs and a wrapper that's held up again and again.
+delays, breaks, moves, returns, blank lines, lines typed ahead, false prompts and early ends. It
+checks what the program is sent, every row of the statement, and the total against the time that
+passed. Other tests draw slow programs, false prompts and forced lines to check that the save is
+finished, and draw times for `/send` to check that it costs nothing if the program takes less than
+`save_wait` over each line. They compare the times in notices with the real cut-off, and prompts,
+headings and the saved message with what a terminal shows. The scripts in test/ use real terminals,
+real signals, large inputs and a wrapper that's held up again and again.
 
 That an index or a time stays in range is checked at run time.
