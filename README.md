@@ -110,8 +110,8 @@ These hold for the session's rules, in any order of events:
   as its cap admits. That section gives up the same amount, and the others stay as they were.
 - Under `give_back`, time is given back exactly when the check of the deadlines, or a return to a
   section, finds that section open and used up, with session and idle time left. Each section that
-  got time from it returns that time, or all that it has left if that's less. That section alone
-  gains it, and its Carried out is always the sum of their Carried in.
+  got time from it returns that time, or all that it has left if that's less. Only the one that ran
+  out gains it. A section's Carried out is always the sum of what others hold from it.
 - Giving back changes no used time, and neither the session's nor the idle allowance.
  the save command, and then only if it has had all of
   `save_wait`, or has both confirmed the save and prompted again after every line that it was sent.
