@@ -448,6 +448,10 @@ pub fn Session.enforce(edit self) {
 
 // The turn goes on, so all of it is still refunded if its prompt was a false one.
 fn Session.give_back(edit self) {
+  claim @accounts.current is some(index) and @accounts.has_given_back(old @accounts, index)
+  claim identical(self, Session { ..old self, accounts: @accounts, notices: @notices })
+  claim not @is_moving()
+
   for (receiver, time) in @accounts.give_back() {
     @notices.push(:given_back(@section_name(), time, receiver))
   }
