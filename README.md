@@ -89,56 +89,67 @@ The wrapper knows the program only by the text that it prints.
   has no limit.
 
 ## What's proved
-These hold for the session's rules, in any order of events:
+These hold for the session's rules, in any order of events.
+
+Time:
 - The learner starts with the plan's allowances, and is charged only while a prompt is open, no
   answer is waiting for it and no break or move is running. Nothing else reduces an allowance,
   except that time which is carried on or given back leaves the section that had it.
-- No allowance is overdrawn. The check of the deadlines ends a session exactly when one is used up,
-  and names one that is, with three exceptions. A section that's given time back goes on, one with
-  `move_on` is closed instead, and the session also ends if its line is due again after `at_most`
-  times.
+- No allowance is overdrawn. When the deadlines are checked, the session ends if an allowance is
+  used up, and names one that is. But a section that's given time back goes on, and one with
+  `move_on` is closed instead. The only other thing that ends a session then is a `move_on` line
+  that's due again after `at_most` times.
 - Every line restarts the idle allowance, whether it's an answer or a request. Time that's refunded
-  after a false prompt no longer counts as idle.
-- An approved break can be had in full, and no more are taken than that.
-- A section is closed only when its time is used up, or by `/next` at an open prompt with no line
-  held, and it stays closed. Its line is given out only at a prompt in it, once it's closed, after
-  every answer that was taken in, and no more than `at_most` times.
-- During a move, no answer is taken in, and only the learner's own lines touch the idle allowance.
-- Every answer that's taken in before the session ends is given out once, in order, before the save
-  command is. Nothing is given out after that.
-- A section is credited only on its first visit, with as much of the last section's own unused time
-  as its cap admits. That section gives up the same amount, and the others stay as they were.
-- Under `give_back`, time is given back exactly when the check of the deadlines, or a return to a
-  section, finds that section open and used up, with session and idle time left. Each section that
-  got time from it returns that time, or all that it has left if that's less. Only the one that ran
-  out gains it. A section's Carried out is always the sum of what others hold from it.
-- Giving back changes no used time, and neither the session's nor the idle allowance.
- the save command, and then only if it has had all of
-  `save_wait`, or has both confirmed the save and prompted again after every line that it was sent.
-  That includes lines that went without a prompt, or by `/send`.
-- Until the session ends, a line goes without a prompt only after `/send`, one for each, and only
-  once the program has gone `save_wait` without printing or being sent anything.
+  after a false prompt no longer counts as idle. That the time is refunded is only tested.
+- An approved break can be had in full, and no more breaks are taken than the plan approves.
 - Every moment goes into exactly one account. The sections' used times add up to the thinking time,
   less what came before the first section.
 
-And for the event loop:
-- Until the session ends, and outside a move, each line is taken in unchanged, unless it's a request
-  or a blank line that the plan turns off. Those don't answer an open prompt. The loop queues for
-  the program just what the rules give out, and asks to stop it only when they allow that.
+Sections:
+- A section gets carried time only on its first visit. It gets as much of the last section's own
+  unused time as its cap admits. That section gives up the same amount, and no other changes.
+- Under `give_back`, time is given back only to the open section that the learner is in, and only
+  when it's used up and there's session and idle time left. That's done on a return to it, or when
+  the deadlines are checked. Each section that got time from it returns that time, or all that it
+  has left if that's less. A section's Carried out is always the sum of what others hold from it.
+- Giving back changes no used time, and neither the session's nor the idle allowance.
+- A section is closed only when its time is used up, or by `/next` at an open prompt with no line
+  held, and it stays closed. Its `move_on` line is sent only at a prompt in it, once it's closed,
+  after all earlier answers, and no more than `at_most` times.
+- During a move, no new answer is accepted, and only the learner's own lines touch the idle
+  allowance. Answers that were already held are still sent.
+
+Answers and saving:
+- Until the session ends, and outside a move, each line is accepted unchanged as an answer, unless
+  it's a request or a blank line that the plan turns off. Those don't answer an open prompt.
+- Answers are sent once each, in order. The save command is sent only after all of them, and nothing
+  is sent after it. If the program ends first, the rest aren't sent.
+- Until the session ends, a line goes without a prompt only after `/send`, one for each, and only
+  once the program has gone `save_wait` without printing or being sent anything.
+- The program is stopped only after the save command is sent. Then either `save_wait` has to pass,
+  or the program has to confirm the save and prompt again after every line that it was sent.
+
+The loop that runs those rules:
+- It sends the program just the lines that the rules allow, and stops it only when they allow that.
 - Once the session has ended, it never makes the program wait for a slow screen.
 - The accounts grow by exactly the time between its readings of the clock, for the first 30 years.
 - It looks for waiting answers before it acts on a deadline. What it finds is only tested.
 
-The proofs take a prompt to be whatever was recognized as one, and its section to be that of the
-last heading that was recognized. If a line is sent at a false prompt, the wrapper runs one prompt
-ahead for as long as more lines are waiting. If that lasts until the end, the save command goes a
-prompt early, and only a `saved_message` shows that the program saved.
+The proofs leave two gaps:
+- **They go by the prompts and headings that were recognized.** If a heading is missed, its
+  questions count as the last section's, so they use that one's time or are skipped with it. If a
+  line is sent at a false prompt, the wrapper runs one prompt ahead for as long as more lines are
+  waiting, and the save command may go a prompt early.
+- **"Sent" means queued for the program, which may not have read it yet.** A program that's still
+  working through earlier lines can be stopped unsaved when `save_wait` runs out. Only a
+  `saved_message` shows that it saved.
 
 ## What's only tested
 Everything that feeds those rules or acts on them: recognizing prompts, headings, requests, blank
 lines and the saved message, noticing output, splitting the input into lines, dropping what's typed
 as a move ends, waking on time, writing the lines to the program, signals, notices, reading the
-plan, the exit code and wording the statement.
+plan, the exit code and wording the statement. [REVIEWS.md](REVIEWS.md) lists the bugs that a review
+found there.
 
 Whole sessions run in simulated time against a plain model, in src/model.tests. It draws the plan,
 delays, breaks, moves, returns, blank lines, lines typed ahead, false prompts and early ends. It
