@@ -102,3 +102,114 @@ Charging and skipping:
   at a Latin-1 `Réponse? `, which the plan's `"Réponse? "` doesn't match.
 - After `/send`, `/next` can seem to do nothing for up to `save_wait`.
 - At a terminal, a 5,000-byte answer is cut to 4,095, without a warning.
+
+## 2027-01-07, second review, at 9840c87
+The code is the same as above, so I left those cases alone. I tried what lies between the wrapper
+and Linux: the program's own children, both terminals, job control and slow screens. I found seven
+more bugs, and didn't check README.md's list of what's proved.
+
+These went as they should: the terminal's modes after a session; the program's environment and
+signals; its two seconds after SIGTERM; Ctrl-Z and Ctrl-\ straight from a shell; a terminal with no
+size; a program that uses /dev/tty or stops itself; endless output; a 50 MB answer; 5,000
+sections; a Latin-1 argument; and plans with a byte order mark, a repeated field or odd times.
+
+The plan is the one above, and the program is run by `bash` 5.2.
+
+### Bugs, worst first
+**1. Work that's still being written when the program exits is lost, and reported as saved.** Pipe
+`printf 'chien\nchat\n'` in, or type those and `/quit`, with this program:
+
+    exec 3> >(sort > results)
+    while printf 'Answer? '; read -r line; do
+      if [ "$line" = SAVE ]; then echo Saved.; exit; fi
+      echo "$line" >&3
+    done
+
+- Right: `results` has both answers, as it does when the program is run from a shell. NOTES.md gives
+  whatever the program started two seconds, even when it's stopped.
+- Seen: `results` is empty, in 20 runs of 20. The statement says `sent, and the program confirmed
+  it`, and the exit code is 0.
+- A program that finishes by itself loses its work too. So does a `nohup` job that needs 0.3 s to
+  hand in the answers. A job that traps SIGTERM gets none before it's killed.
+
+**2. Pasting a line into a readline program stops the clock and loses the next answer.** Set
+`session_limit` to 5 s, and run this in tmux. Enter `un`, paste `deux` with its line break
+(`paste-buffer -p`), wait 8 s, and enter `trois` and `/quit`.
+
+    while read -erp 'Answer? ' line; do
+      if [ "$line" = SAVE ]; then echo $all > saved; echo Saved.; else all="$all $line"; fi
+    done
+
+- Right: the clock runs while the program waits for the learner, and every answer that's taken
+  is saved (rule 2). Without the wrapper, the program takes that paste, an Enter and `trois` well.
+- Seen: the screen shows `^[[200~deux` and `^[[201~`, no prompt comes, and the 8 s are free. `trois`
+  is "kept for the next prompt", but `saved` has only `un deux`. The exit code is 0.
+- If `/quit` comes straight after the paste, it's held as an answer. If Ctrl-C does, nothing is
+  saved, and the statement says `NOT CONFIRMED`.
+
+**3. Lines that are sent all at once are lost on a program that reads a line at a time.** Enter `un`,
+`deux` and `/quit` within a second after this one says `Listen...`:
+
+    echo 'Listen...'; sleep 4
+    while printf 'Answer? '; line=$(head -n1); do
+      if [ "$line" = SAVE ]; then echo $all > saved; echo Saved.; else all="$all $line"; fi
+    done
+
+- Right: `saved` has `un deux`. It does if the lines and `SAVE` are typed ahead at a plain terminal,
+  and under the wrapper if the program uses `read`. It has time enough to save.
+- Seen: the program gets `un`, and waits at its second prompt until it's stopped. `deux` and `SAVE`
+  never reach it. There's no `saved`, and the exit code is 1.
+
+**4. Under a start script, Ctrl-Z puts off the save, and a late answer is accepted.** Set
+`session_limit` to 3 s. Put the wrapper's command and then `echo bye` in start.sh, and run
+`sh start.sh` from a shell. At the prompt, type Ctrl-Z, and enter `jobs`. After 8 s, enter
+`sleep 2; fg`, and then `chien`.
+- Right: the program is saved after 3 s, without `chien`. NOTES.md says that Ctrl-Z does nothing.
+- Seen: the learner gets their shell, and nothing is saved until `fg`. The program then gets `chien`,
+  7 s late. The statement shows 0:03.0 of thinking, and calls the other 8 s the program's delays.
+
+**5. On a slow screen, the time runs out before the prompt appears.** Set `session_limit` to 3 s.
+The program prints 50 lines of 79 characters and prompts, on a pseudo-terminal that's read at 960
+bytes a second, as a 9600-baud line would be.
+- Right: NOTES.md says that a prompt counts once it has reached the screen.
+- Seen: the prompt appears after 4.4 s. By then the session is over, with 0:03.0 of thinking.
+
+**6. A no-break space, as French puts before `:` and `?`, hides a heading or a prompt.** Add a
+section A (`PARTIE 1 : MOTS`, 2 s), written with plain spaces. The program runs
+`printf 'PARTIE 1\xc2\xa0: MOTS\n'`, and prompts.
+- Right: A begins. The screen shows the plan's heading, and README.md says that spacing is ignored.
+- Seen: A never begins, so its limit doesn't apply, and there's no warning. It's the same for a
+  heading that's indented with a full-width space (U+3000).
+- With a no-break space in the program's `Réponse ? ` and a plain one in the plan's, the clock never
+  starts, and a good save is `NOT CONFIRMED`.
+
+**7. A window title in the form that screen and tmux use hides a heading.** Add a section A
+(`PART 1`, 2 s). In tmux, the program runs `printf '\ekQuiz\e\\'; echo 'PART 1'`, and prompts.
+- Right: A begins. The screen shows just `PART 1`, and README.md says that titles are ignored.
+- Seen: A never begins, so its limit doesn't apply, and there's no warning.
+
+### For the owner to decide
+I saw each of these.
+- **Should the last section save when it runs out?** With the sample, let Grammar run out. `PASS`
+  takes the program to its end, the save command is `not sent`, there's no quiz.saved, and the exit
+  code is 0. The spec says that the save command is sent when time ends.
+- **What if time ends at a listed prompt that doesn't take the save command?** At `Press Enter to go
+  on: `, `SAVE` is taken for Enter. The program then waits at `Answer? ` until it's stopped unsaved.
+  Without a `saved_message`, the exit code is 0.
+- **Ctrl-S gives unlimited time.** Pressed between a question and its prompt, it leaves the question
+  on the screen. I took 8 s under session and idle limits of 2 s, and was charged 0.2 s.
+- A learner's own `SAVE` confirms the wrapper's, if held lines go all at once. With the marking loop
+  of the first review's bug 2, after `sleep 4`, the lines `1`, `SAVE` and `2` to `5` left only `1`
+  saved. That makes that bug silent: the save is `confirmed`, and the exit code is 0.
+- README.md doesn't say that these programs can't be used:
+  - One that takes a single key (`read -n1`) gets a blank answer to every second question.
+  - One that waits for a carriage return never gets a whole line, and is stopped unsaved.
+  - A curses program's heading is missed, and a prompt that it needn't redraw starts no clock.
+  - One that asks where the cursor is (`\e[6n`) gets the reply as part of the first answer.
+- A password that the program reads without echo is shown on the screen.
+- A break that's taken while the program is busy is used up by that delay. Mine was over before the
+  prompt came.
+- The program isn't told when the window changes size. One that hides the cursor or uses the
+  alternate screen leaves the learner's shell that way when it's stopped.
+- If the program ends while Ctrl-S holds the screen, its last lines come out as a staircase (9 runs
+  of 10).
