@@ -141,3 +141,14 @@ END
 expect_session 0 "\"saved_message\": \"Saved.\", $(sections_with PASS 3)" 'un\n/next\ndeux\n'
 expect_text out "[You can't move on now.]"
 expect_text out 'Moving on        0:00.0 (not charged)'
+
+# A helper writes the answers after the program has exited.
+cat > quiz.sh << 'END'
+exec 3> >(sorted=$(sort); sleep 0.3; echo "$sorted" > results)
+while printf "Answer? "; read -r line; do
+  if [ "$line" = SAVE ]; then echo Saved.; exit; fi
+  echo "$line" >&3
+done
+END
+expect_session 0 '"saved_message": "Saved.", "save_wait": "3s"' 'chien\nchat\n'
+printf 'chat\nchien\n' | cmp - results
