@@ -1,0 +1,149 @@
+#!/usr/bin/env python3
+"""Checks what becomes of the processes that an exercise starts, under the built $PROGRAM."""
+import itertools
+import json
+import os
+import re
+import signal
+import subprocess
+import tempfile
+import time
+from concurrent.futures import ThreadPoolExecutor
+from pathlib import Path
+
+PATIENCE = 30
+
+# The ways to start helper.sh: in the program's group, in another group, in another session, as an
+# orphan, and below another helper.
+STARTS = [
+    "bash helper.sh &",
+    "exec 3> >(cat; bash helper.sh)",
+    "nohup bash helper.sh > /dev/null 2>&1 &",
+    "set -m; bash helper.sh & set +m",
+    "setsid bash helper.sh &",
+    "(bash helper.sh &)",
+    "(trap : TERM; bash helper.sh; :) &",
+    "setsid bash -c 'trap : TERM; bash helper.sh; :' &",
+]
+
+# The ways for the program to end, each with the learner's input, the exit code and the statement's
+# last row.
+ENDS = [
+    ("printf 'Answer? '; read -r _; echo Saved.", "/quit\n", 0, "exited with code 0"),
+    ("printf 'Answer? '", "", 0, "exited with code 0"),
+    ("exit 3", "", 1, "exited with code 3"),
+    ("kill -KILL $$", "", 1, "killed by signal 9"),
+]
+
+# Notes each signal that it gets, and carries on. It says when it's ready for them.
+HELPER = """
+for kind in HUP INT QUIT TERM; do trap "echo $kind \\$EPOCHREALTIME >> signals" $kind; done
+echo $$ > pid
+"""
+
+
+class Session:
+    def __init__(self, exercise, typed="", work="", save_wait="2m"):
+        self.folder = Path(tempfile.mkdtemp(dir="."))
+        (self.folder / "helper.sh").write_text(HELPER + work)
+        (self.folder / "plan").write_text(json.dumps({
+            "prompts": ["Answer? "], "save_command": "SAVE", "saved_message": "Saved.",
+            "session_limit": "1m", "save_wait": save_wait}))
+        with open(self.folder / "screen", "w") as screen:
+            self.process = subprocess.Popen(
+                [os.environ["PROGRAM"], "--plan", "plan", "bash", "-c", exercise],
+                cwd=self.folder, stdin=subprocess.PIPE, stdout=screen, bufsize=0)
+        self.exercise = exercise
+        self.process.stdin.write(typed.encode())
+
+    def __repr__(self):
+        return f"{self.exercise}\n{self.read('signals')}\n{self.read('screen')[-1500:]}"
+
+    def read(self, name):
+        path = self.folder / name
+        return path.read_text() if path.exists() else ""
+
+    def wait_for(self, text):
+        deadline = time.monotonic() + PATIENCE
+        while text not in self.read("screen"):
+            assert time.monotonic() < deadline, self
+            time.sleep(0.01)
+
+    def finish(self, code, outcome):
+        assert self.process.wait(PATIENCE) == code, self
+        self.process.stdin.close()
+        assert re.search(f"Program +{outcome}\n", self.read("screen")), self
+        assert not any(os.path.exists(f"/proc/{pid}") for pid in self.read("pid").split()), self
+
+
+def exercise(start, end):
+    return f"{start}\nexec 3>&-; until test -s pid; do sleep 0.01; done\n{end}"
+
+
+def a_helper_finishes_undisturbed_and_for_free(start, end):
+    last_step, typed, code, outcome = end
+    work = "sleep 1; printf 'Answer? '; sleep 0.5; seq 30000 && echo done > results"
+    session = Session(exercise(start, last_step), typed, work)
+    # That takes far less than save_wait.
+    session.finish(code, outcome)
+    assert session.read("results") == "done\n" and session.read("signals") == "", session
+    assert re.search(r"Thinking +0:00\.0 .*\n +Program delays +0:(?!00)", session.read("screen"))
+
+
+def a_helper_that_goes_on_gets_sigterm_and_then_sigkill(start):
+    session = Session(
+        exercise(start, "echo $EPOCHREALTIME > ended"),
+        work="for _ in {1..600}; do sleep 0.1; done", save_wait="1s")
+    session.finish(0, "exited with code 0")
+    ended_at = float(session.read("ended"))
+    kind, signaled_at = session.read("signals").split()
+    assert kind == "TERM" and float(signaled_at) >= ended_at + 1, session
+    assert time.time() >= ended_at + 3, session
+
+
+def a_helper_of_a_program_that_is_stopped_gets_two_seconds(start):
+    session = Session(
+        exercise(start, "while printf 'Answer? '; read -r _; do echo Saved.; done"), "/quit\n",
+        "until test -s signals; do sleep 0.1; done; sleep 0.3; echo done > results; sleep 60")
+    session.finish(0, "stopped")
+    assert session.read("signals").split()[::2] == ["TERM"], session
+    assert session.read("results") == "done\n", session
+
+
+def the_learner_cannot_cut_the_wait_short():
+    work = "until test -f go; do sleep 0.1; done; sleep 0.5; echo done > results"
+    session = Session(exercise(STARTS[0], "seq 30000"), work=work)
+    session.wait_for("\n30000\n[The session is over: the program ended.]")
+    session.process.send_signal(signal.SIGTERM)
+    session.process.stdin.write(b"/quit\nlate\n")
+    session.wait_for("came after the session ended")
+    (session.folder / "go").touch()
+    session.finish(-signal.SIGTERM, "exited with code 0")
+    assert session.read("results") == "done\n" and session.read("signals") == "", session
+
+
+def the_wait_begins_at_the_exit_and_not_at_the_save_command():
+    last_step = "printf 'Answer? '; read -r _; sleep 2; touch go; echo Saved."
+    work = "until test -f go; do sleep 0.1; done; sleep 2.2; echo done > results"
+    session = Session(exercise(STARTS[0], last_step), "/quit\n", work, save_wait="4s")
+    session.finish(0, "exited with code 0")
+    assert session.read("results") == "done\n" and session.read("signals") == "", session
+
+
+def the_program_leads_a_group_that_has_its_terminal():
+    ask = "printf 'Answer? ' > /dev/tty; read -r line < /dev/tty"
+    Session(f"{ask}; kill -0 -- -$$ && test $line = un", "un\n").finish(0, "exited with code 0")
+
+
+CASES = [
+    *itertools.product([a_helper_finishes_undisturbed_and_for_free], STARTS, ENDS),
+    *itertools.product([a_helper_that_goes_on_gets_sigterm_and_then_sigkill], STARTS),
+    *itertools.product([a_helper_of_a_program_that_is_stopped_gets_two_seconds], STARTS),
+    [the_learner_cannot_cut_the_wait_short],
+    [the_wait_begins_at_the_exit_and_not_at_the_save_command],
+    [the_program_leads_a_group_that_has_its_terminal],
+]
+
+with ThreadPoolExecutor(6) as pool:
+    for outcome in [pool.submit(*case) for case in CASES]:
+        outcome.result()
