@@ -28,6 +28,8 @@
 10. Time is given back only to the section that it came from, and only when I run out there.
 11. Giving back changes neither the time that I've used nor what's left of my session and idle
     allowances.
+12. If the program exits by itself, what it started has all of `save_wait` to finish undisturbed,
+    and that costs me nothing.
 
 ## Other rules that a user would notice
 - Whether the program is waiting is judged by its prompt's text alone, without asking Linux.
@@ -83,8 +85,10 @@
 - So does a failure to read the input. The statement says so, and the exit code still only tells
   whether the program saved.
 - The program is stopped at its first prompt after its `saved_message`, or else after `save_wait`.
-  It gets SIGTERM, and SIGKILL two seconds later, along with whatever it started. If it's a script
-  that SIGTERM ends at once, what it started gets SIGHUP then too.
+  It gets SIGTERM, and SIGKILL two seconds later, along with whatever it started.
+- The wait for what the program left running counts as a delay, and no request or signal cuts it
+  short. It follows a crash too. What's printed meanwhile is shown and can confirm the save, but
+  isn't a prompt. The statement and the exit code don't say how those processes ended.
 - Only the first three dots of a `saved_message` are dropped, so `"...."` finds any full stop. To
   look for a line that really begins with dots, write `"\n...done"`.
 - Without a `saved_message`, a prompt after the save command acknowledges the save. If the program

@@ -58,6 +58,10 @@ It's a JSON file like [example/plan.json](example/plan.json). Times are written 
 Colors, window titles and spacing are ignored in prompts, headings and the saved message. Text
 that's written over a line counts as the start of one.
 
+When the program exits by itself, whatever it started has up to `save_wait` to finish, at no cost to
+the learner. Anything that's still running then gets SIGTERM, and SIGKILL two seconds later. To keep
+Linux from hanging up on those, the wrapper runs the program under a second copy of itself.
+
 The exit code is 0 if the program finished or saved, 1 if it failed or didn't acknowledge the save,
 2 if the session couldn't start, and 3 if the statement couldn't be written. After a signal, the
 wrapper saves, prints the statement and then ends by that signal.
@@ -147,9 +151,9 @@ The proofs leave two gaps:
 ## What's only tested
 Everything that feeds those rules or acts on them: recognizing prompts, headings, requests, blank
 lines and the saved message, noticing output, splitting the input into lines, dropping what's typed
-as a move ends, waking on time, writing the lines to the program, signals, notices, reading the
-plan, the exit code and wording the statement. [REVIEWS.md](REVIEWS.md) lists the bugs that a review
-found there.
+as a move ends, waking on time, writing the lines to the program, signals, keeping track of what
+it started, notices, reading the plan, the exit code and wording the statement.
+[REVIEWS.md](REVIEWS.md) lists the bugs that reviews found there.
 
 Whole sessions run in simulated time against a plain model, in src/model.tests. It draws the plan,
 delays, breaks, moves, returns, blank lines, lines typed ahead, false prompts and early ends. It

@@ -8,12 +8,14 @@ import io
 import system
 import tasks
 import ./display { Display }
+import ./leader
 import ./plan { Plan }
 import ./relay { Outcome }
 
 // Runs a question-and-answer program under time limits.
 data Options {
   plan: cli.File,        // a JSON file with the program's prompts and the allowances
+  lead: Bool,            // only for the wrapper's own use
   program: cli.Setting,  // the exercise to run
   arguments: cli.Rest,   // passed on to the program
 }
@@ -44,12 +46,23 @@ fn run(terms: Plan, command: Command) -> u8 {
   if went_well(outcome) { 0 } else { 1 }
 }
 
+// Returns the command that starts a copy of the wrapper as the program's leader.
+fn leader_command(options: Options) -> Command {
+  words: List<Text> = ["--lead", "--plan={options.plan.text()}", "--", options.program.text()]
+  exec.any_program("/proc/self/exe", words + options.arguments.texts())
+}
+
 fn main() -> u8 {
   options = cli.read<Options>("practice") catch e { return cli.report(e) }
+  if options.lead {
+    leader.run(exec.any_program(options.program.setting(), options.arguments.texts()))
+    return 0
+  }
+
   source = io.read(options.plan.path()) catch e { return report_error(2, e.unquoted()) }
   terms = plan.parse(source) catch e { return report_error(2, "{options.plan.text()}: {e}") }
 
-  command = exec.any_program(options.program.setting(), options.arguments.texts())
+  command = leader_command(options)
   with Display = display.Backlog.new() {
     (exit_code, _) = tasks.all(
       () => {

@@ -19,11 +19,17 @@ fn exercise(lines: [Text], delay: Duration = 0s) -> List<ScriptStep> {
 
 with scenarios
 
+// One script plays both the exercise and its leader, which first reports that it has started.
+fn register(steps: [ScriptStep]) {
+  started: List<ScriptStep> = [:stderr("\n")]
+  Exec.register("/proc/self/exe", Script { steps: started + steps }, ["quiz"])
+}
+
 fn with_session(limits: Str, steps: [ScriptStep], scene: fn(HostProcess)) {
   source = `{"prompts": ["> "], "save_command": "SAVE", ` + limits + "}"
   scenarios.run(main, autostart: false, files: [("plan", source)], () => {
     sim.set_max_delay(0ms)
-    Exec.register("quiz", Script { steps })
+    register(steps)
     scene(start_command("--plan plan quiz"))
   })
 }
@@ -164,6 +170,26 @@ test "a program that ends by itself isn't sent the save command" {
   })
 }
 
+test "what a program leaves running has save_wait, which changes nothing but the delays" {
+  (work, waited) = each((29s, "0:39.0"), (1h, "0:40.1"))
+  steps: List<ScriptStep> = [
+    :stdout("> "),
+    :read_until("SAVE\n"),
+    :sleep(10s),
+    :stdout("> "),
+    :stderr("exited 3\n"),
+    :sleep(work),
+  ]
+  with_session(one_minute, steps, learner => {
+    learner.type_text("/quit\n")
+    expect learner.wait_for_exit(41s) == 1 and Exec.signals.has(:term) == (work > 30s)
+    rows = stated_rows(learner.stdout())
+    expect rows.has("Program delays {waited} (not charged)") and rows.has("Total {waited}")
+    expect rows.has("Save command sent, and then the program ended")
+    expect rows.has("Program exited with code 3")
+  })
+}
+
 test "the program is saved if the screen is lost" {
   with_session(one_minute, exercise(["SAVE"], delay: 1s), learner => {
     learner.close_output()
@@ -235,7 +261,7 @@ test "a break stops the clock until it runs out" {
 test "a warning goes above the line that the learner is typing on" {
   source = `{"prompts": ["> "], "save_command": "SAVE", "session_limit": "1m"}`
   scenarios.run(main, autostart: false, files: [("plan", source)], () => {
-    Exec.register("quiz", Script { steps: exercise(["SAVE"]) })
+    register(exercise(["SAVE"]))
     learner = start_command("--plan plan quiz", has_terminal: true)
     wait(55s)
     var pane = tui.Pane.new(80, 24, 0)
@@ -267,7 +293,7 @@ test "at a terminal, just the lines that were entered are answers, however the s
   answers = entered.map(number => "{number}")
   source = `{"prompts": ["> "], "save_command": "SAVE", "session_limit": "1m"}`
   scenarios.run(main, autostart: false, files: [("plan", source)], () => {
-    Exec.register("quiz", Script { steps: exercise(answers + ["SAVE"]) })
+    register(exercise(answers + ["SAVE"]))
     learner = start_command("--plan plan quiz", has_terminal: true)
     lines = answers.map(answer => "{answer}\n").join("")
     learner.type_text(if half_typed is some(number) { "{lines}{number}" } else { lines })
@@ -567,7 +593,7 @@ test "a session that can't start exits with 2" {
       ("vague", good.replace("}", `, "give_back": "yes"}`)),
     ],
     () => {
-      Exec.only_scripts = true
+      Exec.register("/proc/self/exe", Script { steps: [:stderr("no such file or folder\n")] })
       for (arguments, message) in [
         ("--plan none quiz", "none: no such file or folder"),
         ("--plan bad quiz", `bad: "session_limit": must be more than 0s`),
@@ -824,7 +850,7 @@ test "nothing that's typed during a move reaches the next section" {
   source = `{"prompts": ["> "], "save_command": "SAVE", ` + moving_plan() + "}"
   scenarios.run(main, autostart: false, files: [("plan", source)], () => {
     sim.set_max_delay(0ms)
-    Exec.register("quiz", Script { steps: two_parts(["un", "PASS", "PASS", "avons", "vont"]) })
+    register(two_parts(["un", "PASS", "PASS", "avons", "vont"]))
     learner = start_command("--plan plan quiz", has_terminal: has_terminal)
     for (pause, keys) in [(500ms, "un\n"), (2.7s, "deux\ntr"), (3s, "avons\n"), (1s, "vont\n")] {
       wait(pause)

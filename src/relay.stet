@@ -70,10 +70,10 @@ type Relay {
     added >= 0s and (added == @now - old @now or total >= forever)
   }
 
-// Runs a whole session, and returns once the program is gone.
+// Runs a whole session, and returns once the program and all that it started are gone.
 pub fn run(terms: Plan, command: Command) -> Outcome {
   // Nothing gets around the claims on stopping the program, blocking it and sending it lines.
-  claim never uses Program.stop except [Relay.run_round]
+  claim never uses Program.stop except [Relay.run_round, Relay.finish_helpers]
   claim never uses Program.pause_output except [Relay.wait]
   claim never uses Program.send_line except [Relay.carry_out]
   claim never uses Session.next_line except [Relay.carry_out]
@@ -98,11 +98,12 @@ fn run_with_signals(terms: Plan, command: Command, signals: SignalQueue) -> Outc
 
   relay.screen.show_text(wording.greeting(relay.session))
   while relay.exit is none { relay.run_round(signals) }
+  relay.finish_helpers(signals)
 
   // What the learner was in the middle of typing would otherwise be read by their shell.
   _ = read_unfinished_line()
 
-  exit = if relay.is_stopping and relay.exit is some(:canceled) { none } else { relay.exit }
+  exit = if relay.is_stopping { none } else { relay.exit }
   relay.screen.show_text(wording.statement(relay.session, exit))
   Display.add(relay.screen.take_output())
   Outcome { session: relay.session, exit, signal: relay.signal }
@@ -133,7 +134,7 @@ fn Relay.run_round(edit self, signals: SignalQueue) {
   }
 
   Display.add(@screen.take_output())
-  (signal, input) = @wait(signals)
+  (signal, input) = @wait(signals, @time_until_due())
   @read_clock()
   @handle_program()
 
@@ -155,20 +156,48 @@ fn Relay.run_round(edit self, signals: SignalQueue) {
   @carry_out(was_echoed: false)
 
   if @session.is_waiting_for_learner() { @screen.restore_prompt() }
-  if @session.may_stop_program() and not @is_stopping {
+  if @session.may_stop_program() and not @is_stopping and @exit is none {
     @is_stopping = true
     @program.stop()
   }
 }
 
-fn Relay.wait(edit self, signals: SignalQueue) -> (SignalKind?, Stdin.read?) {
+// What the program started may still be writing the learner's work.
+fn Relay.finish_helpers(edit self, signals: SignalQueue) {
+  proved require @exit is not none
+
+  // They're stopped only after a wait of `save_wait`.
+  claim before Program.stop(_) {
+    Relay.wait_until_gone(time: old @session.save_wait) returned _
+  }
+
+  @wait_until_gone(signals, @session.save_wait)
+  if not @is_stopping { @program.stop() }
+  @wait_until_gone(signals, forever)
+}
+
+// The program has ended, so no prompt counts any more, and the learner can't cut the wait short.
+fn Relay.wait_until_gone(edit self, signals: SignalQueue, time: Duration) {
+  claim @program.is_gone() or @now - old @now >= time
+
+  start = @now
+  while not @program.is_gone() and @now - start < time {
+    Display.add(@screen.take_output())
+    (signal, input) = @wait(signals, time - (@now - start))
+    @read_clock()
+    @handle_program()
+    if input is some(outcome) { _ = @handle_input(outcome) }
+    if signal is some(kind) and kind is not :tstp { @interrupt(kind) }
+  }
+}
+
+fn Relay.wait(edit self, signals: SignalQueue, timeout: Duration) -> (SignalKind?, Stdin.read?) {
   // The program is never blocked while its time to save is running out.
   claim before Program.pause_output(_, is_paused) { not is_paused or old @session.ending is none }
   claim Program.pause_output called
 
   shown = Display.status()
   wants_input = @wants_input()
-  timeout = @time_until_due()
   @is_output_paused = @session.ending is none and shown.unwritten_bytes > max_unwritten_bytes
   @program.pause_output(@is_output_paused)
 
@@ -214,23 +243,26 @@ fn Relay.handle_program(edit self) {
 
   while @program.next_event() is some(event) {
     match event {
-      :printed(output) => {
-        @show_output(output)
-        @session.break_silence()
-
-        // If a heading were missed, a move would go on to skip that section's questions.
-        may_be_behind = @session.may_be_behind and @session.accounts.has_move_on()
-        if @watcher.read(output, may_be_behind) {
-          @session.program_printed()
-          if @watcher.has_seen_message { @session.program_confirmed_save() }
-          @prompt_since = if @watcher.is_at_prompt() { @now } else { none }
-        }
-      }
-      :ended(status) => {
-        @exit = status
+      :printed(output) => @handle_output(output)
+      :ended(status, last_output) => {
+        if not last_output.is_empty() { @handle_output(last_output) }
+        if @exit is none { @exit = status }
         @session.end(:program_ended)
       }
     }
+  }
+}
+
+fn Relay.handle_output(edit self, output: [u8]) {
+  @show_output(output)
+  @session.break_silence()
+
+  // If a heading were missed, a move would go on to skip that section's questions.
+  may_be_behind = @session.may_be_behind and @session.accounts.has_move_on()
+  if @watcher.read(output, may_be_behind) {
+    @session.program_printed()
+    if @watcher.has_seen_message { @session.program_confirmed_save() }
+    @prompt_since = if @watcher.is_at_prompt() { @now } else { none }
   }
 }
 

@@ -90,9 +90,9 @@ def a_helper_finishes_undisturbed_and_for_free(start, end):
     assert re.search(r"Thinking +0:00\.0 .*\n +Program delays +0:(?!00)", session.read("screen"))
 
 
-def a_helper_that_goes_on_gets_sigterm_and_then_sigkill(start):
+def a_helper_that_goes_on_gets_sigterm_and_then_sigkill(start, typed=""):
     session = Session(
-        exercise(start, "echo $EPOCHREALTIME > ended"),
+        exercise(start, "printf 'Answer? '; sleep 0.3; echo $EPOCHREALTIME > ended"), typed,
         work="for _ in {1..600}; do sleep 0.1; done", save_wait="1s")
     session.finish(0, "exited with code 0")
     ended_at = float(session.read("ended"))
@@ -135,13 +135,28 @@ def the_program_leads_a_group_that_has_its_terminal():
     Session(f"{ask}; kill -0 -- -$$ && test $line = un", "un\n").finish(0, "exited with code 0")
 
 
+def the_program_is_not_held_up_by(step):
+    Session(step).finish(0, "exited with code 0")
+
+
+def a_suspended_program_can_act_on_sigterm():
+    session = Session("trap 'echo done > results' TERM; kill -STOP $$", "/quit\n", save_wait="1s")
+    session.finish(1, "stopped")
+    assert session.read("results") == "done\n", session
+
+
 CASES = [
     *itertools.product([a_helper_finishes_undisturbed_and_for_free], STARTS, ENDS),
     *itertools.product([a_helper_that_goes_on_gets_sigterm_and_then_sigkill], STARTS),
     *itertools.product([a_helper_of_a_program_that_is_stopped_gets_two_seconds], STARTS),
+    # The program leaves more unread than its terminal holds.
+    [a_helper_that_goes_on_gets_sigterm_and_then_sigkill, STARTS[0], "a" * 300_000 + "\n"],
     [the_learner_cannot_cut_the_wait_short],
     [the_wait_begins_at_the_exit_and_not_at_the_save_command],
     [the_program_leads_a_group_that_has_its_terminal],
+    [the_program_is_not_held_up_by, "kill -TSTP 0"],
+    [the_program_is_not_held_up_by, "orphan=$(sleep 0.2 & echo $!); tail -f --pid $orphan plan"],
+    [a_suspended_program_can_act_on_sigterm],
 ]
 
 with ThreadPoolExecutor(6) as pool:
