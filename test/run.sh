@@ -152,3 +152,31 @@ done
 END
 expect_session 0 '"saved_message": "Saved.", "save_wait": "3s"' 'chien\nchat\n'
 printf 'chat\nchien\n' | cmp - results
+
+# The input ends at a pause, which takes the first save command for Enter.
+cat > quiz.sh << 'END'
+while printf "Answer? "; read -r line; do
+  all="$all $line"
+  if [ "$line" = SAVE ]; then
+    [ "$all" = " un SAVE SAVE" ] || exit 1
+    echo Saved.
+  else
+    printf "Press Enter: "; read -r line; all="$all $line"
+  fi
+done
+END
+quick_save='"saved_message": "Saved.", "save_wait": "1s"'
+echo '{"prompts": ["Answer? ", "Press Enter: "], "save_command": "SAVE", "session_limit": "1m",
+  '"$quick_save}" > plan.json
+echo un | expect_exit 0 "$PROGRAM" --plan plan.json bash quiz.sh
+expect_text out 'sent twice, and the program confirmed it'
+
+# This program would only save at a third.
+cat > quiz.sh << 'END'
+while printf "Answer? "; read -r line; do
+  all="$all $line"
+  if [ "$all" = " SAVE SAVE SAVE" ]; then echo Saved.; else echo "Disk full"; fi
+done
+END
+expect_session 1 "$quick_save" ''
+expect_text out 'sent twice, but NOT CONFIRMED'
