@@ -568,6 +568,54 @@ test "however often it prompts, a program has all of save_wait to save in" (
   })
 }
 
+// What a program may do with a save command.
+table Reaction | output: Str     | saves: Bool | rests_at_prompt: Bool {
+  save         | "Saved\n> "     | true        | true
+  ask_again    | "> "            | false       | true
+  refuse       | "Disk full\n> " | false       | true
+  ask_unlisted | "Go on: "       | false       | false
+  work_on      | "> Working\n"   | false       | false
+  stay_silent  | ""              | false       | false
+}
+
+data Attempt { work: Work, reaction: Reaction }
+
+test "the save command goes again just if it's unconfirmed at a prompt, and nothing else does" (
+  attempts: [Attempt; 2],
+  has_saved_message: Bool,
+) {
+  set_time_limit(120s)
+  var steps: List<ScriptStep> = [:stdout("> ")]
+  for attempt in attempts {
+    steps.append([:read_until("SAVE\n"), :sleep(attempt.work * 1s)])
+    steps.push(:stdout(attempt.reaction.output))
+  }
+
+  steps.push(:read_to_end)
+  first = attempts[0].reaction
+  is_repeated = has_saved_message and first.rests_at_prompt and not first.saves
+  with_session(if has_saved_message { confirms } else { one_minute }, steps, learner => {
+    wait(1s)
+    learner.type_text("/quit\nlate\n/send\n")
+    wait(30s - 1ms)
+    expect Exec.stdin_of(0) == "SAVE\n"
+    if is_repeated {
+      second = attempts[1]
+      (time, exit_code, outcome) = if second.reaction.saves {
+        (second.work * 1s, 0, "sent twice, and the program confirmed it")
+      } else {
+        (30s, 1, "sent twice, but NOT CONFIRMED")
+      }
+
+      expect learner.wait_for_exit(time) is none and learner.wait_for_exit(1s) == exit_code
+      expect Exec.stdin_of(0) == "SAVE\nSAVE\n" and learner.stdout().contains(outcome)
+    } else {
+      expect learner.wait_for_exit(1s) == if first.rests_at_prompt { 0 } else { 1 }
+      expect Exec.stdin_of(0) == "SAVE\n" and not learner.stdout().contains("twice")
+    }
+  })
+}
+
 test "a signal ends the session, after the answers and the save" {
   signal = each(SignalKind.term, SignalKind.int, SignalKind.hup, SignalKind.quit)
   with_session(one_minute, exercise(["un", "deux", "SAVE"], delay: 20s), learner => {
