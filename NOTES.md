@@ -11,7 +11,8 @@
    reduce my allowance. If it takes less than `save_wait` over each line, `/send` never gets me
    charged for its delay.
 2. An answer that I gave before the deadline reaches the program once, in order, and before the save
-   command, unless I completed it during a move. Nothing reaches it after that command.
+   command, unless I completed it during a move. That command goes at most twice, and no other line
+   ever follows it.
 3. I'm never cut off while I still have time, unless the program doesn't move on from a closed
    section. I'm never charged more than I was allowed.
 4. Carried time is credited once, comes out of time that I didn't use, and never exceeds the
@@ -104,7 +105,8 @@
   a plan with `move_on`, a heading also counts if it comes straight after a prompt.
 - When lines were all sent at once, a program that gets through them in under 20 ms each shows too
   few prompts to count. Without a `saved_message`, its save is then reported as not acknowledged.
-- The save command is one line. A program that asks a question before it saves isn't answered.
+- The save command is one line. A program that asks a question before it saves isn't answered,
+  except by the second save command if the question ends like a listed prompt.
 - Ctrl-Z does nothing, and a second Ctrl-C doesn't cut the save short. SIGKILL to the wrapper kills
   the program unsaved.
 - The statement rounds each time down to a tenth of a second, so its rows may add up to slightly

@@ -58,6 +58,10 @@ It's a JSON file like [example/plan.json](example/plan.json). Times are written 
 Colors, window titles and spacing are ignored in prompts, headings and the saved message. Text
 that's written over a line counts as the start of one.
 
+If the plan has a `saved_message`, and `save_wait` runs out without it while the program rests at a
+listed prompt, the save command is sent once more. The program then has all of `save_wait` again,
+and the statement says `sent twice`.
+
 When the program exits by itself, whatever it started has up to `save_wait` to finish, at no cost to
 the learner. Anything that's still running then gets SIGTERM, and SIGKILL two seconds later. To keep
 Linux from hanging up on those, the wrapper runs the program under a second copy of itself.
@@ -73,6 +77,9 @@ The wrapper knows the program only by the text that it prints.
   prompt can cost the learner time, and even end the session. So can `/send`, if the program works
   in silence for longer than `save_wait`. Without a `saved_message`, a false prompt can also pass
   for an acknowledged save. Choose a message that only a successful save command prints.
+- **Pauses.** If time ends at a prompt such as `Press Enter: `, the program takes the save command
+  for Enter, and only saves at the second one. That doesn't help without a `saved_message`, or at
+  two pauses in a row.
 - **Moving on.** A move lasts until a prompt comes in a section that isn't closed, and no delay ends
   it. So every prompt on the way has to be in the plan. At one that isn't, the learner can only
   quit. Every section on the way has to be in the plan too, or its questions count as the closed
@@ -126,8 +133,10 @@ Sections:
 Answers and saving:
 - Until the session ends, and outside a move, each line is accepted unchanged as an answer, unless
   it's a request or a blank line that the plan turns off. Those don't answer an open prompt.
-- Answers are sent once each, in order. The save command is sent only after all of them, and nothing
-  is sent after it. If the program ends first, the rest aren't sent.
+- Answers are sent once each, in order. The save command is sent only after all of them, and no other
+  line is sent after it. If the program ends first, the rest aren't sent.
+- The save command goes at most twice. The second goes just when `save_wait` has run out without the
+  plan's `saved_message`, while the program rests at a prompt. The wait then starts again.
 - Until the session ends, a line goes without a prompt only after `/send`, one for each, and only
   once the program has gone `save_wait` without printing or being sent anything.
 - The program is stopped only after the save command is sent. Then either `save_wait` has to pass,

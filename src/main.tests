@@ -145,7 +145,8 @@ test "a failure that contains the saved message doesn't confirm the save" {
     one_minute + `, "saved_message": "SAVED"`,
     [:stdout("> "), :read_until("SAVE\n"), :stdout("DISK FULL: NOT SAVED\n> "), :read_to_end],
     learner => {
-      expect learner.wait_for_exit(1h) == 1 and learner.stdout().contains("sent, but NOT CONFIRMED")
+      expect learner.wait_for_exit(1h) == 1
+        and learner.stdout().contains("sent twice, but NOT CONFIRMED")
     },
   )
 }

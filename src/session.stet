@@ -65,6 +65,8 @@ pub type Session {
   pub readonly accounts: Accounts,
   pub readonly outbox: Outbox = Outbox.new(),
   // The program has shown a prompt, and hasn't been sent a line or printed anything since.
+  pub readonly is_resting: Bool = false,
+  // Besides that, the prompt wasn't put down to a line that it had been sent already.
   pub readonly is_prompting: Bool = false,
   pub readonly break_length: Allowance,
   pub readonly breaks_allowed: Size,
@@ -75,6 +77,7 @@ pub type Session {
   pub readonly move_wait_left: Allowance = 0s,
   pub readonly ending: Ending? = none,
   pub readonly save: Save = :not_sent,
+  pub readonly saves_sent: Int = 0,
   pub readonly confirmation: Confirmation,
   pub readonly save_wait: Allowance,
   // Once the session has ended, how long the program has been busy with its current line.
@@ -102,11 +105,15 @@ pub type Session {
   // The program isn't stopped before it has been sent the save command.
   claim (@save is not :not_sent) == (@outbox.state is :finished)
   claim if @save is :in_doubt | :prompted { @confirmation is not :missing }
+  // The save command goes at most twice, and only once if the plan has no saved message.
+  claim 0 <= @saves_sent <= 2 and (@saves_sent == 0) == (@save is :not_sent)
+  claim if @saves_sent == 2 { @confirmation is not :not_expected }
+  claim every method except [next_line] { @saves_sent == old @saves_sent }
   // The counts never miss a prompt that's owed.
   claim @unprompted_lines >= 0 and @forced_lines >= 0
   claim prompts_owed(@exchange)
     <= @unprompted_lines + @forced_lines + if @is_prompting { 0 } else { 1 }
-  claim if @save is :sent | :in_doubt { not @is_prompting }
+  claim if @save is :sent | :in_doubt and @is_prompting { @unprompted_lines + @forced_lines == 0 }
   // The save is never cut short: the program has caught up, or is overdue. Its saved message is no
   // excuse, since it may have printed that for an earlier line.
   claim if @save is :prompted | :no_reply { prompts_owed(@exchange) == 0 or @waited >= @save_wait }
@@ -121,6 +128,7 @@ pub type Session {
   claim if @is_send_pending { not @outbox.held.is_empty() }
   claim every method except [request] { old @is_send_pending or not @is_send_pending }
   claim every method except [program_prompted] { old @is_prompting or not @is_prompting }
+  claim every method except [program_prompted] { old @is_resting or not @is_resting }
   // Nothing is refunded but the time since a prompt that is still open.
   claim if not @is_prompting or @ending is not none { @accounts.turn == 0s }
   // Only the passing of time is charged, and no time ever leaves the accounts.
@@ -378,6 +386,15 @@ spec fn Session.is_stuck(self) -> Bool {
     and section.skipped == section.move_on?.at_most
 }
 
+// The program may have taken the first save command for Enter, at a pause.
+fn Session.is_second_save_due(self) -> Bool {
+  @save is :sent
+    and @saves_sent == 1
+    and @waited >= @save_wait
+    and @confirmation is :missing
+    and @is_resting
+}
+
 // Acts on the deadlines that have passed.
 pub fn Session.enforce(edit self) {
   // Nobody carries on without time, or is cut off while they have it unless the program is stuck.
@@ -421,9 +438,9 @@ pub fn Session.enforce(edit self) {
     closes_only(@accounts, old @accounts, none)
   }
 
-  // The program has all of `save_wait`, and no more.
+  // The program has all of `save_wait` for each save command, and no more.
   claim @save == match old @save {
-    :sent if old @waited >= @save_wait => Save.no_reply
+    :sent if old @waited >= @save_wait and not old @is_second_save_due() => Save.no_reply
     :in_doubt if old @waited >= @save_wait => Save.prompted
     else => old @save
   }
@@ -442,7 +459,7 @@ pub fn Session.enforce(edit self) {
   }
 
   if @is_skip_due() and not @can_skip() { @end(:did_not_move_on) }
-  if @save is :sent and @waited >= @save_wait { @save = :no_reply }
+  if @save is :sent and @waited >= @save_wait and not @is_second_save_due() { @save = :no_reply }
   if @save is :in_doubt and @waited >= @save_wait { @save = :prompted }
 }
 
@@ -494,6 +511,7 @@ pub fn Session.break_silence(edit self) {
 // The program has no clock, so it prints nothing while it waits. If it prints after what looked
 // like a prompt, it was still working.
 pub fn Session.program_printed(edit self) {
+  claim not @is_resting
   claim not @is_prompting and @accounts.thinking == old @accounts.thinking - old @accounts.turn
 
   // The section gets back all that the session does.
@@ -507,6 +525,7 @@ pub fn Session.program_printed(edit self) {
   }
 
   @accounts.refund_turn()
+  @is_resting = false
   @is_prompting = false
 }
 
@@ -553,7 +572,7 @@ pub fn Session.enter_section(edit self, index: Size) {
 }
 
 pub fn Session.program_prompted(edit self) {
-  claim @exchange == old @exchange + [Step.prompt]
+  claim @exchange == old @exchange + [Step.prompt] and @is_resting
   claim if old @save is :not_sent { @is_prompting }
 
   // A prompt counts as the one after the save once every unprompted or forced line has had its own.
@@ -569,6 +588,7 @@ pub fn Session.program_prompted(edit self) {
   }
 
   @exchange = proof_only(@exchange + [Step.prompt])
+  @is_resting = true
   if @save is :not_sent | :prompted | :no_reply {
     @is_prompting = true
   } else if @unprompted_lines > 0 {
@@ -578,7 +598,9 @@ pub fn Session.program_prompted(edit self) {
     @forced_lines -= 1
     @waited = 0s
     if @confirmation is not :missing { @save = :in_doubt }
-  } else if @confirmation is not :missing {
+  } else if @confirmation is :missing {
+    @is_prompting = true
+  } else {
     @save = :prompted
   }
 }
@@ -705,7 +727,21 @@ pub fn Session.next_line(edit self) -> Outgoing? {
   }
 
   claim if result is some(:save) { @outbox.delivered == @outbox.accepted and @save is :sent }
-  claim if old @save is not :not_sent { result is none }
+  claim @saves_sent == old @saves_sent + if result is some(:save) { 1 } else { 0 }
+
+  // Nothing follows the save command but a second one. That goes just when the time to save has run
+  // out without the saved message, while the program rests at a prompt.
+  claim if old @save is not :not_sent {
+    if old @save is :sent
+        and old @saves_sent == 1
+        and old @waited >= @save_wait
+        and @confirmation is :missing
+        and old @is_resting {
+      result is some(:save)
+    } else {
+      result is none
+    }
+  }
 
   // A section's line goes only at a prompt in that section, once it's closed and the wait is over,
   // and after every answer that was taken in. It's counted for that section.
@@ -765,8 +801,14 @@ pub fn Session.next_line(edit self) -> Outgoing? {
   is_overdue = not @is_prompting and @ending is not none and @waited >= @save_wait
   is_forced = not @is_prompting and not is_overdue and @is_send_pending and @silence >= @save_wait
   if not (@is_prompting or is_overdue or is_forced) { return none }
-  is_skip = @is_skip_due() and @can_skip()
-  line = if is_skip { Outgoing.skip(@accounts.skip()) } else { try @outbox.next() }
+  line = if @is_skip_due() and @can_skip() {
+    Outgoing.skip(@accounts.skip())
+  } else if @is_second_save_due() {
+    Outgoing.save
+  } else {
+    try @outbox.next()
+  }
+
   @exchange = proof_only(@exchange + [Step.line])
 
   if is_overdue { @unprompted_lines += 1 }
@@ -776,7 +818,12 @@ pub fn Session.next_line(edit self) -> Outgoing? {
   }
 
   if not is_overdue or line is :save { @waited = 0s }
-  if line is :save { @save = :sent }
+  if line is :save {
+    @save = :sent
+    @saves_sent += 1
+  }
+
+  @is_resting = false
   @is_prompting = false
   @is_send_pending = false
   @silence = 0s

@@ -121,13 +121,15 @@ fn program_outcome(exit: exec.ExitStatus?) -> Text {
   }
 }
 
-table save_outcome(save: Save, confirmation: Confirmation) -> Str {
-  :not_sent          | _        => "not sent, as the program had ended"
-  _                  | :seen    => "sent, and the program confirmed it"
-  _                  | :missing => "sent, but NOT CONFIRMED"
-  :sent or :in_doubt | _        => "sent, and then the program ended"
-  :prompted          | _        => "sent, and the program prompted again"
-  :no_reply          | _        => "sent, but NOT ACKNOWLEDGED in time"
+table save_outcome(save: Save, saves_sent: Int, confirmation: Confirmation) -> Str {
+  :not_sent          | _ | _        => "not sent, as the program had ended"
+  _                  | 2 | :seen    => "sent twice, and the program confirmed it"
+  _                  | 2 | :missing => "sent twice, but NOT CONFIRMED"
+  _                  | _ | :seen    => "sent, and the program confirmed it"
+  _                  | _ | :missing => "sent, but NOT CONFIRMED"
+  :sent or :in_doubt | _ | _        => "sent, and then the program ended"
+  :prompted          | _ | _        => "sent, and the program prompted again"
+  :no_reply          | _ | _        => "sent, but NOT ACKNOWLEDGED in time"
 }
 
 pub fn statement(state: Session, exit: exec.ExitStatus?) -> Text {
@@ -149,7 +151,7 @@ pub fn statement(state: Session, exit: exec.ExitStatus?) -> Text {
   rows.append([
     ("Total", in_tenths(times.total())),
     ("Ended because", describe(state.ending else panic("a statement comes after the end"))),
-    ("Save command", save_outcome(state.save, state.confirmation)),
+    ("Save command", save_outcome(state.save, state.saves_sent, state.confirmation)),
     ("Program", program_outcome(exit)),
   ])
 

@@ -76,7 +76,7 @@ write_quiz() {
 
 write_quiz true 'DISK FULL: NOT SAVED'
 expect_session 1 '"saved_message": "SAVED", "save_wait": "1s"' ''
-expect_text out 'sent, but NOT CONFIRMED'
+expect_text out 'sent twice, but NOT CONFIRMED'
 
 # The program is overdue, so its message comes straight after its first prompt.
 write_quiz 'sleep 3' 'SAVED TO QUIZ.DAT'
