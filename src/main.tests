@@ -950,6 +950,31 @@ test "a line that /send forced on a busy program doesn't get the next section's 
   })
 }
 
+test "a heading on a screen or a line that was just cleared ends a move" {
+  (loading, clearing) = each(
+    ("Loading...", "\u{1b}[H\u{1b}[2J\u{1b}[3J"),
+    ("Loading...", "\u{1b}[2K\u{1b}[G"),
+    ("|", "\u{8}"),
+  )
+  steps: List<ScriptStep> = [
+    :stdout("PART 1\n> "),
+    :read_until("PASS\n"),
+    :stdout(loading),
+    :sleep(1s),
+    :stdout("{clearing}PART 2\n> "),
+    :read_until("\n"),
+    :stdout("> "),
+    :read_until("\n"),
+  ]
+  with_session(moving_plan(at_most: 5), steps, learner => {
+    wait(7s)
+    expect learner.stdout().contains("[B: you have 0:03.]")
+    learner.type_text("un\ndeux\n")
+    expect learner.wait_for_exit(1s) == 0 and Exec.stdin_of(0) == "PASS\nun\ndeux\n"
+    expect stated_rows(learner.stdout()).has("A 0:02.0 0:00.0 0:02.0 0:00.0 0:00.0 1")
+  })
+}
+
 fn returning_plan(carry_cap: Duration, give_back: Bool = true, more_for_a: Str = "") -> Text {
   confirms
     + ", \"give_back\": {give_back}, "

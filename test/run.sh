@@ -180,3 +180,12 @@ done
 END
 expect_session 1 "$quick_save" ''
 expect_text out 'sent twice, but NOT CONFIRMED'
+
+# The saved message takes the place of a line that's erased.
+cat > quiz.sh << 'END'
+while printf "Answer? "; read -r line; do
+  printf 'Saving...\e[2K\e[GSaved.\n'
+done
+END
+expect_session 0 "$quick_save" ''
+expect_text out 'sent, and the program confirmed it'
