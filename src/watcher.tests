@@ -89,6 +89,36 @@ table Piece | text: Str {
   overwrite | "\r\u{1b}[KGo"
 }
 
+// Ways to write on a line, move along it and erase it. Whatever writes also erases the rest of the
+// line, since the watcher takes no account of what's left to the right.
+table Stroke      | text: Str {
+  word            | "Go\u{1b}[K"
+  accent          | "é\u{1b}[K"
+  combined        | "e\u{301}\u{1b}[K"
+  blank           | " \u{1b}[K"
+  color           | "\u{1b}[1;2m"
+  tab             | "\t"
+  backspace       | "\u{8}"
+  carriage_return | "\r"
+  left            | "\u{1b}[D"
+  two_left        | "\u{1b}[2D"
+  far_left        | "\u{1b}[999D"
+  right           | "\u{1b}[3C"
+  first_column    | "\u{1b}[G"
+  third_column    | "\u{1b}[3G"
+  home            | "\u{1b}[H"
+  near_home       | "\u{1b}[1;2H"
+  erase_right     | "\u{1b}[0K"
+  erase_both_ways | "\u{1b}[1K\u{1b}[K"
+  erase_line      | "\u{1b}[2K"
+  erase_below     | "\u{1b}[J"
+  erase_screen    | "\u{1b}[2J"
+  erase_history   | "\u{1b}[3J"
+  reset           | "\u{1b}c"
+  undone          | "\u{1b}7Go\u{1b}8\u{1b}[K"
+  there_and_back  | "\u{1b}[s\r\u{1b}[u"
+}
+
 test "it doesn't matter where the output is split" (pieces: List<Piece>) {
   output = pieces.map(piece => piece.text).join("")
   var watcher = Watcher.new(["\nGo > "])
@@ -117,6 +147,27 @@ test "prompts and headings are found just where a terminal shows them" (pieces: 
   var watcher = Watcher.new([">"], ["Go"])
   _ = watcher.read(output)
   expect (watcher.take_heading() is not none) == rows[..cursor_row].has("Go")
+}
+
+type Strokes = List<Stroke> where it.size <= 20
+
+fn expect_line_start_as_on_screen(before: Str) {
+  output = "{before}New\u{1b}[K"
+  begins_line = rows_on_screen(output)[0] == "New"
+  var watcher = Watcher.new(["\nNew"], ["New"])
+  watcher.look_for("New")
+  for byte in output.bytes { _ = watcher.read([byte]) }
+  expect watcher.is_at_prompt() == begins_line and watcher.has_seen_message == begins_line
+  _ = watcher.read("\n")
+  expect (watcher.take_heading() is not none) == begins_line
+}
+
+test "text begins a line just if a terminal shows nothing in front of it" (strokes: Strokes) {
+  expect_line_start_as_on_screen(strokes.map(stroke => stroke.text).join(""))
+}
+
+test "that's so for any two strokes after a word" {
+  expect_line_start_as_on_screen(each("Go", "  Go") + each(Stroke.all).text + each(Stroke.all).text)
 }
 
 table Form    | message: Str   | may_follow_prompt: Bool | may_follow_text: Bool | may_go_on: Bool {
