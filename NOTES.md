@@ -90,6 +90,9 @@
 - The wait for what the program left running counts as a delay, and no request or signal cuts it
   short. It follows a crash too. What's printed meanwhile is shown and can confirm the save, but
   isn't a prompt. The statement and the exit code don't say how those processes ended.
+- Text that overwrites only the end of a line is read as if it were added to the line. Text that's
+  placed by row and column begins a line only if it's no further right than the last line began, or
+  that line was erased.
 - Only the first three dots of a `saved_message` are dropped, so `"...."` finds any full stop. To
   look for a line that really begins with dots, write `"\n...done"`.
 - Without a `saved_message`, a prompt after the save command acknowledges the save. If the program

@@ -56,7 +56,8 @@ It's a JSON file like [example/plan.json](example/plan.json). Times are written 
 | a section's `move_on` | the `line` that makes the program skip a question or the whole section, and how often it may be sent for that section in a session (`at_most`, 1 or more). The line may be empty. It can't have a line break, be the save command, or be blank if `blank_answers` is `false`. If it's due once more than `at_most` allows, the session ends and the program is saved | the session ends when the section's time does |
 
 Colors, window titles and spacing are ignored in prompts, headings and the saved message. Text
-that's written over a line counts as the start of one.
+begins a line if nothing is left in front of it: after the screen is cleared or the line is erased,
+or once the cursor has gone back over what was there, as by backspacing.
 
 If the plan has a `saved_message`, and `save_wait` runs out without it while the program rests at a
 listed prompt, the save command is sent once more. The program then has all of `save_wait` again,

@@ -2,23 +2,29 @@
 // saved.
 //
 // It compares what a reader would see, and not the bytes: colors and other control codes are left
-// out, a run of blanks is one space, and blanks at either end of a line don't count. Text that's
-// written over a line, after a carriage return, begins a line too.
+// out, a run of blanks is one space, and blanks at either end of a line don't count. Text also
+// begins a line if what stood there has been erased, or the cursor has gone back over it.
+import ./cursor { Cursor }
 
 const bell: u8 = 0x07
 const escape: u8 = 0x1b
 const delete: u8 = 0x7f
 
+// A sequence that moves the cursor has far fewer bytes of parameters than this.
+const longest_parameters = 32
+
 // How far the output is into an escape sequence, which may be split between two reads. A string is
 // text for the terminal itself, such as the window's title.
-type Sequence = outside | after_escape | in_parameters | in_string
+type Sequence = outside | after_escape | in_escape | in_parameters | in_string
 
 // What a reader would see of a stream of bytes.
 type Visible {
   text: List<u8> = [],
   sequence: Sequence = :outside,
-  // The space or line break that goes before the next character, unless that's at a line's edge.
-  separator: u8? = none,
+  parameters: List<u8> = [],
+  cursor: Cursor = Cursor.new(),
+  // A space goes before the next character, unless that's at a line's edge.
+  is_after_blank: Bool = false,
 }
 
 // Returns whether the byte added anything to the text.
@@ -26,8 +32,18 @@ fn Visible.push(edit self, byte: u8) -> Bool {
   match @sequence {
     :after_escape if byte == '[' => @sequence = :in_parameters
     :after_escape if byte is ']' | 'P' | 'X' | '^' | '_' => @sequence = :in_string
-    :after_escape => if byte >= '0' { @sequence = :outside }
-    :in_parameters => if byte >= '@' { @sequence = :outside }
+    :after_escape if byte >= '0' => {
+      @sequence = :outside
+      @cursor.apply_escape(byte)
+    }
+    :after_escape => if byte >= ' ' { @sequence = :in_escape }
+    :in_escape => if byte >= '0' { @sequence = :outside }
+    :in_parameters if byte >= '@' => {
+      @sequence = :outside
+      @cursor.apply_sequence(@parameters, byte)
+      @parameters.clear()
+    }
+    :in_parameters => if @parameters.size < longest_parameters { @parameters.push(byte) }
     // A line break ends a string too, so that a stray one can't hide every later prompt.
     :in_string => if byte == bell or byte == escape or byte == '\n' {
       @sequence = :outside
@@ -41,12 +57,19 @@ fn Visible.push(edit self, byte: u8) -> Bool {
 
 fn Visible.push_plain(edit self, byte: u8) -> Bool {
   if byte == escape { @sequence = :after_escape }
-  if byte is ' ' | '\t' and @separator is none { @separator = ' ' }
-  if byte == '\r' { @separator = '\n' }
-  if byte != '\n' and (byte <= ' ' or byte == delete) { return false }
+  if byte is ' ' | '\t' { @is_after_blank = true }
+  if byte <= ' ' or byte == delete {
+    @cursor.apply_control(byte)
+    if byte != '\n' { return false }
+  } else {
+    if @text.last() is some(last) and last != '\n' {
+      if @cursor.begins_line() { @text.push('\n') } else if @is_after_blank { @text.push(' ') }
+    }
 
-  is_within_line = byte != '\n' and @text.last() is some(last) and last != '\n'
-  if @separator.take() is some(separator) and is_within_line { @text.push(separator) }
+    @cursor.write(byte)
+  }
+
+  @is_after_blank = false
   @text.push(byte)
   true
 }

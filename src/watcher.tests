@@ -170,6 +170,23 @@ test "that's so for any two strokes after a word" {
   expect_line_start_as_on_screen(each("Go", "  Go") + each(Stroke.all).text + each(Stroke.all).text)
 }
 
+test "and for wide characters, blanks that erase, and the other ways to clear" {
+  expect_line_start_as_on_screen(
+    each(
+      "読込" + "\u{8}".repeat(2),
+      "読込" + "\u{8}".repeat(4),
+      "Go\u{8} \u{8}",
+      "Go\u{8} \u{8}\u{8} \u{8}",
+      "Go\r  \r\t",
+      "Go\u{1b}[1K",
+      "Go\u{1b}[1J",
+      "Go\u{1b}[?1049h",
+      "Go\u{1b}(E",
+      "Go\u{1b}[9223372036854775807C\r",
+    )
+  )
+}
+
 table Form    | message: Str   | may_follow_prompt: Bool | may_follow_text: Bool | may_go_on: Bool {
   plain       | "SAVED"        | true                    | false                 | true
   dotted      | "...SAVED"     | true                    | true                  | true
