@@ -189,3 +189,19 @@ done
 END
 expect_session 0 "$quick_save" ''
 expect_text out 'sent, and the program confirmed it'
+
+# All the lines go at once, and no prompt stands for long.
+cat > quiz.sh << 'END'
+printf "Your name? "; read -r name
+while printf "Answer? "; read -r line; do
+  all="$all $line"
+  if [ "$line" = SAVE ]; then
+    [ "$name$all" = "Ann 1 2 3 4 5 6 7 8 SAVE" ] || exit 1
+    echo Saved.
+  else
+    echo Marking...; sleep 0.4; echo Right.
+  fi
+done
+END
+expect_session 0 "$quick_save" 'Ann\n1\n2\n3\n4\n5\n6\n7\n8\n'
+expect_text out 'sent, and the program confirmed it'
