@@ -26,7 +26,11 @@ fn register(steps: [ScriptStep]) {
 }
 
 fn with_session(limits: Str, steps: [ScriptStep], scene: fn(HostProcess)) {
-  source = `{"prompts": ["> "], "save_command": "SAVE", ` + limits + "}"
+  with_prompt("> ", limits, steps, scene)
+}
+
+fn with_prompt(prompt: Str, limits: Str, steps: [ScriptStep], scene: fn(HostProcess)) {
+  source = `{"prompts": ["` + prompt + `"], "save_command": "SAVE", ` + limits + "}"
   scenarios.run(main, autostart: false, files: [("plan", source)], () => {
     sim.set_max_delay(0ms)
     register(steps)
@@ -509,6 +513,99 @@ test "a program that works through its lines is never stopped before it has save
     learner.type_text("/quit\n")
     expect learner.wait_for_exit(1h) == exit_code
     expect Exec.stdin_of(0) == answers + "SAVE\n" and learner.stdout().contains("Saved\n")
+  })
+}
+
+// What a program prints as soon as it has read a line, and then when it has dealt with it.
+table Remark   | first: Str      | last: Str {
+  nothing      | ""              | ""
+  marking      | "Marking...\n"  | "Right.\n"
+  like_prompts | "a -> b\n> c\n" | "d -> e\n"
+}
+
+// The line may be the learner's own save command.
+data Marking { work: Work, remark: Remark, is_save: Bool }
+type Markings = List<Marking> where it.size <= 6
+
+// A program that begins too late for the lines to wait, and marks them. Returns those lines too.
+fn behind(markings: [Marking], asks_name: Bool) -> (List<ScriptStep>, Text) {
+  var steps: List<ScriptStep> = if asks_name {
+    [:stdout("Name? "), :read_until("Ann\n"), :sleep(29s)]
+  } else {
+    [:sleep(59s)]
+  }
+
+  var lines = if asks_name { "Ann\n" } else { "" }
+  for index, marking in markings {
+    line = if marking.is_save { "SAVE\n" } else { "answer {index}\n" }
+    lines.add(line)
+    steps.append([:stdout("> "), :read_until(line), :stdout(marking.remark.first)])
+    steps.append([:sleep(marking.work * 1s), :stdout(marking.remark.last)])
+    if marking.is_save { steps.push(:stdout("\nSaved\n")) }
+  }
+
+  (steps, lines)
+}
+
+const slow_save: List<ScriptStep> = [
+  :stdout("> "),
+  :read_until("SAVE\n"),
+  :stdout("Saving...\n"),
+  :sleep(29s),
+  :stdout("Saved it all\n> "),
+  :read_to_end,
+]
+
+test "a program that's behind has save_wait over each line, whatever it prints" (
+  markings: Markings,
+  asks_name: Bool,
+  is_tied: Bool,
+  has_saved_message: Bool,
+) {
+  set_time_limit(120s)
+  (steps, lines) = behind(markings, asks_name)
+  limits = if has_saved_message { confirms } else { one_minute }
+  with_prompt(if is_tied { `\n> ` } else { "> " }, limits, steps + slow_save, learner => {
+    learner.type_text("{lines}/quit\n")
+    exit_code = learner.wait_for_exit(1h)
+    expect exit_code is not none and learner.stdout().contains("Saved it all")
+    expect Exec.stdin_of(0) == "{lines}SAVE\n"
+    if has_saved_message { expect exit_code == 0 }
+  })
+}
+
+// What a program that has gone wrong prints again and again.
+table Failure     | output: Str | has_prompts: Bool {
+  hangs           | ""          | false
+  prints_dots     | "."         | false
+  prompts         | "\n> "      | true
+  prompts_briefly | "> Again\n" | true
+}
+
+test "a program that goes wrong in a backlog is stopped, and its save isn't confirmed" (
+  markings: Markings,
+  asks_name: Bool,
+  failure: Failure,
+) {
+  set_time_limit(120s)
+  (opening, lines) = behind(markings, asks_name)
+  var steps = opening + [:stdout("> "), :read_until("lost\n"), :stdout("Marking...\n")]
+  for _ in 0..60 { steps.append([:stdout(failure.output), :sleep(10s)]) }
+  with_session(confirms, steps, learner => {
+    learner.type_text("{lines}lost\n/quit\n")
+    last_prompt = 59s + markings.sum(marking => marking.work) * 1s
+    patience = if failure.has_prompts { (markings.size + 7) * 30s } else { last_prompt + 31s }
+    expect learner.wait_for_exit(patience) == 1 and Exec.signals.has(:term)
+  })
+}
+
+test "with no saved message, a prompt for each line and one more acknowledge the save" {
+  (steps, lines) =
+    behind(List.filled(3, Marking { work: 20, remark: :marking, is_save: false }), asks_name: false)
+  (ending, exit_code) = each((slow_save, 0), (slow_save[..2] + [ScriptStep.read_to_end], 1))
+  with_session(one_minute, steps + ending, learner => {
+    learner.type_text("{lines}/quit\n")
+    expect learner.wait_for_exit(1h) == exit_code
   })
 }
 
