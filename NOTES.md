@@ -18,7 +18,8 @@
 4. Carried time is credited once, comes out of time that I didn't use, and never exceeds the
    section's cap.
 5. The program is sent its save command before it's stopped, and is never stopped until it has
-   confirmed the save or had all of `save_wait`.
+   confirmed the save or had all of `save_wait`. One that prompts for each line, and takes less than
+   `save_wait` over it, is never stopped before it has dealt with the save command.
 6. My statement accounts for the whole session: thinking, delays, breaks and moves add up to its
    length.
 7. A section's `move_on` line is sent only at a prompt in that section, once it's closed, and no
@@ -78,7 +79,11 @@
   So is an idle or session warning when time is given back, if that limit is now the nearer.
 - On entering a section, the learner is told its time, or the session's if that's less.
 - Once the session has ended, held answers and the save command still wait for a prompt each. If
-  none comes within `save_wait`, they're all sent at once.
+  none comes within `save_wait`, they're all sent at once. Each prompt then starts the wait again,
+  however briefly it stands. A program that prompts endlessly is stopped once it has had about
+  `save_wait` for each of those lines.
+- If those lines include the learner's own save command and then another answer, the saved message
+  for it doesn't confirm the wrapper's. The line has to be exactly the save command.
 - A slow or frozen screen makes the program wait, but only until the session ends. After that, what
   it prints is left out, with a notice, whenever the screen is 4 MB behind.
 - The end of the input ends the session at once, even if lines are still held, as they are when a

@@ -81,6 +81,10 @@ The wrapper knows the program only by the text that it prints.
 - **Pauses.** If time ends at a prompt such as `Press Enter: `, the program takes the save command
   for Enter, and only saves at the second one. That doesn't help without a `saved_message`, or at
   two pauses in a row.
+- **Backlogs.** If the session ends while lines are held and no listed prompt comes, they all go at
+  once. The program has `save_wait` from each listed prompt to the next, however briefly those
+  stand. One that throws away input which it read ahead, as `head -n1` does, loses those answers,
+  and may still confirm the second save command.
 - **Moving on.** A move lasts until a prompt comes in a section that isn't closed, and no delay ends
   it. So every prompt on the way has to be in the plan. At one that isn't, the learner can only
   quit. Every section on the way has to be in the plan too, or its questions count as the closed
@@ -142,6 +146,8 @@ Answers and saving:
   once the program has gone `save_wait` without printing or being sent anything.
 - The program is stopped only after the save command is sent. Then either `save_wait` has to pass,
   or the program has to confirm the save and prompt again after every line that it was sent.
+- A save command gives the program time to catch up, which is `save_wait` for each line that it may
+  not have come to. While that lasts and it's still behind, even a brief prompt restarts the wait.
 
 The loop that runs those rules:
 - It sends the program just the lines that the rules allow, and stops it only when they allow that.
@@ -154,9 +160,9 @@ The proofs leave two gaps:
   questions count as the last section's, so they use that one's time or are skipped with it. If a
   line is sent at a false prompt, the wrapper runs one prompt ahead for as long as more lines are
   waiting, and the save command may go a prompt early.
-- **"Sent" means queued for the program, which may not have read it yet.** A program that's still
-  working through earlier lines can be stopped unsaved when `save_wait` runs out. Only a
-  `saved_message` shows that it saved.
+- **"Sent" means queued for the program, which may not have read it yet.** That a program which
+  works through a backlog gets as far as the save is only tested. Only a `saved_message` shows that
+  it saved.
 
 ## What's only tested
 Everything that feeds those rules or acts on them: recognizing prompts, headings, requests, blank
@@ -168,7 +174,7 @@ it started, notices, reading the plan, the exit code and wording the statement.
 Whole sessions run in simulated time against a plain model, in src/model.tests. It draws the plan,
 delays, breaks, moves, returns, blank lines, lines typed ahead, false prompts and early ends. It
 checks what the program is sent, every row of the statement, and the total against the time that
-passed. Other tests draw slow programs, false prompts and forced lines to check that the save is
+passed. Other tests draw slow programs, backlogs, pauses, false prompts and forced lines to check that the save is
 finished, and draw times for `/send` to check that it costs nothing if the program takes less than
 `save_wait` over each line. They compare the times in notices with the real cut-off, and prompts,
 headings and the saved message with what a terminal shows. The scripts in test/ use real terminals,

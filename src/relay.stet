@@ -11,13 +11,9 @@ import ./plan { Plan }
 import ./program { Program }
 import ./requests
 import ./screen { Screen }
-import ./session { Ending, Session }
+import ./session { Ending, Session, settle_time }
 import ./watcher { Watcher }
 import ./wording
-
-// Output that ends like a prompt is taken for one after this much silence. A terminal delivers
-// "Ready?" and the line break after it in separate pieces.
-const settle_time = 20ms
 
 // During the session, the program is made to wait when the screen is this many bytes behind.
 const max_unwritten_bytes = 256 << 10
@@ -261,6 +257,7 @@ fn Relay.handle_output(edit self, output: [u8]) {
   may_be_behind = @session.may_be_behind and @session.accounts.has_move_on()
   if @watcher.read(output, may_be_behind) {
     @session.program_printed()
+    if @watcher.take_brief_prompt() { @session.program_showed_prompt() }
     if @watcher.has_seen_message { @session.program_confirmed_save() }
     @prompt_since = if @watcher.is_at_prompt() { @now } else { none }
   }
@@ -405,6 +402,9 @@ fn Relay.carry_out(edit self, was_echoed: Bool) {
   for notice in @session.take_notices() { @show_notice(wording.notice(notice)) }
   if @exit is not none { return }
 
+  // If the learner's own save commands go along with the wrapper's, the program has yet to confirm
+  // them. That says nothing about the answers that follow them.
+  var own_saves = 0, outdated_saves = 0
   while @session.next_line() is some(outgoing) {
     line = match outgoing {
       :answer(answer) => answer[..]
@@ -415,8 +415,15 @@ fn Relay.carry_out(edit self, was_echoed: Bool) {
     @program.send_line(line)
     @screen.show_sent(line, was_echoed)
     @watcher.end_line()
-    if outgoing is :save and @saved_message is some(message) { @watcher.look_for(message) }
     @prompt_since = none
+    if outgoing is :save {
+      @watcher.look_for_brief_prompts()
+      if @saved_message is some(message) { @watcher.look_for(message, outdated_saves) }
+    } else if line == @save_command.bytes {
+      own_saves += 1
+    } else {
+      outdated_saves = own_saves
+    }
   }
 }
 

@@ -11,6 +11,10 @@ import ./warnings
 // on.
 const move_wait = 3s
 
+// Output that ends like a prompt is taken for one after this much silence. A terminal delivers
+// "Ready?" and the line break after it in separate pieces.
+pub const settle_time = 20ms
+
 pub type Ending =
   | out_of_time(Limit)
   | quit
@@ -92,6 +96,11 @@ pub type Session {
   // How many lines were forced through by /send. Each answered a prompt that the plan doesn't list,
   // or else the program was busy, and then one more prompt comes before the save is read.
   pub readonly forced_lines: Int = 0,
+  // When the save command goes, this is `save_wait` for each line of those two kinds. A program
+  // that takes no longer over them has come to the save by the time that it runs out.
+  pub readonly catch_up_left: Duration = 0s,
+  // How many more prompts, however brief, would show that the program may have dealt with the save.
+  prompts_to_show: Int = 0,
   // The program hasn't rested at a prompt for `save_wait` since a line was forced on it, so it may
   // already have a line for each prompt that it shows.
   pub readonly may_be_behind: Bool = false,
@@ -122,7 +131,9 @@ pub type Session {
   // Only time brings the program nearer to being overdue, and only once the session has ended.
   claim every method except [pass_time] { @waited <= old @waited }
   claim if @ending is none { @waited == 0s }
-  // Likewise, only time makes it seem to be waiting at a prompt that the plan doesn't list.
+  // The time to catch up is set by a save command, and then only runs down.
+  claim every method except [pass_time, next_line] { @catch_up_left == old @catch_up_left }
+  // Only time makes the program seem to be waiting at a prompt that the plan doesn't list.
   claim every method except [pass_time] { @silence <= old @silence }
   // A /send is for a line that's already held, and opens no prompt.
   claim if @is_send_pending { not @outbox.held.is_empty() }
@@ -314,6 +325,7 @@ pub fn Session.pass_time(edit self, time: Total) {
 
   claim @waited == old @waited + if @ending is none { 0s } else { time }
   claim @silence == old @silence + time
+  claim @catch_up_left == max(old @catch_up_left - time, 0s)
   claim @may_be_behind == (old @may_be_behind and not (@is_prompting and @silence >= @save_wait))
 
   // Time alone doesn't end a session, so the relay can look for answers before it calls `enforce`.
@@ -337,6 +349,7 @@ pub fn Session.pass_time(edit self, time: Total) {
   @move_wait_left -= min(time, @move_wait_left)
   if @ending is not none { @waited += time }
   @silence += time
+  @catch_up_left -= min(time, @catch_up_left)
   if @is_prompting and @silence >= @save_wait { @may_be_behind = false }
 }
 
@@ -579,7 +592,9 @@ pub fn Session.program_prompted(edit self) {
   // Until then, each gives the program the whole of `save_wait` again.
   claim if old @save is :sent | :in_doubt {
     if old @unprompted_lines > 0 {
-      @unprompted_lines == old @unprompted_lines - 1 and @save == old @save and @waited == 0s
+      @unprompted_lines == old @unprompted_lines - 1
+        and @waited == 0s
+        and (@save == old @save or (@save is :in_doubt and @prompts_to_show == 0))
     } else if old @forced_lines > 0 {
       @forced_lines == old @forced_lines - 1 and @save is not :prompted and @waited == 0s
     } else {
@@ -594,6 +609,7 @@ pub fn Session.program_prompted(edit self) {
   } else if @unprompted_lines > 0 {
     @unprompted_lines -= 1
     @waited = 0s
+    if @prompts_to_show == 0 and @confirmation is not :missing { @save = :in_doubt }
   } else if @forced_lines > 0 {
     @forced_lines -= 1
     @waited = 0s
@@ -603,6 +619,24 @@ pub fn Session.program_prompted(edit self) {
   } else {
     @save = :prompted
   }
+}
+
+// A program that already has its next line prints on at once, so its prompt never settles. Such a
+// prompt can't be told from text that looks like one. So it's never a reason to stop the program,
+// and it's time, not a count, that limits how long prompts can put that off.
+pub fn Session.program_showed_prompt(edit self) {
+  claim @save == old @save
+  claim @waited == if old @is_catching_up() { 0s } else { old @waited }
+
+  // Prompts with no work between them count as one.
+  if @waited >= settle_time and @prompts_to_show > 0 { @prompts_to_show -= 1 }
+  if @is_catching_up() { @waited = 0s }
+}
+
+fn Session.is_catching_up(self) -> Bool {
+  @save is :sent | :in_doubt
+    and @catch_up_left > 0s
+    and (@unprompted_lines > 0 or @forced_lines > 0 or @confirmation is :missing)
 }
 
 pub fn Session.program_confirmed_save(edit self) {
@@ -791,6 +825,12 @@ pub fn Session.next_line(edit self) -> Outgoing? {
 
   // The wait for the save starts when its command goes out.
   claim if result is some(:save) { @waited == 0s }
+  claim @catch_up_left
+    == if result is some(:save) {
+      @save_wait * (@unprompted_lines + @forced_lines)
+    } else {
+      old @catch_up_left
+    }
 
   // A prompt gets whatever is due, and a program that doesn't prompt can't put off the save.
   claim if old @is_prompting and old @outbox.held.size > 0 { result is some(:answer(_)) }
@@ -821,6 +861,8 @@ pub fn Session.next_line(edit self) -> Outgoing? {
   if line is :save {
     @save = :sent
     @saves_sent += 1
+    @catch_up_left = @save_wait * (@unprompted_lines + @forced_lines)
+    @prompts_to_show = @unprompted_lines + 1
   }
 
   @is_resting = false

@@ -171,6 +171,35 @@ test "after /send, the saved message doesn't stand in for the second prompt" {
   expect session.save is :prompted
 }
 
+test "after /send, a prompt that doesn't settle still restarts the wait, but not forever" {
+  var session = saving_after_send(one_minute)
+  for _ in 0..2 {
+    session.wait(29s)
+    session.program_showed_prompt()
+    expect not session.may_stop_program()
+  }
+
+  session.wait(1s)
+  expect session.may_stop_program()
+}
+
+test "with a saved message, false prompts don't use up the time for a backlog" {
+  var session = session_for(one_minute + `, "saved_message": "Saved"`)
+  for line in ["un", "deux"] { session.answer(line) }
+  session.end(:quit)
+  session.wait(30s)
+  expect session.sent() == "un deux SAVE"
+
+  // The last prompt within the 90 seconds for three lines comes at 80.
+  for _ in 0..10 {
+    session.wait(10s)
+    session.program_showed_prompt()
+    expect session.prompt() == "" and not session.may_stop_program()
+  }
+
+  expect session.quiet_time() == 10s
+}
+
 test "an idle learner's session ends" {
   var session = session_for(`"session_limit": "1h", "idle_limit": "2m"`)
   _ = session.prompt()

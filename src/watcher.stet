@@ -96,7 +96,12 @@ pub type Watcher {
   pub readonly last_heading: Size? = none,
   // The saved message, once with each thing that may come before it.
   messages: List<List<u8>> = [],
+  // How many times it will be printed for earlier lines.
+  messages_to_skip: Int = 0,
   pub readonly has_seen_message: Bool = false,
+  // The prompts, once they're looked for anywhere in the output.
+  brief_prompts: List<List<u8>> = [],
+  has_shown_prompt: Bool = false,
   // The end of the output. It begins as a line break, since the output starts on a line of its own.
   recent: Visible = Visible { text: ['\n'] },
 }
@@ -117,7 +122,10 @@ pub fn Watcher.read(edit self, output: [u8], may_be_behind: Bool = false) -> Boo
     if not @recent.push(byte) { continue }
     has_visible_text = true
     if byte == '\n' { @look_for_heading(may_be_behind) }
-    if @messages.any(message => @recent.text.ends_with(message)) { @has_seen_message = true }
+    if @brief_prompts.any(prompt => @recent.text.ends_with(prompt)) { @has_shown_prompt = true }
+    if @messages.any(message => @recent.text.ends_with(message)) {
+      if @messages_to_skip > 0 { @messages_to_skip -= 1 } else { @has_seen_message = true }
+    }
   }
 
   @forget_old_output()
@@ -146,7 +154,8 @@ pub fn Watcher.take_heading(edit self) -> Size? { @last_heading.take() }
 // Starts to look for the saved message in the output that's still to come. It has to begin a line
 // or follow a prompt, unless it says otherwise. A program that's behind shows its prompt only after
 // the save command was sent, so nothing has ended that line.
-pub fn Watcher.look_for(edit self, message: Str) {
+pub fn Watcher.look_for(edit self, message: Str, times_to_skip: Int = 0) {
+  @messages_to_skip = times_to_skip
   (text, may_be_anywhere) = visible_message(message)
   if may_be_anywhere or text.starts_with("\n") {
     @messages = [text]
@@ -158,6 +167,15 @@ pub fn Watcher.look_for(edit self, message: Str) {
     @messages.append([concat([prompt, text]), concat([prompt, " ", text])])
   }
 }
+
+// Starts to notice each prompt, however briefly it stands. Nothing ends the line of a prompt whose
+// answer was sent already, so the next one needn't begin a line.
+pub fn Watcher.look_for_brief_prompts(edit self) {
+  @brief_prompts = @prompts.map(prompt => copy prompt[prompt.skip(0, "\n")..])
+}
+
+// Returns whether there has been such a prompt since the previous call.
+pub fn Watcher.take_brief_prompt(edit self) -> Bool { replace(edit @has_shown_prompt, false) }
 
 // What's kept has room for a prompt, a space and a heading.
 fn Watcher.forget_old_output(edit self) {
