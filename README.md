@@ -25,7 +25,7 @@ Arguments after the program's name are passed to it. Answers may also come from 
 
 Any other line is an answer. One that's typed while the program is busy is held for its next prompt.
 If the plan turns off `blank_answers`, a blank line gets only a notice. Like `/time`, it restarts
-the idle allowance, and doesn't stop the clock or end a break.
+the idle allowance, and doesn't stop the clock or end a break. Pasted text acts as if it were typed.
 
 When the time of a section with `move_on` is up, it's closed, and after 3 seconds its remaining
 questions are skipped. The move is free. An answer that's completed during it isn't sent, and a line

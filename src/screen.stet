@@ -1,4 +1,5 @@
 // Lays out what the learner sees: the program's output, with the wrapper's notices in between.
+import ./paste { PasteFilter }
 
 // A prompt is only printed again if its line is no longer than this.
 const longest_repeated_line = 4096
@@ -8,6 +9,7 @@ pub type Screen {
   // The line that the program has begun, which holds its prompt if it's waiting.
   program_line: List<u8> = [],
   is_at_line_start: Bool = true,
+  filter: PasteFilter = PasteFilter.new(),
 }
 
 pub fn Screen.new() -> Screen { Screen {} }
@@ -20,7 +22,8 @@ fn Screen.write(edit self, bytes: [u8]) {
 // Returns what has been laid out since the last call.
 pub fn Screen.take_output(edit self) -> List<u8> { replace(edit @unwritten, []) }
 
-pub fn Screen.show_output(edit self, output: [u8]) {
+pub fn Screen.show_output(edit self, printed: [u8]) {
+  output = @filter.apply(printed)
   @write(output)
   if output.cut_last('\n') is (_, some(after)) {
     @program_line = copy after

@@ -21,7 +21,7 @@ test "a terminal never marks pasted text, and otherwise shows just what the prog
   pieces: List<Piece>,
   read_size: PieceSize,
 ) {
-  output = pieces.map(piece => piece.text).join("")
+  output = pieces.map(piece => piece.text).join("") + Piece.unmark.text
   var screen = Screen.new(), direct = tui.Pane.new(40, 5, 0), relayed = tui.Pane.new(40, 5, 0)
   for chunk in output.bytes.chunks(read_size) {
     screen.show_output(chunk)
@@ -29,6 +29,12 @@ test "a terminal never marks pasted text, and otherwise shows just what the prog
     expect relayed.encode_event(:paste("deux"), 0, 0) == "deux".bytes
   }
 
-  _ = direct.push("{output}{Piece.unmark.text}")
+  _ = direct.push(output.bytes)
   expect relayed.snapshot(0) == direct.snapshot(0)
+}
+
+test "a line break inside the request doesn't hide it" {
+  var screen = Screen.new()
+  screen.show_output("\u{1b}[?\r\n2004h")
+  expect screen.take_output() == "\r\n\u{1b}[?2004l".bytes
 }
