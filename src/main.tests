@@ -886,7 +886,13 @@ test "a whole session agrees with a plain model when time is given back" (
 }
 
 test "an answer that would tie with the last look doesn't confuse the model" {
-  story = Story { questions: List.filled(143, quick), closing: 0, leaving: none }
+  story = Story {
+    questions: List.filled(143, quick),
+    closing: 0,
+    leaving: none,
+    ends_at_pause: false,
+  }
+
   compare_with_model(Terms { ..full_terms, session: 1 }, story)
 }
 

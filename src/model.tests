@@ -33,8 +33,14 @@ pub data Leaving { way: WayOut, after: Elapsed }
 
 pub type Action = type_text(Text) | send_signal | close_input
 
-// The program takes `closing` over its last piece of work, which is to save if it's asked to.
-pub data Story { questions: List<Question>, closing: Seconds, leaving: Leaving? }
+// The program takes `closing` over its last piece of work, which is to save if it's asked to. If
+// the session ends at a pause, it takes the first save command for Enter.
+pub data Story {
+  questions: List<Question>,
+  closing: Seconds,
+  leaving: Leaving?,
+  ends_at_pause: Bool,
+}
 
 // The plan's terms, in seconds.
 type Limit = Int where 1 <= it <= 150
@@ -128,6 +134,7 @@ pub data Model {
   // All that the program has to be sent.
   sent: Text = "",
   is_saved: Bool = false,
+  is_saved_twice: Bool = false,
   now: Int = 0,
   last_answer_at: Int = 0,
   was_last_skipped: Bool = false,
@@ -480,6 +487,13 @@ pub fn play(terms: Terms, story: Story) -> Model {
   for index, question in story.questions {
     if model.ask(question, "answer {index}") { continue }
     model.is_saved = true
+    if story.ends_at_pause and terms.has_saved_message {
+      model.is_saved_twice = true
+      model.send("SAVE")
+      model.prompt("Q> ")
+      model.delay(save_wait_ms - settle_ms)
+    }
+
     model.send("SAVE")
     sent_at = model.now
     model.work(story.closing * 1000)
@@ -503,10 +517,11 @@ pub fn in_tenths(ms: Int) -> Text {
   "{hours}:{(ms / 1000 % 60).zero_pad(2)}.{ms / 100 % 10}"
 }
 
-table save_outcome(is_saved: Bool, has_saved_message: Bool) -> Str {
-  false | _     => "not sent, as the program had ended"
-  true  | true  => "sent, and the program confirmed it"
-  true  | false => "sent, and the program prompted again"
+table save_outcome(is_saved: Bool, is_saved_twice: Bool, has_saved_message: Bool) -> Str {
+  false | _     | _     => "not sent, as the program had ended"
+  true  | true  | _     => "sent twice, and the program confirmed it"
+  true  | false | true  => "sent, and the program confirmed it"
+  true  | false | false => "sent, and the program prompted again"
 }
 
 // Returns the statement's rows, with one space between words.
@@ -518,7 +533,7 @@ pub fn Model.statement(self) -> List<Text> {
       + "{@breaks_taken} of {@terms.breaks?.count else 0} taken",
     "Total {in_tenths(@now)}",
     "Ended because " + (@ending else "the program ended"),
-    "Save command " + save_outcome(@is_saved, @terms.has_saved_message),
+    "Save command " + save_outcome(@is_saved, @is_saved_twice, @terms.has_saved_message),
     if @is_saved { "Program stopped" } else { "Program exited with code 0" },
   ]
 
