@@ -1,10 +1,9 @@
 # Notes
 
 ## Open questions about the spec
-- What should `give_back` do if the receiving section has less left than it received, because the
-  time was used there or its own was carried on? The ticket takes it all back, but that would
-  overdraw the section and let the same time be spent twice, against rules 3 and 4. So it gives back
-  only what it has left. If that's nothing, the section that ran out ends as usual.
+- Should a backlog go a line at a time? It goes all at once, so a program that throws away what it
+  read ahead, as `head -n1` does, loses the later answers. It then rests at a prompt, gets the
+  second save command and confirms it, so the exit code is 0. README.md gives this as a limit.
 
 ## Rules that must always hold
 1. I'm charged only while the program is waiting for me. Its delays and my approved breaks never

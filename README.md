@@ -45,7 +45,7 @@ It's a JSON file like [example/plan.json](example/plan.json). Times are written 
 | `prompts` | what the output ends with when the program is waiting. Put `\n` before one to tie it to the start of a line, or after one that ends its line | required |
 | `save_command` | the line that makes the program save | required |
 | `saved_message` | what the program prints once it has saved. Give it if you can. It has to begin a line or come straight after a prompt, and the line may go on. With three dots in front, as in `"...done"`, it's found anywhere in a line. `\n` ties either end, as for a prompt | the program has all of `save_wait` after the save command, and a prompt counts as saved |
-| `save_wait` | how long the program may take over each line, before `/send` forces another on it or once the session has ended | `"30s"` |
+| `save_wait` | how long the program may take over each line, before `/send` forces another on it or once the session has ended. It's also how long whatever it started may go on after it exits | `"30s"` |
 | `blank_answers` | whether a line that's empty, or only spaces and tabs, is an answer. If it's `false`, such a line is never sent | `true` |
 | `session_limit` | thinking time for the whole session | required |
 | `idle_limit` | thinking time without entering any line | no limit |
@@ -77,7 +77,8 @@ The wrapper knows the program only by the text that it prints.
   printing after one, that time is refunded, unless an answer or a deadline came first. So a false
   prompt can cost the learner time, and even end the session. So can `/send`, if the program works
   in silence for longer than `save_wait`. Without a `saved_message`, a false prompt can also pass
-  for an acknowledged save. Choose a message that only a successful save command prints.
+  for an acknowledged save. Under any plan, one at which a line is sent can cut the save short.
+  Choose a message that only a successful save command prints.
 - **Pauses.** If time ends at a prompt such as `Press Enter: `, the program takes the save command
   for Enter, and only saves at the second one. That doesn't help without a `saved_message`, or at
   two pauses in a row.
@@ -138,8 +139,8 @@ Sections:
 Answers and saving:
 - Until the session ends, and outside a move, each line is accepted unchanged as an answer, unless
   it's a request or a blank line that the plan turns off. Those don't answer an open prompt.
-- Answers are sent once each, in order. The save command is sent only after all of them, and no other
-  line is sent after it. If the program ends first, the rest aren't sent.
+- Answers are sent once each, in order. The save command is sent only after all of them, and no
+  other line is sent after it. If the program ends first, the rest aren't sent.
 - The save command goes at most twice. The second goes just when `save_wait` has run out without the
   plan's `saved_message`, while the program rests at a prompt. The wait then starts again.
 - Until the session ends, a line goes without a prompt only after `/send`, one for each, and only
@@ -151,6 +152,7 @@ Answers and saving:
 
 The loop that runs those rules:
 - It sends the program just the lines that the rules allow, and stops it only when they allow that.
+- If the program ends by itself, what it left running isn't stopped until `save_wait` has passed.
 - Once the session has ended, it never makes the program wait for a slow screen.
 - The accounts grow by exactly the time between its readings of the clock, for the first 30 years.
 - It looks for waiting answers before it acts on a deadline. What it finds is only tested.
@@ -172,12 +174,13 @@ it started, notices, reading the plan, the exit code and wording the statement.
 [REVIEWS.md](REVIEWS.md) lists the bugs that reviews found there.
 
 Whole sessions run in simulated time against a plain model, in src/model.tests. It draws the plan,
-delays, breaks, moves, returns, blank lines, lines typed ahead, false prompts and early ends. It
-checks what the program is sent, every row of the statement, and the total against the time that
-passed. Other tests draw slow programs, backlogs, pauses, false prompts and forced lines to check that the save is
-finished, and draw times for `/send` to check that it costs nothing if the program takes less than
-`save_wait` over each line. They compare the times in notices with the real cut-off, and prompts,
-headings and the saved message with what a terminal shows. The scripts in test/ use real terminals,
-real signals, large inputs and a wrapper that's held up again and again.
+delays, breaks, moves, returns, blank lines, lines typed ahead, false prompts, pauses and early
+ends. It checks what the program is sent, every row of the statement, and the total against the time
+that passed. Other tests draw slow programs, backlogs, pauses, false prompts and forced lines to
+check that the save is finished, and draw times for `/send` to check that it costs nothing if the
+program takes less than `save_wait` over each line. They compare the times in notices with the real
+cut-off, and prompts, headings and the saved message with what a terminal shows. The scripts in
+test/ use real terminals, real signals, helper processes, pasted text, large inputs and a wrapper
+that's held up again and again.
 
 That an index or a time stays in range is checked at run time.

@@ -1,5 +1,7 @@
 # Reviews
 
+Bugs 1 and 2 of each review below have since been fixed. The others are open.
+
 ## 2027-01-07, at fe4d65e
 I ran the built program through pipes, pseudo-terminals and tmux, and found five bugs.
 
