@@ -140,7 +140,9 @@ def the_program_is_not_held_up_by(step):
 
 
 def a_suspended_program_can_act_on_sigterm():
-    session = Session("trap 'echo done > results' TERM; kill -STOP $$", "/quit\n", save_wait="1s")
+    session = Session(
+        "trap 'echo done > results' TERM; printf 'Answer? '; read -r _; kill -STOP $$",
+        "/quit\n", save_wait="1s")
     session.finish(1, "stopped")
     assert session.read("results") == "done\n", session
 
