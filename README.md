@@ -104,6 +104,20 @@ The wrapper knows the program only by the text that it prints.
   held until `/send`. Leave it on if the program ever asks for Enter alone.
 - **Long answers.** At a terminal, Linux cuts an answer at 4,095 bytes, without a warning. A pipe
   has no limit.
+- **Many held lines.** With 1,000 lines held, the end of the input isn't noticed.
+- **Text that isn't matched.** A no-break space isn't ignored as spacing, nor is a window title in
+  the form that tmux uses. An accented prompt that's printed in Latin-1 isn't matched.
+- **Very short prompts.** One such as `": "` can let an error pass for the saved message, as in
+  `Error: Saved work could not be written`.
+- **The last section.** `move_on` in the last section can take the program to its end unsaved, as it
+  does in the sample.
+- **Keys and signals.** Ctrl-Z drops a half-typed line, and suspends a script that started the
+  wrapper. SIGUSR1 ends the session unsaved, as SIGKILL does.
+- **The clock.** Ctrl-S before a prompt gives free time, as does output after a real prompt. On a
+  slow line, the clock can start before the prompt shows.
+- **Cleared screens.** A prompt whose line clears the screen wipes the reply to `/time`.
+- **Programs that don't suit the wrapper** are those that take single keys, wait for a carriage
+  return, lay out the whole screen, ask where the cursor is or read passwords.
 
 ## What's proved
 These hold for the session's rules, in any order of events.
@@ -171,7 +185,6 @@ Everything that feeds those rules or acts on them: recognizing prompts, headings
 lines and the saved message, noticing output, splitting the input into lines, dropping what's typed
 as a move ends, waking on time, writing the lines to the program, signals, keeping track of what
 it started, notices, reading the plan, the exit code and wording the statement.
-[REVIEWS.md](REVIEWS.md) lists the bugs that reviews found there.
 
 Whole sessions run in simulated time against a plain model, in src/model.tests. It draws the plan,
 delays, breaks, moves, returns, blank lines, lines typed ahead, false prompts, pauses and early
