@@ -9,6 +9,7 @@ import subprocess
 import tempfile
 import termios
 import time
+from concurrent.futures import ThreadPoolExecutor
 from pathlib import Path
 
 # How many seconds to wait for something that should happen.
@@ -34,9 +35,11 @@ class Session:
 
     patience = PATIENCE
 
-    def __init__(self, terms):
+    def __init__(self, terms, files=None):
         self.folder = Path(tempfile.mkdtemp(dir="."))
         self.write("plan", json.dumps({**USUAL_TERMS, **terms}))
+        for name, text in (files or {}).items():
+            self.write(name, text)
 
     def start(self, command, **options):
         self.command = command
@@ -64,6 +67,25 @@ class Session:
         """Checks the exit code, and that any process that's named in the file `pid` is gone."""
         assert self.process.wait(self.patience) == code, (self.process.returncode, self)
         assert not any(os.path.exists(f"/proc/{pid}") for pid in self.lines("pid")), self
+
+
+class PipedSession(Session):
+    """A session that reads from a pipe, and writes to the files `out` and `err`."""
+
+    def __init__(self, command, files=None, **terms):
+        super().__init__(terms, files)
+        with open(self.folder / "out", "w") as out, open(self.folder / "err", "w") as err:
+            self.start(command, stdin=subprocess.PIPE, stdout=out, stderr=err)
+
+    def __repr__(self):
+        return f"{self.command}\n{self.read('out')[-1500:]}\n{self.read('err')}"
+
+    def type(self, keys):
+        self.process.stdin.write(keys.encode())
+        self.process.stdin.flush()
+
+    def wait_for(self, text):
+        self.wait_until(repr(text), lambda: text in self.read("out"))
 
 
 class TerminalSession(Session):
@@ -116,3 +138,8 @@ def run_case(case):
 def run_in_turn(cases):
     for case in cases:
         run_case(case)
+
+
+def run_side_by_side(cases):
+    with ThreadPoolExecutor(6) as pool:
+        list(pool.map(run_case, cases))

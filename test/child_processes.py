@@ -1,17 +1,11 @@
 #!/usr/bin/env python3
-"""Checks what becomes of the processes that an exercise starts, under the built $PROGRAM."""
+"""Checks what becomes of the program's own process, and of the helpers that it starts."""
 import itertools
-import json
-import os
 import re
 import signal
-import subprocess
-import tempfile
 import time
-from concurrent.futures import ThreadPoolExecutor
-from pathlib import Path
 
-PATIENCE = 30
+from harness import PipedSession, bash, run_side_by_side
 
 # The ways to start helper.sh: in the program's group, in another group, in another session, as an
 # orphan, and below another helper.
@@ -42,38 +36,15 @@ echo $$ > pid
 """
 
 
-class Session:
-    def __init__(self, exercise, typed="", work="", save_wait="2m"):
-        self.folder = Path(tempfile.mkdtemp(dir="."))
-        (self.folder / "helper.sh").write_text(HELPER + work)
-        (self.folder / "plan").write_text(json.dumps({
-            "prompts": ["Answer? "], "save_command": "SAVE", "saved_message": "Saved.",
-            "session_limit": "1m", "save_wait": save_wait}))
-        with open(self.folder / "screen", "w") as screen:
-            self.process = subprocess.Popen(
-                [os.environ["PROGRAM"], "--plan", "plan", "bash", "-c", exercise],
-                cwd=self.folder, stdin=subprocess.PIPE, stdout=screen, bufsize=0)
-        self.exercise = exercise
-        self.process.stdin.write(typed.encode())
+def start_session(script, typed="", work="", save_wait="2m"):
+    session = PipedSession(bash(script), files={"helper.sh": HELPER + work}, save_wait=save_wait)
+    session.type(typed)
+    return session
 
-    def __repr__(self):
-        return f"{self.exercise}\n{self.read('signals')}\n{self.read('screen')[-1500:]}"
 
-    def read(self, name):
-        path = self.folder / name
-        return path.read_text() if path.exists() else ""
-
-    def wait_for(self, text):
-        deadline = time.monotonic() + PATIENCE
-        while text not in self.read("screen"):
-            assert time.monotonic() < deadline, self
-            time.sleep(0.01)
-
-    def finish(self, code, outcome):
-        assert self.process.wait(PATIENCE) == code, self
-        self.process.stdin.close()
-        assert re.search(f"Program +{outcome}\n", self.read("screen")), self
-        assert not any(os.path.exists(f"/proc/{pid}") for pid in self.read("pid").split()), self
+def expect_end(session, code, outcome):
+    session.finish(code)
+    assert re.search(f"Program +{outcome}\n", session.read("out")), session
 
 
 def exercise(start, end):
@@ -83,18 +54,18 @@ def exercise(start, end):
 def a_helper_finishes_undisturbed_and_for_free(start, end):
     last_step, typed, code, outcome = end
     work = "sleep 1; printf 'Answer? '; sleep 0.5; seq 30000 && echo done > results"
-    session = Session(exercise(start, last_step), typed, work)
+    session = start_session(exercise(start, last_step), typed, work)
     # That takes far less than save_wait.
-    session.finish(code, outcome)
+    expect_end(session, code, outcome)
     assert session.read("results") == "done\n" and session.read("signals") == "", session
-    assert re.search(r"Thinking +0:00\.0 .*\n +Program delays +0:(?!00)", session.read("screen"))
+    assert re.search(r"Thinking +0:00\.0 .*\n +Program delays +0:(?!00)", session.read("out"))
 
 
 def a_helper_that_goes_on_gets_sigterm_and_then_sigkill(start, typed=""):
-    session = Session(
+    session = start_session(
         exercise(start, "printf 'Answer? '; sleep 0.3; echo $EPOCHREALTIME > ended"), typed,
         work="for _ in {1..600}; do sleep 0.1; done", save_wait="1s")
-    session.finish(0, "exited with code 0")
+    expect_end(session, 0, "exited with code 0")
     ended_at = float(session.read("ended"))
     kind, signaled_at = session.read("signals").split()
     assert kind == "TERM" and float(signaled_at) >= ended_at + 1, session
@@ -102,65 +73,62 @@ def a_helper_that_goes_on_gets_sigterm_and_then_sigkill(start, typed=""):
 
 
 def a_helper_of_a_program_that_is_stopped_gets_two_seconds(start):
-    session = Session(
+    session = start_session(
         exercise(start, "while printf 'Answer? '; read -r _; do echo Saved.; done"), "/quit\n",
         "until test -s signals; do sleep 0.1; done; sleep 0.3; echo done > results; sleep 60")
-    session.finish(0, "stopped")
+    expect_end(session, 0, "stopped")
     assert session.read("signals").split()[::2] == ["TERM"], session
     assert session.read("results") == "done\n", session
 
 
 def the_learner_cannot_cut_the_wait_short():
     work = "until test -f go; do sleep 0.1; done; sleep 0.5; echo done > results"
-    session = Session(exercise(STARTS[0], "seq 30000"), work=work)
+    session = start_session(exercise(STARTS[0], "seq 30000"), work=work)
     session.wait_for("\n30000\n[The session is over: the program ended.]")
     session.process.send_signal(signal.SIGTERM)
-    session.process.stdin.write(b"/quit\nlate\n")
+    session.type("/quit\nlate\n")
     session.wait_for("came after the session ended")
-    (session.folder / "go").touch()
-    session.finish(-signal.SIGTERM, "exited with code 0")
+    session.write("go")
+    expect_end(session, -signal.SIGTERM, "exited with code 0")
     assert session.read("results") == "done\n" and session.read("signals") == "", session
 
 
 def the_wait_begins_at_the_exit_and_not_at_the_save_command():
     last_step = "printf 'Answer? '; read -r _; sleep 2; touch go; echo Saved."
     work = "until test -f go; do sleep 0.1; done; sleep 2.2; echo done > results"
-    session = Session(exercise(STARTS[0], last_step), "/quit\n", work, save_wait="4s")
-    session.finish(0, "exited with code 0")
+    session = start_session(exercise(STARTS[0], last_step), "/quit\n", work, save_wait="4s")
+    expect_end(session, 0, "exited with code 0")
     assert session.read("results") == "done\n" and session.read("signals") == "", session
 
 
 def the_program_leads_a_group_that_has_its_terminal():
     ask = "printf 'Answer? ' > /dev/tty; read -r line < /dev/tty"
-    Session(f"{ask}; kill -0 -- -$$ && test $line = un", "un\n").finish(0, "exited with code 0")
+    session = start_session(f"{ask}; kill -0 -- -$$ && test $line = un", "un\n")
+    expect_end(session, 0, "exited with code 0")
 
 
 def the_program_is_not_held_up_by(step):
-    Session(step).finish(0, "exited with code 0")
+    expect_end(start_session(step), 0, "exited with code 0")
 
 
 def a_suspended_program_can_act_on_sigterm():
-    session = Session(
+    session = start_session(
         "trap 'echo done > results' TERM; printf 'Answer? '; read -r _; kill -STOP $$",
         "/quit\n", save_wait="1s")
-    session.finish(1, "stopped")
+    expect_end(session, 1, "stopped")
     assert session.read("results") == "done\n", session
 
 
-CASES = [
+run_side_by_side([
     *itertools.product([a_helper_finishes_undisturbed_and_for_free], STARTS, ENDS),
     *itertools.product([a_helper_that_goes_on_gets_sigterm_and_then_sigkill], STARTS),
     *itertools.product([a_helper_of_a_program_that_is_stopped_gets_two_seconds], STARTS),
     # The program leaves more unread than its terminal holds.
-    [a_helper_that_goes_on_gets_sigterm_and_then_sigkill, STARTS[0], "a" * 300_000 + "\n"],
-    [the_learner_cannot_cut_the_wait_short],
-    [the_wait_begins_at_the_exit_and_not_at_the_save_command],
-    [the_program_leads_a_group_that_has_its_terminal],
-    [the_program_is_not_held_up_by, "kill -TSTP 0"],
-    [the_program_is_not_held_up_by, "orphan=$(sleep 0.2 & echo $!); tail -f --pid $orphan plan"],
-    [a_suspended_program_can_act_on_sigterm],
-]
-
-with ThreadPoolExecutor(6) as pool:
-    for outcome in [pool.submit(*case) for case in CASES]:
-        outcome.result()
+    (a_helper_that_goes_on_gets_sigterm_and_then_sigkill, STARTS[0], "a" * 300_000 + "\n"),
+    the_learner_cannot_cut_the_wait_short,
+    the_wait_begins_at_the_exit_and_not_at_the_save_command,
+    the_program_leads_a_group_that_has_its_terminal,
+    (the_program_is_not_held_up_by, "kill -TSTP 0"),
+    (the_program_is_not_held_up_by, "orphan=$(sleep 0.2 & echo $!); tail -f --pid $orphan plan"),
+    a_suspended_program_can_act_on_sigterm,
+])
