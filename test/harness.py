@@ -22,6 +22,14 @@ USUAL_TERMS = {
 CONFIRMED = "sent, and the program confirmed it"
 
 
+def two_sections(first_limit="20s", line="PASS", at_most=3):
+    """Returns a plan's sections A and B, of which the first has a `move_on`."""
+    move_on = {"line": line, "at_most": at_most}
+    return [
+        {"name": "A", "heading": "PART 1", "limit": first_limit, "move_on": move_on},
+        {"name": "B", "heading": "PART 2", "limit": "1m"}]
+
+
 def bash(script):
     return ["bash", "-c", script]
 
@@ -70,12 +78,12 @@ class Session:
 
 
 class PipedSession(Session):
-    """A session that reads from a pipe, and writes to the files `out` and `err`."""
+    """A session with no terminal. It writes to the files `out` and `err`."""
 
-    def __init__(self, command, files=None, **terms):
+    def __init__(self, command, files=None, stdin=subprocess.PIPE, **terms):
         super().__init__(terms, files)
         with open(self.folder / "out", "w") as out, open(self.folder / "err", "w") as err:
-            self.start(command, stdin=subprocess.PIPE, stdout=out, stderr=err)
+            self.start(command, stdin=stdin, stdout=out, stderr=err)
 
     def __repr__(self):
         return f"{self.command}\n{self.read('out')[-1500:]}\n{self.read('err')}"
@@ -86,6 +94,19 @@ class PipedSession(Session):
 
     def wait_for(self, text):
         self.wait_until(repr(text), lambda: text in self.read("out"))
+
+    def expect_shown(self, text):
+        assert text in self.read("out"), f"expected {text!r}: {self}"
+
+
+def run_to_end(command, answers, code, **options):
+    """Runs a whole session on a file of answers, and checks its exit code."""
+    with tempfile.TemporaryFile(dir=".") as file:
+        file.write(answers.encode())
+        file.seek(0)
+        session = PipedSession(command, stdin=file, **options)
+    session.finish(code)
+    return session
 
 
 class TerminalSession(Session):

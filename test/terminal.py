@@ -6,7 +6,7 @@ import signal
 import termios
 import time
 
-from harness import TerminalSession, run_in_turn, sh
+from harness import TerminalSession, run_in_turn, sh, two_sections
 
 # Appends each line that it gets to the file `received`. A line may make it slow or noisy.
 EXERCISE = r"""
@@ -188,10 +188,7 @@ def a_runaway_program_that_ignores_sigterm_is_stopped():
 
 
 def in_a_section_that_moves_on():
-    move_on = {"line": "PASS", "at_most": 1}
-    session = at_first_prompt(session_limit="5m", sections=[
-        {"name": "A", "heading": "PART 1", "limit": "3s", "move_on": move_on},
-        {"name": "B", "heading": "PART 2", "limit": "1m"}])
+    session = at_first_prompt(session_limit="5m", sections=two_sections("3s", at_most=1))
     session.type("start\n")
     session.expect("A: you have")
     return session
