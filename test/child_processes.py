@@ -5,7 +5,7 @@ import re
 import signal
 import time
 
-from harness import PipedSession, bash, run_side_by_side
+from harness import PipedSession, bash, run_side_by_side, run_to_end
 
 # The ways to start helper.sh: in the program's group, in another group, in another session, as an
 # orphan, and below another helper.
@@ -72,6 +72,14 @@ def a_helper_that_goes_on_gets_sigterm_and_then_sigkill(start, typed=""):
     assert time.time() >= ended_at + 3, session
 
 
+def a_helper_that_outlasts_save_wait_after_a_save_can_end_at_sigterm():
+    script = """
+        (trap "echo TERM > signal; exit" TERM; sleep 8 & wait) &
+        printf "Answer? "; read -r line; echo Saved."""
+    session = run_to_end(bash(script), "", 0, save_wait="1s")
+    assert session.read("signal") == "TERM\n", session
+
+
 def a_helper_of_a_program_that_is_stopped_gets_two_seconds(start):
     session = start_session(
         exercise(start, "while printf 'Answer? '; read -r _; do echo Saved.; done"), "/quit\n",
@@ -125,6 +133,7 @@ run_side_by_side([
     *itertools.product([a_helper_of_a_program_that_is_stopped_gets_two_seconds], STARTS),
     # The program leaves more unread than its terminal holds.
     (a_helper_that_goes_on_gets_sigterm_and_then_sigkill, STARTS[0], "a" * 300_000 + "\n"),
+    a_helper_that_outlasts_save_wait_after_a_save_can_end_at_sigterm,
     the_learner_cannot_cut_the_wait_short,
     the_wait_begins_at_the_exit_and_not_at_the_save_command,
     the_program_leads_a_group_that_has_its_terminal,

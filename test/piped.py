@@ -3,6 +3,23 @@
 from harness import CONFIRMED, PipedSession, bash, run_side_by_side, run_to_end, two_sections
 
 
+def requests_never_reach_the_program_and_other_lines_do():
+    exercise = bash(r"""
+        while printf "Answer? "; IFS= read -r line; do
+          printf "%s\n" "$line" >> received
+          if [ "$line" = SAVE ]; then echo Saved.; fi
+        done""")
+    typed = "un\r\n/time\n/kæt/\n/break\n/resume\n /quit\ndeux"
+    session = run_to_end(exercise, typed, 0, save_wait="3s", breaks={"count": 1, "length": "1m"})
+    assert session.lines("received") == ["un", "/kæt/", " /quit", "deux", "SAVE"], session
+
+
+def a_program_that_fails_before_it_prompts_is_reported():
+    session = run_to_end(bash("sleep 1; exit 7"), "un\ndeux\n", 1, save_wait="5s")
+    session.expect_shown("exited with code 7")
+    session.expect_shown("Never asked for  2 lines")
+
+
 def send_waits_for_a_prompt_that_comes_in_time():
     exercise = bash("""
         sleep 0.5
@@ -47,6 +64,12 @@ def the_save_is_finished_though_a_false_prompt_put_the_wrapper_ahead():
         done""")
     session = run_to_end(exercise, "un\ndeux\n/quit\n", 0, saved_message=None, save_wait="3s")
     assert session.read("saved") == "un\ndeux\nSAVE\n", session
+
+
+def a_program_that_hangs_does_not_acknowledge_the_save():
+    exercise = bash("printf 'Answer? '; read -r line; sleep 8")
+    session = run_to_end(exercise, "", 1, saved_message=None, save_wait="1s")
+    session.expect_shown("sent, but NOT ACKNOWLEDGED in time")
 
 
 def always_replying(reply, first_step="true"):
@@ -116,6 +139,17 @@ def a_backlog_is_saved_though_no_prompt_stands_for_long():
     run_to_end(exercise, "Ann\n1\n2\n3\n4\n5\n6\n7\n8\n", 0, save_wait="1s").expect_shown(CONFIRMED)
 
 
+def an_earlier_save_in_a_backlog_does_not_confirm_the_last():
+    exercise = bash("""
+        printf "Your name? "; read -r name
+        reply=Saved.
+        while printf "Answer? "; read -r line; do
+          if [ "$line" = SAVE ]; then echo "$reply"; reply="Disk full"; else echo Right.; fi
+        done""")
+    session = run_to_end(exercise, "Ann\nSAVE\nun\n", 1, save_wait="1s")
+    session.expect_shown("sent twice, but NOT CONFIRMED")
+
+
 def a_helper_writes_the_answers_after_the_program_has_exited():
     exercise = bash("""
         exec 3> >(sorted=$(sort); sleep 0.3; echo "$sorted" > results)
@@ -128,10 +162,13 @@ def a_helper_writes_the_answers_after_the_program_has_exited():
 
 
 run_side_by_side([
+    requests_never_reach_the_program_and_other_lines_do,
+    a_program_that_fails_before_it_prompts_is_reported,
     send_waits_for_a_prompt_that_comes_in_time,
     blank_lines_that_are_turned_off_never_reach_the_program,
     next_is_refused_before_the_first_prompt,
     the_save_is_finished_though_a_false_prompt_put_the_wrapper_ahead,
+    a_program_that_hangs_does_not_acknowledge_the_save,
     an_error_that_contains_the_saved_message_does_not_confirm_the_save,
     an_overdue_program_can_confirm_straight_after_its_first_prompt,
     a_saved_message_with_dots_is_found_inside_a_line,
@@ -139,5 +176,6 @@ run_side_by_side([
     a_pause_that_takes_the_save_command_for_enter_gets_a_second,
     there_is_no_third_save_command,
     a_backlog_is_saved_though_no_prompt_stands_for_long,
+    an_earlier_save_in_a_backlog_does_not_confirm_the_last,
     a_helper_writes_the_answers_after_the_program_has_exited,
 ])

@@ -10,9 +10,17 @@ def help_shows_the_usage():
     assert b"usage" in subprocess.check_output([os.environ["PROGRAM"], "--help"])
 
 
-def a_missing_program_is_refused():
+def arguments_after_the_name_reach_the_program_unchanged():
+    arguments = ["--lead", "--", "", "a b", "--plan=x", "--help"]
+    files = {"quiz.sh": r'printf "%s\n" "$@" > arguments'}
+    session = run_to_end(["bash", "quiz.sh", *arguments], "", 0, files=files)
+    assert session.lines("arguments") == arguments, session
+
+
+def a_missing_program_is_refused_by_name():
     session = run_to_end(["./no_such_quiz"], "", 2)
-    assert "no such file or folder" in session.read("err"), session
+    assert "no_such_quiz: no such file or folder" in session.read("err"), session
+    assert session.read("out") == "", session
 
 
 def a_bad_field_is_refused_by_name(name, terms):
@@ -22,7 +30,9 @@ def a_bad_field_is_refused_by_name(name, terms):
 
 run_side_by_side([
     help_shows_the_usage,
-    a_missing_program_is_refused,
+    arguments_after_the_name_reach_the_program_unchanged,
+    a_missing_program_is_refused_by_name,
+    (a_bad_field_is_refused_by_name, "idle_limt", {"idle_limt": "30s"}),
     (a_bad_field_is_refused_by_name, "blank_answers", {"blank_answers": "no"}),
     (a_bad_field_is_refused_by_name, "move_on", {"sections": two_sections(line="SAVE")}),
     (a_bad_field_is_refused_by_name, "move_on",
