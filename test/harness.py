@@ -78,12 +78,12 @@ class Session:
 
 
 class PipedSession(Session):
-    """A session with no terminal. It writes to the files `out` and `err`."""
+    """A session with no terminal. By default, it writes to the files `out` and `err`."""
 
-    def __init__(self, command, files=None, stdin=subprocess.PIPE, **terms):
+    def __init__(self, command, files=None, stdin=subprocess.PIPE, stdout=None, **terms):
         super().__init__(terms, files)
         with open(self.folder / "out", "w") as out, open(self.folder / "err", "w") as err:
-            self.start(command, stdin=stdin, stdout=out, stderr=err)
+            self.start(command, stdin=stdin, stdout=stdout or out, stderr=err)
 
     def __repr__(self):
         return f"{self.command}\n{self.read('out')[-1500:]}\n{self.read('err')}"
