@@ -8,35 +8,39 @@ const changed = tasks.Notify.new()
 
 pub data Status { unwritten_bytes: Int = 0, is_lost: Bool = false }
 
-pub shared port Display = Backlog { add, close, status, next, finish_write }
+pub shared port Display = OutputQueue { add, close, status, next, finish_write }
 
-pub type Backlog { queued: List<u8> = [], progress: Status = Status {}, is_closed: Bool = false }
+pub type OutputQueue {
+  queued: List<u8> = [],
+  progress: Status = Status {},
+  is_closed: Bool = false,
+}
 
-pub fn Backlog.new() -> Backlog { Backlog {} }
+pub fn OutputQueue.new() -> OutputQueue { OutputQueue {} }
 
 // Once the screen is lost, there's nobody to keep output for.
-pub fn Backlog.add(edit self, bytes: [u8]) {
+pub fn OutputQueue.add(edit self, bytes: [u8]) {
   if bytes.is_empty() or @progress.is_lost { return }
   @queued.extend(bytes)
   @progress.unwritten_bytes += bytes.size
   changed.wake_all()
 }
 
-pub fn Backlog.close(edit self) {
+pub fn OutputQueue.close(edit self) {
   @is_closed = true
   changed.wake_all()
 }
 
-pub fn Backlog.status(self) -> Status { @progress }
+pub fn OutputQueue.status(self) -> Status { @progress }
 
 // Returns none if there's nothing to write yet, and no bytes if there never will be.
-pub fn Backlog.next(edit self) -> List<u8>? {
+pub fn OutputQueue.next(edit self) -> List<u8>? {
   if @queued.is_empty() and not @is_closed { return none }
   replace(edit @queued, [])
 }
 
 // `count` is none if the write failed.
-pub fn Backlog.finish_write(edit self, count: Int?) {
+pub fn OutputQueue.finish_write(edit self, count: Int?) {
   if count is some(bytes) {
     @progress.unwritten_bytes -= bytes
   } else {

@@ -63,7 +63,7 @@ fn main() -> u8 {
   terms = plan.parse(source) catch e { return report_error(2, "{options.plan.text()}: {e}") }
 
   command = leader_command(options)
-  with Display = display.Backlog.new() {
+  with Display = display.OutputQueue.new() {
     (exit_code, _) = tasks.all(
       () => {
         code = run(terms, command) catch e {

@@ -43,16 +43,16 @@ pub data Story {
 }
 
 // The plan's terms, in seconds.
-type Limit = Int where 1 <= it <= 150
+type LimitSeconds = Int where 1 <= it <= 150
 type BreakCount = Int where 0 <= it <= 2
 type SkipCount = Int where 1 <= it <= 6
-pub data SectionTerms { limit: Limit, cap: Seconds, skips: SkipCount? }
-pub data BreakTerms { count: BreakCount, length: Limit }
+pub data SectionTerms { limit: LimitSeconds, cap: Seconds, skips: SkipCount? }
+pub data BreakTerms { count: BreakCount, length: LimitSeconds }
 type AllSectionTerms = List<SectionTerms> where it.size <= 3
 
 pub data Terms {
-  session: Limit,
-  idle: Limit?,
+  session: LimitSeconds,
+  idle: LimitSeconds?,
   breaks: BreakTerms?,
   sections: AllSectionTerms,
   has_saved_message: Bool,

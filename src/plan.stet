@@ -25,11 +25,11 @@ pub Span is FromText {
   }
 }
 
-pub type Limit = Span where it.length > 0s, "must be more than 0s"
+pub type PositiveSpan = Span where it.length > 0s, "must be more than 0s"
 
 // Text to look for in the output. A line break at either end ties it to that end of a line.
 type Cue = Text where has_visible_text(it), "can't be blank"
-type Message = Text where not is_blank(watcher.visible_message(it).0), "can't be blank"
+type Message = Text where not has_only_line_breaks(watcher.visible_message(it).0), "can't be blank"
 type Prompts = List<Cue> where not it.is_empty(), "needs at least one prompt"
 type Line = Text where has_visible_text(it) and not it.contains("\n"), "must be one line of text"
 
@@ -46,7 +46,7 @@ pub data Section is Json {
   name: Line,
   // The line that the program prints when it comes to this section.
   heading: Line,
-  limit: Limit,
+  limit: PositiveSpan,
   // The most time that may be carried into this section.
   carry_cap: Span = Span { length: 0s },
   // Without it, the session ends when this section's time runs out.
@@ -56,7 +56,7 @@ pub data Section is Json {
 type Sections = List<Section> where has_distinct_headings(it), "can't repeat a heading"
 
 // The breaks that the institute approves: how many, and how long each may be.
-pub data Breaks is Json { count: Size, length: Limit }
+pub data Breaks is Json { count: Size, length: PositiveSpan }
 
 pub data Plan is Json {
   prompts: Prompts,
@@ -64,29 +64,29 @@ pub data Plan is Json {
   // What the program prints once it has saved. Without it, the program has all of `save_wait`.
   saved_message: Message? = none,
   // How long the program may take over each line, after /send or once the session has ended.
-  save_wait: Limit = Span { length: 30s },
+  save_wait: PositiveSpan = Span { length: 30s },
   // Whether a blank line is sent to the program. Some programs skip one without prompting again.
   blank_answers: Bool = true,
-  session_limit: Limit,
-  idle_limit: Limit? = none,
+  session_limit: PositiveSpan,
+  idle_limit: PositiveSpan? = none,
   breaks: Breaks? = none,
   // A warning is given when this much is left of an allowance.
-  warnings: List<Limit> = [Span { length: 1m }, Span { length: 10s }],
+  warnings: List<PositiveSpan> = [Span { length: 1m }, Span { length: 10s }],
   sections: Sections = [],
   // Whether a section that runs out gets back the time that was carried out of it.
   give_back: Bool = false,
 }
   where not skip_lines(sections).has(save_command), "a move_on line can't be the save command",
-    blank_answers or not skip_lines(sections).any(line => requests.is_blank(line)),
+    blank_answers or not skip_lines(sections).any(line => requests.is_blank_line(line)),
     "a move_on line can't be blank while blank_answers is false"
 
 fn skip_lines(sections: [Section]) -> List<Text> {
   sections.filter_map(section => section.move_on?.line)
 }
 
-fn is_blank(visible: [u8]) -> Bool { visible.all(byte => byte == '\n') }
+fn has_only_line_breaks(visible: [u8]) -> Bool { visible.all(byte => byte == '\n') }
 
-fn has_visible_text(text: Str) -> Bool { not is_blank(watcher.visible_text(text)) }
+fn has_visible_text(text: Str) -> Bool { not has_only_line_breaks(watcher.visible_text(text)) }
 
 fn has_distinct_headings(sections: [Section]) -> Bool {
   Set.of(sections.map(section => watcher.visible_text(section.heading))).size == sections.size

@@ -235,7 +235,7 @@ fn Relay.read_clock(edit self) {
 
 fn Relay.handle_program(edit self) {
   // A program whose output isn't being read may be in the middle of printing.
-  if @is_output_paused { @session.break_silence() }
+  if @is_output_paused { @session.note_any_output() }
 
   while @program.next_event() is some(event) {
     match event {
@@ -251,7 +251,7 @@ fn Relay.handle_program(edit self) {
 
 fn Relay.handle_output(edit self, output: [u8]) {
   @show_output(output)
-  @session.break_silence()
+  @session.note_any_output()
 
   // If a heading were missed, a move would go on to skip that section's questions.
   may_be_behind = @session.may_be_behind and @session.accounts.has_move_on()

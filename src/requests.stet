@@ -10,11 +10,11 @@ pub table Request | word: Str? {
   blank           | none
 }
 
-pub fn is_blank(line: [u8]) -> Bool { line.all(byte => byte is ' ' | '\t') }
+pub fn is_blank_line(line: [u8]) -> Bool { line.all(byte => byte is ' ' | '\t') }
 
 // Any other line is an answer, even if it begins with a slash, as a pronunciation does.
 pub fn parse(line: [u8], blank_answers: Bool) -> Request? {
-  if not blank_answers and is_blank(line) { return :blank }
+  if not blank_answers and is_blank_line(line) { return :blank }
   for request in Request.all {
     if request.word is some(word) and line.trim_end() == word.bytes { return request }
   }

@@ -487,12 +487,13 @@ fn Session.give_back(edit self) {
   }
 
   // Another limit may now come first, and the section's hid its warnings.
-  if warnings.overdue_for_idle(@warning_times, @accounts) is some(left) {
-    @notices.push(:warning(:idle, left))
-  }
+  @give_missed_warning(:idle, used: @accounts.idle)
+  @give_missed_warning(:session, used: @accounts.thinking)
+}
 
-  if warnings.overdue_for_session(@warning_times, @accounts) is some(left) {
-    @notices.push(:warning(:session, left))
+fn Session.give_missed_warning(edit self, limit: Limit, used: Duration) {
+  if warnings.missed(@warning_times, @accounts, limit, used) is some(left) {
+    @notices.push(:warning(limit, left))
   }
 }
 
@@ -515,7 +516,7 @@ pub fn Session.end(edit self, reason: Ending) {
 }
 
 // Any output shows that the program is busy, even if a reader would see none of it.
-pub fn Session.break_silence(edit self) {
+pub fn Session.note_any_output(edit self) {
   claim @silence == 0s
 
   @silence = 0s
@@ -579,9 +580,7 @@ pub fn Session.enter_section(edit self, index: Size) {
   @notices.push(:section_entered(@accounts.sections[index], left_in_session))
 
   // Idle time outlasts a move, and the closed section's limit hid its warnings.
-  if warnings.overdue_for_idle(@warning_times, @accounts) is some(left) {
-    @notices.push(:warning(:idle, left))
-  }
+  @give_missed_warning(:idle, used: @accounts.idle)
 }
 
 pub fn Session.program_prompted(edit self) {

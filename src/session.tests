@@ -131,7 +131,7 @@ test "after the end, /send tells the time until the line really goes" {
   session.end(:quit)
   session.wait(5s)
   has_printed = each(false, true)
-  if has_printed { session.break_silence() }
+  if has_printed { session.note_any_output() }
   session.request(:send)
   left = if has_printed { 25s } else { 15s }
   expect session.take_notices().last() == :send_put_off(left) and session.quiet_time() == left

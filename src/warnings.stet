@@ -7,14 +7,10 @@ pub fn due(thresholds: [Duration], times: Accounts, charged: Duration) -> List<(
   countdowns(times).filter(((_, left)) => thresholds.any(at => left <= at < left + charged))
 }
 
-// Returns what's left of the idle allowance, if that's the nearest limit and is past a threshold.
-pub fn overdue_for_idle(thresholds: [Duration], times: Accounts) -> Duration? {
-  due(thresholds, times, times.idle).first_where(((limit, _)) => limit is :idle)?.1
-}
-
-// Likewise for the session's allowance, if that's no further off than the section's.
-pub fn overdue_for_session(thresholds: [Duration], times: Accounts) -> Duration? {
-  due(thresholds, times, times.thinking).first_where(((limit, _)) => limit is :session)?.1
+// Returns what's left of a limit, if it's one to mention and has passed a threshold since it began.
+// `used` is all that has been charged against it.
+pub fn missed(thresholds: [Duration], times: Accounts, limit: Limit, used: Duration) -> Duration? {
+  due(thresholds, times, used).first_where(((passed, _)) => passed == limit)?.1
 }
 
 // Returns how much more may be charged before a warning or a deadline is due.
