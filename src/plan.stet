@@ -3,7 +3,7 @@
 import json { Json }
 import time
 import ./requests
-import ./watcher
+import ./visible { visible_message, visible_text }
 
 // A year is far beyond any session, and keeps sums of allowances well inside a Duration's range.
 pub const longest_allowance = 8760h
@@ -29,7 +29,7 @@ pub type PositiveSpan = Span where it.length > 0s, "must be more than 0s"
 
 // Text to look for in the output. A line break at either end ties it to that end of a line.
 type Cue = Text where has_visible_text(it), "can't be blank"
-type Message = Text where not has_only_line_breaks(watcher.visible_message(it).0), "can't be blank"
+type Message = Text where not has_only_line_breaks(visible_message(it).0), "can't be blank"
 type Prompts = List<Cue> where not it.is_empty(), "needs at least one prompt"
 type Line = Text where has_visible_text(it) and not it.contains("\n"), "must be one line of text"
 
@@ -84,12 +84,12 @@ fn skip_lines(sections: [Section]) -> List<Text> {
   sections.filter_map(section => section.move_on?.line)
 }
 
-fn has_only_line_breaks(visible: [u8]) -> Bool { visible.all(byte => byte == '\n') }
+fn has_only_line_breaks(text: [u8]) -> Bool { text.all(byte => byte == '\n') }
 
-fn has_visible_text(text: Str) -> Bool { not has_only_line_breaks(watcher.visible_text(text)) }
+fn has_visible_text(text: Str) -> Bool { not has_only_line_breaks(visible_text(text)) }
 
 fn has_distinct_headings(sections: [Section]) -> Bool {
-  Set.of(sections.map(section => watcher.visible_text(section.heading))).size == sections.size
+  Set.of(sections.map(section => visible_text(section.heading))).size == sections.size
 }
 
 // Unknown fields are refused, since a misspelled limit would otherwise be no limit at all.

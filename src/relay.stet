@@ -417,8 +417,10 @@ fn Relay.carry_out(edit self, was_echoed: Bool) {
     @watcher.end_line()
     @prompt_since = none
     if outgoing is :save {
-      @watcher.look_for_brief_prompts()
-      if @saved_message is some(message) { @watcher.look_for(message, outdated_saves) }
+      @watcher.watch_for_brief_prompts()
+      if @saved_message is some(message) {
+        @watcher.watch_for_saved_message(message, outdated_saves)
+      }
     } else if line == @save_command.bytes {
       own_saves += 1
     } else {

@@ -66,7 +66,7 @@ test "a heading is a whole line, and the last one counts" {
 test "a message counts only once it's looked for, and may come in pieces" {
   var watcher = Watcher.new([">"])
   _ = watcher.read("Work saved\n")
-  watcher.look_for("Work saved")
+  watcher.watch_for_saved_message("Work saved")
   _ = watcher.read("Work sav")
   expect not watcher.has_seen_message
   _ = watcher.read("ed.\n> ")
@@ -155,7 +155,7 @@ fn expect_line_start_as_on_screen(before: Str) {
   output = "{before}New\u{1b}[K"
   begins_line = rows_on_screen(output)[0] == "New"
   var watcher = Watcher.new(["\nNew"], ["New"])
-  watcher.look_for("New")
+  watcher.watch_for_saved_message("New")
   for byte in output.bytes { _ = watcher.read([byte]) }
   expect watcher.is_at_prompt() == begins_line and watcher.has_seen_message == begins_line
   _ = watcher.read("\n")
@@ -211,7 +211,7 @@ test "a saved message is found just where a terminal shows it in a place that th
     lead.is_empty() or form.may_follow_text or (form.may_follow_prompt and follows_prompt)
 
   var watcher = Watcher.new(["Go > ", "\n>"])
-  watcher.look_for(form.message)
+  watcher.watch_for_saved_message(form.message)
   for byte in output.bytes { _ = watcher.read([byte]) }
   expect watcher.has_seen_message == (starts_well and (form.may_go_on or not goes_on))
 }
