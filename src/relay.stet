@@ -9,9 +9,10 @@ import unix { SignalKind }
 import ./display { Display }
 import ./plan { Plan }
 import ./program { Program }
+import ./prompts { settle_time }
 import ./requests
 import ./screen { Screen }
-import ./session { Ending, Session, settle_time }
+import ./session { Ending, Session }
 import ./watcher { Watcher }
 import ./wording
 
@@ -256,9 +257,9 @@ fn Relay.handle_output(edit self, output: [u8]) {
   // If a heading were missed, a move would go on to skip that section's questions.
   may_be_behind = @session.may_be_behind and @session.accounts.has_move_on()
   if @watcher.read(output, may_be_behind) {
-    @session.program_printed()
-    if @watcher.take_brief_prompt() { @session.program_showed_prompt() }
-    if @watcher.has_seen_message { @session.program_confirmed_save() }
+    @session.note_visible_output()
+    if @watcher.take_brief_prompt() { @session.note_brief_prompt() }
+    if @watcher.has_seen_message { @session.note_saved_message() }
     @prompt_since = if @watcher.is_at_prompt() { @now } else { none }
   }
 }
@@ -269,7 +270,7 @@ fn Relay.take_prompt(edit self) {
   if not @has_prompt_settled() { return }
   @prompt_since = none
   if @watcher.take_heading() is some(index) { @session.enter_section(index) }
-  @session.program_prompted()
+  @session.note_settled_prompt()
 }
 
 fn Relay.is_move_ending(self) -> Bool {

@@ -3,6 +3,7 @@
 import ./accounts { Accounts, Limit, Total }
 import ./outbox { Outbox, Outgoing }
 import ./plan { Allowance, Plan }
+import ./prompts { Activity, Step, prompts_owed, settle_time }
 import ./requests { Request }
 import ./sections { Section }
 import ./warnings
@@ -10,10 +11,6 @@ import ./warnings
 // When a section's time is up, the learner has this long to stop typing before the program moves
 // on.
 const move_wait = 3s
-
-// Output that ends like a prompt is taken for one after this much silence. A terminal delivers
-// "Ready?" and the line break after it in separate pieces.
-pub const settle_time = 20ms
 
 pub type Ending =
   | out_of_time(Limit)
@@ -52,26 +49,10 @@ pub type Notice =
   | too_late_for_section
   | ended(Ending)
 
-// A step in the exchange with the program: a prompt that it showed, or a line that it was sent.
-pub type Step = prompt | line
-
-// How many more prompts the program has to show before it has dealt with every line and is asking
-// for another. It prompts once before each line that it reads, and a spare prompt earns no credit.
-pub spec fn prompts_owed(exchange: [Step]) -> Int {
-  claim result >= 0
-
-  last = exchange.last() else return 1
-  before = prompts_owed(exchange[..exchange.size - 1])
-  if last is :line { before + 1 } else { max(before - 1, 0) }
-}
-
 pub type Session {
   pub readonly accounts: Accounts,
   pub readonly outbox: Outbox = Outbox.new(),
-  // The program has shown a prompt, and hasn't been sent a line or printed anything since.
-  pub readonly is_resting: Bool = false,
-  // Besides that, the prompt wasn't put down to a line that it had been sent already.
-  pub readonly is_prompting: Bool = false,
+  pub readonly program: Activity = :busy,
   pub readonly break_length: Allowance,
   pub readonly breaks_allowed: Size,
   pub readonly breaks_taken: Size = 0,
@@ -121,13 +102,15 @@ pub type Session {
   // The counts never miss a prompt that's owed.
   claim @unprompted_lines >= 0 and @forced_lines >= 0
   claim prompts_owed(@exchange)
-    <= @unprompted_lines + @forced_lines + if @is_prompting { 0 } else { 1 }
-  claim if @save is :sent | :in_doubt and @is_prompting { @unprompted_lines + @forced_lines == 0 }
+    <= @unprompted_lines + @forced_lines + if @program is :at_open_prompt { 0 } else { 1 }
+  claim if @save is :sent | :in_doubt and @program is :at_open_prompt {
+    @unprompted_lines + @forced_lines == 0
+  }
   // The save is never cut short: the program has caught up, or is overdue. Its saved message is no
   // excuse, since it may have printed that for an earlier line.
   claim if @save is :prompted | :no_reply { prompts_owed(@exchange) == 0 or @waited >= @save_wait }
-  claim every method except [program_prompted, next_line] { @exchange == old @exchange }
-  claim every method except [program_confirmed_save] { @confirmation == old @confirmation }
+  claim every method except [note_settled_prompt, next_line] { @exchange == old @exchange }
+  claim every method except [note_saved_message] { @confirmation == old @confirmation }
   // Only time brings the program nearer to being overdue, and only once the session has ended.
   claim every method except [pass_time] { @waited <= old @waited }
   claim if @ending is none { @waited == 0s }
@@ -138,10 +121,12 @@ pub type Session {
   // A /send is for a line that's already held, and opens no prompt.
   claim if @is_send_pending { not @outbox.held.is_empty() }
   claim every method except [request] { old @is_send_pending or not @is_send_pending }
-  claim every method except [program_prompted] { old @is_prompting or not @is_prompting }
-  claim every method except [program_prompted] { old @is_resting or not @is_resting }
+  claim every method except [note_settled_prompt] {
+    old @program is :at_open_prompt or @program is not :at_open_prompt
+  }
+  claim every method except [note_settled_prompt] { old @program is not :busy or @program is :busy }
   // Nothing is refunded but the time since a prompt that is still open.
-  claim if not @is_prompting or @ending is not none { @accounts.turn == 0s }
+  claim if @program is not :at_open_prompt or @ending is not none { @accounts.turn == 0s }
   // Only the passing of time is charged, and no time ever leaves the accounts.
   claim every method except [pass_time] {
     @accounts.thinking <= old @accounts.thinking and @accounts.total() == old @accounts.total()
@@ -154,7 +139,7 @@ pub type Session {
   }
   // Refunding and giving back are the only other steps that touch the charge or the sections'
   // times.
-  claim every method except [pass_time, enter_section, program_printed, enforce, give_back] {
+  claim every method except [pass_time, enter_section, note_visible_output, enforce, give_back] {
     is_same_statement(@accounts, old @accounts)
   }
   // Time only moves between sections at a deadline, or as one is entered.
@@ -168,7 +153,7 @@ pub type Session {
   // Nothing is charged in a closed section, so nothing is refunded there.
   claim if @accounts.is_section_closed() { @accounts.turn == 0s }
   // As a move begins, and all through it, only the learner's own lines touch the idle allowance.
-  claim every method except [answer, request, pass_time, program_printed] {
+  claim every method except [answer, request, pass_time, note_visible_output] {
     @accounts.idle == old @accounts.idle
   }
   claim every method except [answer, request] {
@@ -243,7 +228,7 @@ spec fn is_same_statement(now: Accounts, before: Accounts) -> Bool {
 
 pub fn Session.new(terms: Plan) -> Session {
   claim identical(result.accounts, Accounts.new(terms))
-  claim result.ending is none and not result.is_prompting and result.breaks_taken == 0
+  claim result.ending is none and result.program is :busy and result.breaks_taken == 0
   claim result.save_wait == terms.save_wait.length and result.exchange.is_empty()
   claim result.silence == 0s and not result.is_send_pending
   claim result.confirmation == if terms.saved_message is none { :not_expected } else { :missing }
@@ -263,11 +248,13 @@ pub fn Session.new(terms: Plan) -> Session {
   }
 }
 
+fn Session.has_open_prompt(self) -> Bool { @program is :at_open_prompt }
+
 // A move lasts for as long as the session goes on in a closed section.
 pub fn Session.is_moving(self) -> Bool { @ending is none and @accounts.is_section_closed() }
 
 fn Session.needs_line(self) -> Bool {
-  @is_prompting and @outbox.held.is_empty() and @ending is none
+  @has_open_prompt() and @outbox.held.is_empty() and @ending is none
 }
 
 pub fn Session.is_waiting_for_learner(self) -> Bool {
@@ -288,7 +275,7 @@ pub fn Session.pass_time(edit self, time: Total) {
 
   // The learner loses nothing unless the program is prompting for an answer that it hasn't got,
   // outside a break or a move.
-  claim if not old @is_prompting
+  claim if not old @has_open_prompt()
       or old @outbox.held.size > 0
       or time <= old @break_left
       or old @is_moving()
@@ -301,7 +288,7 @@ pub fn Session.pass_time(edit self, time: Total) {
   // Otherwise they're charged for what a break doesn't cover, up to the deadline.
   claim @break_left == old @break_left - min(time, old @break_left)
   claim @accounts.breaks == old @accounts.breaks + min(time, old @break_left)
-  claim if old @is_prompting
+  claim if old @has_open_prompt()
       and old @outbox.held.size == 0
       and @ending is none
       and not old @is_moving()
@@ -326,7 +313,8 @@ pub fn Session.pass_time(edit self, time: Total) {
   claim @waited == old @waited + if @ending is none { 0s } else { time }
   claim @silence == old @silence + time
   claim @catch_up_left == max(old @catch_up_left - time, 0s)
-  claim @may_be_behind == (old @may_be_behind and not (@is_prompting and @silence >= @save_wait))
+  claim @may_be_behind
+    == (old @may_be_behind and not (@has_open_prompt() and @silence >= @save_wait))
 
   // Time alone doesn't end a session, so the relay can look for answers before it calls `enforce`.
   claim @ending == old @ending
@@ -350,7 +338,7 @@ pub fn Session.pass_time(edit self, time: Total) {
   if @ending is not none { @waited += time }
   @silence += time
   @catch_up_left -= min(time, @catch_up_left)
-  if @is_prompting and @silence >= @save_wait { @may_be_behind = false }
+  if @has_open_prompt() and @silence >= @save_wait { @may_be_behind = false }
 }
 
 // Returns how long nothing will need doing, if the learner and the program stay silent.
@@ -391,7 +379,7 @@ spec fn Session.has_caught_up(self) -> Bool { not @may_be_behind or @silence >= 
 
 // Whether a closed section's line is due again when it has gone `at_most` times.
 spec fn Session.is_stuck(self) -> Bool {
-  @is_prompting
+  @has_open_prompt()
     and @outbox.held.is_empty()
     and @move_wait_left == 0s
     and @has_caught_up()
@@ -405,7 +393,7 @@ fn Session.is_second_save_due(self) -> Bool {
     and @saves_sent == 1
     and @waited >= @save_wait
     and @confirmation is :missing
-    and @is_resting
+    and @program is not :busy
 }
 
 // Acts on the deadlines that have passed.
@@ -524,9 +512,9 @@ pub fn Session.note_any_output(edit self) {
 
 // The program has no clock, so it prints nothing while it waits. If it prints after what looked
 // like a prompt, it was still working.
-pub fn Session.program_printed(edit self) {
-  claim not @is_resting
-  claim not @is_prompting and @accounts.thinking == old @accounts.thinking - old @accounts.turn
+pub fn Session.note_visible_output(edit self) {
+  claim @program is :busy
+  claim @accounts.thinking == old @accounts.thinking - old @accounts.turn
 
   // The section gets back all that the session does.
   claim if (old @accounts).left_of(:section) is some(left) {
@@ -539,8 +527,7 @@ pub fn Session.program_printed(edit self) {
   }
 
   @accounts.refund_turn()
-  @is_resting = false
-  @is_prompting = false
+  @program = :busy
 }
 
 // A heading that's printed again for the current section changes nothing.
@@ -583,9 +570,9 @@ pub fn Session.enter_section(edit self, index: Size) {
   @give_missed_warning(:idle, used: @accounts.idle)
 }
 
-pub fn Session.program_prompted(edit self) {
-  claim @exchange == old @exchange + [Step.prompt] and @is_resting
-  claim if old @save is :not_sent { @is_prompting }
+pub fn Session.note_settled_prompt(edit self) {
+  claim @exchange == old @exchange + [Step.prompt] and @program is not :busy
+  claim if old @save is :not_sent { @has_open_prompt() }
 
   // A prompt counts as the one after the save once every unprompted or forced line has had its own.
   // Until then, each gives the program the whole of `save_wait` again.
@@ -602,9 +589,9 @@ pub fn Session.program_prompted(edit self) {
   }
 
   @exchange = proof_only(@exchange + [Step.prompt])
-  @is_resting = true
+  @program = :at_spent_prompt
   if @save is :not_sent | :prompted | :no_reply {
-    @is_prompting = true
+    @program = :at_open_prompt
   } else if @unprompted_lines > 0 {
     @unprompted_lines -= 1
     @waited = 0s
@@ -614,7 +601,7 @@ pub fn Session.program_prompted(edit self) {
     @waited = 0s
     if @confirmation is not :missing { @save = :in_doubt }
   } else if @confirmation is :missing {
-    @is_prompting = true
+    @program = :at_open_prompt
   } else {
     @save = :prompted
   }
@@ -623,7 +610,7 @@ pub fn Session.program_prompted(edit self) {
 // A program that already has its next line prints on at once, so its prompt never settles. Such a
 // prompt can't be told from text that looks like one. So it's never a reason to stop the program,
 // and it's time, not a count, that limits how long prompts can put that off.
-pub fn Session.program_showed_prompt(edit self) {
+pub fn Session.note_brief_prompt(edit self) {
   claim @save == old @save
   claim @waited == if old @is_catching_up() { 0s } else { old @waited }
 
@@ -638,7 +625,7 @@ fn Session.is_catching_up(self) -> Bool {
     and (@unprompted_lines > 0 or @forced_lines > 0 or @confirmation is :missing)
 }
 
-pub fn Session.program_confirmed_save(edit self) {
+pub fn Session.note_saved_message(edit self) {
   // The message means nothing until the save command has gone out.
   claim @confirmation == if @save is :not_sent { old @confirmation } else { :seen }
 
@@ -669,7 +656,7 @@ pub fn Session.request(edit self, request: Request) {
   claim @outbox.accepted == old @outbox.accepted and @accounts.thinking == old @accounts.thinking
 
   // It's a sign of life, and leaves an open prompt open.
-  claim @accounts.idle == 0s and @is_prompting == old @is_prompting
+  claim @accounts.idle == 0s and @program == old @program
 
   // Only /quit ends the session, and only that, /resume or a /next that works cuts a break short.
   claim request is :quit | :resume | :next or @break_left >= old @break_left
@@ -677,7 +664,7 @@ pub fn Session.request(edit self, request: Request) {
 
   // /next works just at an open prompt, with no line held, in an open section that has `move_on`.
   claim if request is :next
-      and old @is_prompting
+      and old @has_open_prompt()
       and old @outbox.held.size == 0
       and old @ending is none
       and (old @accounts).section() is some(section)
@@ -716,7 +703,7 @@ pub fn Session.request(edit self, request: Request) {
     :send if not @outbox.held.is_empty() => {
       @is_send_pending = true
       left = @time_until_forced()
-      if not @is_prompting and left > 0s { @notices.push(:send_put_off(left)) }
+      if not @has_open_prompt() and left > 0s { @notices.push(:send_put_off(left)) }
     }
     :send => @notices.push(:nothing_held)
     :next if @needs_line() and @accounts.can_close_section() => {
@@ -769,7 +756,7 @@ pub fn Session.next_line(edit self) -> Outgoing? {
         and old @saves_sent == 1
         and old @waited >= @save_wait
         and @confirmation is :missing
-        and old @is_resting {
+        and old @program is not :busy {
       result is some(:save)
     } else {
       result is none
@@ -779,7 +766,7 @@ pub fn Session.next_line(edit self) -> Outgoing? {
   // A section's line goes only at a prompt in that section, once it's closed and the wait is over,
   // and after every answer that was taken in. It's counted for that section.
   claim if result is some(:skip(line)) {
-    old @is_prompting
+    old @has_open_prompt()
       and @ending is none
       and old @move_wait_left == 0s
       and old @has_caught_up()
@@ -794,18 +781,18 @@ pub fn Session.next_line(edit self) -> Outgoing? {
 
   // Nothing else holds up a move, not even a break.
   claim if old @is_moving()
-      and old @is_prompting
+      and old @has_open_prompt()
       and old @move_wait_left == 0s
       and old @has_caught_up() {
     result is not none or old @is_stuck()
   }
 
-  claim if result is not none { not @is_prompting }
+  claim if result is not none { @program is :busy }
   claim @exchange == if result is none { old @exchange } else { old @exchange + [Step.line] }
 
   // A line only goes without a prompt when the program is overdue, or after /send when it has been
   // silent for all of `save_wait`. Either way, it's counted.
-  claim if result is none or old @is_prompting {
+  claim if result is none or old @has_open_prompt() {
     @unprompted_lines == old @unprompted_lines and @forced_lines == old @forced_lines
   } else if old @waited >= @save_wait and @ending is not none {
     @unprompted_lines == old @unprompted_lines + 1 and @forced_lines == old @forced_lines
@@ -832,14 +819,15 @@ pub fn Session.next_line(edit self) -> Outgoing? {
     }
 
   // A prompt gets whatever is due, and a program that doesn't prompt can't put off the save.
-  claim if old @is_prompting and old @outbox.held.size > 0 { result is some(:answer(_)) }
-  claim if old @outbox.state is :closed and (old @is_prompting or old @waited >= @save_wait) {
+  claim if old @has_open_prompt() and old @outbox.held.size > 0 { result is some(:answer(_)) }
+  claim if old @outbox.state is :closed and (old @has_open_prompt() or old @waited >= @save_wait) {
     result is not none
   }
 
-  is_overdue = not @is_prompting and @ending is not none and @waited >= @save_wait
-  is_forced = not @is_prompting and not is_overdue and @is_send_pending and @silence >= @save_wait
-  if not (@is_prompting or is_overdue or is_forced) { return none }
+  is_overdue = not @has_open_prompt() and @ending is not none and @waited >= @save_wait
+  is_forced =
+    not @has_open_prompt() and not is_overdue and @is_send_pending and @silence >= @save_wait
+  if not (@has_open_prompt() or is_overdue or is_forced) { return none }
   line = if @is_skip_due() and @can_skip() {
     Outgoing.skip(@accounts.skip())
   } else if @is_second_save_due() {
@@ -864,8 +852,7 @@ pub fn Session.next_line(edit self) -> Outgoing? {
     @prompts_to_show = @unprompted_lines + 1
   }
 
-  @is_resting = false
-  @is_prompting = false
+  @program = :busy
   @is_send_pending = false
   @silence = 0s
   @accounts.end_turn()

@@ -22,8 +22,8 @@ fn Session.sent(edit self) -> Text {
 }
 
 fn Session.prompt(edit self) -> Text {
-  @program_printed()
-  @program_prompted()
+  @note_visible_output()
+  @note_settled_prompt()
   @sent()
 }
 
@@ -163,7 +163,7 @@ test "after /send, the program is stopped at a second prompt, or once it has had
 
 test "after /send, the saved message doesn't stand in for the second prompt" {
   var session = saving_after_send(one_minute + `, "saved_message": "Saved"`)
-  session.program_confirmed_save()
+  session.note_saved_message()
   _ = session.prompt()
   session.wait(29s)
   expect not session.may_stop_program()
@@ -175,7 +175,7 @@ test "after /send, a prompt that doesn't settle still restarts the wait, but not
   var session = saving_after_send(one_minute)
   for _ in 0..2 {
     session.wait(29s)
-    session.program_showed_prompt()
+    session.note_brief_prompt()
     expect not session.may_stop_program()
   }
 
@@ -193,7 +193,7 @@ test "with a saved message, false prompts don't use up the time for a backlog" {
   // The last prompt within the 90 seconds for three lines comes at 80.
   for _ in 0..10 {
     session.wait(10s)
-    session.program_showed_prompt()
+    session.note_brief_prompt()
     expect session.prompt() == "" and not session.may_stop_program()
   }
 
@@ -262,9 +262,9 @@ fn in_first_section(limits: Str = one_minute) -> Session {
 }
 
 fn Session.prompt_in(edit self, section: Size) -> Text {
-  @program_printed()
+  @note_visible_output()
   @enter_section(section)
-  @program_prompted()
+  @note_settled_prompt()
   @enforce()
   @sent()
 }
@@ -364,14 +364,14 @@ type Obstacle = busy_program | held_line | no_move_on | closed_section | ended_s
 test "a /next that's refused changes nothing" {
   var session = in_first_section(one_break)
   match each(Obstacle.all) {
-    :busy_program => session.program_printed()
+    :busy_program => session.note_visible_output()
     :held_line => session.answer("un")
     :no_move_on => expect session.prompt_in(1) == ""
     :closed_section => session.wait(10s)
     :ended_session => session.end(:quit)
     :no_sections => {
       session = session_for(one_break)
-      session.program_prompted()
+      session.note_settled_prompt()
     }
   }
 
@@ -481,7 +481,7 @@ test "nothing is given back if the session or the idle allowance ends at the sam
 test "a false prompt is refunded in full, though time was given back during it" {
   var session = back_in_first_section()
   for time in [2s, 5s] { session.wait(time) }
-  session.program_printed()
+  session.note_visible_output()
   expect session.accounts.thinking == 2s and session.accounts.idle == 0s
   expect session.accounts.sections.map(section => section.left()) == [8s, 10s]
 }

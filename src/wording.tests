@@ -4,7 +4,7 @@ test "the statement gives each account, and says what became of the save" {
   terms = plan.parse(`{"prompts": [">"], "save_command": "SAVE", "session_limit": "2h"}`)
   var state = Session.new(terms)
   state.pass_time(2.55s)
-  state.program_prompted()
+  state.note_settled_prompt()
   state.pass_time(61m)
   for line in ["un", "deux"] { state.answer(line) }
   _ = state.next_line()
@@ -66,7 +66,7 @@ test "the least time that a notice states is the time that the learner has" (
   moves: List<Move>,
 ) {
   var state = session_with(limit, parts)
-  state.program_prompted()
+  state.note_settled_prompt()
   for move in moves {
     match move {
       :think(seconds) => state.pass_time(seconds * 1s)
