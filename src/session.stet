@@ -1,6 +1,7 @@
 // The rules of a session: whose time is passing, when a line may go to the program, and how it all
 // ends. It uses no ports. The relay tells it what happened, and carries out what it decides.
 import ./accounts { Accounts, Limit, Total }
+import ./breaks { BreakAllowance }
 import ./outbox { Outbox, Outgoing }
 import ./plan { Allowance, Plan }
 import ./prompts { Activity, Step, prompts_owed, settle_time }
@@ -53,11 +54,7 @@ pub type Session {
   pub readonly accounts: Accounts,
   pub readonly outbox: Outbox = Outbox.new(),
   pub readonly program: Activity = :busy,
-  pub readonly break_length: Allowance,
-  pub readonly breaks_allowed: Size,
-  pub readonly breaks_taken: Size = 0,
-  // What's left of the current break, or 0s if there isn't one.
-  pub readonly break_left: Allowance = 0s,
+  pub readonly breaks: BreakAllowance,
   // What's left of the wait with which a move begins.
   pub readonly move_wait_left: Allowance = 0s,
   pub readonly ending: Ending? = none,
@@ -90,8 +87,7 @@ pub type Session {
   notices: List<Notice> = [],
 }
   claim (@ending is none) == (@outbox.state is :open)
-  claim @breaks_taken <= @breaks_allowed and @break_left <= @break_length
-  claim if @ending is not none { @break_left == 0s }
+  claim if @ending is not none { @breaks.left == 0s }
   // The program isn't stopped before it has been sent the save command.
   claim (@save is not :not_sent) == (@outbox.state is :finished)
   claim if @save is :in_doubt | :prompted { @confirmation is not :missing }
@@ -167,16 +163,16 @@ pub type Session {
   claim every method except [pass_time] { @may_be_behind or not old @may_be_behind }
   // A break only gets longer by counting as another one.
   claim every method {
-    @breaks_taken >= old @breaks_taken + if @break_left > old @break_left { 1 } else { 0 }
+    @breaks.taken >= old @breaks.taken + if @breaks.left > old @breaks.left { 1 } else { 0 }
   }
   // Only time and the learner's own lines shorten a break, until the session ends.
   claim every method except [pass_time, answer, request, end_break] {
-    @ending is not none or @break_left >= old @break_left
+    @ending is not none or @breaks.left >= old @breaks.left
   }
   // The plan's terms never change.
   claim every method {
-    @breaks_allowed == old @breaks_allowed
-      and @break_length == old @break_length
+    @breaks.allowed == old @breaks.allowed
+      and @breaks.length == old @breaks.length
       and @save_wait == old @save_wait
   }
   // An answer that was taken in is never forgotten.
@@ -228,14 +224,14 @@ spec fn is_same_statement(now: Accounts, before: Accounts) -> Bool {
 
 pub fn Session.new(terms: Plan) -> Session {
   claim identical(result.accounts, Accounts.new(terms))
-  claim result.ending is none and result.program is :busy and result.breaks_taken == 0
+  claim result.ending is none and result.program is :busy and result.breaks.taken == 0
   claim result.save_wait == terms.save_wait.length and result.exchange.is_empty()
   claim result.silence == 0s and not result.is_send_pending
   claim result.confirmation == if terms.saved_message is none { :not_expected } else { :missing }
   claim if terms.breaks is some(approved) {
-    result.breaks_allowed == approved.count and result.break_length == approved.length.length
+    result.breaks.allowed == approved.count and result.breaks.length == approved.length.length
   } else {
-    result.breaks_allowed == 0
+    result.breaks.allowed == 0
   }
 
   Session {
@@ -243,8 +239,7 @@ pub fn Session.new(terms: Plan) -> Session {
     confirmation: if terms.saved_message is none { :not_expected } else { :missing },
     save_wait: terms.save_wait.length,
     warning_times: terms.warnings.map(span => span.length),
-    break_length: terms.breaks?.length.length else 0s,
-    breaks_allowed: terms.breaks?.count else 0,
+    breaks: BreakAllowance.new(terms),
   }
 }
 
@@ -258,7 +253,7 @@ fn Session.needs_line(self) -> Bool {
 }
 
 pub fn Session.is_waiting_for_learner(self) -> Bool {
-  @needs_line() and @break_left == 0s and not @is_moving()
+  @needs_line() and not @breaks.is_running() and not @is_moving()
 }
 
 // A program that's behind would read the line at a later prompt, which may be in an open section.
@@ -277,7 +272,7 @@ pub fn Session.pass_time(edit self, time: Total) {
   // outside a break or a move.
   claim if not old @has_open_prompt()
       or old @outbox.held.size > 0
-      or time <= old @break_left
+      or time <= old @breaks.left
       or old @is_moving()
       or old @ending is not none {
     @accounts.thinking == old @accounts.thinking
@@ -286,15 +281,15 @@ pub fn Session.pass_time(edit self, time: Total) {
   }
 
   // Otherwise they're charged for what a break doesn't cover, up to the deadline.
-  claim @break_left == old @break_left - min(time, old @break_left)
-  claim @accounts.breaks == old @accounts.breaks + min(time, old @break_left)
+  claim @breaks.left == old @breaks.left - min(time, old @breaks.left)
+  claim @accounts.breaks == old @accounts.breaks + min(time, old @breaks.left)
   claim if old @has_open_prompt()
       and old @outbox.held.size == 0
       and @ending is none
       and not old @is_moving()
-      and time > old @break_left {
+      and time > old @breaks.left {
     @accounts.thinking
-      == old @accounts.thinking + min(time - old @break_left, old @accounts.time_left())
+      == old @accounts.thinking + min(time - old @breaks.left, old @accounts.time_left())
   }
 
   // Each allowance that applies goes down by the charge, and by nothing more.
@@ -307,7 +302,7 @@ pub fn Session.pass_time(edit self, time: Total) {
 
   // A move's account gets all of its time that a break doesn't, and its wait runs either way.
   claim @accounts.moves
-    == old @accounts.moves + if old @is_moving() { time - min(time, old @break_left) } else { 0s }
+    == old @accounts.moves + if old @is_moving() { time - min(time, old @breaks.left) } else { 0s }
   claim @move_wait_left == old @move_wait_left - min(time, old @move_wait_left)
 
   claim @waited == old @waited + if @ending is none { 0s } else { time }
@@ -319,9 +314,9 @@ pub fn Session.pass_time(edit self, time: Total) {
   // Time alone doesn't end a session, so the relay can look for answers before it calls `enforce`.
   claim @ending == old @ending
 
-  on_break = min(time, @break_left)
+  on_break = @breaks.pass_time(time)
   @accounts.add_break(on_break)
-  if on_break == @break_left { @end_break() } else { @break_left -= on_break }
+  if on_break > 0s and not @breaks.is_running() { @notices.push(:break_over) }
 
   if @is_waiting_for_learner() {
     @accounts.charge_thinking(time - on_break)
@@ -347,16 +342,15 @@ pub fn Session.quiet_time(self) -> Duration {
   claim if @is_waiting_for_learner() { result <= @accounts.time_left() }
   claim if @is_moving() and @needs_line() { result <= @time_until_skip() }
 
-  if @may_stop_program() { return forever }
-  if @is_moving() and @needs_line() and @break_left > 0s {
-    return min(@time_until_skip(), @break_left)
-  }
+  time = @time_until_next_step()
+  if @breaks.is_running() { min(time, @breaks.left) } else { time }
+}
 
+fn Session.time_until_next_step(self) -> Duration {
+  if @may_stop_program() { return forever }
   if @is_moving() and @needs_line() { return @time_until_skip() }
-  if @is_send_pending and @break_left > 0s { return min(@time_until_forced(), @break_left) }
   if @is_send_pending { return @time_until_forced() }
   if @ending is not none { return @save_wait - @waited }
-  if @break_left > 0s { return @break_left }
   if not @is_waiting_for_learner() { return forever }
   warnings.time_until_next(@warning_times, @accounts)
 }
@@ -496,7 +490,7 @@ pub fn Session.end(edit self, reason: Ending) {
 
   if @ending is not none { return }
   @ending = reason
-  @break_left = 0s
+  @breaks.end()
   @is_send_pending = false
   @outbox.close()
   @accounts.end_turn()
@@ -659,7 +653,7 @@ pub fn Session.request(edit self, request: Request) {
   claim @accounts.idle == 0s and @program == old @program
 
   // Only /quit ends the session, and only that, /resume or a /next that works cuts a break short.
-  claim request is :quit | :resume | :next or @break_left >= old @break_left
+  claim request is :quit | :resume | :next or @breaks.left >= old @breaks.left
   claim @ending == if request is :quit and old @ending is none { :quit } else { old @ending }
 
   // /next works just at an open prompt, with no line held, in an open section that has `move_on`.
@@ -671,11 +665,11 @@ pub fn Session.request(edit self, request: Request) {
       and section.move_on is not none
       and not section.is_closed {
     closes_only(@accounts, old @accounts, @accounts.current)
-      and @break_left == 0s
+      and @breaks.left == 0s
       and @move_wait_left == 0s
   } else {
     closes_only(@accounts, old @accounts, none)
-      and (request is not :next or @break_left == old @break_left)
+      and (request is not :next or @breaks.left == old @breaks.left)
   }
 
   // Only /send asks for a held line to be forced.
@@ -688,16 +682,16 @@ pub fn Session.request(edit self, request: Request) {
   // An approved break can always be had, in full.
   claim if request is :take_break
       and old @ending is none
-      and old @break_left == 0s
-      and old @breaks_taken < @breaks_allowed {
-    @break_left == @break_length and @breaks_taken == old @breaks_taken + 1
+      and old @breaks.left == 0s
+      and old @breaks.taken < @breaks.allowed {
+    @breaks.left == @breaks.length and @breaks.taken == old @breaks.taken + 1
   }
 
   @accounts.reset_idle()
   match request {
     :time => @notices.push(:time_left(@accounts))
     :take_break => @begin_break()
-    :resume if @break_left > 0s => @end_break()
+    :resume if @breaks.is_running() => @end_break()
     :resume => @notices.push(:no_break_to_end)
     // The learner may be able to see a prompt that the plan doesn't list.
     :send if not @outbox.held.is_empty() => {
@@ -719,21 +713,13 @@ pub fn Session.request(edit self, request: Request) {
 
 // Asking during a break only repeats what's left of it.
 fn Session.begin_break(edit self) {
-  if @break_left == 0s {
-    if @breaks_taken == @breaks_allowed or @ending is not none {
-      return @notices.push(:break_refused)
-    }
-
-    @breaks_taken += 1
-    @break_left = @break_length
-  }
-
-  @notices.push(:break_began(@break_left, @breaks_allowed - @breaks_taken))
+  if @ending is not none or not @breaks.begin() { return @notices.push(:break_refused) }
+  @notices.push(:break_began(@breaks.left, @breaks.allowed - @breaks.taken))
 }
 
 fn Session.end_break(edit self) {
-  if @break_left > 0s { @notices.push(:break_over) }
-  @break_left = 0s
+  if @breaks.is_running() { @notices.push(:break_over) }
+  @breaks.end()
 }
 
 // Returns the line that the program should be sent now, if any. A line is held until a prompt asks

@@ -213,13 +213,13 @@ test "a break ends at /resume or an answer, and asking again doesn't lengthen it
   session.request(:take_break)
   session.wait(2m)
   session.request(:take_break)
-  expect session.break_left == 3m and session.breaks_taken == 1
+  expect session.breaks.left == 3m and session.breaks.taken == 1
   session.request(:resume)
   session.wait(10s)
   session.request(:take_break)
   session.wait(1m)
   session.answer("chien")
-  expect session.sent() == "chien" and session.break_left == 0s
+  expect session.sent() == "chien" and session.breaks.left == 0s
   expect session.accounts.thinking == 10s and session.accounts.breaks == 3m
 }
 
@@ -380,7 +380,7 @@ test "a /next that's refused changes nothing" {
   before = session
   session.request(:next)
   expect session.take_notices() == [:move_refused]
-  expect session.accounts == before.accounts and session.break_left == before.break_left
+  expect session.accounts == before.accounts and session.breaks.left == before.breaks.left
   expect session.move_wait_left == before.move_wait_left
 }
 

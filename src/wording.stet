@@ -35,7 +35,7 @@ table describe(ending: Ending) -> Str {
 }
 
 pub fn greeting(state: Session) -> Text {
-  breaks = if state.breaks_allowed > 0 { " /break for a rest," } else { "" }
+  breaks = if state.breaks.allowed > 0 { " /break for a rest," } else { "" }
   next = if state.accounts.has_move_on() { " /next to move on," } else { "" }
   allowed = rounded_up(state.accounts.session_limit)
   "[You have {allowed}. The clock runs only while the program waits for you.]\n"
@@ -140,7 +140,7 @@ pub fn statement(state: Session, exit: exec.ExitStatus?) -> Text {
     (
       "Breaks",
       "{in_tenths(times.breaks)} (not charged), "
-        + "{state.breaks_taken} of {state.breaks_allowed} taken",
+        + "{state.breaks.taken} of {state.breaks.allowed} taken",
     ),
   ]
 
