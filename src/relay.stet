@@ -255,7 +255,7 @@ fn Relay.handle_output(edit self, output: [u8]) {
   @session.note_any_output()
 
   // If a heading were missed, a move would go on to skip that section's questions.
-  may_be_behind = @session.may_be_behind and @session.accounts.has_move_on()
+  may_be_behind = @session.lag.may_have_unread_line and @session.accounts.has_move_on()
   if @watcher.read(output, may_be_behind) {
     @session.note_visible_output()
     if @watcher.take_brief_prompt() { @session.note_brief_prompt() }

@@ -2,6 +2,7 @@
 // ends. It uses no ports. The relay tells it what happened, and carries out what it decides.
 import ./accounts { Accounts, Limit, Total }
 import ./breaks { BreakAllowance }
+import ./lag { Lag, Occasion }
 import ./outbox { Outbox, Outgoing }
 import ./plan { Allowance, Plan }
 import ./prompts { Activity, Step, prompts_owed, settle_time }
@@ -68,20 +69,7 @@ pub type Session {
   pub readonly silence: Total = 0s,
   // The learner has typed /send, and the first held line has yet to go.
   pub readonly is_send_pending: Bool = false,
-  // How many lines were sent without a prompt, because the program took longer than `save_wait`.
-  // That many more prompts come before the one that follows the save command.
-  pub readonly unprompted_lines: Int = 0,
-  // How many lines were forced through by /send. Each answered a prompt that the plan doesn't list,
-  // or else the program was busy, and then one more prompt comes before the save is read.
-  pub readonly forced_lines: Int = 0,
-  // When the save command goes, this is `save_wait` for each line of those two kinds. A program
-  // that takes no longer over them has come to the save by the time that it runs out.
-  pub readonly catch_up_left: Duration = 0s,
-  // How many more prompts, however brief, would show that the program may have dealt with the save.
-  prompts_to_show: Int = 0,
-  // The program hasn't rested at a prompt for `save_wait` since a line was forced on it, so it may
-  // already have a line for each prompt that it shows.
-  pub readonly may_be_behind: Bool = false,
+  pub readonly lag: Lag = Lag.new(),
   pub readonly exchange: ProofOnly<List<Step>> = proof_only([]),
   warning_times: List<Duration>,
   notices: List<Notice> = [],
@@ -96,11 +84,10 @@ pub type Session {
   claim if @saves_sent == 2 { @confirmation is not :not_expected }
   claim every method except [next_line] { @saves_sent == old @saves_sent }
   // The counts never miss a prompt that's owed.
-  claim @unprompted_lines >= 0 and @forced_lines >= 0
   claim prompts_owed(@exchange)
-    <= @unprompted_lines + @forced_lines + if @program is :at_open_prompt { 0 } else { 1 }
+    <= @lag.overdue_lines + @lag.forced_lines + if @program is :at_open_prompt { 0 } else { 1 }
   claim if @save is :sent | :in_doubt and @program is :at_open_prompt {
-    @unprompted_lines + @forced_lines == 0
+    @lag.overdue_lines + @lag.forced_lines == 0
   }
   // The save is never cut short: the program has caught up, or is overdue. Its saved message is no
   // excuse, since it may have printed that for an earlier line.
@@ -111,7 +98,7 @@ pub type Session {
   claim every method except [pass_time] { @waited <= old @waited }
   claim if @ending is none { @waited == 0s }
   // The time to catch up is set by a save command, and then only runs down.
-  claim every method except [pass_time, next_line] { @catch_up_left == old @catch_up_left }
+  claim every method except [pass_time, next_line] { @lag.catch_up_left == old @lag.catch_up_left }
   // Only time makes the program seem to be waiting at a prompt that the plan doesn't list.
   claim every method except [pass_time] { @silence <= old @silence }
   // A /send is for a line that's already held, and opens no prompt.
@@ -160,7 +147,9 @@ pub type Session {
     not old @is_moving() or @move_wait_left == old @move_wait_left
   }
   // Only time shows that the program has caught up.
-  claim every method except [pass_time] { @may_be_behind or not old @may_be_behind }
+  claim every method except [pass_time] {
+    @lag.may_have_unread_line or not old @lag.may_have_unread_line
+  }
   // A break only gets longer by counting as another one.
   claim every method {
     @breaks.taken >= old @breaks.taken + if @breaks.left > old @breaks.left { 1 } else { 0 }
@@ -258,7 +247,11 @@ pub fn Session.is_waiting_for_learner(self) -> Bool {
 
 // A program that's behind would read the line at a later prompt, which may be in an open section.
 fn Session.time_until_skip(self) -> Duration {
-  if @may_be_behind { max(@move_wait_left, @save_wait - @silence) } else { @move_wait_left }
+  if @lag.may_have_unread_line {
+    max(@move_wait_left, @save_wait - @silence)
+  } else {
+    @move_wait_left
+  }
 }
 
 fn Session.is_skip_due(self) -> Bool { @needs_line() and @is_moving() and @time_until_skip() == 0s }
@@ -307,9 +300,9 @@ pub fn Session.pass_time(edit self, time: Total) {
 
   claim @waited == old @waited + if @ending is none { 0s } else { time }
   claim @silence == old @silence + time
-  claim @catch_up_left == max(old @catch_up_left - time, 0s)
-  claim @may_be_behind
-    == (old @may_be_behind and not (@has_open_prompt() and @silence >= @save_wait))
+  claim @lag.catch_up_left == max(old @lag.catch_up_left - time, 0s)
+  claim @lag.may_have_unread_line
+    == (old @lag.may_have_unread_line and not (@has_open_prompt() and @silence >= @save_wait))
 
   // Time alone doesn't end a session, so the relay can look for answers before it calls `enforce`.
   claim @ending == old @ending
@@ -332,8 +325,8 @@ pub fn Session.pass_time(edit self, time: Total) {
   @move_wait_left -= min(time, @move_wait_left)
   if @ending is not none { @waited += time }
   @silence += time
-  @catch_up_left -= min(time, @catch_up_left)
-  if @has_open_prompt() and @silence >= @save_wait { @may_be_behind = false }
+  @lag.pass_time(time)
+  if @has_open_prompt() and @silence >= @save_wait { @lag.note_long_rest() }
 }
 
 // Returns how long nothing will need doing, if the learner and the program stay silent.
@@ -369,7 +362,9 @@ spec fn ends_session(times: Accounts, limit: Limit) -> Bool {
         and not (times.current is some(index) and times.is_owed_time(index))))
 }
 
-spec fn Session.has_caught_up(self) -> Bool { not @may_be_behind or @silence >= @save_wait }
+spec fn Session.has_caught_up(self) -> Bool {
+  not @lag.may_have_unread_line or @silence >= @save_wait
+}
 
 // Whether a closed section's line is due again when it has gone `at_most` times.
 spec fn Session.is_stuck(self) -> Bool {
@@ -568,15 +563,15 @@ pub fn Session.note_settled_prompt(edit self) {
   claim @exchange == old @exchange + [Step.prompt] and @program is not :busy
   claim if old @save is :not_sent { @has_open_prompt() }
 
-  // A prompt counts as the one after the save once every unprompted or forced line has had its own.
+  // A prompt counts as the one after the save once every overdue or forced line has had its own.
   // Until then, each gives the program the whole of `save_wait` again.
   claim if old @save is :sent | :in_doubt {
-    if old @unprompted_lines > 0 {
-      @unprompted_lines == old @unprompted_lines - 1
+    if old @lag.overdue_lines > 0 {
+      @lag.overdue_lines == old @lag.overdue_lines - 1
         and @waited == 0s
-        and (@save == old @save or (@save is :in_doubt and @prompts_to_show == 0))
-    } else if old @forced_lines > 0 {
-      @forced_lines == old @forced_lines - 1 and @save is not :prompted and @waited == 0s
+        and (@save == old @save or (@save is :in_doubt and @lag.brief_prompts_owed == 0))
+    } else if old @lag.forced_lines > 0 {
+      @lag.forced_lines == old @lag.forced_lines - 1 and @save is not :prompted and @waited == 0s
     } else {
       (@save is :prompted) == (@confirmation is not :missing)
     }
@@ -586,14 +581,10 @@ pub fn Session.note_settled_prompt(edit self) {
   @program = :at_spent_prompt
   if @save is :not_sent | :prompted | :no_reply {
     @program = :at_open_prompt
-  } else if @unprompted_lines > 0 {
-    @unprompted_lines -= 1
+  } else if @lag.has_lines() {
+    if @lag.may_be_past_save() and @confirmation is not :missing { @save = :in_doubt }
+    @lag.spend_prompt()
     @waited = 0s
-    if @prompts_to_show == 0 and @confirmation is not :missing { @save = :in_doubt }
-  } else if @forced_lines > 0 {
-    @forced_lines -= 1
-    @waited = 0s
-    if @confirmation is not :missing { @save = :in_doubt }
   } else if @confirmation is :missing {
     @program = :at_open_prompt
   } else {
@@ -609,14 +600,14 @@ pub fn Session.note_brief_prompt(edit self) {
   claim @waited == if old @is_catching_up() { 0s } else { old @waited }
 
   // Prompts with no work between them count as one.
-  if @waited >= settle_time and @prompts_to_show > 0 { @prompts_to_show -= 1 }
+  if @waited >= settle_time { @lag.note_brief_prompt() }
   if @is_catching_up() { @waited = 0s }
 }
 
 fn Session.is_catching_up(self) -> Bool {
   @save is :sent | :in_doubt
-    and @catch_up_left > 0s
-    and (@unprompted_lines > 0 or @forced_lines > 0 or @confirmation is :missing)
+    and @lag.catch_up_left > 0s
+    and (@lag.has_lines() or @confirmation is :missing)
 }
 
 pub fn Session.note_saved_message(edit self) {
@@ -779,17 +770,18 @@ pub fn Session.next_line(edit self) -> Outgoing? {
   // A line only goes without a prompt when the program is overdue, or after /send when it has been
   // silent for all of `save_wait`. Either way, it's counted.
   claim if result is none or old @has_open_prompt() {
-    @unprompted_lines == old @unprompted_lines and @forced_lines == old @forced_lines
+    @lag.overdue_lines == old @lag.overdue_lines and @lag.forced_lines == old @lag.forced_lines
   } else if old @waited >= @save_wait and @ending is not none {
-    @unprompted_lines == old @unprompted_lines + 1 and @forced_lines == old @forced_lines
+    @lag.overdue_lines == old @lag.overdue_lines + 1 and @lag.forced_lines == old @lag.forced_lines
   } else {
     old @is_send_pending
       and old @silence >= @save_wait
-      and @unprompted_lines == old @unprompted_lines
-      and @forced_lines == old @forced_lines + 1
+      and @lag.overdue_lines == old @lag.overdue_lines
+      and @lag.forced_lines == old @lag.forced_lines + 1
   }
 
-  claim @may_be_behind == (old @may_be_behind or @forced_lines > old @forced_lines)
+  claim @lag.may_have_unread_line
+    == (old @lag.may_have_unread_line or @lag.forced_lines > old @lag.forced_lines)
 
   // Any line spends the /send, and the program has all of `save_wait` before another is forced.
   claim if result is not none { not @is_send_pending and @silence == 0s }
@@ -797,11 +789,11 @@ pub fn Session.next_line(edit self) -> Outgoing? {
 
   // The wait for the save starts when its command goes out.
   claim if result is some(:save) { @waited == 0s }
-  claim @catch_up_left
+  claim @lag.catch_up_left
     == if result is some(:save) {
-      @save_wait * (@unprompted_lines + @forced_lines)
+      @save_wait * (@lag.overdue_lines + @lag.forced_lines)
     } else {
-      old @catch_up_left
+      old @lag.catch_up_left
     }
 
   // A prompt gets whatever is due, and a program that doesn't prompt can't put off the save.
@@ -810,10 +802,7 @@ pub fn Session.next_line(edit self) -> Outgoing? {
     result is not none
   }
 
-  is_overdue = not @has_open_prompt() and @ending is not none and @waited >= @save_wait
-  is_forced =
-    not @has_open_prompt() and not is_overdue and @is_send_pending and @silence >= @save_wait
-  if not (@has_open_prompt() or is_overdue or is_forced) { return none }
+  occasion = try @occasion_for_line()
   line = if @is_skip_due() and @can_skip() {
     Outgoing.skip(@accounts.skip())
   } else if @is_second_save_due() {
@@ -824,18 +813,12 @@ pub fn Session.next_line(edit self) -> Outgoing? {
 
   @exchange = proof_only(@exchange + [Step.line])
 
-  if is_overdue { @unprompted_lines += 1 }
-  if is_forced {
-    @forced_lines += 1
-    @may_be_behind = true
-  }
-
-  if not is_overdue or line is :save { @waited = 0s }
+  @lag.note_line(occasion)
+  if occasion is not :overdue or line is :save { @waited = 0s }
   if line is :save {
     @save = :sent
     @saves_sent += 1
-    @catch_up_left = @save_wait * (@unprompted_lines + @forced_lines)
-    @prompts_to_show = @unprompted_lines + 1
+    @lag.begin_catching_up(@save_wait)
   }
 
   @program = :busy
@@ -843,6 +826,12 @@ pub fn Session.next_line(edit self) -> Outgoing? {
   @silence = 0s
   @accounts.end_turn()
   line
+}
+
+fn Session.occasion_for_line(self) -> Occasion? {
+  if @has_open_prompt() { return :prompted }
+  if @ending is not none and @waited >= @save_wait { return :overdue }
+  if @is_send_pending and @silence >= @save_wait { :forced } else { none }
 }
 
 pub fn Session.may_stop_program(self) -> Bool {

@@ -114,7 +114,7 @@ test "a prompt that comes first spends the /send, and nothing counts as forced" 
   var session = waiting_after_send()
   expect session.prompt() == "un" and session.quiet_time() == forever
   session.wait(1h)
-  expect session.sent() == "" and session.forced_lines == 0
+  expect session.sent() == "" and session.lag.forced_lines == 0
 }
 
 test "a /send that's still waiting when the session ends is dropped" {
