@@ -30,12 +30,12 @@ fn report_error(exit_code: u8, message: Str) -> u8 {
 
 // Whether all the signs are that the program finished, or saved the learner's work.
 fn went_well(outcome: Outcome) -> Bool {
-  state = outcome.session
-  if state.save is not :not_sent and state.confirmation is not :not_expected {
-    return state.confirmation is :seen
+  save = outcome.session.save
+  if save.stage is not :not_sent and save.confirmation is not :not_expected {
+    return save.confirmation is :seen
   }
 
-  state.save is :prompted or outcome.exit is some(:exited(0))
+  save.stage is :prompted or outcome.exit is some(:exited(0))
 }
 
 fn run(terms: Plan, command: Command) -> u8 {

@@ -165,10 +165,10 @@ fn Relay.finish_helpers(edit self, signals: SignalQueue) {
 
   // They're stopped only after a wait of `save_wait`.
   claim before Program.stop(_) {
-    Relay.wait_until_gone(time: old @session.save_wait) returned _
+    Relay.wait_until_gone(time: old @session.save.wait) returned _
   }
 
-  @wait_until_gone(signals, @session.save_wait)
+  @wait_until_gone(signals, @session.save.wait)
   if not @is_stopping { @program.stop() }
   @wait_until_gone(signals, forever)
 }

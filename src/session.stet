@@ -3,10 +3,11 @@
 import ./accounts { Accounts, Limit, Total }
 import ./breaks { BreakAllowance }
 import ./lag { Lag, Occasion }
-import ./outbox { Outbox, Outgoing }
+import ./outbox { Outbox }
 import ./plan { Allowance, Plan }
-import ./prompts { Activity, Step, prompts_owed, settle_time }
+import ./prompts { Activity, Step, prompts_owed }
 import ./requests { Request }
+import ./saving { Save, Stage }
 import ./sections { Section }
 import ./warnings
 
@@ -24,12 +25,8 @@ pub type Ending =
   | program_ended
   | did_not_move_on
 
-// How far the program has got with saving. It isn't stopped before `prompted` or `no_reply`.
-// It's `in_doubt` after a prompt that may be the one at which it only reads the save command.
-pub type Save = not_sent | sent | in_doubt | prompted | no_reply
-
-// Whether the program has printed the plan's `saved_message`.
-pub type Confirmation = not_expected | missing | seen
+// A line for the program. A `skip` is a closed section's `move_on` line.
+pub type Outgoing = answer(List<u8>) | skip(Text) | save
 
 // Something to tell the learner.
 pub type Notice =
@@ -59,12 +56,7 @@ pub type Session {
   // What's left of the wait with which a move begins.
   pub readonly move_wait_left: Allowance = 0s,
   pub readonly ending: Ending? = none,
-  pub readonly save: Save = :not_sent,
-  pub readonly saves_sent: Int = 0,
-  pub readonly confirmation: Confirmation,
-  pub readonly save_wait: Allowance,
-  // Once the session has ended, how long the program has been busy with its current line.
-  pub readonly waited: Total = 0s,
+  pub readonly save: Save,
   // How long the program has gone without printing or being sent anything.
   pub readonly silence: Total = 0s,
   // The learner has typed /send, and the first held line has yet to go.
@@ -74,29 +66,29 @@ pub type Session {
   warning_times: List<Duration>,
   notices: List<Notice> = [],
 }
-  claim (@ending is none) == (@outbox.state is :open)
+  claim (@ending is none) == @outbox.is_open
   claim if @ending is not none { @breaks.left == 0s }
-  // The program isn't stopped before it has been sent the save command.
-  claim (@save is not :not_sent) == (@outbox.state is :finished)
-  claim if @save is :in_doubt | :prompted { @confirmation is not :missing }
-  // The save command goes at most twice, and only once if the plan has no saved message.
-  claim 0 <= @saves_sent <= 2 and (@saves_sent == 0) == (@save is :not_sent)
-  claim if @saves_sent == 2 { @confirmation is not :not_expected }
-  claim every method except [next_line] { @saves_sent == old @saves_sent }
+  // The save command goes only once the session has ended, and after every answer.
+  claim if @save.stage is not :not_sent {
+    @ending is not none and @outbox.delivered == @outbox.accepted
+  }
+  claim every method except [next_line] { @save.times_sent == old @save.times_sent }
   // The counts never miss a prompt that's owed.
   claim prompts_owed(@exchange)
     <= @lag.overdue_lines + @lag.forced_lines + if @program is :at_open_prompt { 0 } else { 1 }
-  claim if @save is :sent | :in_doubt and @program is :at_open_prompt {
+  claim if @save.stage is :sent | :in_doubt and @program is :at_open_prompt {
     @lag.overdue_lines + @lag.forced_lines == 0
   }
   // The save is never cut short: the program has caught up, or is overdue. Its saved message is no
   // excuse, since it may have printed that for an earlier line.
-  claim if @save is :prompted | :no_reply { prompts_owed(@exchange) == 0 or @waited >= @save_wait }
+  claim if @save.stage is :prompted | :no_reply {
+    prompts_owed(@exchange) == 0 or @save.waited >= @save.wait
+  }
   claim every method except [note_settled_prompt, next_line] { @exchange == old @exchange }
-  claim every method except [note_saved_message] { @confirmation == old @confirmation }
+  claim every method except [note_saved_message] { @save.confirmation == old @save.confirmation }
   // Only time brings the program nearer to being overdue, and only once the session has ended.
-  claim every method except [pass_time] { @waited <= old @waited }
-  claim if @ending is none { @waited == 0s }
+  claim every method except [pass_time] { @save.waited <= old @save.waited }
+  claim if @ending is none { @save.waited == 0s }
   // The time to catch up is set by a save command, and then only runs down.
   claim every method except [pass_time, next_line] { @lag.catch_up_left == old @lag.catch_up_left }
   // Only time makes the program seem to be waiting at a prompt that the plan doesn't list.
@@ -162,7 +154,7 @@ pub type Session {
   claim every method {
     @breaks.allowed == old @breaks.allowed
       and @breaks.length == old @breaks.length
-      and @save_wait == old @save_wait
+      and @save.wait == old @save.wait
   }
   // An answer that was taken in is never forgotten.
   claim every method except [answer] { @outbox.accepted == old @outbox.accepted }
@@ -214,9 +206,10 @@ spec fn is_same_statement(now: Accounts, before: Accounts) -> Bool {
 pub fn Session.new(terms: Plan) -> Session {
   claim identical(result.accounts, Accounts.new(terms))
   claim result.ending is none and result.program is :busy and result.breaks.taken == 0
-  claim result.save_wait == terms.save_wait.length and result.exchange.is_empty()
+  claim result.save.wait == terms.save_wait.length and result.exchange.is_empty()
   claim result.silence == 0s and not result.is_send_pending
-  claim result.confirmation == if terms.saved_message is none { :not_expected } else { :missing }
+  claim result.save.confirmation
+    == if terms.saved_message is none { :not_expected } else { :missing }
   claim if terms.breaks is some(approved) {
     result.breaks.allowed == approved.count and result.breaks.length == approved.length.length
   } else {
@@ -225,8 +218,7 @@ pub fn Session.new(terms: Plan) -> Session {
 
   Session {
     accounts: Accounts.new(terms),
-    confirmation: if terms.saved_message is none { :not_expected } else { :missing },
-    save_wait: terms.save_wait.length,
+    save: Save.new(terms),
     warning_times: terms.warnings.map(span => span.length),
     breaks: BreakAllowance.new(terms),
   }
@@ -248,7 +240,7 @@ pub fn Session.is_waiting_for_learner(self) -> Bool {
 // A program that's behind would read the line at a later prompt, which may be in an open section.
 fn Session.time_until_skip(self) -> Duration {
   if @lag.may_have_unread_line {
-    max(@move_wait_left, @save_wait - @silence)
+    max(@move_wait_left, @save.wait - @silence)
   } else {
     @move_wait_left
   }
@@ -298,11 +290,11 @@ pub fn Session.pass_time(edit self, time: Total) {
     == old @accounts.moves + if old @is_moving() { time - min(time, old @breaks.left) } else { 0s }
   claim @move_wait_left == old @move_wait_left - min(time, old @move_wait_left)
 
-  claim @waited == old @waited + if @ending is none { 0s } else { time }
+  claim @save.waited == old @save.waited + if @ending is none { 0s } else { time }
   claim @silence == old @silence + time
   claim @lag.catch_up_left == max(old @lag.catch_up_left - time, 0s)
   claim @lag.may_have_unread_line
-    == (old @lag.may_have_unread_line and not (@has_open_prompt() and @silence >= @save_wait))
+    == (old @lag.may_have_unread_line and not (@has_open_prompt() and @silence >= @save.wait))
 
   // Time alone doesn't end a session, so the relay can look for answers before it calls `enforce`.
   claim @ending == old @ending
@@ -323,10 +315,10 @@ pub fn Session.pass_time(edit self, time: Total) {
   }
 
   @move_wait_left -= min(time, @move_wait_left)
-  if @ending is not none { @waited += time }
+  if @ending is not none { @save.pass_time(time) }
   @silence += time
   @lag.pass_time(time)
-  if @has_open_prompt() and @silence >= @save_wait { @lag.note_long_rest() }
+  if @has_open_prompt() and @silence >= @save.wait { @lag.note_long_rest() }
 }
 
 // Returns how long nothing will need doing, if the learner and the program stay silent.
@@ -343,13 +335,13 @@ fn Session.time_until_next_step(self) -> Duration {
   if @may_stop_program() { return forever }
   if @is_moving() and @needs_line() { return @time_until_skip() }
   if @is_send_pending { return @time_until_forced() }
-  if @ending is not none { return @save_wait - @waited }
+  if @ending is not none { return @save.wait - @save.waited }
   if not @is_waiting_for_learner() { return forever }
   warnings.time_until_next(@warning_times, @accounts)
 }
 
 // Once the session has ended, an overdue program gets its lines even if it has been printing.
-fn Session.time_until_forced(self) -> Duration { @save_wait - max(@silence, @waited) }
+fn Session.time_until_forced(self) -> Duration { @save.wait - max(@silence, @save.waited) }
 
 pub fn Session.is_out_of_time(self) -> Bool { @ending is none and @accounts.time_left() == 0s }
 
@@ -363,7 +355,7 @@ spec fn ends_session(times: Accounts, limit: Limit) -> Bool {
 }
 
 spec fn Session.has_caught_up(self) -> Bool {
-  not @lag.may_have_unread_line or @silence >= @save_wait
+  not @lag.may_have_unread_line or @silence >= @save.wait
 }
 
 // Whether a closed section's line is due again when it has gone `at_most` times.
@@ -376,12 +368,13 @@ spec fn Session.is_stuck(self) -> Bool {
     and section.skipped == section.move_on?.at_most
 }
 
-// The program may have taken the first save command for Enter, at a pause.
-fn Session.is_second_save_due(self) -> Bool {
-  @save is :sent
-    and @saves_sent == 1
-    and @waited >= @save_wait
-    and @confirmation is :missing
+// Whether the time to save has run out without the saved message, for the first time, while the
+// program rests at a prompt.
+spec fn Session.is_second_save_due(self) -> Bool {
+  @save.stage is :sent
+    and @save.times_sent == 1
+    and @save.waited >= @save.wait
+    and @save.confirmation is :missing
     and @program is not :busy
 }
 
@@ -429,10 +422,10 @@ pub fn Session.enforce(edit self) {
   }
 
   // The program has all of `save_wait` for each save command, and no more.
-  claim @save == match old @save {
-    :sent if old @waited >= @save_wait and not old @is_second_save_due() => Save.no_reply
-    :in_doubt if old @waited >= @save_wait => Save.prompted
-    else => old @save
+  claim @save.stage == match old @save.stage {
+    :sent if old @save.waited >= @save.wait and not old @is_second_save_due() => Stage.no_reply
+    :in_doubt if old @save.waited >= @save.wait => Stage.prompted
+    else => old @save.stage
   }
 
   if @is_out_of_time() {
@@ -449,8 +442,7 @@ pub fn Session.enforce(edit self) {
   }
 
   if @is_skip_due() and not @can_skip() { @end(:did_not_move_on) }
-  if @save is :sent and @waited >= @save_wait and not @is_second_save_due() { @save = :no_reply }
-  if @save is :in_doubt and @waited >= @save_wait { @save = :prompted }
+  @save.enforce(@program)
 }
 
 // The turn goes on, so all of it is still refunded if its prompt was a false one.
@@ -561,60 +553,41 @@ pub fn Session.enter_section(edit self, index: Size) {
 
 pub fn Session.note_settled_prompt(edit self) {
   claim @exchange == old @exchange + [Step.prompt] and @program is not :busy
-  claim if old @save is :not_sent { @has_open_prompt() }
+  claim if old @save.stage is :not_sent { @has_open_prompt() }
 
   // A prompt counts as the one after the save once every overdue or forced line has had its own.
   // Until then, each gives the program the whole of `save_wait` again.
-  claim if old @save is :sent | :in_doubt {
+  claim if old @save.stage is :sent | :in_doubt {
     if old @lag.overdue_lines > 0 {
       @lag.overdue_lines == old @lag.overdue_lines - 1
-        and @waited == 0s
-        and (@save == old @save or (@save is :in_doubt and @lag.brief_prompts_owed == 0))
+        and @save.waited == 0s
+        and (@save.stage == old @save.stage
+          or (@save.stage is :in_doubt and @lag.brief_prompts_owed == 0))
     } else if old @lag.forced_lines > 0 {
-      @lag.forced_lines == old @lag.forced_lines - 1 and @save is not :prompted and @waited == 0s
+      @lag.forced_lines == old @lag.forced_lines - 1
+        and @save.stage is not :prompted
+        and @save.waited == 0s
     } else {
-      (@save is :prompted) == (@confirmation is not :missing)
+      (@save.stage is :prompted) == (@save.confirmation is not :missing)
     }
   }
 
   @exchange = proof_only(@exchange + [Step.prompt])
-  @program = :at_spent_prompt
-  if @save is :not_sent | :prompted | :no_reply {
-    @program = :at_open_prompt
-  } else if @lag.has_lines() {
-    if @lag.may_be_past_save() and @confirmation is not :missing { @save = :in_doubt }
-    @lag.spend_prompt()
-    @waited = 0s
-  } else if @confirmation is :missing {
-    @program = :at_open_prompt
-  } else {
-    @save = :prompted
-  }
+  @program = if @save.spend_prompt(edit @lag) { :at_spent_prompt } else { :at_open_prompt }
 }
 
-// A program that already has its next line prints on at once, so its prompt never settles. Such a
-// prompt can't be told from text that looks like one. So it's never a reason to stop the program,
-// and it's time, not a count, that limits how long prompts can put that off.
 pub fn Session.note_brief_prompt(edit self) {
-  claim @save == old @save
-  claim @waited == if old @is_catching_up() { 0s } else { old @waited }
+  claim @save.stage == old @save.stage
+  claim @save.waited == if (old @save).is_catching_up(old @lag) { 0s } else { old @save.waited }
 
-  // Prompts with no work between them count as one.
-  if @waited >= settle_time { @lag.note_brief_prompt() }
-  if @is_catching_up() { @waited = 0s }
-}
-
-fn Session.is_catching_up(self) -> Bool {
-  @save is :sent | :in_doubt
-    and @lag.catch_up_left > 0s
-    and (@lag.has_lines() or @confirmation is :missing)
+  @save.note_brief_prompt(edit @lag)
 }
 
 pub fn Session.note_saved_message(edit self) {
   // The message means nothing until the save command has gone out.
-  claim @confirmation == if @save is :not_sent { old @confirmation } else { :seen }
+  claim @save.confirmation == if @save.stage is :not_sent { old @save.confirmation } else { :seen }
 
-  if @save is not :not_sent { @confirmation = :seen }
+  @save.note_saved_message()
 }
 
 pub fn Session.answer(edit self, line: [u8]) {
@@ -723,21 +696,15 @@ pub fn Session.next_line(edit self) -> Outgoing? {
     @outbox.delivered == old @outbox.delivered
   }
 
-  claim if result is some(:save) { @outbox.delivered == @outbox.accepted and @save is :sent }
-  claim @saves_sent == old @saves_sent + if result is some(:save) { 1 } else { 0 }
+  claim if result is some(:save) {
+    @outbox.delivered == @outbox.accepted and @save.stage is :sent
+  }
 
-  // Nothing follows the save command but a second one. That goes just when the time to save has run
-  // out without the saved message, while the program rests at a prompt.
-  claim if old @save is not :not_sent {
-    if old @save is :sent
-        and old @saves_sent == 1
-        and old @waited >= @save_wait
-        and @confirmation is :missing
-        and old @program is not :busy {
-      result is some(:save)
-    } else {
-      result is none
-    }
+  claim @save.times_sent == old @save.times_sent + if result is some(:save) { 1 } else { 0 }
+
+  // Nothing follows the save command but a second one, which goes just when it's due.
+  claim if old @save.stage is not :not_sent {
+    if old @is_second_save_due() { result is some(:save) } else { result is none }
   }
 
   // A section's line goes only at a prompt in that section, once it's closed and the wait is over,
@@ -771,11 +738,11 @@ pub fn Session.next_line(edit self) -> Outgoing? {
   // silent for all of `save_wait`. Either way, it's counted.
   claim if result is none or old @has_open_prompt() {
     @lag.overdue_lines == old @lag.overdue_lines and @lag.forced_lines == old @lag.forced_lines
-  } else if old @waited >= @save_wait and @ending is not none {
+  } else if old @save.waited >= @save.wait and @ending is not none {
     @lag.overdue_lines == old @lag.overdue_lines + 1 and @lag.forced_lines == old @lag.forced_lines
   } else {
     old @is_send_pending
-      and old @silence >= @save_wait
+      and old @silence >= @save.wait
       and @lag.overdue_lines == old @lag.overdue_lines
       and @lag.forced_lines == old @lag.forced_lines + 1
   }
@@ -785,40 +752,44 @@ pub fn Session.next_line(edit self) -> Outgoing? {
 
   // Any line spends the /send, and the program has all of `save_wait` before another is forced.
   claim if result is not none { not @is_send_pending and @silence == 0s }
-  claim if old @is_send_pending and old @silence >= @save_wait { result is some(:answer(_)) }
+  claim if old @is_send_pending and old @silence >= @save.wait { result is some(:answer(_)) }
 
   // The wait for the save starts when its command goes out.
-  claim if result is some(:save) { @waited == 0s }
+  claim if result is some(:save) { @save.waited == 0s }
   claim @lag.catch_up_left
     == if result is some(:save) {
-      @save_wait * (@lag.overdue_lines + @lag.forced_lines)
+      @save.wait * (@lag.overdue_lines + @lag.forced_lines)
     } else {
       old @lag.catch_up_left
     }
 
   // A prompt gets whatever is due, and a program that doesn't prompt can't put off the save.
   claim if old @has_open_prompt() and old @outbox.held.size > 0 { result is some(:answer(_)) }
-  claim if old @outbox.state is :closed and (old @has_open_prompt() or old @waited >= @save_wait) {
+  claim if @ending is not none
+      and old @save.stage is :not_sent
+      and (old @has_open_prompt() or old @save.waited >= @save.wait) {
     result is not none
   }
 
   occasion = try @occasion_for_line()
   line = if @is_skip_due() and @can_skip() {
     Outgoing.skip(@accounts.skip())
-  } else if @is_second_save_due() {
+  } else if take @outbox.next() is some(answer) {
+    Outgoing.answer(answer)
+  } else if @ending is not none and @save.is_command_due(@program) {
     Outgoing.save
   } else {
-    try @outbox.next()
+    return none
   }
 
   @exchange = proof_only(@exchange + [Step.line])
-
   @lag.note_line(occasion)
-  if occasion is not :overdue or line is :save { @waited = 0s }
+
+  // An overdue program stays so until the save command, so all of its lines go at once.
   if line is :save {
-    @save = :sent
-    @saves_sent += 1
-    @lag.begin_catching_up(@save_wait)
+    @save.note_command(edit @lag)
+  } else if occasion is not :overdue {
+    @save.restart_wait()
   }
 
   @program = :busy
@@ -830,18 +801,19 @@ pub fn Session.next_line(edit self) -> Outgoing? {
 
 fn Session.occasion_for_line(self) -> Occasion? {
   if @has_open_prompt() { return :prompted }
-  if @ending is not none and @waited >= @save_wait { return :overdue }
-  if @is_send_pending and @silence >= @save_wait { :forced } else { none }
+  if @ending is not none and @save.is_program_overdue() { return :overdue }
+  if @is_send_pending and @silence >= @save.wait { :forced } else { none }
 }
 
 pub fn Session.may_stop_program(self) -> Bool {
-  claim if result { @outbox.state is :finished }
-  claim if result { prompts_owed(@exchange) == 0 or @waited >= @save_wait }
+  // The program isn't stopped before it has been sent the save command.
+  claim if result { @save.times_sent > 0 }
+  claim if result { prompts_owed(@exchange) == 0 or @save.waited >= @save.wait }
 
   // Any prompt may be a false one, so only the program's own word cuts its time to save short.
-  claim if result { @confirmation is :seen or @waited >= @save_wait }
+  claim if result { @save.confirmation is :seen or @save.waited >= @save.wait }
 
-  @save is :prompted | :no_reply and (@confirmation is :seen or @waited >= @save_wait)
+  @save.is_over()
 }
 
 pub fn Session.take_notices(edit self) -> List<Notice> { replace(edit @notices, []) }

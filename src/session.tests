@@ -66,11 +66,11 @@ test "at the deadline the program is saved, and a prompt acknowledges that but d
   session.answer("late")
   expect session.take_notices() == [:ended(:out_of_time(:session)), :too_late]
   expect session.sent() == "SAVE" and not session.may_stop_program()
-  expect session.prompt() == "" and session.save is :prompted
+  expect session.prompt() == "" and session.save.stage is :prompted
   session.wait(30s - 1us)
   expect not session.may_stop_program() and session.quiet_time() == 1us
   session.wait(1us)
-  expect session.may_stop_program() and session.save is :prompted
+  expect session.may_stop_program() and session.save.stage is :prompted
   expect session.accounts.thinking == 1m
 }
 
@@ -85,6 +85,16 @@ test "an answer that's found along with the deadline goes before the save" {
   expect session.sent() == "" and session.prompt() == "SAVE"
 }
 
+test "the answers go in order, and then the save command, once" {
+  var session = session_for(one_minute)
+  for line in ["un", "deux"] { session.answer(line) }
+  session.end(:quit)
+  session.answer("trois")
+  expect session.prompt() == "un" and session.prompt() == "deux" and session.prompt() == "SAVE"
+  session.end(:quit)
+  expect session.prompt() == "" and session.prompt() == ""
+}
+
 test "a program that stops prompting is sent everything, and gets time for each line" {
   var session = session_for(one_minute)
   for line in ["un", "deux"] { session.answer(line) }
@@ -97,7 +107,7 @@ test "a program that stops prompting is sent everything, and gets time for each 
   }
 
   session.wait(30s)
-  expect session.save is :no_reply
+  expect session.save.stage is :no_reply
 }
 
 // The learner has typed two lines and /send, and the program has been busy for 10 seconds.
@@ -158,7 +168,7 @@ test "after /send, the program is stopped at a second prompt, or once it has had
   session.wait(29s)
   expect not session.may_stop_program() and session.quiet_time() == 1s
   if each(true, false) { session.wait(1s) } else { _ = session.prompt() }
-  expect session.save is :prompted
+  expect session.save.stage is :prompted
 }
 
 test "after /send, the saved message doesn't stand in for the second prompt" {
@@ -168,7 +178,7 @@ test "after /send, the saved message doesn't stand in for the second prompt" {
   session.wait(29s)
   expect not session.may_stop_program()
   if each(true, false) { session.wait(1s) } else { _ = session.prompt() }
-  expect session.save is :prompted
+  expect session.save.stage is :prompted
 }
 
 test "after /send, a prompt that doesn't settle still restarts the wait, but not forever" {

@@ -2,8 +2,9 @@
 import exec
 import unicode
 import ./accounts { Accounts }
+import ./saving { Confirmation, Stage }
 import ./sections { Section }
-import ./session { Confirmation, Ending, Notice, Save, Session }
+import ./session { Ending, Notice, Session }
 
 // Writes a time as 4:05, or from an hour up as 1:04:05.
 fn clock(seconds: Int) -> Text {
@@ -121,7 +122,7 @@ fn program_outcome(exit: exec.ExitStatus?) -> Text {
   }
 }
 
-table save_outcome(save: Save, saves_sent: Int, confirmation: Confirmation) -> Str {
+table save_outcome(stage: Stage, times_sent: Int, confirmation: Confirmation) -> Str {
   :not_sent          | _ | _        => "not sent, as the program had ended"
   _                  | 2 | :seen    => "sent twice, and the program confirmed it"
   _                  | 2 | :missing => "sent twice, but NOT CONFIRMED"
@@ -134,6 +135,7 @@ table save_outcome(save: Save, saves_sent: Int, confirmation: Confirmation) -> S
 
 pub fn statement(state: Session, exit: exec.ExitStatus?) -> Text {
   times = state.accounts
+  save = state.save
   var rows: List<(Text, Text)> = [
     ("Thinking", "{in_tenths(times.thinking)} of {in_tenths(times.session_limit)} allowed"),
     ("Program delays", "{in_tenths(times.delays)} (not charged)"),
@@ -151,7 +153,7 @@ pub fn statement(state: Session, exit: exec.ExitStatus?) -> Text {
   rows.append([
     ("Total", in_tenths(times.total())),
     ("Ended because", describe(state.ending else panic("a statement comes after the end"))),
-    ("Save command", save_outcome(state.save, state.saves_sent, state.confirmation)),
+    ("Save command", save_outcome(save.stage, save.times_sent, save.confirmation)),
     ("Program", program_outcome(exit)),
   ])
 
