@@ -43,7 +43,6 @@ type Relay {
   watcher: Watcher,
   screen: Screen = Screen.new(),
   typed: LineReader = LineReader.new(system.no_limit),
-  save_command: Text,
   saved_message: Text?,
   blank_answers: Bool,
   // Whether a typed line appears on the screen without the wrapper's help.
@@ -86,7 +85,6 @@ fn run_with_signals(terms: Plan, command: Command, signals: SignalQueue) -> Outc
     session: Session.new(terms),
     program: Program.start(command),
     watcher: Watcher.new(terms.prompts, terms.sections.map(section => section.heading)),
-    save_command: terms.save_command,
     saved_message: terms.saved_message,
     blank_answers: terms.blank_answers,
     has_echo: Terminal.is_terminal(:input) and Terminal.is_terminal(:output),
@@ -259,7 +257,7 @@ fn Relay.handle_output(edit self, output: [u8]) {
   if @watcher.read(output, may_be_behind) {
     @session.note_visible_output()
     if @watcher.take_brief_prompt() { @session.note_brief_prompt() }
-    if @watcher.has_seen_message { @session.note_saved_message() }
+    for _ in 0..@watcher.take_message_count() { @session.note_saved_message() }
     @prompt_since = if @watcher.is_at_prompt() { @now } else { none }
   }
 }
@@ -386,7 +384,7 @@ fn Relay.carry_out(edit self, was_echoed: Bool) {
       and line == match outgoing {
         :answer(answer) => answer[..]
         :skip(text) => text.bytes
-        :save => (old @save_command).bytes
+        :save => (old @session.save.command).bytes
       }
   }
 
@@ -403,14 +401,11 @@ fn Relay.carry_out(edit self, was_echoed: Bool) {
   for notice in @session.take_notices() { @show_notice(wording.notice(notice)) }
   if @exit is not none { return }
 
-  // If the learner's own save commands go along with the wrapper's, the program has yet to confirm
-  // them. That says nothing about the answers that follow them.
-  var own_saves = 0, outdated_saves = 0
   while @session.next_line() is some(outgoing) {
     line = match outgoing {
       :answer(answer) => answer[..]
       :skip(text) => text.bytes
-      :save => @save_command.bytes
+      :save => @session.save.command.bytes
     }
 
     @program.send_line(line)
@@ -419,13 +414,7 @@ fn Relay.carry_out(edit self, was_echoed: Bool) {
     @prompt_since = none
     if outgoing is :save {
       @watcher.watch_for_brief_prompts()
-      if @saved_message is some(message) {
-        @watcher.watch_for_saved_message(message, outdated_saves)
-      }
-    } else if line == @save_command.bytes {
-      own_saves += 1
-    } else {
-      outdated_saves = own_saves
+      if @saved_message is some(message) { @watcher.watch_for_saved_message(message) }
     }
   }
 }

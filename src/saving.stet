@@ -13,6 +13,7 @@ pub type Stage = not_sent | sent | in_doubt | prompted | no_reply
 pub type Confirmation = not_expected | missing | seen
 
 pub type Save {
+  pub readonly command: Text,
   // The plan's `save_wait`, which is how long the program may take over each line.
   pub readonly wait: Allowance,
   // Once the session has ended, how long the program has been busy with its current line.
@@ -20,14 +21,20 @@ pub type Save {
   pub readonly stage: Stage = :not_sent,
   pub readonly times_sent: Int = 0,
   pub readonly confirmation: Confirmation,
+  // How many answers in the backlog were the save command, as the learner can type that too.
+  pub readonly own_saves: Int = 0,
+  // How many saved messages are still to come for those of them that another answer followed.
+  pub readonly outdated_messages: Int = 0,
 }
   claim if @stage is :in_doubt | :prompted { @confirmation is not :missing }
   // The save command goes at most twice, and only once if the plan has no saved message.
   claim 0 <= @times_sent <= 2 and (@times_sent == 0) == (@stage is :not_sent)
   claim if @times_sent == 2 { @confirmation is not :not_expected }
+  claim 0 <= @outdated_messages <= @own_saves
 
 pub fn Save.new(terms: Plan) -> Save {
   Save {
+    command: terms.save_command,
     wait: terms.save_wait.length,
     confirmation: if terms.saved_message is none { :not_expected } else { :missing },
   }
@@ -40,6 +47,12 @@ pub fn Save.is_program_overdue(self) -> Bool { @waited >= @wait }
 pub fn Save.pass_time(edit self, time: Total) { @waited += time }
 
 pub fn Save.restart_wait(edit self) { @waited = 0s }
+
+// The program has yet to confirm any save command in a backlog. When it does, that will say nothing
+// about the answers that came after it.
+pub fn Save.note_backlog_answer(edit self, answer: [u8]) {
+  if answer == @command.bytes { @own_saves += 1 } else { @outdated_messages = @own_saves }
+}
 
 // Whether the save command is the next line, once no answer is left. There's a second one because
 // the program may have taken the first for Enter, at a pause.
@@ -55,6 +68,8 @@ pub fn Save.is_command_due(self, program: Activity) -> Bool {
 pub fn Save.note_command(edit self, edit lag: Lag) {
   proved require @times_sent == 0 or (@times_sent == 1 and @confirmation is :missing)
 
+  // A program that's sent the command again is at rest, so it's through its backlog.
+  if @times_sent > 0 { @outdated_messages = 0 }
   @stage = :sent
   @times_sent += 1
   @restart_wait()
@@ -92,7 +107,8 @@ pub fn Save.is_catching_up(self, lag: Lag) -> Bool {
 
 // The message means nothing until the save command has gone out.
 pub fn Save.note_saved_message(edit self) {
-  if @stage is not :not_sent { @confirmation = :seen }
+  if @stage is :not_sent { return }
+  if @outdated_messages > 0 { @outdated_messages -= 1 } else { @confirmation = :seen }
 }
 
 // Gives up waiting for an overdue program, unless it's to be sent the command again.

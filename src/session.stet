@@ -86,6 +86,7 @@ pub type Session {
   }
   claim every method except [note_settled_prompt, next_line] { @exchange == old @exchange }
   claim every method except [note_saved_message] { @save.confirmation == old @save.confirmation }
+  claim every method except [next_line] { @save.own_saves == old @save.own_saves }
   // Only time brings the program nearer to being overdue, and only once the session has ended.
   claim every method except [pass_time] { @save.waited <= old @save.waited }
   claim if @ending is none { @save.waited == 0s }
@@ -155,6 +156,7 @@ pub type Session {
     @breaks.allowed == old @breaks.allowed
       and @breaks.length == old @breaks.length
       and @save.wait == old @save.wait
+      and @save.command == old @save.command
   }
   // An answer that was taken in is never forgotten.
   claim every method except [answer] { @outbox.accepted == old @outbox.accepted }
@@ -207,6 +209,7 @@ pub fn Session.new(terms: Plan) -> Session {
   claim identical(result.accounts, Accounts.new(terms))
   claim result.ending is none and result.program is :busy and result.breaks.taken == 0
   claim result.save.wait == terms.save_wait.length and result.exchange.is_empty()
+  claim result.save.command == terms.save_command and result.save.own_saves == 0
   claim result.silence == 0s and not result.is_send_pending
   claim result.save.confirmation
     == if terms.saved_message is none { :not_expected } else { :missing }
@@ -584,8 +587,18 @@ pub fn Session.note_brief_prompt(edit self) {
 }
 
 pub fn Session.note_saved_message(edit self) {
-  // The message means nothing until the save command has gone out.
-  claim @save.confirmation == if @save.stage is :not_sent { old @save.confirmation } else { :seen }
+  // The message means nothing until the save command has gone out, or if it's for an earlier save.
+  claim @save.confirmation
+    == if @save.stage is :not_sent or old @save.outdated_messages > 0 {
+      old @save.confirmation
+    } else {
+      :seen
+    }
+
+  // Each one uses up an earlier save.
+  claim if @save.stage is not :not_sent and old @save.outdated_messages > 0 {
+    @save.outdated_messages == old @save.outdated_messages - 1
+  }
 
   @save.note_saved_message()
 }
@@ -702,6 +715,10 @@ pub fn Session.next_line(edit self) -> Outgoing? {
 
   claim @save.times_sent == old @save.times_sent + if result is some(:save) { 1 } else { 0 }
 
+  // No saved message is discounted unless the learner has typed the save command themselves.
+  claim @save.own_saves == old @save.own_saves
+    or (result is some(:answer(line)) and line == @save.command.bytes)
+
   // Nothing follows the save command but a second one, which goes just when it's due.
   claim if old @save.stage is not :not_sent {
     if old @is_second_save_due() { result is some(:save) } else { result is none }
@@ -790,6 +807,8 @@ pub fn Session.next_line(edit self) -> Outgoing? {
     @save.note_command(edit @lag)
   } else if occasion is not :overdue {
     @save.restart_wait()
+  } else if line is :answer(answer) {
+    @save.note_backlog_answer(answer)
   }
 
   @program = :busy

@@ -210,6 +210,27 @@ test "with a saved message, false prompts don't use up the time for a backlog" {
   expect session.quiet_time() == 10s
 }
 
+test "a saved message for the learner's own save counts only if no answer followed in the backlog" {
+  (backlog, outdated) = each(("un SAVE", 0), ("SAVE un", 1), ("SAVE SAVE un SAVE", 2))
+  var session = session_for(one_minute + `, "saved_message": "Saved"`)
+  for line in backlog.words() { session.answer(line) }
+  session.end(:quit)
+  session.wait(30s)
+  expect session.sent() == "{backlog} SAVE"
+  if each(true, false) {
+    for _ in 0..outdated { session.note_saved_message() }
+  } else {
+    // The messages never come, so the next one is for the second save command.
+    expect session.prompt() == ""
+    session.wait(30s)
+    expect session.sent() == "SAVE"
+  }
+
+  expect session.save.confirmation is :missing
+  session.note_saved_message()
+  expect session.save.confirmation is :seen
+}
+
 test "an idle learner's session ends" {
   var session = session_for(`"session_limit": "1h", "idle_limit": "2m"`)
   _ = session.prompt()

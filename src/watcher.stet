@@ -9,9 +9,7 @@ pub type Watcher {
   pub readonly last_heading: Size? = none,
   // The saved message, once with each thing that may come before it.
   messages: List<List<u8>> = [],
-  // How many times it will be printed for earlier lines.
-  messages_to_skip: Int = 0,
-  pub readonly has_seen_message: Bool = false,
+  message_count: Int = 0,
   // The prompts, once they're looked for anywhere in the output.
   brief_prompts: List<List<u8>> = [],
   has_shown_prompt: Bool = false,
@@ -36,9 +34,7 @@ pub fn Watcher.read(edit self, output: [u8], may_be_behind: Bool = false) -> Boo
     has_visible_text = true
     if byte == '\n' and @heading_at_end(may_be_behind) is some(index) { @last_heading = index }
     if @brief_prompts.any(prompt => @recent.text.ends_with(prompt)) { @has_shown_prompt = true }
-    if @messages.any(message => @recent.text.ends_with(message)) {
-      if @messages_to_skip > 0 { @messages_to_skip -= 1 } else { @has_seen_message = true }
-    }
+    if @messages.any(message => @recent.text.ends_with(message)) { @message_count += 1 }
   }
 
   @forget_old_output()
@@ -66,8 +62,7 @@ pub fn Watcher.take_heading(edit self) -> Size? { @last_heading.take() }
 // Starts to look for the saved message in the output that's still to come. It has to begin a line
 // or follow a prompt, unless it says otherwise. A program that's behind shows its prompt only after
 // the save command was sent, so nothing has ended that line.
-pub fn Watcher.watch_for_saved_message(edit self, message: Str, times_to_skip: Int = 0) {
-  @messages_to_skip = times_to_skip
+pub fn Watcher.watch_for_saved_message(edit self, message: Str) {
   (text, may_be_anywhere) = visible_message(message)
   if may_be_anywhere or text.starts_with("\n") {
     @messages = [text]
@@ -79,6 +74,9 @@ pub fn Watcher.watch_for_saved_message(edit self, message: Str, times_to_skip: I
     @messages.append([concat([prompt, text]), concat([prompt, " ", text])])
   }
 }
+
+// Returns how often the saved message has been printed since the previous call.
+pub fn Watcher.take_message_count(edit self) -> Int { replace(edit @message_count, 0) }
 
 // Starts to notice each prompt, however briefly it stands. Nothing ends the line of a prompt whose
 // answer was sent already, so the next one needn't begin a line.

@@ -68,9 +68,9 @@ test "a message counts only once it's looked for, and may come in pieces" {
   _ = watcher.read("Work saved\n")
   watcher.watch_for_saved_message("Work saved")
   _ = watcher.read("Work sav")
-  expect not watcher.has_seen_message
+  expect watcher.take_message_count() == 0
   _ = watcher.read("ed.\n> ")
-  expect watcher.has_seen_message
+  expect watcher.take_message_count() == 1
 }
 
 table Piece | text: Str {
@@ -157,7 +157,7 @@ fn expect_line_start_as_on_screen(before: Str) {
   var watcher = Watcher.new(["\nNew"], ["New"])
   watcher.watch_for_saved_message("New")
   for byte in output.bytes { _ = watcher.read([byte]) }
-  expect watcher.is_at_prompt() == begins_line and watcher.has_seen_message == begins_line
+  expect watcher.is_at_prompt() == begins_line and (watcher.take_message_count() > 0) == begins_line
   _ = watcher.read("\n")
   expect (watcher.take_heading() is not none) == begins_line
 }
@@ -213,7 +213,7 @@ test "a saved message is found just where a terminal shows it in a place that th
   var watcher = Watcher.new(["Go > ", "\n>"])
   watcher.watch_for_saved_message(form.message)
   for byte in output.bytes { _ = watcher.read([byte]) }
-  expect watcher.has_seen_message == (starts_well and (form.may_go_on or not goes_on))
+  expect (watcher.take_message_count() > 0) == (starts_well and (form.may_go_on or not goes_on))
 }
 
 test "a heading may follow a prompt on its line, but only if the program may be behind" {
