@@ -35,7 +35,7 @@ fn went_well(outcome: Outcome) -> Bool {
     return save.confirmation is :seen
   }
 
-  save.stage is :prompted or outcome.exit is some(:exited(0))
+  save.stage is :prompted or outcome.fate is :ended(:exited(0))
 }
 
 fn run(terms: Plan, command: Command) -> u8 {

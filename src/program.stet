@@ -19,6 +19,9 @@ pub type Program { running: Children<Int> }
 
 pub type Event = printed(List<u8>) | ended(exec.ExitStatus, last_output: List<u8>)
 
+// Whether the wrapper stopped the program, or else how it ended by itself.
+pub type Fate = stopped | ended(exec.ExitStatus)
+
 pub data CannotStart { reason: Text }
 
 // The terminal passes bytes unchanged. With the usual modes it would cut a long answer short, and

@@ -1,6 +1,5 @@
 // The event loop. It waits for the learner, the program, the screen and the next deadline at once,
 // tells the session what happened, and does what the session decides.
-import exec
 import sockets { SignalQueue }
 import streams { LineReader }
 import system
@@ -8,7 +7,7 @@ import tasks
 import unix { SignalKind }
 import ./display { Display }
 import ./plan { Plan }
-import ./program { Program }
+import ./program { Fate, Program }
 import ./prompts { settle_time }
 import ./requests
 import ./screen { Screen }
@@ -31,8 +30,7 @@ const input_buffer_bytes = 64 << 10
 
 pub data Outcome {
   session: Session,
-  // How the program ended, or none if it was stopped.
-  exit: exec.ExitStatus?,
+  fate: Fate,
   // The first signal that asked the wrapper to stop.
   signal: SignalKind?,
 }
@@ -55,7 +53,11 @@ type Relay {
   is_output_paused: Bool = false,
   is_skipping_output: Bool = false,
   is_stopping: Bool = false,
-  exit: exec.ExitStatus? = none,
+  // It's none while the program is running.
+  fate: Fate? = none,
+  // When the wait began for the helpers that the program left running. From then on, no prompt and
+  // none of the session's deadlines count.
+  helpers_since: MonotonicTime? = none,
   signal: SignalKind? = none,
 }
   // The accounts grow by just the time between one reading of the clock and the next. A
@@ -65,11 +67,17 @@ type Relay {
     spec added = total - old @session.accounts.total()
     added >= 0s and (added == @now - old @now or total >= forever)
   }
+  // The wait for helpers begins once the program has ended, and nothing moves its start.
+  claim every method {
+    @helpers_since == old @helpers_since
+      or (old @helpers_since is none and @fate is not none and @helpers_since == @now)
+  }
 
 // Runs a whole session, and returns once the program and all that it started are gone.
 pub fn run(terms: Plan, command: Command) -> Outcome {
-  // Nothing gets around the claims on stopping the program, blocking it and sending it lines.
-  claim never uses Program.stop except [Relay.run_round, Relay.finish_helpers]
+  // Nothing gets around the claims on deadlines, or on stopping, blocking and feeding the program.
+  claim never uses Program.stop except [Relay.follow_session, Relay.time_helpers]
+  claim never uses Session.enforce except [Relay.follow_session]
   claim never uses Program.pause_output except [Relay.wait]
   claim never uses Program.send_line except [Relay.carry_out]
   claim never uses Session.next_line except [Relay.carry_out]
@@ -92,16 +100,15 @@ fn run_with_signals(terms: Plan, command: Command, signals: SignalQueue) -> Outc
   }
 
   relay.screen.show_text(wording.greeting(relay.session))
-  while relay.exit is none { relay.run_round(signals) }
-  relay.finish_helpers(signals)
+  while relay.fate is none or not relay.program.is_gone() { relay.run_round(signals) }
 
   // What the learner was in the middle of typing would otherwise be read by their shell.
   _ = read_unfinished_line()
 
-  exit = if relay.is_stopping { none } else { relay.exit }
-  relay.screen.show_text(wording.statement(relay.session, exit))
+  fate = relay.fate else panic("the program has ended")
+  relay.screen.show_text(wording.statement(relay.session, fate))
   Display.add(relay.screen.take_output())
-  Outcome { session: relay.session, exit, signal: relay.signal }
+  Outcome { session: relay.session, fate, signal: relay.signal }
 }
 
 // A terminal only gives up an unfinished line in raw mode.
@@ -121,13 +128,6 @@ fn read_waiting_input() -> Stdin.read {
 }
 
 fn Relay.run_round(edit self, signals: SignalQueue) {
-  claim before Program.stop(_) { last Session.may_stop_program returned true }
-
-  // A deadline isn't acted on without a last look for answers that are waiting.
-  claim before Session.enforce(state) {
-    not state.is_out_of_time() or Relay.take_waiting_input called
-  }
-
   Display.add(@screen.take_output())
   (signal, input) = @wait(signals, @time_until_due())
   @read_clock()
@@ -142,6 +142,19 @@ fn Relay.run_round(edit self, signals: SignalQueue) {
   if signal is some(kind) and kind is not :tstp { @interrupt(kind) }
   if Display.status().is_lost { @end_early(:screen_lost) }
 
+  if @helpers_since is none { @follow_session() }
+  if @fate is not none { @time_helpers() }
+}
+
+// Has the session act on its deadlines, and does what it decides.
+fn Relay.follow_session(edit self) {
+  claim before Program.stop(_) { last Session.may_stop_program returned true }
+
+  // A deadline isn't acted on without a last look for answers that are waiting.
+  claim before Session.enforce(state) {
+    not state.is_out_of_time() or Relay.take_waiting_input called
+  }
+
   if @session.is_out_of_time() { @take_waiting_input() }
 
   // Time that went on the last look mustn't come out of the wait with which a move begins, or out
@@ -151,39 +164,27 @@ fn Relay.run_round(edit self, signals: SignalQueue) {
   @carry_out(was_echoed: false)
 
   if @session.is_waiting_for_learner() { @screen.restore_prompt() }
-  if @session.may_stop_program() and not @is_stopping and @exit is none {
-    @is_stopping = true
-    @program.stop()
-  }
+  if @session.may_stop_program() and @fate is none { @stop_processes() }
 }
 
 // What the program started may still be writing the learner's work.
-fn Relay.finish_helpers(edit self, signals: SignalQueue) {
-  proved require @exit is not none
+fn Relay.time_helpers(edit self) {
+  proved require @fate is not none
 
   // They're stopped only after a wait of `save_wait`.
   claim before Program.stop(_) {
-    Relay.wait_until_gone(time: old @session.save.wait) returned _
+    old @now - (old @helpers_since else old @now) >= old @session.save.wait
   }
 
-  @wait_until_gone(signals, @session.save.wait)
-  if not @is_stopping { @program.stop() }
-  @wait_until_gone(signals, forever)
+  since = @helpers_since else @now
+  @helpers_since = since
+  if @now - since >= @session.save.wait { @stop_processes() }
 }
 
-// The program has ended, so no prompt counts any more, and the learner can't cut the wait short.
-fn Relay.wait_until_gone(edit self, signals: SignalQueue, time: Duration) {
-  claim @program.is_gone() or @now - old @now >= time
-
-  start = @now
-  while not @program.is_gone() and @now - start < time {
-    Display.add(@screen.take_output())
-    (signal, input) = @wait(signals, time - (@now - start))
-    @read_clock()
-    @handle_program()
-    if input is some(outcome) { _ = @handle_input(outcome) }
-    if signal is some(kind) and kind is not :tstp { @interrupt(kind) }
-  }
+fn Relay.stop_processes(edit self) {
+  if @is_stopping { return }
+  @is_stopping = true
+  @program.stop()
 }
 
 fn Relay.wait(edit self, signals: SignalQueue, timeout: Duration) -> (SignalKind?, Stdin.read?) {
@@ -215,13 +216,20 @@ fn read_input_if(is_wanted: Bool) -> Stdin.read? {
 
 fn Relay.wants_input(self) -> Bool { @has_input and @session.outbox.held.size < max_held_lines }
 
-fn Relay.time_until_due(self) -> Duration {
-  quiet_time = min(@session.quiet_time(), @time_until_prompt() else forever)
-  max(quiet_time - (Clock.monotonic() - @now), 0s)
+fn Relay.time_until_due(self) -> Duration { max(@quiet_time() - (Clock.monotonic() - @now), 0s) }
+
+// Returns how long nothing will need doing, counted from the last reading of the clock.
+fn Relay.quiet_time(self) -> Duration {
+  match @helpers_since {
+    none => min(@session.quiet_time(), @time_until_prompt() else forever)
+    some(_) if @is_stopping => forever
+    some(since) => since + @session.save.wait - @now
+  }
 }
 
 // The learner can't be expected to answer a prompt that hasn't reached the screen.
 fn Relay.time_until_prompt(self) -> Duration? {
+  if @helpers_since is not none { return none }
   if @session.ending is none and Display.status().unwritten_bytes > 0 { return none }
   (try @prompt_since) + settle_time - @now
 }
@@ -241,7 +249,10 @@ fn Relay.handle_program(edit self) {
       :printed(output) => @handle_output(output)
       :ended(status, last_output) => {
         if not last_output.is_empty() { @handle_output(last_output) }
-        if @exit is none { @exit = status }
+        if @fate is none {
+          @fate = if @is_stopping { Fate.stopped } else { Fate.ended(status) }
+        }
+
         @session.end(:program_ended)
       }
     }
@@ -388,7 +399,7 @@ fn Relay.carry_out(edit self, was_echoed: Bool) {
       }
   }
 
-  claim if old @exit is none {
+  claim if old @fate is none {
     last Session.next_line returned none
       and Program.send_line.calls.size + 1 == Session.next_line.calls.size
   }
@@ -399,7 +410,7 @@ fn Relay.carry_out(edit self, was_echoed: Bool) {
   if @session.ending is not none { @read_clock() }
 
   for notice in @session.take_notices() { @show_notice(wording.notice(notice)) }
-  if @exit is not none { return }
+  if @fate is not none { return }
 
   while @session.next_line() is some(outgoing) {
     line = match outgoing {

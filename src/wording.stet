@@ -1,7 +1,7 @@
 // The wrapper's notices, and the statement that it prints at the end.
-import exec
 import unicode
 import ./accounts { Accounts }
+import ./program { Fate }
 import ./saving { Confirmation, Stage }
 import ./sections { Section }
 import ./session { Ending, Notice, Session }
@@ -112,13 +112,12 @@ fn section_table(times: Accounts) -> Text {
   table_text.lines().map(line => "\n  {line}").join("")
 }
 
-// `exit` is none if the wrapper stopped the program.
-fn program_outcome(exit: exec.ExitStatus?) -> Text {
-  match exit {
-    none => "stopped"
-    some(:exited(code)) => "exited with code {code}"
-    some(:killed(signal)) => "killed by signal {signal}"
-    some(_) => "lost"
+fn program_outcome(fate: Fate) -> Text {
+  match fate {
+    :stopped => "stopped"
+    :ended(:exited(code)) => "exited with code {code}"
+    :ended(:killed(signal)) => "killed by signal {signal}"
+    :ended(_) => "lost"
   }
 }
 
@@ -133,7 +132,7 @@ table save_outcome(stage: Stage, times_sent: Int, confirmation: Confirmation) ->
   :no_reply          | _ | _        => "sent, but NOT ACKNOWLEDGED in time"
 }
 
-pub fn statement(state: Session, exit: exec.ExitStatus?) -> Text {
+pub fn statement(state: Session, fate: Fate) -> Text {
   times = state.accounts
   save = state.save
   var rows: List<(Text, Text)> = [
@@ -154,7 +153,7 @@ pub fn statement(state: Session, exit: exec.ExitStatus?) -> Text {
     ("Total", in_tenths(times.total())),
     ("Ended because", describe(state.ending else panic("a statement comes after the end"))),
     ("Save command", save_outcome(save.stage, save.times_sent, save.confirmation)),
-    ("Program", program_outcome(exit)),
+    ("Program", program_outcome(fate)),
   ])
 
   unsent = state.outbox.held.size

@@ -9,7 +9,7 @@ test "the statement gives each account, and says what became of the save" {
   for line in ["un", "deux"] { state.answer(line) }
   _ = state.next_line()
   state.end(:program_ended)
-  expect statement(state, :killed(11)) == """
+  expect statement(state, :ended(:killed(11))) == """
 
     Statement of time
       Thinking         1:01:00.0 of 2:00:00.0 allowed
