@@ -1,5 +1,6 @@
 // The event loop. It waits for the learner, the program, the screen and the next deadline at once,
-// tells the session what happened, and does what the session decides.
+// tells the session what happened, and does what the session decides. Once the program has ended,
+// it goes on until whatever that started is gone too.
 import sockets { SignalQueue }
 import streams { LineReader }
 import system
@@ -82,7 +83,7 @@ pub fn run(terms: Plan, command: Command) -> Outcome {
   claim never uses Program.send_line except [Relay.carry_out]
   claim never uses Session.next_line except [Relay.carry_out]
 
-  // Ctrl-Z is caught so that it does nothing, since a suspended wrapper couldn't keep a deadline.
+  // Ctrl-Z's signal is caught and ignored, since a suspended wrapper couldn't keep a deadline.
   sockets.receive_signals([:int, :term, :hup, :quit, :tstp], signals => {
     run_with_signals(terms, command, signals)
   })

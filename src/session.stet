@@ -1,5 +1,8 @@
 // The rules of a session: whose time is passing, when a line may go to the program, and how it all
 // ends. It uses no ports. The relay tells it what happened, and carries out what it decides.
+//
+// The accounts, the breaks, the held answers, the save and the program's lag each have a module.
+// This one passes each event on to them, and its claims say what they come to together.
 import ./accounts { Accounts, Limit, Total }
 import ./breaks { BreakAllowance }
 import ./lag { Lag, Occasion }
@@ -50,24 +53,103 @@ pub type Notice =
 
 pub type Session {
   pub readonly accounts: Accounts,
-  pub readonly outbox: Outbox = Outbox.new(),
-  pub readonly program: Activity = :busy,
   pub readonly breaks: BreakAllowance,
+  pub readonly outbox: Outbox = Outbox.new(),
+  pub readonly save: Save,
+  pub readonly lag: Lag = Lag.new(),
+  pub readonly program: Activity = :busy,
+  // How long the program has gone without printing or being sent anything.
+  pub readonly silence: Total = 0s,
+  pub readonly exchange: ProofOnly<List<Step>> = proof_only([]),
+  // The learner has typed /send, and the first held line has yet to go.
+  pub readonly is_send_pending: Bool = false,
   // What's left of the wait with which a move begins.
   pub readonly move_wait_left: Allowance = 0s,
   pub readonly ending: Ending? = none,
-  pub readonly save: Save,
-  // How long the program has gone without printing or being sent anything.
-  pub readonly silence: Total = 0s,
-  // The learner has typed /send, and the first held line has yet to go.
-  pub readonly is_send_pending: Bool = false,
-  pub readonly lag: Lag = Lag.new(),
-  pub readonly exchange: ProofOnly<List<Step>> = proof_only([]),
   warning_times: List<Duration>,
   notices: List<Notice> = [],
 }
+  // ## The session as a whole
   claim (@ending is none) == @outbox.is_open
+  // The plan's terms never change.
+  claim every method {
+    @breaks.allowed == old @breaks.allowed
+      and @breaks.length == old @breaks.length
+      and @save.wait == old @save.wait
+      and @save.command == old @save.command
+  }
+  // No other step ends a session.
+  claim every method except [enforce, end, request] { @ending == old @ending }
+  // A session that has ended stays ended, for the same reason.
+  claim every method { old @ending is none or @ending == old @ending }
+
+  // ## The accounts
+  // Nothing is refunded but the time since a prompt that is still open.
+  claim if @program is not :at_open_prompt or @ending is not none { @accounts.turn == 0s }
+  // Only the passing of time is charged, and no time ever leaves the accounts.
+  claim every method except [pass_time] {
+    @accounts.thinking <= old @accounts.thinking and @accounts.total() == old @accounts.total()
+  }
+  // Apart from the carry into a new section, nothing but time takes from an allowance that applies.
+  // Closing a section leaves it what it had, to be carried.
+  claim every method except [pass_time, enter_section] {
+    @accounts.current == old @accounts.current
+      and every limit: Limit { has_no_less(@accounts, old @accounts, limit) }
+  }
+  // Refunding and giving back are the only other steps that touch the charge or the sections'
+  // times.
+  claim every method except [pass_time, enter_section, note_visible_output, enforce, give_back] {
+    is_same_statement(@accounts, old @accounts)
+  }
+  // Time only moves between sections at a deadline, or as one is entered.
+  claim every method except [enter_section, enforce, give_back] {
+    has_same_carries(@accounts, old @accounts)
+  }
+
+  // ## Prompts and answers
+  // Only time makes the program seem to be waiting at a prompt that the plan doesn't list.
+  claim every method except [pass_time] { @silence <= old @silence }
+  // A /send is for a line that's already held, and opens no prompt.
+  claim if @is_send_pending { not @outbox.held.is_empty() }
+  claim every method except [request] { old @is_send_pending or not @is_send_pending }
+  claim every method except [note_settled_prompt] {
+    old @program is :at_open_prompt or @program is not :at_open_prompt
+  }
+  claim every method except [note_settled_prompt] { old @program is not :busy or @program is :busy }
+  // An answer that was taken in is never forgotten.
+  claim every method except [answer] { @outbox.accepted == old @outbox.accepted }
+
+  // ## Breaks
   claim if @ending is not none { @breaks.left == 0s }
+  // A break only gets longer by counting as another one.
+  claim every method {
+    @breaks.taken >= old @breaks.taken + if @breaks.left > old @breaks.left { 1 } else { 0 }
+  }
+  // Only time and the learner's own lines shorten a break, until the session ends.
+  claim every method except [pass_time, answer, request, end_break] {
+    @ending is not none or @breaks.left >= old @breaks.left
+  }
+
+  // ## Moves
+  // Only a deadline or a request closes a section, and only giving out a line counts as a skip.
+  claim every method except [enforce, request] { closes_only(@accounts, old @accounts, none) }
+  claim every method except [next_line] { skips_only(@accounts, old @accounts, none) }
+  claim if @move_wait_left > 0s { @accounts.is_section_closed() }
+  // Nothing is charged in a closed section, so nothing is refunded there.
+  claim if @accounts.is_section_closed() { @accounts.turn == 0s }
+  // As a move begins, and all through it, only the learner's own lines touch the idle allowance.
+  claim every method except [answer, request, pass_time, note_visible_output] {
+    @accounts.idle == old @accounts.idle
+  }
+  claim every method except [answer, request] {
+    not old @is_moving() or @accounts.idle == old @accounts.idle
+  }
+  // Only time, or the program's leaving the section, shortens a move's wait.
+  claim every method except [pass_time, enter_section] {
+    not old @is_moving() or @move_wait_left == old @move_wait_left
+  }
+
+  // ## Saving, and a program that may be behind
   // The save command goes only once the session has ended, and after every answer.
   claim if @save.stage is not :not_sent {
     @ending is not none and @outbox.delivered == @outbox.accepted
@@ -92,78 +174,10 @@ pub type Session {
   claim if @ending is none { @save.waited == 0s }
   // The time to catch up is set by a save command, and then only runs down.
   claim every method except [pass_time, next_line] { @lag.catch_up_left == old @lag.catch_up_left }
-  // Only time makes the program seem to be waiting at a prompt that the plan doesn't list.
-  claim every method except [pass_time] { @silence <= old @silence }
-  // A /send is for a line that's already held, and opens no prompt.
-  claim if @is_send_pending { not @outbox.held.is_empty() }
-  claim every method except [request] { old @is_send_pending or not @is_send_pending }
-  claim every method except [note_settled_prompt] {
-    old @program is :at_open_prompt or @program is not :at_open_prompt
-  }
-  claim every method except [note_settled_prompt] { old @program is not :busy or @program is :busy }
-  // Nothing is refunded but the time since a prompt that is still open.
-  claim if @program is not :at_open_prompt or @ending is not none { @accounts.turn == 0s }
-  // Only the passing of time is charged, and no time ever leaves the accounts.
-  claim every method except [pass_time] {
-    @accounts.thinking <= old @accounts.thinking and @accounts.total() == old @accounts.total()
-  }
-  // Apart from the carry into a new section, nothing but time takes from an allowance that applies.
-  // Closing a section leaves it what it had, to be carried.
-  claim every method except [pass_time, enter_section] {
-    @accounts.current == old @accounts.current
-      and every limit: Limit { has_no_less(@accounts, old @accounts, limit) }
-  }
-  // Refunding and giving back are the only other steps that touch the charge or the sections'
-  // times.
-  claim every method except [pass_time, enter_section, note_visible_output, enforce, give_back] {
-    is_same_statement(@accounts, old @accounts)
-  }
-  // Time only moves between sections at a deadline, or as one is entered.
-  claim every method except [enter_section, enforce, give_back] {
-    has_same_carries(@accounts, old @accounts)
-  }
-  // Only a deadline or a request closes a section, and only giving out a line counts as a skip.
-  claim every method except [enforce, request] { closes_only(@accounts, old @accounts, none) }
-  claim every method except [next_line] { skips_only(@accounts, old @accounts, none) }
-  claim if @move_wait_left > 0s { @accounts.is_section_closed() }
-  // Nothing is charged in a closed section, so nothing is refunded there.
-  claim if @accounts.is_section_closed() { @accounts.turn == 0s }
-  // As a move begins, and all through it, only the learner's own lines touch the idle allowance.
-  claim every method except [answer, request, pass_time, note_visible_output] {
-    @accounts.idle == old @accounts.idle
-  }
-  claim every method except [answer, request] {
-    not old @is_moving() or @accounts.idle == old @accounts.idle
-  }
-  // Only time, or the program's leaving the section, shortens a move's wait.
-  claim every method except [pass_time, enter_section] {
-    not old @is_moving() or @move_wait_left == old @move_wait_left
-  }
   // Only time shows that the program has caught up.
   claim every method except [pass_time] {
     @lag.may_have_unread_line or not old @lag.may_have_unread_line
   }
-  // A break only gets longer by counting as another one.
-  claim every method {
-    @breaks.taken >= old @breaks.taken + if @breaks.left > old @breaks.left { 1 } else { 0 }
-  }
-  // Only time and the learner's own lines shorten a break, until the session ends.
-  claim every method except [pass_time, answer, request, end_break] {
-    @ending is not none or @breaks.left >= old @breaks.left
-  }
-  // The plan's terms never change.
-  claim every method {
-    @breaks.allowed == old @breaks.allowed
-      and @breaks.length == old @breaks.length
-      and @save.wait == old @save.wait
-      and @save.command == old @save.command
-  }
-  // An answer that was taken in is never forgotten.
-  claim every method except [answer] { @outbox.accepted == old @outbox.accepted }
-  // No other step ends a session.
-  claim every method except [enforce, end, request] { @ending == old @ending }
-  // A session that has ended stays ended, for the same reason.
-  claim every method { old @ending is none or @ending == old @ending }
 
 spec fn has_no_less(now: Accounts, before: Accounts, limit: Limit) -> Bool {
   if unused(before, limit) is some(had) { unused(now, limit) is some(left) and left >= had }
