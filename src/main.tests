@@ -25,16 +25,21 @@ fn register(steps: [ScriptStep]) {
   Exec.register("/proc/self/exe", Script { steps: started + steps }, ["quiz"])
 }
 
-fn with_session(limits: Str, steps: [ScriptStep], scene: fn(HostProcess)) {
-  with_prompt("> ", limits, steps, scene)
-}
-
-fn with_prompt(prompt: Str, limits: Str, steps: [ScriptStep], scene: fn(HostProcess)) {
+// Runs a session of the scripted exercise, in which `scene` plays the learner. `limits` are the
+// plan's other fields. Tasks wake exactly on time, unless `may_wake_late`.
+fn with_session(
+  limits: Str,
+  steps: [ScriptStep],
+  prompt: Str = "> ",
+  has_terminal: Bool = false,
+  may_wake_late: Bool = false,
+  scene: fn(HostProcess),
+) {
   source = `{"prompts": ["` + prompt + `"], "save_command": "SAVE", ` + limits + "}"
   scenarios.run(main, autostart: false, files: [("plan", source)], () => {
-    sim.set_max_delay(0ms)
+    if not may_wake_late { sim.set_max_delay(0ms) }
     register(steps)
-    scene(start_command("--plan plan quiz"))
+    scene(start_command("--plan plan quiz", has_terminal: has_terminal))
   })
 }
 
@@ -264,10 +269,7 @@ test "a break stops the clock until it runs out" {
 }
 
 test "a warning goes above the line that the learner is typing on" {
-  source = `{"prompts": ["> "], "save_command": "SAVE", "session_limit": "1m"}`
-  scenarios.run(main, autostart: false, files: [("plan", source)], () => {
-    register(exercise(["SAVE"]))
-    learner = start_command("--plan plan quiz", has_terminal: true)
+  with_session(one_minute, exercise(["SAVE"]), has_terminal: true, may_wake_late: true, learner => {
     wait(55s)
     var pane = tui.Pane.new(80, 24, 0)
     _ = pane.push(learner.terminal_output().bytes)
@@ -296,10 +298,8 @@ test "at a terminal, just the lines that were entered are answers, however the s
 ) {
   set_time_limit(120s)
   answers = entered.map(number => "{number}")
-  source = `{"prompts": ["> "], "save_command": "SAVE", "session_limit": "1m"}`
-  scenarios.run(main, autostart: false, files: [("plan", source)], () => {
-    register(exercise(answers + ["SAVE"]))
-    learner = start_command("--plan plan quiz", has_terminal: true)
+  steps = exercise(answers + ["SAVE"])
+  with_session(one_minute, steps, has_terminal: true, may_wake_late: true, learner => {
     lines = answers.map(answer => "{answer}\n").join("")
     learner.type_text(if half_typed is some(number) { "{lines}{number}" } else { lines })
     wait(10s)
@@ -477,6 +477,31 @@ type SlowWork = Int where 0 <= it < 60
 type LineWork = List<Work> where it.size <= 4
 type ForcedCount = Int where 0 <= it <= 2
 
+// What a program prints as soon as it has read a line, and then when it has dealt with it.
+table Remark   | first: Str      | last: Str {
+  nothing      | ""              | ""
+  marking      | "Marking...\n"  | "Right.\n"
+  like_prompts | "a -> b\n> c\n" | "d -> e\n"
+}
+
+// The line may be the learner's own save command.
+data Marking { work: Work, remark: Remark, is_save: Bool }
+type Markings = List<Marking> where it.size <= 6
+
+// A program that prompts for each line, and marks it. Returns those lines too.
+fn marking_each(markings: [Marking]) -> (List<ScriptStep>, Text) {
+  var steps = List<ScriptStep>(), lines = ""
+  for index, marking in markings {
+    line = if marking.is_save { "SAVE\n" } else { "answer {index}\n" }
+    lines.add(line)
+    steps.append([:stdout("> "), :read_until(line), :stdout(marking.remark.first)])
+    steps.append([:sleep(marking.work * 1s), :stdout(marking.remark.last)])
+    if marking.is_save { steps.push(:stdout("\nSaved\n")) }
+  }
+
+  (steps, lines)
+}
+
 // The program is busy while the learner types some lines and forces some through, and for `first`
 // after they quit.
 data Backlog { first: SlowWork, lines: LineWork, forced: ForcedCount, saving: Work }
@@ -487,14 +512,10 @@ test "a program that works through its lines is never stopped before it has save
 ) {
   set_time_limit(120s)
   forcing = 31s
-  var steps: List<ScriptStep> = [:sleep(backlog.forced * forcing + backlog.first * 1s + 500ms)]
-  var answers = ""
-  for index, work in backlog.lines {
-    answers.add("answer {index}\n")
-    steps.append([:stdout("Q> "), :read_until("answer {index}\n"), :sleep(work * 1s)])
-  }
-
-  steps.append([:stdout("Q> "), :read_until("SAVE\n"), :sleep(backlog.saving * 1s)])
+  (marking, answers) =
+    marking_each(backlog.lines.map(work => Marking { work, remark: :nothing, is_save: false }))
+  var steps = [ScriptStep.sleep(backlog.forced * forcing + backlog.first * 1s + 500ms)] + marking
+  steps.append([:stdout("> "), :read_until("SAVE\n"), :sleep(backlog.saving * 1s)])
   steps.append([:stdout("Saved\n> "), :read_to_end])
 
   // Prompts with no work between them look like one. If that leaves too few for the lines that
@@ -516,35 +537,12 @@ test "a program that works through its lines is never stopped before it has save
   })
 }
 
-// What a program prints as soon as it has read a line, and then when it has dealt with it.
-table Remark   | first: Str      | last: Str {
-  nothing      | ""              | ""
-  marking      | "Marking...\n"  | "Right.\n"
-  like_prompts | "a -> b\n> c\n" | "d -> e\n"
-}
-
-// The line may be the learner's own save command.
-data Marking { work: Work, remark: Remark, is_save: Bool }
-type Markings = List<Marking> where it.size <= 6
-
 // A program that begins too late for the lines to wait, and marks them. Returns those lines too.
 fn behind(markings: [Marking], asks_name: Bool) -> (List<ScriptStep>, Text) {
-  var steps: List<ScriptStep> = if asks_name {
-    [:stdout("Name? "), :read_until("Ann\n"), :sleep(29s)]
-  } else {
-    [:sleep(59s)]
-  }
-
-  var lines = if asks_name { "Ann\n" } else { "" }
-  for index, marking in markings {
-    line = if marking.is_save { "SAVE\n" } else { "answer {index}\n" }
-    lines.add(line)
-    steps.append([:stdout("> "), :read_until(line), :stdout(marking.remark.first)])
-    steps.append([:sleep(marking.work * 1s), :stdout(marking.remark.last)])
-    if marking.is_save { steps.push(:stdout("\nSaved\n")) }
-  }
-
-  (steps, lines)
+  (steps, lines) = marking_each(markings)
+  if not asks_name { return ([ScriptStep.sleep(59s)] + steps, lines) }
+  opening: List<ScriptStep> = [:stdout("Name? "), :read_until("Ann\n"), :sleep(29s)]
+  (opening + steps, "Ann\n{lines}")
 }
 
 const slow_save: List<ScriptStep> = [
@@ -565,7 +563,8 @@ test "a program that's behind has save_wait over each line, whatever it prints" 
   set_time_limit(120s)
   (steps, lines) = behind(markings, asks_name)
   limits = if has_saved_message { confirms } else { one_minute }
-  with_prompt(if is_tied { `\n> ` } else { "> " }, limits, steps + slow_save, learner => {
+  prompt = if is_tied { `\n> ` } else { "> " }
+  with_session(limits, steps + slow_save, prompt, learner => {
     learner.type_text("{lines}/quit\n")
     exit_code = learner.wait_for_exit(1h)
     expect exit_code is not none and learner.stdout().contains("Saved it all")
@@ -999,11 +998,8 @@ test "a program that doesn't move on is saved" {
 
 test "nothing that's typed during a move reaches the next section" {
   has_terminal = each(false, true)
-  source = `{"prompts": ["> "], "save_command": "SAVE", ` + moving_plan() + "}"
-  scenarios.run(main, autostart: false, files: [("plan", source)], () => {
-    sim.set_max_delay(0ms)
-    register(two_parts(["un", "PASS", "PASS", "avons", "vont"]))
-    learner = start_command("--plan plan quiz", has_terminal: has_terminal)
+  steps = two_parts(["un", "PASS", "PASS", "avons", "vont"])
+  with_session(moving_plan(), steps, has_terminal: has_terminal, learner => {
     for (pause, keys) in [(500ms, "un\n"), (2.7s, "deux\ntr"), (3s, "avons\n"), (1s, "vont\n")] {
       wait(pause)
       learner.type_text(keys)
