@@ -52,7 +52,7 @@ fn leader_command(options: Options) -> Command {
   exec.any_program("/proc/self/exe", words + options.arguments.texts())
 }
 
-fn main() -> u8 {
+pub fn main() -> u8 {
   options = cli.read<Options>("practice") catch e { return cli.report(e) }
   if options.lead {
     leader.run(exec.any_program(options.program.setting(), options.arguments.texts()))

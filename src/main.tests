@@ -1,51 +1,14 @@
 // These tests run the real main on a simulated machine, with a scripted exercise.
 import exec { Script, ScriptStep }
-import sim
-import tasks
 import unix { SignalKind }
 import extra/tui
-import server/scenarios { CommandResult, HostProcess, run_command, start_command }
-import ./model { BreakTerms, SectionTerms, Story, Terms }
-
-// An exercise that takes `delay` before each of its prompts, and expects these lines.
-fn exercise(lines: [Text], delay: Duration = 0s) -> List<ScriptStep> {
-  var steps = List<ScriptStep>()
-  for index, line in lines {
-    steps.append([:sleep(delay), :stdout("Q{index + 1}> "), :read_until("{line}\n")])
-  }
-
-  steps + [:stdout("Done.\n> "), :read_to_end]
+import server/scenarios { CommandResult, run_command }
+import /src/model { BreakTerms, SectionTerms, Story, Terms }
+import ./scenes/setup {
+  Departure, Work, confirms, depart, exercise, one_minute, stated_rows, wait, with_session,
 }
 
 with scenarios
-
-// One script plays both the exercise and its leader, which first reports that it has started.
-fn register(steps: [ScriptStep]) {
-  started: List<ScriptStep> = [:stderr("\n")]
-  Exec.register("/proc/self/exe", Script { steps: started + steps }, ["quiz"])
-}
-
-// Runs a session of the scripted exercise, in which `scene` plays the learner. `limits` are the
-// plan's other fields. Tasks wake exactly on time, unless `may_wake_late`.
-fn with_session(
-  limits: Str,
-  steps: [ScriptStep],
-  prompt: Str = "> ",
-  has_terminal: Bool = false,
-  may_wake_late: Bool = false,
-  scene: fn(HostProcess),
-) {
-  source = `{"prompts": ["` + prompt + `"], "save_command": "SAVE", ` + limits + "}"
-  scenarios.run(main, autostart: false, files: [("plan", source)], () => {
-    if not may_wake_late { sim.set_max_delay(0ms) }
-    register(steps)
-    scene(start_command("--plan plan quiz", has_terminal: has_terminal))
-  })
-}
-
-fn wait(time: Duration) { _ = tasks.sleep(time) }
-
-const one_minute = `"session_limit": "1m"`
 
 test "a session runs out of time, and the program is saved and stopped" {
   with_session(one_minute, exercise(["chien", "SAVE"], delay: 10m), learner => {
@@ -97,79 +60,6 @@ test "lines from a pipe are all delivered before the save" {
     expect Exec.stdin_of(0) == "un\n\ntrois\nSAVE\n"
     expect learner.stdout().contains("Thinking         0:00.0")
   })
-}
-
-test "a program that hangs is still sent the save command, and that's reported" {
-  with_session(one_minute, [:stdout("> "), :read_to_end], learner => {
-    expect learner.wait_for_exit(89s) is none and learner.wait_for_exit(2s) == 1
-    expect Exec.stdin_of(0) == "SAVE\n"
-    expect learner.stdout().contains("NOT ACKNOWLEDGED in time")
-  })
-}
-
-test "a false prompt doesn't get the program stopped in mid-save" {
-  var steps: List<ScriptStep> = [:stdout("> "), :sleep(300ms), :stdout("\n")]
-  for (line, work) in [("un", 200ms), ("deux", 200ms), ("SAVE", 1s)] {
-    steps.append([:stdout("> "), :read_until("{line}\n"), :sleep(work)])
-  }
-
-  steps.append([:stdout("Written.\n> "), :read_to_end])
-  with_session(one_minute + `, "save_wait": "3s"`, steps, learner => {
-    learner.type_text("un\ndeux\n/quit\n")
-    expect learner.wait_for_exit(4s) == 0 and learner.stdout().contains("Written.")
-  })
-}
-
-const confirms = one_minute + `, "saved_message": "Saved"`
-
-test "with a saved message, the program isn't stopped at a prompt that comes before it" {
-  steps: List<ScriptStep> = [
-    :stdout("Saved earlier\n> "),
-    :read_until("SAVE\n"),
-    :stdout("Writing> "),
-    :sleep(20s),
-    :stdout("Saved\n> "),
-    :read_to_end,
-  ]
-  with_session(confirms, steps, learner => {
-    expect learner.wait_for_exit(79s) is none and Exec.signals.is_empty()
-    expect learner.wait_for_exit(2s) == 0
-    expect learner.stdout().contains("sent, and the program confirmed it")
-  })
-}
-
-test "a save that isn't confirmed is reported, whether the program exits or prompts" {
-  last_step = each(ScriptStep.sleep(1s), ScriptStep.read_to_end)
-  with_session(
-    confirms,
-    [:stdout("> "), :read_until("\n"), :stdout("Disk full\n> "), last_step],
-    learner => {
-      expect learner.wait_for_exit(1h) == 1 and learner.stdout().contains("NOT CONFIRMED")
-    },
-  )
-}
-
-test "a failure that contains the saved message doesn't confirm the save" {
-  with_session(
-    one_minute + `, "saved_message": "SAVED"`,
-    [:stdout("> "), :read_until("SAVE\n"), :stdout("DISK FULL: NOT SAVED\n> "), :read_to_end],
-    learner => {
-      expect learner.wait_for_exit(1h) == 1
-        and learner.stdout().contains("sent twice, but NOT CONFIRMED")
-    },
-  )
-}
-
-test "a plan can tell the saved message from a failure that contains it" {
-  (reply, exit_code) = each(("SAVED", 0), ("Disk full: NOT SAVED", 1), ("SAVED 0 OF 4", 1))
-  with_session(
-    one_minute + `, "saved_message": "\nSAVED\n"`,
-    [:stdout("> "), :read_until("SAVE\n"), :stdout("{reply}\n> "), :read_to_end],
-    learner => {
-      expect learner.wait_for_exit(1h) == exit_code
-      expect learner.stdout().contains("NOT CONFIRMED") == (exit_code == 1)
-    },
-  )
 }
 
 test "a program that ends by itself isn't sent the save command" {
@@ -281,15 +171,6 @@ test "a warning goes above the line that the learner is typing on" {
 }
 
 type Numbers = List<u8> where it.size <= 4
-type Departure = time_runs_out | input_ends | signal_comes
-
-fn depart(learner: HostProcess, departure: Departure) {
-  match departure {
-    :time_runs_out => {}
-    :input_ends => learner.close_input()
-    :signal_comes => learner.signal(:term)
-  }
-}
 
 test "at a terminal, just the lines that were entered are answers, however the session ends" (
   entered: Numbers,
@@ -433,181 +314,6 @@ test "a prompt that /send answers before it has settled doesn't start the clock"
   })
 }
 
-test "a line that /send forces on a busy program doesn't cut its save short" {
-  steps: List<ScriptStep> = [
-    :sleep(35s),
-    :stdout("Q1> "),
-    :read_until("un\n"),
-    :sleep(5s),
-    :stdout("Q2> "),
-    :read_until("SAVE\n"),
-    :sleep(5s),
-    :stdout("Written.\n> "),
-    :read_to_end,
-  ]
-  with_session(one_minute, steps, learner => {
-    wait(30s)
-    learner.type_text("un\n/send\n/quit\n")
-    expect learner.wait_for_exit(41s) == 0 and learner.stdout().contains("Written.")
-  })
-}
-
-test "a saved message that's printed for an earlier line doesn't cut the save short" {
-  steps: List<ScriptStep> = [
-    :sleep(35s),
-    :stdout("Q1> "),
-    :read_until("un\n"),
-    :sleep(5s),
-    :stdout("Saved your answer.\nQ2> "),
-    :read_until("SAVE\n"),
-    :sleep(5s),
-    :stdout("Saved your work.\n> "),
-    :read_to_end,
-  ]
-  with_session(confirms, steps, learner => {
-    wait(30s)
-    learner.type_text("un\n/send\n/quit\n")
-    expect learner.wait_for_exit(16s) == 0 and learner.stdout().contains("Saved your work.")
-  })
-}
-
-// Seconds of work: within the default `save_wait` of 30s, or within twice that.
-type Work = Int where 0 <= it < 30
-type SlowWork = Int where 0 <= it < 60
-type LineWork = List<Work> where it.size <= 4
-type ForcedCount = Int where 0 <= it <= 2
-
-// What a program prints as soon as it has read a line, and then when it has dealt with it.
-table Remark   | first: Str      | last: Str {
-  nothing      | ""              | ""
-  marking      | "Marking...\n"  | "Right.\n"
-  like_prompts | "a -> b\n> c\n" | "d -> e\n"
-}
-
-// The line may be the learner's own save command.
-data Marking { work: Work, remark: Remark, is_save: Bool }
-type Markings = List<Marking> where it.size <= 6
-
-// A program that prompts for each line, and marks it. Returns those lines too.
-fn marking_each(markings: [Marking]) -> (List<ScriptStep>, Text) {
-  var steps = List<ScriptStep>(), lines = ""
-  for index, marking in markings {
-    line = if marking.is_save { "SAVE\n" } else { "answer {index}\n" }
-    lines.add(line)
-    steps.append([:stdout("> "), :read_until(line), :stdout(marking.remark.first)])
-    steps.append([:sleep(marking.work * 1s), :stdout(marking.remark.last)])
-    if marking.is_save { steps.push(:stdout("\nSaved\n")) }
-  }
-
-  (steps, lines)
-}
-
-// The program is busy while the learner types some lines and forces some through, and for `first`
-// after they quit.
-data Backlog { first: SlowWork, lines: LineWork, forced: ForcedCount, saving: Work }
-
-test "a program that works through its lines is never stopped before it has saved" (
-  backlog: Backlog,
-  has_saved_message: Bool,
-) {
-  set_time_limit(120s)
-  forcing = 31s
-  (marking, answers) =
-    marking_each(backlog.lines.map(work => Marking { work, remark: :nothing, is_save: false }))
-  var steps = [ScriptStep.sleep(backlog.forced * forcing + backlog.first * 1s + 500ms)] + marking
-  steps.append([:stdout("> "), :read_until("SAVE\n"), :sleep(backlog.saving * 1s)])
-  steps.append([:stdout("Saved\n> "), :read_to_end])
-
-  // Prompts with no work between them look like one. If that leaves too few for the lines that
-  // went without a prompt, only the saved message can tell the wrapper that all went well.
-  unprompted = if backlog.first < 30 { 0 } else { max(backlog.lines.size - backlog.forced, 0) + 1 }
-  prompts = 1 + (backlog.lines + [backlog.saving]).count(work => work > 0)
-  exit_code = if has_saved_message or prompts > unprompted { 0 } else { 1 }
-
-  with_session(if has_saved_message { confirms } else { one_minute }, steps, learner => {
-    learner.type_text(answers)
-    for _ in 0..backlog.forced {
-      learner.type_text("/send\n")
-      wait(forcing)
-    }
-
-    learner.type_text("/quit\n")
-    expect learner.wait_for_exit(1h) == exit_code
-    expect Exec.stdin_of(0) == answers + "SAVE\n" and learner.stdout().contains("Saved\n")
-  })
-}
-
-// A program that begins too late for the lines to wait, and marks them. Returns those lines too.
-fn behind(markings: [Marking], asks_name: Bool) -> (List<ScriptStep>, Text) {
-  (steps, lines) = marking_each(markings)
-  if not asks_name { return ([ScriptStep.sleep(59s)] + steps, lines) }
-  opening: List<ScriptStep> = [:stdout("Name? "), :read_until("Ann\n"), :sleep(29s)]
-  (opening + steps, "Ann\n{lines}")
-}
-
-const slow_save: List<ScriptStep> = [
-  :stdout("> "),
-  :read_until("SAVE\n"),
-  :stdout("Saving...\n"),
-  :sleep(29s),
-  :stdout("Saved it all\n> "),
-  :read_to_end,
-]
-
-test "a program that's behind has save_wait over each line, whatever it prints" (
-  markings: Markings,
-  asks_name: Bool,
-  is_tied: Bool,
-  has_saved_message: Bool,
-) {
-  set_time_limit(120s)
-  (steps, lines) = behind(markings, asks_name)
-  limits = if has_saved_message { confirms } else { one_minute }
-  prompt = if is_tied { `\n> ` } else { "> " }
-  with_session(limits, steps + slow_save, prompt, learner => {
-    learner.type_text("{lines}/quit\n")
-    exit_code = learner.wait_for_exit(1h)
-    expect exit_code is not none and learner.stdout().contains("Saved it all")
-    expect Exec.stdin_of(0) == "{lines}SAVE\n"
-    if has_saved_message { expect exit_code == 0 }
-  })
-}
-
-// What a program that has gone wrong prints again and again.
-table Failure     | output: Str | has_prompts: Bool {
-  hangs           | ""          | false
-  prints_dots     | "."         | false
-  prompts         | "\n> "      | true
-  prompts_briefly | "> Again\n" | true
-}
-
-test "a program that goes wrong in a backlog is stopped, and its save isn't confirmed" (
-  markings: Markings,
-  asks_name: Bool,
-  failure: Failure,
-) {
-  set_time_limit(120s)
-  (opening, lines) = behind(markings, asks_name)
-  var steps = opening + [:stdout("> "), :read_until("lost\n"), :stdout("Marking...\n")]
-  for _ in 0..60 { steps.append([:stdout(failure.output), :sleep(10s)]) }
-  with_session(confirms, steps, learner => {
-    learner.type_text("{lines}lost\n/quit\n")
-    last_prompt = 59s + markings.sum(marking => marking.work) * 1s
-    patience = if failure.has_prompts { (markings.size + 7) * 30s } else { last_prompt + 31s }
-    expect learner.wait_for_exit(patience) == 1 and Exec.signals.has(:term)
-  })
-}
-
-test "with no saved message, a prompt for each line and one more acknowledge the save" {
-  (steps, lines) =
-    behind(List.filled(3, Marking { work: 20, remark: :marking, is_save: false }), asks_name: false)
-  (ending, exit_code) = each((slow_save, 0), (slow_save[..2] + [ScriptStep.read_to_end], 1))
-  with_session(one_minute, steps + ending, learner => {
-    learner.type_text("{lines}/quit\n")
-    expect learner.wait_for_exit(1h) == exit_code
-  })
-}
-
 // The program asks for a line, at a prompt that the plan may not list, and then works on it.
 data Exchange { is_listed: Bool, work: Work, shows_progress: Bool }
 type Exchanges = List<Exchange> where it.size <= 4
@@ -642,74 +348,6 @@ test "a learner who's always ahead of the program is never charged, whenever the
 
     expect learner.wait_for_exit(3m) == 0 and Exec.stdin_of(0) == answers
     expect learner.stdout().contains("Thinking         0:00.0 of")
-  })
-}
-
-// The seconds between the prompts that a program shows as it saves, within the default `save_wait`.
-type Gap = Int where 0 <= it <= 7
-type Gaps = List<Gap> where it.size <= 4
-
-test "however often it prompts, a program has all of save_wait to save in" (
-  gaps: Gaps,
-  departure: Departure,
-  has_saved_message: Bool,
-) {
-  set_time_limit(120s)
-  var steps: List<ScriptStep> = [:stdout("> "), :read_until("SAVE\n")]
-  for gap in gaps { steps.append([:stdout("Saving> "), :sleep(gap * 1s)]) }
-  steps.append([:sleep(30s - gaps.sum() * 1s), :stdout("\nSaved\n"), :read_to_end])
-  with_session(if has_saved_message { confirms } else { one_minute }, steps, learner => {
-    wait(10s)
-    depart(learner, departure)
-    expect learner.wait_for_exit(81s) is not none and learner.stdout().contains("\nSaved\n")
-  })
-}
-
-// What a program may do with a save command.
-table Reaction | output: Str     | saves: Bool | rests_at_prompt: Bool {
-  save         | "Saved\n> "     | true        | true
-  ask_again    | "> "            | false       | true
-  refuse       | "Disk full\n> " | false       | true
-  ask_unlisted | "Go on: "       | false       | false
-  work_on      | "> Working\n"   | false       | false
-  stay_silent  | ""              | false       | false
-}
-
-data Attempt { work: Work, reaction: Reaction }
-
-test "the save command goes again just if it's unconfirmed at a prompt, and nothing else does" (
-  attempts: [Attempt; 2],
-  has_saved_message: Bool,
-) {
-  set_time_limit(120s)
-  var steps: List<ScriptStep> = [:stdout("> ")]
-  for attempt in attempts {
-    steps.append([:read_until("SAVE\n"), :sleep(attempt.work * 1s)])
-    steps.push(:stdout(attempt.reaction.output))
-  }
-
-  steps.push(:read_to_end)
-  first = attempts[0].reaction
-  is_repeated = has_saved_message and first.rests_at_prompt and not first.saves
-  with_session(if has_saved_message { confirms } else { one_minute }, steps, learner => {
-    wait(1s)
-    learner.type_text("/quit\nlate\n/send\n")
-    wait(30s - 1ms)
-    expect Exec.stdin_of(0) == "SAVE\n"
-    if is_repeated {
-      second = attempts[1]
-      (time, exit_code, outcome) = if second.reaction.saves {
-        (second.work * 1s, 0, "sent twice, and the program confirmed it")
-      } else {
-        (30s, 1, "sent twice, but NOT CONFIRMED")
-      }
-
-      expect learner.wait_for_exit(time) is none and learner.wait_for_exit(1s) == exit_code
-      expect Exec.stdin_of(0) == "SAVE\nSAVE\n" and learner.stdout().contains(outcome)
-    } else {
-      expect learner.wait_for_exit(1s) == if first.rests_at_prompt { 0 } else { 1 }
-      expect Exec.stdin_of(0) == "SAVE\n" and not learner.stdout().contains("twice")
-    }
   })
 }
 
@@ -780,12 +418,6 @@ test "whatever fails, the program gets nothing but the answers in order and then
       or (has_input_failed and ["SAVE\n", "un\nSAVE\n"].has(sent))
     expect not learner.stdout().contains("the input ended")
   })
-}
-
-// Returns the statement's rows, with one space between words.
-fn stated_rows(output: Str) -> List<Text> {
-  statement = output.cut_text("\nStatement of time\n").1 else panic("there's no statement")
-  statement.lines().filter(row => not row.is_blank()).map(row => row.words().list().join(" "))
 }
 
 fn compare_with_model(terms: Terms, story: Story) {
