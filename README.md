@@ -1,67 +1,140 @@
 # practice
 
-Runs an old question-and-answer program under session, section, idle and break allowances, on Linux.
-The learner is charged only while the program is waiting at a prompt. When time ends, the program is
-sent its save command and then stopped, and a statement of the time is printed. If the plan says
-how, a learner who runs out of one section is moved on to the next.
+`practice` puts time limits on an old question-and-answer program that has no clock of its own, so
+that a language institute can give timed practice with it. It's a *wrapper* for Linux: it starts the
+program, and passes lines between it and the learner. The learner is charged only while the program
+is waiting for an answer. When the time is up, the wrapper tells the program to save, stops it, and
+prints a statement of where the time went.
 
-Build it with `stet build`, and try it on the sample exercise, which saves to `quiz.saved`:
+## Running a timed session
+Build the wrapper with `stet build`, which writes `tmp/main`. It needs a *plan*, which says how to
+talk to the program and how much time the learner has. This is the sample's, in example/plan.json:
 
-    tmp/main --plan example/plan.json example/quiz.sh
+```json
+{
+  "prompts": ["Answer? "],
+  "save_command": "SAVE",
+  "saved_message": "Saved.",
+  "session_limit": "2m",
+  "idle_limit": "45s",
+  "warnings": ["30s", "10s"],
+  "breaks": {"count": 1, "length": "5m"},
+  "sections": [
+    {"name": "Vocabulary", "heading": "PART 1: VOCABULARY", "limit": "1m",
+     "move_on": {"line": "PASS", "at_most": 2}},
+    {"name": "Grammar", "heading": "PART 2: GRAMMAR", "limit": "1m", "carry_cap": "20s",
+     "move_on": {"line": "PASS", "at_most": 2}}
+  ]
+}
+```
 
-Arguments after the program's name are passed to it. Answers may also come from a pipe:
+To take the sample's four French questions yourself, run this from the project's top folder. Any
+arguments after the program's name are passed on to it.
 
-    printf 'chien\nchat\n' | tmp/main --plan example/plan.json example/quiz.sh
+```sh
+tmp/main --plan example/plan.json example/quiz.sh
+```
+
+Answers may also come from a pipe. This one plays a learner who answers twice and then quits:
+
+```sh
+(sleep 4; echo chien; sleep 4; echo chat; sleep 4; echo /quit) |
+  tmp/main --plan example/plan.json example/quiz.sh
+```
+
+The quiz saves its score in `quiz.saved`, and the output ends with this statement. Your times may
+differ by a tenth of a second or so.
+
+```text
+Statement of time
+  Thinking         0:09.9 of 2:00.0 allowed
+  Program delays   0:02.0 (not charged)
+  Breaks           0:00.0 (not charged), 0 of 1 taken
+  Moving on        0:00.0 (not charged)
+  Total            0:12.0
+  Ended because    you quit
+  Save command     sent, and the program confirmed it
+  Program          stopped
+
+  Section      Limit  Carried in    Used  Carried out  Unused  Skipped
+  Vocabulary  1:00.0      0:00.0  0:06.9       0:20.0  0:33.0
+  Grammar     1:00.0      0:20.0  0:02.9       0:00.0  1:17.0
+```
+
+The quiz took a second to mark each answer, and the learner wasn't charged for that. They finished
+Vocabulary early, so Grammar got 20 seconds of its time, which is all that the plan lets it take.
+
+## How a session works
+- A **prompt** is the text that the program prints when it's waiting, such as `Answer? `. The plan
+  lists the prompts. The time from a prompt to its answer is **thinking**, and the time that the
+  program takes is a **delay**. Only thinking is charged.
+- A **false prompt** is output that looks like a prompt, though the program is still working.
+- An **allowance** is how much thinking the plan permits. There's one for the session. There may be
+  one for each section, and an **idle** allowance, which starts again whenever a line is entered.
+- A **section** is a part of the exercise, which the program begins by printing a **heading**. On
+  the first visit to a section, unused time can be **carried** into it from the one before.
+- An answer that's typed while the program is busy is **held**: the wrapper keeps it until the next
+  prompt.
+- When an allowance runs out, the session ends. But if the plan gives a section a `move_on` line,
+  that section is **closed** instead. The wrapper then sends that line at each of the section's
+  remaining prompts, to skip them. This is a **move**, and it isn't charged.
 
 ## For the learner
-| Type | To |
+These lines are *requests*, which are meant for the wrapper. Any other line is an answer, and pasted
+text acts as if it were typed.
+
+| Request | What it does |
 |-|-|
-| `/time` | see what's left |
-| `/break` | stop the clock, if the plan has a break left |
-| `/resume` | end a break early. An answer ends it too |
-| `/send` | deliver the first held line at a prompt that the plan doesn't list. It goes once the program has gone `save_wait` without printing or being sent anything, or at a prompt that comes first. The wait is free |
-| `/next` | close this section for good and move on, if it has `move_on`. It works only at an open prompt, with no line held. It ends a break, and unused time is carried as usual |
-| `/quit` | save and stop. So do Ctrl-C, Ctrl-D, SIGTERM and closing the terminal |
+| `/time` | It shows how much time is left. |
+| `/break` | It stops the clock, if the plan has a break left. |
+| `/resume` | It ends a break early. An answer ends one too. |
+| `/send` | It delivers the first held line, for when the program is at a prompt that the plan doesn't list. The line goes once the program has gone the plan's `save_wait` without printing or being sent anything, or at a listed prompt that comes first. The wait is free. |
+| `/next` | It closes this section for good and moves on, if the section has `move_on`. It works only while the program is waiting for you and no line is held. It ends a break, and unused time is carried as usual. |
+| `/quit` | It saves and stops. So do Ctrl-C, Ctrl-D, SIGTERM and closing the terminal. |
 
-Any other line is an answer. One that's typed while the program is busy is held for its next prompt.
 If the plan turns off `blank_answers`, a blank line gets only a notice. Like `/time`, it restarts
-the idle allowance, and doesn't stop the clock or end a break. Pasted text acts as if it were typed.
+the idle allowance, and doesn't stop the clock or end a break.
 
-When the time of a section with `move_on` is up, it's closed, and after 3 seconds its remaining
-questions are skipped. The move is free. An answer that's completed during it isn't sent, and a line
-that's half typed when it ends is dropped. The statement gives the time in moves, and how often each
-closed section's line was sent.
+When a section closes because its time is up, you have 3 seconds to stop typing before its questions
+are skipped. An answer that you complete during a move isn't sent, and a line that's half typed when
+the move ends is dropped. The statement gives the time in moves, and how often each closed section's
+line was sent.
 
 If the plan has `give_back`, and you run out of an open section that you've come back to, the time
 that was carried out of it is given back and the section goes on. It comes off the section that
 received it, as far as that one has time left. `/time` and the warnings don't count it until then.
 
 ## The plan
-It's a JSON file like [example/plan.json](example/plan.json). Times are written as `"90s"` or
-`"1h30m"`, up to a year.
+A plan is a JSON file. Times are written like `"90s"` or `"1h30m"`, and may be up to a year.
 
 | Field | Meaning | Default |
 |-|-|-|
-| `prompts` | what the output ends with when the program is waiting. Put `\n` before one to tie it to the start of a line, or after one that ends its line | required |
-| `save_command` | the line that makes the program save | required |
-| `saved_message` | what the program prints once it has saved. Give it if you can. It has to begin a line or come straight after a prompt, and the line may go on. With three dots in front, as in `"...done"`, it's found anywhere in a line. `\n` ties either end, as for a prompt | the program has all of `save_wait` after the save command, and a prompt counts as saved |
-| `save_wait` | how long the program may take over each line, before `/send` forces another on it or once the session has ended. It's also how long whatever it started may go on after it exits | `"30s"` |
-| `blank_answers` | whether a line that's empty, or only spaces and tabs, is an answer. If it's `false`, such a line is never sent | `true` |
-| `session_limit` | thinking time for the whole session | required |
-| `idle_limit` | thinking time without entering any line | no limit |
-| `breaks` | the `count` of approved breaks, and the `length` of each | no breaks |
-| `warnings` | how much is left of an allowance when a warning is given | `["1m", "10s"]` |
-| `sections` | each has a `name`, a `limit`, and the `heading` line with which the program begins it. `carry_cap` is the most unused time that it may take over from the section before | no sections, and a cap of `"0s"` |
-| `give_back` | whether an open section that runs out gets back the time that was carried out of it. Nothing is given back if the session's or the idle allowance runs out at the same moment | `false` |
-| a section's `move_on` | the `line` that makes the program skip a question or the whole section, and how often it may be sent for that section in a session (`at_most`, 1 or more). The line may be empty. It can't have a line break, be the save command, or be blank if `blank_answers` is `false`. If it's due once more than `at_most` allows, the session ends and the program is saved | the session ends when the section's time does |
+| `prompts` | The output ends with one of these when the program is waiting. Put `\n` before one to tie it to the start of a line, or after one that ends its line. | required |
+| `save_command` | This line makes the program save. | required |
+| `saved_message` | The program prints this once it has saved. Give it if you can. It has to begin a line or come straight after a prompt, and the line may go on. With three dots in front, as in `"...done"`, it's found anywhere in a line. `\n` ties either end, as for a prompt. | none |
+| `save_wait` | The program may take this long over each line, before `/send` forces another on it or once the session has ended. Whatever it started may also go on this long after it exits. | `"30s"` |
+| `blank_answers` | If this is `false`, a line that's empty, or has only spaces and tabs, is never sent. | `true` |
+| `session_limit` | This is the thinking time for the whole session. | required |
+| `idle_limit` | The learner may think this long without entering any line. | no limit |
+| `breaks` | This gives the `count` of approved breaks, and the `length` of each. | no breaks |
+| `warnings` | A warning is given when an allowance has each of these times left. | `["1m", "10s"]` |
+| `sections` | Each section has a `name`, a `limit`, and the `heading` line with which the program begins it. | no sections |
+| a section's `carry_cap` | This is the most unused time that it may take over from the section before. | `"0s"` |
+| a section's `move_on` | Its `line` makes the program skip a question or the whole section, and may be sent `at_most` times (1 or more) for that section in a session. If it's due once more than that, the session ends and the program is saved. The line may be empty. It can't have a line break, be the save command, or be blank if `blank_answers` is `false`. | none |
+| `give_back` | If this is `true`, an open section that runs out gets back the time that was carried out of it. Nothing is given back if the session's or the idle allowance runs out at the same moment. | `false` |
 
-Colors, window titles and spacing are ignored in prompts, headings and the saved message. Text
-begins a line if nothing is left in front of it: after the screen is cleared or the line is erased,
-or once the cursor has gone back over what was there, as by backspacing.
+Colors, xterm's window titles, and extra spaces and tabs are ignored in prompts, headings and the
+saved message. Text begins a line if nothing is left in front of it: after the screen is cleared or
+the line is erased, or once the cursor has gone back over what was there, as by backspacing.
 
-If the plan has a `saved_message`, and `save_wait` runs out without it while the program rests at a
-listed prompt, the save command is sent once more. The program then has all of `save_wait` again,
-and the statement says `sent twice`.
+## Saving and stopping
+When the session ends, the wrapper sends any held answers and then the save command, each at a
+prompt. If no listed prompt comes within `save_wait`, they all go at once, as a **backlog**.
+
+The plan's `saved_message` *confirms* the save. If `save_wait` runs out without it while the program
+rests at a listed prompt, the save command is sent once more. The program then has all of
+`save_wait` again, and the statement says `sent twice`. If the plan has no `saved_message`, the
+program always gets all of `save_wait`, and a prompt after the save command *acknowledges* the save.
 
 When the program exits by itself, whatever it started has up to `save_wait` to finish, at no cost to
 the learner. Anything that's still running then gets SIGTERM, and SIGKILL two seconds later. To keep
@@ -82,10 +155,9 @@ The wrapper knows the program only by the text that it prints.
 - **Pauses.** If time ends at a prompt such as `Press Enter: `, the program takes the save command
   for Enter, and only saves at the second one. That doesn't help without a `saved_message`, or at
   two pauses in a row.
-- **Backlogs.** If the session ends while lines are held and no listed prompt comes, they all go at
-  once. The program has `save_wait` from each listed prompt to the next, however briefly those
-  stand. One that throws away input which it read ahead, as `head -n1` does, loses those answers,
-  and may still confirm the second save command.
+- **Backlogs.** A backlog goes all at once. The program has `save_wait` from each listed prompt to
+  the next, however briefly those stand. One that throws away input which it read ahead, as
+  `head -n1` does, loses those answers, and may still confirm the second save command.
 - **Moving on.** A move lasts until a prompt comes in a section that isn't closed, and no delay ends
   it. So every prompt on the way has to be in the plan. At one that isn't, the learner can only
   quit. Every section on the way has to be in the plan too, or its questions count as the closed
@@ -120,56 +192,20 @@ The wrapper knows the program only by the text that it prints.
   return, lay out the whole screen, ask where the cursor is or read passwords.
 
 ## What's proved
-These hold for the session's rules, in any order of events.
+`stet prove` shows that the session's rules keep these promises, in any order of events.
 
-Time:
-- The learner starts with the plan's allowances, and is charged only while a prompt is open, no
-  answer is waiting for it and no break or move is running. Nothing else reduces an allowance,
-  except that time which is carried on or given back leaves the section that had it.
-- No allowance is overdrawn. When the deadlines are checked, the session ends if an allowance is
-  used up, and names one that is. But a section that's given time back goes on, and one with
-  `move_on` is closed instead. The only other thing that ends a session then is a `move_on` line
-  that's due again after `at_most` times.
-- Every line restarts the idle allowance, whether it's an answer or a request. Time that's refunded
-  after a false prompt no longer counts as idle. That the time is refunded is only tested.
-- An approved break can be had in full, and no more breaks are taken than the plan approves.
-- Every moment goes into exactly one account. The sections' used times add up to the thinking time,
-  less what came before the first section.
-
-Sections:
-- A section gets carried time only on its first visit. It gets as much of the last section's own
-  unused time as its cap admits. That section gives up the same amount, and no other changes.
-- Under `give_back`, time is given back only to the open section that the learner is in, and only
-  when it's used up and there's session and idle time left. That's done on a return to it, or when
-  the deadlines are checked. Each section that got time from it returns that time, or all that it
-  has left if that's less. A section's Carried out is always the sum of what others hold from it.
-- Giving back changes no used time, and neither the session's nor the idle allowance.
-- A section is closed only when its time is used up, or by `/next` at an open prompt with no line
-  held, and it stays closed. Its `move_on` line is sent only at a prompt in it, once it's closed,
-  after all earlier answers, and no more than `at_most` times.
-- During a move, no new answer is accepted, and only the learner's own lines touch the idle
-  allowance. Answers that were already held are still sent.
-
-Answers and saving:
-- Until the session ends, and outside a move, each line is accepted unchanged as an answer, unless
-  it's a request or a blank line that the plan turns off. Those don't answer an open prompt.
-- Answers are sent once each, in order. The save command is sent only after all of them, and no
-  other line is sent after it. If the program ends first, the rest aren't sent.
-- The save command goes at most twice. The second goes just when `save_wait` has run out without the
-  plan's `saved_message`, while the program rests at a prompt. The wait then starts again.
-- Until the session ends, a line goes without a prompt only after `/send`, one for each, and only
-  once the program has gone `save_wait` without printing or being sent anything.
-- The program is stopped only after the save command is sent. Then either `save_wait` has to pass,
-  or the program has to confirm the save and prompt again after every line that it was sent.
-- A save command gives the program time to catch up, which is `save_wait` for each line that it may
-  not have come to. While that lasts and it's still behind, even a brief prompt restarts the wait.
-
-The loop that runs those rules:
-- It sends the program just the lines that the rules allow, and stops it only when they allow that.
-- If the program ends by itself, what it left running isn't stopped until `save_wait` has passed.
-- Once the session has ended, it never makes the program wait for a slow screen.
-- The accounts grow by exactly the time between its readings of the clock, for the first 30 years.
-- It looks for waiting answers before it acts on a deadline. What it finds is only tested.
+- **Only thinking is charged.** Delays, breaks and moves cost the learner nothing, and an approved
+  break can be had in full. Every moment of a session, up to 30 years, is counted exactly once.
+- **The limits are kept.** No allowance is overdrawn, and a session ends for lack of time only when
+  an allowance is used up.
+- **Time is neither made nor lost between sections.** It's carried once, within the cap, and out of
+  unused time. It's given back only to the section that it came from, when that one runs out.
+- **Answers come first.** Each one that's taken in is sent once, in order, and before the save
+  command, unless the program ends first.
+- **Only closed sections are skipped,** and no more often than the plan allows.
+- **The program gets its time to save.** The save command goes at most twice, and no other line
+  follows it. The wrapper stops the program only after that command, once the save is confirmed or
+  `save_wait` has passed. What a program leaves running when it exits gets `save_wait` too.
 
 The proofs leave two gaps:
 - **They go by the prompts and headings that were recognized.** If a heading is missed, its
@@ -181,19 +217,27 @@ The proofs leave two gaps:
   it saved.
 
 ## What's only tested
-Everything that feeds those rules or acts on them: recognizing prompts, headings, requests, blank
-lines and the saved message, noticing output, splitting the input into lines, dropping what's typed
-as a move ends, waking on time, writing the lines to the program, signals, keeping track of what
-it started, notices, reading the plan, the exit code and wording the statement.
+Everything that feeds those rules or acts on them is only tested. That includes reading the plan and
+the learner's lines, recognizing prompts, headings and the saved message, noticing that a prompt was
+false, and telling which save a message is for. It also includes waking on time, writing to the
+program, handling signals and processes, and the notices, the statement and the exit code. That an
+index or a time stays in range is checked at run time.
 
-Whole sessions run in simulated time against a plain model, in src/model.tests. It draws the plan,
-delays, breaks, moves, returns, blank lines, lines typed ahead, false prompts, pauses and early
-ends. It checks what the program is sent, every row of the statement, and the total against the time
-that passed. Other tests draw slow programs, backlogs, pauses, false prompts and forced lines to
-check that the save is finished, and draw times for `/send` to check that it costs nothing if the
-program takes less than `save_wait` over each line. They compare the times in notices with the real
-cut-off, and prompts, headings and the saved message with what a terminal shows. The scripts in
-test/ use real terminals, real signals, helper processes, pasted text, large inputs and a wrapper
-that's held up again and again.
+`stet test` runs each module's tests, and the whole sessions in src/main.tests and src/scenes/,
+which take place in simulated time. Some of those are drawn at random, and compared with the plain
+model in src/model.tests. `stet test --scripts` also runs the Python scripts in test/, which try the
+built wrapper with real terminals, signals and processes, and with large inputs.
 
-That an index or a time stays in range is checked at run time.
+## The code
+| To change | Read, in src/ |
+|-|-|
+| The command line and the plan | main.stet and plan.stet |
+| The rules of a session | session.stet, and then prompts.stet, outbox.stet and requests.stet |
+| Allowances | accounts.stet, sections.stet, breaks.stet and warnings.stet |
+| Saving | saving.stet and lag.stet |
+| The loop that runs the rules | relay.stet |
+| How the program is run | program.stet and leader.stet |
+| How its output is read | watcher.stet, visible.stet and cursor.stet |
+| What the learner sees | wording.stet, screen.stet, paste.stet and display.stet |
+
+[NOTES.md](NOTES.md) has the rules that must always hold, and the finer ones that aren't given here.

@@ -1,5 +1,6 @@
 #!/usr/bin/env python3
 """Runs the sample plan and exercise in example/."""
+import re
 from pathlib import Path
 
 from harness import CONFIRMED, PipedSession, run_side_by_side, run_to_end, sh
@@ -7,6 +8,22 @@ from harness import CONFIRMED, PipedSession, run_side_by_side, run_to_end, sh
 PROJECT = Path(__file__).resolve().parent.parent
 QUIZ = [PROJECT / "example/quiz.sh"]
 PLAN = {"plan": (PROJECT / "example/plan.json").read_text()}
+
+
+def without_times(statement):
+    return re.sub(r"\d:\d\d\.\d", "TIME", statement)
+
+
+def the_readme_shows_the_plan_and_the_statement():
+    session = PipedSession(QUIZ, files=PLAN)
+    for cue, line in ("Vocabulary: you", "chien"), ("'cat'", "chat"), ("Grammar: you", "/quit"):
+        session.wait_for(cue)
+        session.type(f"{line}\n")
+    session.finish(0)
+    statement = session.read("out").partition("Statement of time")[2]
+    readme = (PROJECT / "README.md").read_text()
+    assert PLAN["plan"] in readme
+    assert statement and without_times(statement) in without_times(readme), session
 
 
 def answers_from_a_file_are_free_and_saved():
@@ -35,6 +52,7 @@ def a_crash_is_reported_with_the_lines_that_were_left():
 
 
 run_side_by_side([
+    the_readme_shows_the_plan_and_the_statement,
     answers_from_a_file_are_free_and_saved,
     each_section_can_be_skipped,
     a_crash_is_reported_with_the_lines_that_were_left,
